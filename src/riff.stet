@@ -1,0 +1,147 @@
+// Finds the chunks of a WAVE file, by reading only their headers.
+//
+//   file   "RIFF", the size of the rest, "WAVE", and then chunks up to the last byte
+//   chunk  a four-byte id, the size of the payload, the payload, and a pad byte if that size is odd
+//
+// Sizes are 32 bits, little-endian. A file that begins with "RF64" or "BW64" keeps its own size and
+// the sound's as 64-bit numbers, in a first chunk called "ds64".
+
+must not panic
+
+pub const header_size = 8
+pub const first_chunk_offset = 12
+pub const max_payload_size = 0xffff_fffe  // The next size up means "look in ds64".
+const ds64_payload_size = 28
+
+pub table Form | max_end: Size {
+  riff         | header_size + max_payload_size
+  rf64         | 1 << 55
+}
+
+// What a plan may do with a chunk.
+pub type Role = fixed | movable | label | sound | filler
+
+pub table Kind | role: Role {
+  format       | :fixed
+  sound        | :sound
+  tags         | :label
+  cue_points   | :label
+  cue_texts    | :label
+  movable      | :movable
+  filler       | :filler
+  other        | :fixed
+}
+
+// `name` is the id, followed for a list by its type, as in "LIST/INFO".
+pub data Chunk { name: Text, kind: Kind, offset: Size, payload_size: Size }
+
+// The size with the header and the pad byte.
+pub fn Chunk.size(self) -> Int { header_size + padded(@payload_size) }
+
+pub fn Chunk.end(self) -> Int { @offset + @size() }
+
+// `recorded_end` is where the file's header says that it ends. It's one less than `end` if the last
+// pad byte wasn't counted, which is a common slip of recorders.
+pub data Layout { form: Form, chunks: List<Chunk>, end: Size, recorded_end: Size }
+
+pub type Damaged =
+  | not_wave
+  | wrong_size
+  | bad_chunk(offset: Size)
+  | missing(name: Text)
+  | repeated(name: Text)
+  | malformed(name: Text)
+
+pub Damaged is Shown {
+  fn text(self) -> Text {
+    match self {
+      :not_wave => "it isn't a WAVE file"
+      :wrong_size => "its size isn't the one that its header gives"
+      :bad_chunk(offset) => "the chunk at byte {offset} runs past the end of the file"
+      :missing(name) => "it has no '{name}' chunk"
+      :repeated(name) => "it has more than one '{name}' chunk"
+      :malformed(name) => "its '{name}' chunk is damaged"
+    }
+  }
+}
+
+pub fn padded(size: Size) -> Size { size + size % 2 }
+
+// Whether every byte from the file's header up to `end` is in exactly one of the chunks.
+spec fn covers(chunks: [Chunk], end: Int) -> Bool {
+  (every i in 0..chunks.size {
+    chunks[i].offset == if i == 0 { first_chunk_offset } else { chunks[i - 1].end() }
+  }) and end == if chunks.size == 0 { first_chunk_offset } else { chunks[chunks.size - 1].end() }
+}
+
+// `read(offset, size)` returns that part of the file.
+pub fn scan<E>(file_size: Size, read: fn(Size, Size) -> List<u8> fails E) -> Layout {
+  // A file is accepted only if its chunks account for all of it.
+  claim if succeeds {
+    result.end == padded(file_size) and covers(result.chunks, result.end)
+  }
+
+  header = parse_file_header(read(0, min(file_size, 48)))
+  end = padded(file_size)
+  if padded(header.recorded_end) != end or end > header.form.max_end { fail Damaged.wrong_size }
+
+  var chunks = List<Chunk>(), offset: Size = first_chunk_offset
+  while offset != end {
+    invariant covers(chunks, offset)
+
+    if file_size - offset < header_size { fail Damaged.bad_chunk(offset) }
+    start = read(offset, min(file_size - offset, header_size + 4))
+    chunk = parse_chunk_header(start, offset, header.sound_size) else fail Damaged.bad_chunk(offset)
+    if chunk.payload_size > file_size - offset - header_size or chunk.end() > end {
+      fail Damaged.bad_chunk(offset)
+    }
+
+    offset = chunk.end()
+    chunks.push(chunk)
+  }
+
+  Layout { form: header.form, chunks, end, recorded_end: header.recorded_end }
+}
+
+data FileHeader { form: Form, recorded_end: Size, sound_size: Size? = none }
+
+fn parse_file_header(start: [u8]) -> FileHeader fails Damaged {
+  if start.size < first_chunk_offset or start[8..12] != "WAVE".bytes { fail :not_wave }
+  if start.starts_with("RIFF") {
+    return FileHeader { form: :riff, recorded_end: header_size + Int(start.load_le32(4)) }
+  }
+
+  if not start.starts_with("RF64") and not start.starts_with("BW64") { fail :not_wave }
+  if start.size < 48 or start[12..16] != "ds64".bytes { fail :missing("ds64") }
+  if start.load_le32(16) < ds64_payload_size { fail :malformed("ds64") }
+  recorded_end = Size.of(i128(start.load_le64(20)) + header_size) else fail :wrong_size
+  sound_size = Size.of(start.load_le64(28)) else fail :malformed("ds64")
+  FileHeader { form: :rf64, recorded_end, sound_size }
+}
+
+fn parse_chunk_header(start: [u8], offset: Size, sound_size: Size?) -> Chunk? {
+  id = try start.slice(0, 4)
+  var name = id.utf8_lossy(), payload_size: Size = try start.le32(4)
+  if name == "data" and payload_size > max_payload_size { payload_size = try sound_size }
+  if name == "LIST" and payload_size >= 4 { name.add("/{(try start.slice(8, 12)).utf8_lossy()}") }
+
+  // Recorders leave this room so that a RIFF file can become an RF64 one, so it isn't ours to
+  // spend.
+  is_ds64_room =
+    name == "JUNK" and offset == first_chunk_offset and payload_size == ds64_payload_size
+  Chunk { name, kind: if is_ds64_room { :other } else { kind_of(name) }, offset, payload_size }
+}
+
+// The movable chunks are those that are known to hold no file offsets, and to be found by their id.
+table kind_of(name: Str) -> Kind {
+  "fmt "                               => :format
+  "data"                               => :sound
+  "LIST/INFO"                          => :tags
+  "cue "                               => :cue_points
+  "LIST/adtl"                          => :cue_texts
+  "JUNK" or "junk" or "PAD " or "FLLR" => :filler
+  "bext" or "cart" or "mext" or "levl" or "fact" => :movable
+  "plst" or "smpl" or "inst" or "acid" or "DISP" => :movable
+  "iXML" or "axml" or "_PMX" or "id3 " or "ID3 " => :movable
+  else                                 => :other
+}

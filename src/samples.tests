@@ -1,0 +1,30 @@
+// Builds WAVE files for the tests, with none of the program's code.
+
+pub fn le32(number: Int) -> List<u8> { copy u32(number).le_bytes()[..] }
+
+pub fn chunk(id: Text, payload: List<u8>) -> List<u8> {
+  concat([id, le32(payload.size), payload, List.filled(payload.size % 2, u8(0))])
+}
+
+// Bytes that differ from their neighbors, so that a copy to the wrong place shows.
+pub fn noise(size: Size) -> List<u8> { List.filled_by(size, i => u8(1 + (i * 7 + size) % 251)) }
+
+// `size` includes the header.
+pub fn filler(size: Size) -> List<u8> { chunk("JUNK", List.filled(size - 8, u8(0))) }
+
+// Mono 8-bit PCM at 1,000 frames a second, so a byte of sound is a millisecond.
+pub fn format() -> List<u8> {
+  chunk("fmt ", concat([[1, 0, 1, 0], le32(1000), le32(1000), [1, 0, 8, 0]]))
+}
+
+pub fn sound(size: Size) -> List<u8> { chunk("data", noise(size)) }
+
+pub fn wave(chunks: List<List<u8>>) -> List<u8> { chunk("RIFF", concat(["WAVE", chunks.join([])])) }
+
+// An RF64 file that has a format, a sound and then the other chunks.
+pub fn rf64(sound_size: Size, others: List<List<u8>>) -> List<u8> {
+  unknown = le32(0xffff_ffff)
+  rest = concat([format(), "data", unknown, sound(sound_size)[8..], others.join([])])
+  sizes = [40 + rest.size, 0, sound_size, 0, sound_size, 0, 0].flat_map(half => le32(half))
+  concat(["RF64", unknown, "WAVE", chunk("ds64", sizes), rest])
+}
