@@ -67,6 +67,23 @@ pub Damaged is Shown {
 
 pub fn padded(size: Size) -> Size { size + size % 2 }
 
+// Returns the file's one chunk of that kind. With two, there's no telling which a player would use.
+pub fn Layout.find(self, kind: Kind) -> Chunk? fails Damaged {
+  found = @chunks.filter(chunk => chunk.kind == kind)
+  if found.size > 1 { fail :repeated(found[0].name) }
+  try found.first()
+}
+
+pub data ChunkTooLarge {}
+
+pub fn put_chunk(edit output: List<u8>, id: [u8; 4], payload: [u8]) {
+  if payload.size > max_payload_size { fail ChunkTooLarge {} }
+  output.extend(id)
+  output.put_le32(u32(payload.size))
+  output.extend(payload)
+  if payload.size % 2 == 1 { output.push(0) }
+}
+
 // Whether every byte from the file's header up to `end` is in exactly one of the chunks.
 spec fn covers(chunks: [Chunk], end: Int) -> Bool {
   (every i in 0..chunks.size {

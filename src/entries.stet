@@ -1,0 +1,59 @@
+// The entries of a LIST chunk, which are small chunks themselves. Each is kept as it was read, so
+// that an edit of one leaves the others alone, whatever they hold.
+import ./riff { header_size }
+
+pub type Id = [u8; 4]
+
+// Entries of a cue list begin with the number of their cue.
+pub data Key { id: Id, cue: u32? = none }
+
+// A key that's removed keeps its place, so that setting it again doesn't disturb the others.
+pub type Entries { payloads: Map<Key, List<List<u8>>> }
+
+pub fn Entries.new() -> Entries { Entries { payloads: Map() } }
+
+// `body` is what follows the list's type. Returns none if it's damaged.
+pub fn parse(body: [u8], is_by_cue: Bool) -> Entries? {
+  claim never panics
+
+  var entries = Entries.new(), rest = body
+
+  // Some programs end the list with zeros, and some leave out its last pad byte.
+  while rest.any(byte => byte != 0) {
+    if rest.size < header_size { return none }
+    size = Int(rest.load_le32(4))
+    payload = try rest.slice(header_size, header_size + size)
+    key = Key {
+      id: [rest[0], rest[1], rest[2], rest[3]],
+      cue: if is_by_cue { payload.le32(0) } else { none },
+    }
+
+    entries.payloads.get_or_insert(key, []).push(payload)
+    rest = rest[min(header_size + riff.padded(size), rest.size)..]
+  }
+
+  entries
+}
+
+pub fn Entries.get(self, key: Key) -> [u8]? { (try (try @payloads.get(key)).first())[..] }
+
+pub fn Entries.set(edit self, key: Key, take payload: List<u8>) { @payloads[key] = [payload] }
+
+pub fn Entries.remove(edit self, key: Key) {
+  if edit @payloads.get(key) is some(payloads) { payloads.clear() }
+}
+
+pub fn Entries.keys(self) -> List<Key> { @payloads.keys() }
+
+// Returns the payload of the LIST chunk, or nothing if there are no entries.
+pub fn Entries.encode(self, list_type: Id) -> List<u8> {
+  var output = List<u8>()
+  for key, payloads in @payloads {
+    for payload in payloads {
+      if output.is_empty() { output.extend(list_type) }
+      riff.put_chunk(edit output, key.id, payload)
+    }
+  }
+
+  output
+}
