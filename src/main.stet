@@ -1,22 +1,42 @@
 // The command line, and the exit codes.
 import cli
-import file_details
 import io
 import system
+import ./labels
+import ./recording
 import ./report
 import ./riff
 
 // Edits the titles and cue lists of WAVE recordings, and writes as little as it can.
 type Command =
+  | show(file: cli.File)    // print the tags and cues
   | chunks(file: cli.File)  // list the chunks, and which of them may move
 
 Command is cli.Cli
 
+fn Command.file_name(self) -> Str {
+  match self {
+    :show(file) | :chunks(file) => file.text()
+  }
+}
+
+fn show_labels(path: Path) -> Text {
+  file = recording.open_to_read(path)
+  layout = riff.scan(file.size, (at, size) => file.read(at, size))
+  labels.load(layout, (at, size) => file.read(at, size)).listing()
+}
+
 fn list_chunks(path: Path) -> Text {
-  file = file_details.open_regular_file(path)
-  layout =
-    riff.scan(file.size(), (at, size) => file.read_exact(at, size) else fail file.error(:changed))
-  report.chunk_table(layout)
+  file = recording.open_to_read(path)
+  report.chunk_table(riff.scan(file.size, (at, size) => file.read(at, size)))
+}
+
+// Returns what to print.
+fn run(command: Command) -> Text {
+  match command {
+    :show(file) => show_labels(file.path())
+    :chunks(file) => list_chunks(file.path())
+  }
 }
 
 fn report_error(exit_code: u8, message: Str) -> u8 {
@@ -24,10 +44,11 @@ fn report_error(exit_code: u8, message: Str) -> u8 {
 }
 
 fn main() -> u8 {
-  :chunks(file) = cli.read<Command>("retag") catch e { return cli.report(e) }
-  output = list_chunks(file.path()) catch failure {
+  command = cli.read<Command>("retag") catch e { return cli.report(e) }
+  output = run(command) catch failure {
+    name = command.file_name()
     return match failure {
-      riff.Damaged(e) => report_error(1, "{file.text()}: {e}")
+      riff.Damaged(e) => report_error(1, "{name}: {e}")
       io.Error(e) => report_error(3, "{e.unquoted()}")
     }
   }

@@ -1,6 +1,6 @@
 // These tests run the real main on a simulated machine.
 import server/scenarios { CommandResult, run_command, write_file }
-import ./samples { chunk, filler, format, sound, wave }
+import ./samples { broadcast, chunk, filler, format, sound, wave }
 
 // Runs a test's commands on a machine that has this recording as a.wav.
 fn with_recording(file: [u8], scene: fn()) {
@@ -30,5 +30,18 @@ test "a file that can't be used is reported" with scenarios {
     expect run_command("chunks notes") == refusal(1, "notes: it isn't a WAVE file")
     expect run_command("chunks b.wav") == refusal(3, "./b.wav: no such file or folder")
     expect run_command("chunks").exit_code == 2
+  })
+}
+
+test "show prints the tags, and the cues in order of time" with scenarios {
+  with_recording(broadcast(), () => {
+    expect run_command("show a.wav").stdout == """
+      title=Tides
+      ISFT=Recorder
+      cue.2=0:00:00.250
+      cue.1=0:00:01.500
+      cue.1.label=Weather
+
+      """
   })
 }

@@ -28,3 +28,35 @@ pub fn rf64(sound_size: Size, others: List<List<u8>>) -> List<u8> {
   sizes = [40 + rest.size, 0, sound_size, 0, sound_size, 0, 0].flat_map(half => le32(half))
   concat(["RF64", unknown, "WAVE", chunk("ds64", sizes), rest])
 }
+
+pub fn tags(entries: List<(Text, Text)>) -> List<u8> {
+  body = entries.map(((id, text)) => chunk(id, concat([text, [0]])))
+  chunk("LIST", concat(["INFO", body.join([])]))
+}
+
+// Each cue is its number and its frame.
+pub fn cue_points(cues: List<(Int, Int)>) -> List<u8> {
+  body =
+    cues.map(((number, frame)) => concat([le32(number), le32(frame), "data", [0; 8], le32(frame)]))
+  chunk("cue ", concat([le32(cues.size), body.join([])]))
+}
+
+// Each entry is its id, the number of its cue and its text.
+pub fn cue_texts(entries: List<(Text, Int, Text)>) -> List<u8> {
+  body = entries.map(((id, number, text)) => chunk(id, concat([le32(number), text, [0]])))
+  chunk("LIST", concat(["adtl", body.join([])]))
+}
+
+// Two seconds of sound, with every kind of chunk around it.
+pub fn broadcast() -> List<u8> {
+  wave([
+    format(),
+    tags([("INAM", "Tides"), ("ISFT", "Recorder")]),
+    filler(40),
+    chunk("bext", noise(31)),
+    chunk("isle", noise(9)),
+    sound(2000),
+    cue_points([(1, 1500), (2, 250)]),
+    cue_texts([("labl", 1, "Weather"), ("note", 1, "Gale")]),
+  ])
+}

@@ -1,0 +1,128 @@
+// A recording's tags and cues, which live in three chunks:
+//
+//   LIST/INFO  an entry for each tag: its text, and a zero byte
+//   cue        a count, and then 24 bytes for each cue: its number, its frame, "data", two offsets
+//              that are zero in a file with one sound, and its frame again
+//   LIST/adtl  an entry for each text about a cue. A "labl" is its number, a text and a zero byte
+import printf
+import ./entries { Entries, Key }
+import ./names
+import ./riff { Damaged, Kind }
+import ./timecode { FrameRate }
+
+const point_size = 24
+
+// PCM, floats, A-law, µ-law and the extensible format have one block for each frame.
+const uncompressed_formats: List<u16> = [1, 3, 6, 7, 0xfffe]
+
+pub type Labels {
+  tags: Entries,
+  points: Map<u32, List<List<u8>>>,  // Like entries, these may repeat, and keep their places.
+  cue_texts: Entries,
+  rate: FrameRate,
+  frame_count: Size?,  // This is unknown for a compressed sound.
+}
+
+// `read(offset, size)` returns that part of the file.
+pub fn load<E>(layout: riff.Layout, read: fn(Size, Size) -> List<u8> fails E) -> Labels {
+  format_chunk = layout.find(:format) else fail Damaged.missing("fmt ")
+  sound = layout.find(:sound) else fail Damaged.missing("data")
+  if format_chunk.payload_size < 14 { fail Damaged.malformed("fmt ") }
+  format = read(format_chunk.offset + riff.header_size, 14)
+  rate = FrameRate.of(format.load_le32(4)) else fail Damaged.malformed("fmt ")
+  block_size = format.load_le16(12)
+  has_plain_frames = uncompressed_formats.has(format.load_le16(0)) and block_size > 0
+  var labels = Labels {
+    tags: Entries.new(),
+    points: Map(),
+    cue_texts: Entries.new(),
+    rate,
+    frame_count: if has_plain_frames { sound.payload_size / block_size } else { none },
+  }
+
+  for part in Part.all {
+    chunk = layout.find(part.kind) else continue
+    labels.parse(part, read(chunk.offset + riff.header_size, chunk.payload_size))
+  }
+
+  labels
+}
+
+pub table Part | kind: Kind  | id: entries.Id | chunk_name: Str {
+  tags         | :tags       | "LIST"         | "LIST/INFO"
+  cue_points   | :cue_points | "cue "         | "cue "
+  cue_texts    | :cue_texts  | "LIST"         | "LIST/adtl"
+}
+
+fn Labels.parse(edit self, part: Part, payload: [u8]) {
+  damaged = Damaged.malformed(part.chunk_name)
+  match part {
+    :tags => @tags = entries.parse(payload[4..], is_by_cue: false) else fail damaged
+    :cue_texts => @cue_texts = entries.parse(payload[4..], is_by_cue: true) else fail damaged
+    :cue_points => {
+      count = payload.le32(0) else fail damaged
+      points = payload.slice(4, 4 + Int(count) * point_size) else fail damaged
+      for point in points.chunks(point_size) {
+        @points.get_or_insert(point.load_le32(0), []).push(point)
+      }
+    }
+  }
+}
+
+// Returns the chunk with its header, or nothing if it would hold no labels.
+pub fn Labels.encode(self, part: Part) -> List<u8> {
+  payload = match part {
+    :tags => @tags.encode("INFO")
+    :cue_points => @encode_points()
+    :cue_texts => @cue_texts.encode("adtl")
+  }
+
+  var chunk = List<u8>()
+  if not payload.is_empty() { riff.put_chunk(edit chunk, part.id, payload) }
+  chunk
+}
+
+fn Labels.encode_points(self) -> List<u8> {
+  var output = List<u8>()
+  for _, points in @points {
+    for point in points { output.extend(point) }
+  }
+
+  if output.is_empty() { [] } else { concat([u32(output.size / point_size).le_bytes(), output]) }
+}
+
+// A line for each label, with the cues in order of time.
+pub fn Labels.listing(self) -> Text {
+  var output = ""
+  for key in @tags.keys() {
+    if @tags.get(key) is some(text) {
+      add_line(edit output, names.of_tag(key.id), decode_text(text))
+    }
+  }
+
+  for point in @points.values().join([]).sorted_by(point => frame_of(point)) {
+    number = point.load_le32(0)
+    add_line(edit output, "cue.{number}", timecode.format(frame_of(point), @rate))
+    if @cue_texts.get(Key { id: "labl", cue: number }) is some(entry) {
+      add_line(edit output, "cue.{number}.label", decode_text(entry[4..]))
+    }
+  }
+
+  output
+}
+
+fn frame_of(point: [u8]) -> u32 { point.load_le32(20) }
+
+fn add_line(edit output: Text, name: Str, value: Str) {
+  output.add(printf.replace_control_chars("{name}={value}"))
+  output.push('\n')
+}
+
+// Text that isn't UTF-8 comes from older programs, and is taken to be Latin-1.
+fn decode_text(field: [u8]) -> Text {
+  (bytes, _) = field.cut(0)
+  if bytes.utf8() is some(text) { return text }
+  var text = ""
+  for byte in bytes { text.push_char(Char(byte)) }
+  text
+}

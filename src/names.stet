@@ -1,0 +1,20 @@
+// The names that people use for tags.
+import ./entries { Id }
+
+table Tag   | id: Id {
+  title     | "INAM"
+  artist    | "IART"
+  album     | "IPRD"
+  date      | "ICRD"
+  genre     | "IGNR"
+  subject   | "ISBJ"
+  keywords  | "IKEY"
+  comment   | "ICMT"
+  engineer  | "IENG"
+  copyright | "ICOP"
+}
+
+// A tag that has no name goes by its id.
+pub fn of_tag(id: Id) -> Text {
+  if Tag.all.first_where(tag => tag.id == id) is some(tag) { tag.name } else { id.utf8_lossy() }
+}
