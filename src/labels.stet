@@ -5,6 +5,7 @@
 //              that are zero in a file with one sound, and its frame again
 //   LIST/adtl  an entry for each text about a cue. A "labl" is its number, a text and a zero byte
 import printf
+import ./edits { Edit }
 import ./entries { Entries, Key }
 import ./names
 import ./riff { Damaged, Kind }
@@ -14,6 +15,9 @@ const point_size = 24
 
 // PCM, floats, A-law, µ-law and the extensible format have one block for each frame.
 const uncompressed_formats: List<u16> = [1, 3, 6, 7, 0xfffe]
+
+// The kinds of entry that describe a cue, and so go when it does.
+const cue_text_ids: List<entries.Id> = ["labl", "note", "ltxt", "file"]
 
 pub type Labels {
   tags: Entries,
@@ -69,6 +73,51 @@ fn Labels.parse(edit self, part: Part, payload: [u8]) {
   }
 }
 
+pub type BadCue = missing(number: u32) | past_the_end(number: u32) | too_late(number: u32)
+
+pub BadCue is Shown {
+  fn text(self) -> Text {
+    match self {
+      :missing(number) => "there's no cue {number} to label"
+      :past_the_end(number) => "cue {number} would be past the end of the sound"
+      :too_late(number) => "cue {number} would be later than a WAVE cue can say"
+    }
+  }
+}
+
+pub fn Labels.apply(edit self, change: Edit) fails BadCue {
+  match change {
+    :tag(id, some(text)) => @tags.set(Key { id }, concat([text, [0]]))
+    :tag(id, none) => @tags.remove(Key { id })
+    :cue(number, some(time)) => @set_cue(number, time)
+    :cue(number, none) => @remove_cue(number)
+    :cue_label(number, some(text)) => {
+      if not @has_cue(number) { fail :missing(number) }
+      @cue_texts.set(label_key(number), concat([number.le_bytes(), text, [0]]))
+    }
+    :cue_label(number, none) => @cue_texts.remove(label_key(number))
+    :remove_cues => for number in @points.keys() { @remove_cue(number) }
+  }
+}
+
+fn label_key(number: u32) -> Key { Key { id: "labl", cue: number } }
+
+fn Labels.has_cue(self, number: u32) -> Bool {
+  @points.get(number) is some(points) and not points.is_empty()
+}
+
+fn Labels.set_cue(edit self, number: u32, time: timecode.Time) fails BadCue {
+  nearest = time.nearest_frame(@rate)
+  if @frame_count is some(count) and nearest > count { fail :past_the_end(number) }
+  frame = (u32.of(nearest) else fail :too_late(number)).le_bytes()
+  @points[number] = [concat([number.le_bytes(), frame, "data", [0; 8], frame])]
+}
+
+fn Labels.remove_cue(edit self, number: u32) {
+  if edit @points.get(number) is some(points) { points.clear() }
+  for id in cue_text_ids { @cue_texts.remove(Key { id, cue: number }) }
+}
+
 // Returns the chunk with its header, or nothing if it would hold no labels.
 pub fn Labels.encode(self, part: Part) -> List<u8> {
   payload = match part {
@@ -91,7 +140,7 @@ fn Labels.encode_points(self) -> List<u8> {
   if output.is_empty() { [] } else { concat([u32(output.size / point_size).le_bytes(), output]) }
 }
 
-// A line for each label, with the cues in order of time.
+// A line for each label, in the form of the edit that would set it, with the cues in order of time.
 pub fn Labels.listing(self) -> Text {
   var output = ""
   for key in @tags.keys() {
@@ -103,7 +152,7 @@ pub fn Labels.listing(self) -> Text {
   for point in @points.values().join([]).sorted_by(point => frame_of(point)) {
     number = point.load_le32(0)
     add_line(edit output, "cue.{number}", timecode.format(frame_of(point), @rate))
-    if @cue_texts.get(Key { id: "labl", cue: number }) is some(entry) {
+    if @cue_texts.get(label_key(number)) is some(entry) {
       add_line(edit output, "cue.{number}.label", decode_text(entry[4..]))
     }
   }

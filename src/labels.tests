@@ -33,3 +33,39 @@ test "a recording needs one format and one sound, and labels that can be read" {
     sound(2),
   ])) fails Damaged.malformed("fmt ")
 }
+
+fn edited(file: [u8], batch: Text) -> Labels {
+  var labels = labels_of(file)
+  for change in edits.parse_batch(batch) { labels.apply(change) }
+  labels
+}
+
+test "an edit leaves the other labels alone" {
+  labels = edited(broadcast(), "title=Mòd\nartist=Ann\ncue.1=1\ncue.3=2\ncue.3.label=End")
+  expect labels.encode(:tags) == tags([("INAM", "Mòd"), ("ISFT", "Recorder"), ("IART", "Ann")])
+  expect labels.encode(:cue_points) == cue_points([(1, 1000), (2, 250), (3, 2000)])
+  expect labels.encode(:cue_texts)
+    == cue_texts([("labl", 1, "Weather"), ("note", 1, "Gale"), ("labl", 3, "End")])
+}
+
+test "a cue that's removed takes its texts with it" {
+  labels = edited(broadcast(), "cue.1=")
+  expect labels.encode(:cue_points) == cue_points([(2, 250)])
+  expect labels.encode(:cue_texts).is_empty()
+  expect edited(broadcast(), "cue.1.label=").encode(:cue_texts) == cue_texts([("note", 1, "Gale")])
+  expect edited(broadcast(), "cues=\ntitle=").listing() == "ISFT=Recorder\n"
+}
+
+test "a cue has to be in the sound, and exist before it's labeled" {
+  expect edited(broadcast(), "cue.3=2.001") fails BadCue.past_the_end(3)
+  expect edited(broadcast(), "cue.3.label=End") fails BadCue.missing(3)
+  expect edited(broadcast(), "cue.1=\ncue.1.label=End") fails BadCue.missing(1)
+}
+
+test "a compressed sound's cues are limited only by their 32 bits" {
+  var mpeg = broadcast()
+  mpeg[20] = 0x50
+  expect edited(mpeg, "cues=\ncue.1=4294967.295").encode(:cue_points)
+    == cue_points([(1, 0xffff_ffff)])
+  expect edited(mpeg, "cue.1=4294967.296") fails BadCue.too_late(1)
+}

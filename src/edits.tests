@@ -1,0 +1,23 @@
+test "each kind of edit" {
+  expect parse("title= a=b ") == :tag("INAM", " a=b ")
+  expect parse("ISFT=") == :tag("ISFT", none)
+  expect parse("cue.7=1:30") == :cue(7, Time { seconds: 90, ticks: 0 })
+  expect parse("cue.7=") == :cue(7, none)
+  expect parse("cue.0.label=Tides") == :cue_label(0, "Tides")
+  expect parse("cues=") == :remove_cues
+}
+
+test "each kind of mistake" {
+  expect parse("title") fails BadEdit { mistake: :no_value, .. }
+  expect parse("cue.1=soon") fails BadEdit { mistake: :bad_time, .. }
+  expect parse("title=a\0b") fails BadEdit { mistake: :zero_byte, .. }
+  expect parse("cues=1") fails BadEdit { mistake: :cues_with_value, .. }
+  for name in ["", "titl", "Title", "cue", "cue.x", "cue.-1", "cue.4294967296", "cue.1.note"] {
+    expect parse("{name}=1") fails BadEdit { mistake: :unknown_name, .. }
+  }
+}
+
+test "a batch may have comments, blank lines and a Windows editor's marks" {
+  expect parse_batch("\u{feff}# Monday\r\n\r\ntitle=A\r\ncues=")
+    == [:tag("INAM", "A"), :remove_cues]
+}
