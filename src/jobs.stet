@@ -1,0 +1,133 @@
+// What has to be laid out: the chunks that the edited file will have, and the room that it has now.
+import ./riff { Kind, header_size }
+
+// Changes that are closer than this are written together.
+const min_skipped_bytes = 16
+
+pub data Span { offset: Size, size: Size }
+
+pub fn Span.end(self) -> Int { @offset + @size }
+
+// `home` is where the chunk is now. `changes` are the parts of `bytes` that differ from what's
+// there.
+pub type Content =
+  | kept(home: Size, size: Size)
+  | edited(home: Size, bytes: List<u8>, changes: List<Span>)
+  | added(bytes: List<u8>)
+
+// A chunk of the edited file that isn't filler.
+pub data Piece { name: Text, kind: Kind, content: Content }
+
+pub fn Piece.home(self) -> Size? {
+  match @content {
+    :kept(home, _) | :edited(home, _, _) => home
+    :added(_) => none
+  }
+}
+
+pub fn Piece.size(self) -> Size {
+  match @content {
+    :kept(_, size) => size
+    :edited(_, bytes, _) | :added(bytes) => bytes.size
+  }
+}
+
+// Two pieces, by their indexes, that have to come in this order.
+pub data Order { earlier: Size, later: Size }
+
+pub data Job {
+  pieces: List<Piece>,  // in the file's order, and then the added ones
+  orders: List<Order>,
+  gaps: Map<Size, Size>,  // from where each run of filler starts, to where it ends
+  end: Size,
+  recorded_end: Size,
+  max_end: Size,
+}
+
+// The new bytes of a chunk of labels, with its header. If there are none, the chunk is removed.
+pub data Revision { name: Text, kind: Kind, bytes: List<u8> }
+
+// `read(offset, size)` returns that part of the file.
+pub fn new<E>(
+  layout: riff.Layout,
+  revisions: [Revision],
+  read: fn(Size, Size) -> List<u8> fails E,
+) -> Job {
+  var pieces = List<Piece>()
+  for chunk in layout.chunks {
+    if chunk.kind == :filler { continue }
+    var content = Content.kept(chunk.offset, chunk.size())
+    if revisions.first_where(each_one => each_one.kind == chunk.kind) is some(revision) {
+      if revision.bytes.is_empty() { continue }
+      changes = find_changes(read(chunk.offset, chunk.size()), revision.bytes)
+      content = :edited(chunk.offset, revision.bytes, changes)
+    }
+
+    pieces.push(Piece { name: chunk.name, kind: chunk.kind, content })
+  }
+
+  for revision in revisions {
+    if layout.chunks.any(chunk => chunk.kind == revision.kind) { continue }
+    pieces.push(Piece { name: revision.name, kind: revision.kind, content: :added(revision.bytes) })
+  }
+
+  Job {
+    orders: required_orders(pieces),
+    pieces,
+    gaps: find_gaps(layout.chunks),
+    end: layout.end,
+    recorded_end: layout.recorded_end,
+    max_end: layout.form.max_end,
+  }
+}
+
+// Returns the parts of `after` that have to be written over `before`.
+fn find_changes(before: [u8], after: [u8]) -> List<Span> {
+  var changes = List<Span>()
+  for at, byte in after {
+    if before.get(at) == byte { continue }
+    if edit changes.last() is some(last) and at - last.end() < min_skipped_bytes {
+      last.size = at + 1 - last.offset
+    } else {
+      changes.push(Span { offset: at, size: 1 })
+    }
+  }
+
+  changes
+}
+
+fn find_gaps(chunks: [riff.Chunk]) -> Map<Size, Size> {
+  var gaps = Map<Size, Size>(), start: Size = riff.first_chunk_offset
+  for chunk in chunks {
+    if chunk.kind == :filler { gaps[start] = chunk.end() } else { start = chunk.end() }
+  }
+
+  gaps
+}
+
+// Players that read a file once through need the format before any cue, and the cues before their
+// texts. A file that already has it the other way round isn't made to change.
+const customary_orders: List<(Kind, Kind)> = [
+  (:format, :tags),
+  (:format, :cue_points),
+  (:format, :cue_texts),
+  (:cue_points, :cue_texts),
+]
+
+fn required_orders(pieces: [Piece]) -> List<Order> {
+  var orders = List<Order>()
+  for (earlier, later) in customary_orders {
+    order = find_order(pieces, earlier, later) else continue
+    is_reversed = order.earlier > order.later and pieces[order.earlier].home() is not none
+    if not is_reversed { orders.push(order) }
+  }
+
+  orders
+}
+
+fn find_order(pieces: [Piece], earlier: Kind, later: Kind) -> Order? {
+  Order {
+    earlier: try pieces.find_where(piece => piece.kind == earlier),
+    later: try pieces.find_where(piece => piece.kind == later),
+  }
+}
