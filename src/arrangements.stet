@@ -1,0 +1,50 @@
+// An arrangement says where each piece goes. Whatever lies between the pieces is filler.
+import ./jobs { Job }
+import ./riff { first_chunk_offset, header_size }
+
+// `piece` is an index into the job's pieces.
+pub data Spot { piece: Size, offset: Size, end: Size }
+
+// The spots are in the file's order.
+pub data Arrangement { spots: List<Spot>, end: Size }
+
+// The gap before spot `index` runs from `gap_start` to `gap_end`, and may be empty. There's one
+// more gap than there are spots.
+pub fn Arrangement.gap_start(self, index: Size) -> Size {
+  if index == 0 { first_chunk_offset } else { @spots[index - 1].end }
+}
+
+pub fn Arrangement.gap_end(self, index: Size) -> Size {
+  if index == @spots.size { @end } else { @spots[index].offset }
+}
+
+// A gap that the file has already is covered by its old fillers.
+pub fn needs_header(job: Job, start: Size, end: Size) -> Bool {
+  start != end and job.gaps.get(start) != end
+}
+
+pub fn can_fill(job: Job, start: Size, end: Size) -> Bool {
+  payload_size = end - start - header_size
+  if payload_size > riff.max_payload_size { return not needs_header(job, start, end) }
+  start == end or payload_size >= 0
+}
+
+// The search only proposes an arrangement, and this decides whether it may be written.
+pub fn Arrangement.is_valid(self, job: Job) -> Bool {
+  @end <= job.max_end
+    and @end % 2 == 0
+    and @spots.all(spot => spot.suits_its_piece(job))
+    and (every index in 0..=@spots.size { can_fill(job, @gap_start(index), @gap_end(index)) })
+    and @has_each_piece_once(job)
+}
+
+fn Spot.suits_its_piece(self, job: Job) -> Bool {
+  piece = job.pieces.get(@piece) else return false
+  @offset % 2 == 0
+    and @end - @offset == piece.size()
+    and (piece.kind.role != :fixed or piece.home() == @offset)
+}
+
+fn Arrangement.has_each_piece_once(self, job: Job) -> Bool {
+  @spots.map(spot => spot.piece).sorted() == List.filled_by(job.pieces.size, index => Size(index))
+}

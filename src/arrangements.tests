@@ -1,0 +1,49 @@
+import ./jobs { Piece }
+
+// A movable chunk of 10 bytes, 20 bytes of filler and a fixed chunk of 10 bytes.
+fn sample_job() -> Job {
+  Job {
+    pieces: [
+      Piece { name: "bext", kind: :movable, content: :kept(12, 10) },
+      Piece { name: "isle", kind: :other, content: :kept(42, 10) },
+    ],
+    orders: [],
+    gaps: Map.of_pairs([(22, 42)]),
+    end: 52,
+    recorded_end: 52,
+    max_end: 100,
+  }
+}
+
+fn accepts(spots: List<(Size, Size, Size)>, end: Size) -> Bool {
+  arrangement = Arrangement {
+    spots: spots.map(spot => Spot { piece: spot.0, offset: spot.1, end: spot.2 }),
+    end,
+  }
+
+  arrangement.is_valid(sample_job())
+}
+
+test "a gap is empty or has room for a header" {
+  for offset in 0..60 {
+    expect accepts([(0, offset, offset + 10), (1, 42, 52)], 52) == [12, 20, 22, 24, 32].has(offset)
+  }
+
+  for end in 0..110 {
+    expect accepts([(0, 12, 22), (1, 42, 52)], end)
+      == (end == 52 or (60 <= end <= 100 and end % 2 == 0))
+  }
+}
+
+test "no piece is lost, repeated, cut or made up, and a fixed one doesn't move" {
+  expect not accepts([(1, 42, 52)], 52)
+  expect not accepts([(0, 12, 22), (0, 22, 32)], 52)
+  expect not accepts([(0, 12, 20), (1, 42, 52)], 52)
+  expect not accepts([(0, 12, 22), (2, 42, 52)], 52)
+  expect not accepts([(0, 12, 22), (1, 22, 32)], 52)
+}
+
+test "a new filler's size has to fit in its header" {
+  expect can_fill(sample_job(), 12, 20 + 0xffff_fffe)
+  expect not can_fill(sample_job(), 12, 22 + 0xffff_fffe)
+}
