@@ -1,0 +1,163 @@
+// Finds the arrangement that writes the least, among those that a strategy allows.
+//
+// Writing costs the size of each chunk that's moved or added, the changed bytes of each that's
+// edited where it is, and a header for each new gap and for a new file size.
+//
+// Pieces are placed from the front of the file to the back, and only the cheapest way to reach each
+// state is kept. Three offsets are enough to try for a piece: its home, right after the piece
+// before it, and after the old gap that starts there. Any other needs a new gap, and it costs no
+// more to close that gap and leave the room further on.
+import ./arrangements { Arrangement, Spot, can_fill, needs_header }
+import ./jobs { Job, Piece }
+import ./riff { first_chunk_offset, header_size }
+
+// Each strategy may also do all that the ones above it do.
+pub table Strategy | title: Str        | shifts_neighbors: Bool | reorders_labels: Bool {
+  in_place         | "edit in place"   | false                  | false
+  shift            | "shift neighbors" | true                   | false
+  relocate         | "relocate labels" | true                   | true
+  move_sound       | "move the sound"  | true                   | true
+}
+
+// Costs compare in the order of these fields. `resized` is how much the file grows or shrinks.
+pub data Cost { written: Int, resized: Int = 0, moved: Int = 0 }
+
+pub Cost is Ordered
+
+pub data Found { arrangement: Arrangement, cost: Cost }
+
+// `next` is a position in the queue, and `placed` has a bit for each loose piece.
+data State { next: Size, placed: u8, end: Size }
+
+// The placing of one piece, after the step at index `previous`.
+data Step { previous: Size, spot: Spot?, cost: Cost }
+
+type Search {
+  job: read Job,
+  strategy: Strategy,
+  queue: List<Size>,  // the pieces that keep their order
+  loose: List<Size>,  // the labels that may go anywhere, of which there are at most three
+  steps: List<Step>,
+  reached: Map<State, Size>,  // the cheapest last step to each state of the current round
+}
+
+pub fn cheapest(job: Job, strategy: Strategy) -> Found? {
+  var search = Search.new(job, strategy)
+  for _ in job.pieces {
+    for state, step in replace(edit search.reached, Map()) { search.extend(state, step) }
+  }
+
+  search.finish()
+}
+
+fn Search.new(job: Job, strategy: Strategy) -> Search {
+  var queue = List<Size>(), loose = List<Size>()
+  for index, piece in job.pieces {
+    is_loose = piece.home() is none or (strategy.reorders_labels and piece.kind.role == :label)
+    if is_loose { loose.push(index) } else { queue.push(index) }
+  }
+
+  start = State { next: 0, placed: 0, end: first_chunk_offset }
+  first = Step { previous: 0, spot: none, cost: Cost { written: 0 } }
+  Search { job, strategy, queue, loose, steps: [first], reached: Map.of_pairs([(start, 0)]) }
+}
+
+// Tries each piece that could come next.
+fn Search.extend(edit self, state: State, step: Size) {
+  if state.next < @queue.size {
+    @place(@queue[state.next], State { ..state, next: state.next + 1 }, step)
+  }
+
+  for bit in 0..@loose.size {
+    placed = state.placed | (u8(1) << bit)
+    if placed != state.placed { @place(@loose[bit], State { ..state, placed }, step) }
+  }
+}
+
+// `state` counts the piece as placed already, but still ends where the one before it does.
+fn Search.place(edit self, index: Size, state: State, previous: Size) {
+  if @job.orders.any(order => order.later == index and not @is_placed(order.earlier, state)) {
+    return
+  }
+
+  job = @job
+  piece = job.pieces[index]
+  candidates: [Size?; 3] = [piece.home(), state.end, job.gaps.get(state.end)]
+  for candidate in candidates {
+    offset = candidate else continue
+    spot = Spot { piece: index, offset, end: offset + piece.size() }
+    if not can_fill(job, state.end, offset) or not @allows(piece, spot) { continue }
+
+    var cost = @steps[previous].cost
+    cost.written += gap_cost(job, state.end, offset) + piece_cost(piece, offset)
+    if piece.home() is some(home) and home != offset { cost.moved += piece.size() }
+    @offer(State { ..state, end: spot.end }, Step { previous, spot, cost })
+  }
+}
+
+fn Search.is_placed(self, index: Size, state: State) -> Bool {
+  if @loose.find(index) is some(bit) { return (state.placed >> bit) & 1 == 1 }
+  state.next == @queue.size or index < @queue[state.next]
+}
+
+fn Search.allows(self, piece: Piece, spot: Spot) -> Bool {
+  if piece.home() == spot.offset { return true }
+  match piece.content {
+    :edited(_, _, _) => true
+    :added(_) => spot.end <= @job.end or @strategy.reorders_labels
+    :kept(_, _) => match piece.kind.role {
+      :movable | :label => @strategy.shifts_neighbors
+      :sound => @strategy == :move_sound
+      :fixed | :filler => false
+    }
+  }
+}
+
+fn piece_cost(piece: Piece, offset: Size) -> Int {
+  match piece.content {
+    :kept(home, _) if home == offset => 0
+    :edited(home, _, changes) if home == offset => changes.sum(change => change.size)
+    else => piece.size()
+  }
+}
+
+fn gap_cost(job: Job, start: Size, end: Size) -> Int {
+  if needs_header(job, start, end) { header_size } else { 0 }
+}
+
+fn Search.offer(edit self, state: State, step: Step) {
+  if @reached.get(state) is some(best) {
+    if step.cost < @steps[best].cost { @steps[best] = step }
+  } else {
+    @reached[state] = @steps.size
+    @steps.push(step)
+  }
+}
+
+// The file either keeps its size, or ends with its last piece.
+fn Search.finish(self) -> Found? {
+  var endings = List<(Cost, Size, Size)>()
+  for state, step in @reached {
+    for end in [@job.end, state.end] {
+      if end > @job.max_end or not can_fill(@job, state.end, end) { continue }
+      var cost = Cost { ..@steps[step].cost, resized: (end - @job.end).abs() }
+      cost.written += gap_cost(@job, state.end, end)
+      if end != @job.recorded_end { cost.written += header_size }
+      endings.push((cost, step, end))
+    }
+  }
+
+  (cost, step, end) = try endings.min()
+  Found { arrangement: Arrangement { spots: @spots_up_to(step), end }, cost }
+}
+
+fn Search.spots_up_to(self, last: Size) -> List<Spot> {
+  var spots = List<Spot>(), step = @steps[last]
+  while step.spot is some(spot) {
+    spots.push(spot)
+    step = @steps[step.previous]
+  }
+
+  spots.reverse()
+  spots
+}

@@ -1,0 +1,147 @@
+// Compares the search with one that tries every order and every offset, on tiny files.
+import ./jobs { Content, Order, Span }
+import ./riff { Kind }
+
+type Words = Int where 0 <= it <= 5  // the size of a payload, in pairs of bytes
+
+type Shape =
+  | filler(Words)
+  | fixed
+  | sound
+  | movable(Words)
+  | label(Words)
+  | edited(Words, Words)
+  | removed(Words)
+  | added(Words)
+
+fn bytes_in(words: Words) -> Size { 8 + 2 * words }
+
+fn job_of(shapes: [Shape], spare_words: Int, is_ordered: Bool) -> Job {
+  var pieces = List<Piece>(), added = List<Piece>(), gaps = Map<Size, Size>()
+  var end: Size = 12, gap_start: Size = 12
+  for shape in shapes {
+    home = end
+    match shape {
+      :fixed => pieces.push(piece_of(:other, :kept(home, 8)))
+      :sound => pieces.push(piece_of(:sound, :kept(home, 8)))
+      :movable(words) => pieces.push(piece_of(:movable, :kept(home, bytes_in(words))))
+      :label(words) => pieces.push(piece_of(:tags, :kept(home, bytes_in(words))))
+      :edited(before, after) => {
+        changes: List<Span> = [Span { offset: 4, size: 1 + 2 * max(after - before, 0) }]
+        pieces.push(piece_of(:tags, :edited(home, List.filled(bytes_in(after), 0), changes)))
+      }
+      :added(words) => added.push(piece_of(:tags, :added(List.filled(bytes_in(words), 0))))
+      :filler(words) => gaps[gap_start] = home + bytes_in(words)
+      :removed(_) => {}
+    }
+
+    end += match shape {
+      :fixed | :sound => 8
+      :added(_) => 0
+      :filler(words) | :movable(words) | :label(words) | :edited(words, _) | :removed(words) =>
+        bytes_in(words)
+    }
+
+    if shape is not :filler(_) { gap_start = end }
+  }
+
+  pieces.append(added)
+  labels = List.filled_by(pieces.size, i => Size(i)).filter(i => pieces[i].kind == :tags)
+  var orders = List<Order>()
+  if is_ordered and labels.size > 1 { orders.push(Order { earlier: labels[0], later: labels[1] }) }
+  Job { pieces, orders, gaps, end, recorded_end: end, max_end: end + 2 * spare_words }
+}
+
+fn piece_of(kind: Kind, take content: Content) -> Piece { Piece { name: "", kind, content } }
+
+// The rest is the model, which calls nothing of the search's. This cost means that nothing fits.
+const impossible = 1_000_000
+
+fn model_gap(job: Job, start: Size, end: Size) -> Int {
+  if start == end or job.gaps.get(start) == end { return 0 }
+  if end - start >= 8 { 8 } else { impossible }
+}
+
+// `freedom` is 0 to edit in place, 1 to shift too, 2 to reorder labels and 3 to move the sound.
+fn model_piece(piece: Piece, offset: Int, freedom: Int, old_end: Int) -> Int {
+  match piece.content {
+    :added(bytes) => if freedom < 2 and offset + bytes.size > old_end {
+      impossible
+    } else {
+      bytes.size
+    }
+    :edited(home, bytes, changes) => if offset == home { changes[0].size } else { bytes.size }
+    :kept(home, size) => {
+      needed = match piece.kind {
+        :other => 4
+        :sound => 3
+        else => 1
+      }
+
+      if offset == home { 0 } else if freedom >= needed { size } else { impossible }
+    }
+  }
+}
+
+fn model_may_be_next(job: Job, freedom: Int, left: [Int], index: Int) -> Bool {
+  in_line = left.filter(i => {
+    job.pieces[i].content is not :added(_) and (freedom < 2 or job.pieces[i].kind != :tags)
+  })
+
+  (not in_line.has(index) or in_line[0] == index)
+    and job.orders.all(order => order.later != index or not left.has(order.earlier))
+}
+
+fn model_least(
+  job: Job,
+  freedom: Int,
+  left: List<Int>,
+  from: Size,
+  edit known: Map<(List<Int>, Int), Int>,
+) -> Int {
+  if known.get((left, from)) is some(cost) { return cost }
+  var least = impossible
+  for offset in from..=job.max_end by 2 {
+    gap = model_gap(job, from, offset)
+    if left.is_empty() {
+      least = min(least, gap + if offset == job.end { 0 } else { 8 })
+    }
+
+    for index in left {
+      cost = gap + model_piece(job.pieces[index], offset, freedom, job.end)
+      if cost >= least or not model_may_be_next(job, freedom, left, index) { continue }
+      rest = left.filter(other => other != index)
+      least = min(
+        least,
+        cost + model_least(job, freedom, rest, offset + job.pieces[index].size(), edit known),
+      )
+    }
+  }
+
+  known[(left, from)] = least
+  least
+}
+
+test "nothing that a strategy allows writes less" (
+  shapes: List<Shape>,
+  spare: u8,
+  is_ordered: Bool,
+) {
+  job = job_of(shapes.first_items(6), spare % 16, is_ordered)
+  indexes = List.filled_by(job.pieces.size, i => i)
+  for freedom, strategy in Strategy.all {
+    var known = Map<(List<Int>, Int), Int>()
+    least = model_least(job, freedom, indexes, 12, edit known)
+    if cheapest(job, strategy) is some(found) {
+      expect found.cost.written == least
+      expect found.arrangement.is_valid(job)
+    } else {
+      expect least == impossible
+    }
+  }
+}
+
+test "of two ways that write the same, the file keeps its size" {
+  job = job_of([:filler(5), :sound, :added(0)], 10, false)
+  expect cheapest(job, :relocate)?.cost == Cost { written: 16 }
+}
