@@ -24,7 +24,7 @@ pub data Cost { written: Int, resized: Int = 0, moved: Int = 0 }
 
 pub Cost is Ordered
 
-pub data Found { arrangement: Arrangement, cost: Cost }
+pub data Found { strategy: Strategy, arrangement: Arrangement, cost: Cost }
 
 // `next` is a position in the queue, and `placed` has a bit for each loose piece.
 data State { next: Size, placed: u8, end: Size }
@@ -148,7 +148,7 @@ fn Search.finish(self) -> Found? {
   }
 
   (cost, step, end) = try endings.min()
-  Found { arrangement: Arrangement { spots: @spots_up_to(step), end }, cost }
+  Found { strategy: @strategy, arrangement: Arrangement { spots: @spots_up_to(step), end }, cost }
 }
 
 fn Search.spots_up_to(self, last: Size) -> List<Spot> {

@@ -1,0 +1,61 @@
+// Compares the strategies, and chooses one.
+import ./arrangements { Arrangement }
+import ./jobs { Job }
+import ./search { Cost, Strategy, cheapest }
+
+// What a strategy would cost, or none if it doesn't fit.
+pub data Quote { strategy: Strategy, cost: Cost? }
+
+pub data Plan { strategy: Strategy, arrangement: Arrangement, cost: Cost, quotes: List<Quote> }
+
+// Returns none if nothing fits. Of two strategies that cost the same, the simpler is chosen.
+pub fn choose(job: Job) -> Plan? {
+  claim if result is some(plan) { plan.arrangement.is_valid(job) }
+
+  // If a strategy fits without moving the sound, then the sound stays, and the plan writes no more.
+  claim every strategy: Strategy {
+    if strategy != :move_sound and cheapest(job, strategy) is some(found) {
+      result is some(plan)
+        and plan.strategy != :move_sound
+        and leaves_sound(job, plan.arrangement)
+        and plan.cost.written <= found.cost.written
+    }
+  }
+
+  in_place = cheapest(job, :in_place)
+  shift = cheapest(job, :shift)
+  relocate = cheapest(job, :relocate)
+  var quotes: List<Quote> = [
+    Quote { strategy: :in_place, cost: in_place?.cost },
+    Quote { strategy: :shift, cost: shift?.cost },
+    Quote { strategy: :relocate, cost: relocate?.cost },
+  ]
+
+  if cheaper(cheaper(in_place, shift), relocate) is some(best) {
+    if not best.arrangement.is_valid(job) or not leaves_sound(job, best.arrangement) {
+      panic("the search broke a rule")
+    }
+
+    return Plan { strategy: best.strategy, arrangement: best.arrangement, cost: best.cost, quotes }
+  }
+
+  last_resort = try cheapest(job, :move_sound)
+  if not last_resort.arrangement.is_valid(job) { panic("the search broke a rule") }
+
+  // The sound is never slid over itself. It goes into a new copy of the file, which is all written.
+  cost = Cost { ..last_resort.cost, written: last_resort.arrangement.end }
+  quotes.push(Quote { strategy: :move_sound, cost })
+  Plan { strategy: :move_sound, arrangement: last_resort.arrangement, cost, quotes }
+}
+
+fn cheaper(take first: search.Found?, take second: search.Found?) -> search.Found? {
+  if first is some(a) and second is some(b) and b.cost < a.cost { return second }
+  first else second
+}
+
+fn leaves_sound(job: Job, arrangement: Arrangement) -> Bool {
+  arrangement.spots.all(spot => {
+    job.pieces.get(spot.piece) is some(piece)
+      and (piece.kind != :sound or piece.home() == spot.offset)
+  })
+}
