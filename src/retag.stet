@@ -1,0 +1,40 @@
+// Works out all that a batch of edits has to write, and touches no file.
+import ./edits { Edit }
+import ./jobs { Job, Revision }
+import ./labels { Labels, Part }
+import ./plans { Plan }
+import ./riff
+import ./writes { Write }
+
+pub data Change { job: Job, plan: Plan, writes: List<Write> }
+
+pub data NoPlanFits {}
+
+// `read(offset, size)` returns that part of the file, with a zero for a last pad byte that's
+// missing.
+pub fn prepare<E>(
+  batch: [Edit],
+  file_size: Size,
+  read: fn(Size, Size) -> List<u8> fails E,
+) -> Change {
+  layout = riff.scan(file_size, read)
+  job = jobs.new(layout, revise(labels.load(layout, read), batch), read)
+  plan = plans.choose(job) else fail NoPlanFits {}
+  Change { writes: writes.for_file(job, plan.arrangement, layout.form), job, plan }
+}
+
+// A chunk whose labels end up as they were isn't revised, so it keeps even its quirks.
+fn revise(take current: Labels, batch: [Edit]) -> List<Revision> {
+  before = Part.all.map(part => current.encode(part))
+  for change in batch { current.apply(change) }
+
+  var revisions = List<Revision>()
+  for index, part in Part.all {
+    bytes = current.encode(part)
+    if bytes != before[index] {
+      revisions.push(Revision { name: part.chunk_name, kind: part.kind, bytes })
+    }
+  }
+
+  revisions
+}
