@@ -5,6 +5,10 @@ import ./riff { first_chunk_offset, header_size }
 // `piece` is an index into the job's pieces.
 pub data Spot { piece: Size, offset: Size, end: Size }
 
+pub fn Spot.is_untouched(self, job: Job) -> Bool {
+  job.pieces.get(@piece) is some(piece) and piece.content is :kept(home, _) and home == @offset
+}
+
 // The spots are in the file's order.
 pub data Arrangement { spots: List<Spot>, end: Size }
 

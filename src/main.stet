@@ -2,40 +2,91 @@
 import cli
 import io
 import system
+import ./edits { Edit }
 import ./labels
 import ./recording
 import ./report
+import ./retag
 import ./riff
 
 // Edits the titles and cue lists of WAVE recordings, and writes as little as it can.
 type Command =
   | show(file: cli.File)    // print the tags and cues
   | chunks(file: cli.File)  // list the chunks, and which of them may move
+  // edit them, as in title=Tides cue.3=1:30 cue.3.label=News artist=
+  | set(file: cli.File, edits: List<Text>, SetOptions)
+
+data SetOptions {
+  from: cli.FileOrDash?,  // read edits from this file first, one on each line
+  dry_run: Bool,          // compare the plans, and change nothing
+}
 
 Command is cli.Cli
+SetOptions is cli.Cli { from as "--from BATCH", dry_run as "-n --dry-run" }
+
+data BatchNotUtf8 {}
+
+// Nothing else changes a file.
+claim never uses files except [files.read, io.File.lock, apply_batch]
 
 fn Command.file_name(self) -> Str {
   match self {
-    :show(file) | :chunks(file) => file.text()
+    :show(file) | :chunks(file) | :set(file, _, _) => file.text()
   }
 }
 
 fn show_labels(path: Path) -> Text {
   file = recording.open_to_read(path)
-  layout = riff.scan(file.size, (at, size) => file.read(at, size))
+  layout = riff.scan(file.size(), (at, size) => file.read(at, size))
   labels.load(layout, (at, size) => file.read(at, size)).listing()
 }
 
 fn list_chunks(path: Path) -> Text {
   file = recording.open_to_read(path)
-  report.chunk_table(riff.scan(file.size, (at, size) => file.read(at, size)))
+  report.chunk_table(riff.scan(file.size(), (at, size) => file.read(at, size)))
+}
+
+fn read_batch(lines: [Text], from: cli.FileOrDash?) -> List<Edit> {
+  var batch = List<Edit>()
+  if from is some(source) {
+    reader = io.reader_or_stdin(source.path())
+    batch = edits.parse_batch(reader.read_all().into_text() else fail BatchNotUtf8 {})
+  }
+
+  batch + lines.map(line => edits.parse(line))
+}
+
+fn preview_batch(path: Path, batch: [Edit]) -> Text {
+  file = recording.open_to_read(path)
+  report.edit_summary(
+    retag.prepare(batch, file.size(), (at, size) => file.read(at, size)),
+    :dry_run,
+  )
+}
+
+fn apply_batch(path: Path, batch: [Edit]) -> Text {
+  file = recording.open_to_edit(path)
+  change = retag.prepare(batch, file.size(), (at, size) => file.read(at, size))
+  if change.writes.is_empty() { return report.edit_summary(change, :dry_run) }
+  undo_size = file.patch(change.writes, change.plan.arrangement.end, change.untouched())
+  report.edit_summary(change, :saved(undo_size))
 }
 
 // Returns what to print.
 fn run(command: Command) -> Text {
+  claim if command is not :set(_, _, SetOptions { dry_run: false, .. }) { apply_batch never called }
+
   match command {
     :show(file) => show_labels(file.path())
     :chunks(file) => list_chunks(file.path())
+    :set(file, lines, options) => {
+      batch = read_batch(lines, options.from)
+      if options.dry_run {
+        preview_batch(file.path(), batch)
+      } else {
+        apply_batch(file.path(), batch)
+      }
+    }
   }
 }
 
@@ -49,6 +100,15 @@ fn main() -> u8 {
     name = command.file_name()
     return match failure {
       riff.Damaged(e) => report_error(1, "{name}: {e}")
+      labels.BadCue(e) => report_error(1, "{name}: {e}")
+      riff.ChunkTooLarge(_) => report_error(1, "{name}: the labels are too large for a chunk")
+      retag.NoPlanFits(_) => report_error(1, "{name}: no plan fits its fixed chunks and size limit")
+      recording.StrayUndoRecord(e) => report_error(
+        1,
+        "{e.path} doesn't match {name}: if the recording is good, delete that undo record",
+      )
+      edits.BadEdit(e) => report_error(2, "{e}")
+      BatchNotUtf8(_) => report_error(2, "the batch of edits isn't UTF-8")
       io.Error(e) => report_error(3, "{e.unquoted()}")
     }
   }

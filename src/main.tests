@@ -1,6 +1,9 @@
 // These tests run the real main on a simulated machine.
-import server/scenarios { CommandResult, run_command, write_file }
-import ./samples { broadcast, chunk, filler, format, sound, wave }
+import server/scenarios {
+  CommandResult, check_all_or_nothing, check_concurrent, main_host, read_file_bytes, run_command,
+  write_file,
+}
+import ./samples { broadcast, chunk, filler, format, sound, tags, wave }
 
 // Runs a test's commands on a machine that has this recording as a.wav.
 fn with_recording(file: [u8], scene: fn()) {
@@ -43,5 +46,94 @@ test "show prints the tags, and the cues in order of time" with scenarios {
       cue.1.label=Weather
 
       """
+  })
+}
+
+test "set reports the plans that it compared, and a dry run changes nothing" with scenarios {
+  with_recording(broadcast(), () => {
+    edit_title = "set a.wav 'title=The tides and the ferry times for Monday'"
+    comparison = """
+      edit in place    doesn't fit
+      shift neighbors  doesn't fit
+      relocate labels  96 bytes (chosen)
+
+      'LIST/INFO' moves from byte 36 to the end (80 bytes).
+      """
+    expect run_command("{edit_title} -n").stdout
+      == "{comparison}\nWould move 80 bytes and write 96 bytes.\n"
+    expect read_file_bytes("a.wav") == broadcast()
+    expect run_command(edit_title).stdout
+      .starts_with("{comparison}\nMoved 80 bytes and wrote 96 bytes, plus")
+    expect run_command("show a.wav").stdout
+      .starts_with("title=The tides and the ferry times for Monday\n")
+    expect run_command(edit_title) == CommandResult { stdout: "Nothing to change.\n" }
+    expect read_file_bytes("a.wav.retag-undo") is none
+  })
+}
+
+test "what show prints is a batch that labels another file alike" with scenarios {
+  with_recording(broadcast(), () => {
+    listing = run_command("show a.wav").stdout
+    write_file("b.wav", wave([format(), sound(2000)]))
+    write_file("batch", listing)
+    expect run_command("set b.wav --from {each("batch", "-")}", input: listing).exit_code == 0
+    expect run_command("show b.wav").stdout == listing
+  })
+}
+
+test "one bad edit stops the whole batch" with scenarios {
+  with_recording(broadcast(), () => {
+    expect run_command("set a.wav title=A artist") == refusal(2, "'artist': expected NAME=VALUE")
+    expect run_command("set a.wav title=A cue.5=3")
+      == refusal(1, "a.wav: cue 5 would be past the end of the sound")
+    expect run_command("set a.wav --from -", input: [0xff])
+      == refusal(2, "the batch of edits isn't UTF-8")
+    expect read_file_bytes("a.wav") == broadcast()
+    expect run_command("set b.wav title=A").exit_code == 3 and read_file_bytes("b.wav") is none
+  })
+}
+
+// A command for each way that the broadcast can change.
+table Way     | command: Str {
+  into_filler | "set a.wav title=Ferries cue.2=1"
+  shifting    | "set a.wav cue.3=1"
+  to_the_end  | "set a.wav 'title=The tides and the ferry times for Monday'"
+  shrinking   | "set a.wav cue.1.label=Rain"
+}
+
+test "whatever fails, the recording is the old one or the new one" with scenarios {
+  way = each(Way.all)
+  with_recording(broadcast(), () => check_all_or_nothing(way.command, reads: [
+    "show a.wav", "chunks a.wav",
+  ]))
+}
+
+test "two commands at once act as if one ran after the other" with scenarios {
+  way = each(Way.all)
+  other = each("show a.wav", "set a.wav artist=Ann")
+  (first, second) = each((way.command, other), (other, way.command))
+  with_recording(broadcast(), () => check_concurrent(first, second))
+}
+
+test "a file that can't grow is put back at once" with scenarios {
+  with_recording(broadcast(), () => {
+    main_host().edit_disk(disk => { disk.max_file_size = broadcast().size + 10 })
+    expect run_command(Way.to_the_end.command).exit_code == 3
+    expect read_file_bytes("a.wav") == broadcast() and read_file_bytes("a.wav.retag-undo") is none
+  })
+}
+
+test "an undo record isn't applied to a file that has been replaced" with scenarios {
+  with_recording(broadcast(), () => {
+    // Syncs fail once the record is saved, so that it can't be rolled back and removed.
+    main_host().edit_disk(disk => { disk.syncs_before_failure = 3 })
+    expect run_command(Way.into_filler.command).exit_code == 3
+    main_host().edit_disk(disk => { disk.syncs_before_failure = none })
+
+    other = wave([format(), sound(broadcast().size - 44)])
+    write_file("a.wav", other)
+    result = run_command("set a.wav title=A")
+    expect result.exit_code == 1 and result.stderr.contains("a.wav.retag-undo doesn't match a.wav")
+    expect read_file_bytes("a.wav") == other
   })
 }

@@ -1,15 +1,128 @@
-// A recording on the disk.
+// A recording on the disk, which changes completely or not at all.
+//
+// An edit saves an undo record beside the file, writes and syncs, and then removes the record. If a
+// record is still there when the file is opened, an editor puts the old bytes back, and a reader
+// sees them without changing anything.
 import file_details
 import io
+import ./riff
+import ./undo { Landmark, Patch }
+import ./writes { Write }
 
-pub type Recording { file: io.File, pub readonly size: Size }
+// The file is locked for as long as this is kept.
+pub type Recording { path: Path, file: io.File, size_on_disk: Size, unfinished: undo.Record? }
+
+pub data StrayUndoRecord { path: Text }
 
 pub fn open_to_read(path: Path) -> Recording {
-  file = file_details.open_regular_file(path)
-  size = file.size()
-  Recording { file, size }
+  open(path, is_shared: true, target => file_details.open_regular_file(target))
 }
 
+pub fn open_to_edit(path: Path) -> Recording {
+  var recording = open(path, is_shared: false, target => io.open_to_write(target, create: false))
+  recording.roll_back()
+
+  // An earlier run may have been killed before its last step was durable, and this one builds on
+  // it.
+  io.sync_parent(recording.path)
+  recording
+}
+
+fn open(name: Path, is_shared: Bool, open_file: fn(Path) -> io.File fails io.Error) -> Recording {
+  // A link and its target have to share one undo record.
+  path = file_details.resolve_link(name)
+  file = open_file(path)
+  file.lock(shared: is_shared)
+  size_on_disk = file.size()
+  var recording = Recording { path, file, size_on_disk, unfinished: none }
+  recording.unfinished = recording.load_undo_record()
+  recording
+}
+
+fn Recording.undo_path(self) -> Path { "{@path}.retag-undo" }
+
+fn Recording.load_undo_record(self) -> undo.Record? {
+  saved = io.read(@undo_path()) catch io.Error { reason: :missing, .. } { return none }
+  if undo.decode(saved) is some(record)
+      and record.describes(@size_on_disk, (at, size) => @read(at, size)) {
+    return record
+  }
+
+  fail StrayUndoRecord { path: @undo_path().display() }
+}
+
+pub fn Recording.size(self) -> Size { @unfinished?.old_size else @size_on_disk }
+
+// Past the end of the file this gives zeros, as the file would hold if it were extended.
 pub fn Recording.read(self, offset: Size, size: Size) -> List<u8> {
-  @file.read_exact(offset, size) else fail @file.error(:changed)
+  stored = (min(@size(), @size_on_disk) - offset).clamp(0, size)
+  var bytes = @file.read_exact(offset, stored) else fail @file.error(:changed)
+  bytes.grow_to(size, 0)
+  if @unfinished is some(record) { record.restore(offset, edit bytes) }
+  bytes
+}
+
+// `untouched` has the offsets of the chunks that stay as they are. Returns the undo record's size.
+pub fn Recording.patch(take self, writes: [Write], new_size: Size, untouched: [Size]) -> Size {
+  // Nothing is overwritten until the undo record is safe on the disk.
+  claim before Recording.overwrite(_, _, _) { io.save returned _ }
+
+  contents = writes.map(write => (write.offset, @contents_of(write)))
+  record = @undo_record(contents, new_size, untouched)
+  saved = record.encode()
+  io.save(@undo_path(), saved)
+  @overwrite(contents, new_size) catch failure {
+    // If this fails too, the record stays, and the next run finishes the job.
+    @unfinished = record
+    @roll_back() catch _ {}
+    fail failure
+  }
+
+  io.remove(@undo_path())
+  saved.size
+}
+
+fn Recording.contents_of(self, write: Write) -> List<u8> {
+  match write.source {
+    :new_bytes(bytes) => bytes
+    :old_bytes(offset, size) => @read(offset, size)
+  }
+}
+
+fn Recording.undo_record(
+  self,
+  contents: [(Size, List<u8>)],
+  new_size: Size,
+  untouched: [Size],
+) -> undo.Record {
+  old_size = @size()
+  var patches = List<Patch>()
+  for (offset, bytes) in contents {
+    if offset >= old_size { continue }
+    after = bytes.first_items(old_size - offset)
+    patches.push(Patch { offset, before: @read(offset, after.size), after })
+  }
+
+  if new_size < old_size {
+    before = @read(new_size, old_size - new_size)
+    patches.push(Patch { offset: new_size, after: List.filled(before.size, 0), before })
+  }
+
+  landmarks = untouched.map(offset => Landmark { offset, bytes: @read(offset, riff.header_size) })
+  undo.Record { old_size, new_size, patches, landmarks }
+}
+
+fn Recording.overwrite(self, contents: [(Size, List<u8>)], size: Size) {
+  claim if succeeds { io.File.sync returned _ }
+
+  for (offset, bytes) in contents { @file.write_at(offset, bytes) }
+  @file.resize(size)
+  @file.sync()
+}
+
+fn Recording.roll_back(edit self) {
+  record = @unfinished.take() else return
+  @overwrite(record.patches.map(patch => (patch.offset, patch.before)), record.old_size)
+  @size_on_disk = record.old_size
+  io.remove(@undo_path())
 }

@@ -1,5 +1,7 @@
 // Words what the commands print.
 import unicode
+import ./plans { Plan, Quote }
+import ./retag { Change }
 import ./riff
 
 pub fn chunk_table(layout: riff.Layout) -> Text {
@@ -9,4 +11,52 @@ pub fn chunk_table(layout: riff.Layout) -> Text {
   }
 
   unicode.format_table(rows, [:right, :right])
+}
+
+// `saved` has the size of the undo record.
+pub type Outcome = dry_run | saved(Size)
+
+pub fn edit_summary(change: Change, outcome: Outcome) -> Text {
+  plan = change.plan
+  if change.writes.is_empty() { return "Nothing to change.\n" }
+
+  rows: List<List<Text>> = plan.quotes.map(quote => [quote.strategy.title, verdict(plan, quote)])
+  written = count_bytes(plan.cost.written)
+  moved = count_bytes(plan.cost.moved)
+  totals: Text = match outcome {
+    :dry_run => "Would move {moved} and write {written}."
+    :saved(undo_size) =>
+      "Moved {moved} and wrote {written}, plus {undo_size.with_commas()} in an undo record."
+  }
+
+  "{unicode.format_table(rows, [])}\n{list_moves(change)}{totals}\n"
+}
+
+fn verdict(plan: Plan, quote: Quote) -> Text {
+  cost = quote.cost else return "doesn't fit"
+  if Int(quote.strategy) > Int(plan.strategy) { return "saves nothing" }
+  if quote.strategy == plan.strategy {
+    "{count_bytes(cost.written)} (chosen)"
+  } else {
+    count_bytes(cost.written)
+  }
+}
+
+fn list_moves(change: Change) -> Text {
+  var output = ""
+  for spot in change.plan.arrangement.spots {
+    piece = change.job.pieces[spot.piece]
+    if piece.home() is some(home) and home != spot.offset {
+      target: Text = if spot.offset >= change.job.end { "the end" } else { "byte {spot.offset}" }
+      output.add(
+        "'{piece.name}' moves from byte {home} to {target} ({count_bytes(piece.size())}).\n"
+      )
+    }
+  }
+
+  output
+}
+
+fn count_bytes(count: Int) -> Text {
+  if count == 1 { "1 byte" } else { "{count.with_commas()} bytes" }
 }

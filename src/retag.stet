@@ -8,6 +8,11 @@ import ./writes { Write }
 
 pub data Change { job: Job, plan: Plan, writes: List<Write> }
 
+// The offsets of the chunks that are neither edited nor moved.
+pub fn Change.untouched(self) -> List<Size> {
+  @plan.arrangement.spots.filter(spot => spot.is_untouched(@job)).map(spot => spot.offset)
+}
+
 pub data NoPlanFits {}
 
 // `read(offset, size)` returns that part of the file, with a zero for a last pad byte that's
