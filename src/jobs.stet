@@ -125,6 +125,15 @@ fn required_orders(pieces: [Piece]) -> List<Order> {
   orders
 }
 
+// For players that stop reading at the sound.
+pub fn Job.put_labels_first(edit self) {
+  for kind in Kind.all {
+    if kind.role == :label and find_order(@pieces, kind, :sound) is some(order) {
+      @orders.push(order)
+    }
+  }
+}
+
 fn find_order(pieces: [Piece], earlier: Kind, later: Kind) -> Order? {
   Order {
     earlier: try pieces.find_where(piece => piece.kind == earlier),

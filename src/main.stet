@@ -19,6 +19,7 @@ type Command =
 data SetOptions {
   from: cli.FileOrDash?,  // read edits from this file first, one on each line
   dry_run: Bool,          // compare the plans, and change nothing
+  labels_first: Bool,     // put all labels before the sound, even if that means copying it
 }
 
 Command is cli.Cli
@@ -56,20 +57,26 @@ fn read_batch(lines: [Text], from: cli.FileOrDash?) -> List<Edit> {
   batch + lines.map(line => edits.parse(line))
 }
 
-fn preview_batch(path: Path, batch: [Edit]) -> Text {
+fn preview_batch(path: Path, request: retag.Request) -> Text {
   file = recording.open_to_read(path)
   report.edit_summary(
-    retag.prepare(batch, file.size(), (at, size) => file.read(at, size)),
+    retag.prepare(request, file.size(), (at, size) => file.read(at, size)),
     :dry_run,
   )
 }
 
-fn apply_batch(path: Path, batch: [Edit]) -> Text {
+fn apply_batch(path: Path, request: retag.Request) -> Text {
   file = recording.open_to_edit(path)
-  change = retag.prepare(batch, file.size(), (at, size) => file.read(at, size))
+  change = retag.prepare(request, file.size(), (at, size) => file.read(at, size))
   if change.writes.is_empty() { return report.edit_summary(change, :dry_run) }
-  undo_size = file.patch(change.writes, change.plan.arrangement.end, change.untouched())
-  report.edit_summary(change, :saved(undo_size))
+  new_size = change.plan.arrangement.end
+  if change.plan.strategy == :move_sound {
+    file.replace_with_copy(change.writes, new_size)
+    return report.edit_summary(change, :copied)
+  }
+
+  undo_size = file.patch(change.writes, new_size, change.untouched())
+  report.edit_summary(change, :patched(undo_size))
 }
 
 // Returns what to print.
@@ -81,10 +88,11 @@ fn run(command: Command) -> Text {
     :chunks(file) => list_chunks(file.path())
     :set(file, lines, options) => {
       batch = read_batch(lines, options.from)
+      request = retag.Request { batch, labels_first: options.labels_first }
       if options.dry_run {
-        preview_batch(file.path(), batch)
+        preview_batch(file.path(), request)
       } else {
-        apply_batch(file.path(), batch)
+        apply_batch(file.path(), request)
       }
     }
   }

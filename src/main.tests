@@ -99,6 +99,7 @@ table Way     | command: Str {
   shifting    | "set a.wav cue.3=1"
   to_the_end  | "set a.wav 'title=The tides and the ferry times for Monday'"
   shrinking   | "set a.wav cue.1.label=Rain"
+  copying     | "set a.wav title=Ferries --labels-first"
 }
 
 test "whatever fails, the recording is the old one or the new one" with scenarios {
@@ -135,5 +136,24 @@ test "an undo record isn't applied to a file that has been replaced" with scenar
     result = run_command("set a.wav title=A")
     expect result.exit_code == 1 and result.stderr.contains("a.wav.retag-undo doesn't match a.wav")
     expect read_file_bytes("a.wav") == other
+  })
+}
+
+test "with --labels-first, the sound moves if the labels don't fit before it" with scenarios {
+  with_recording(broadcast(), () => {
+    listing = run_command("show a.wav").stdout
+    summary = run_command("set a.wav --labels-first").stdout
+    expect summary.count("doesn't fit") == 3 and summary.contains("'data' moves from byte 178")
+    expect read_file_bytes("a.wav") is some(file) and file.ends_with(sound(2000))
+    expect run_command("show a.wav").stdout == listing
+  })
+}
+
+test "a sound with a fixed chunk right behind it can't move" with scenarios {
+  pinned = wave([format(), sound(100), chunk("isle", "")])
+  with_recording(pinned, () => {
+    expect run_command("set a.wav title=A --labels-first")
+      == refusal(1, "a.wav: no plan fits its fixed chunks and size limit")
+    expect read_file_bytes("a.wav") == pinned
   })
 }

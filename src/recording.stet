@@ -9,6 +9,8 @@ import ./riff
 import ./undo { Landmark, Patch }
 import ./writes { Write }
 
+const copy_block_size = 8 << 20
+
 // The file is locked for as long as this is kept.
 pub type Recording { path: Path, file: io.File, size_on_disk: Size, unfinished: undo.Record? }
 
@@ -31,8 +33,14 @@ pub fn open_to_edit(path: Path) -> Recording {
 fn open(name: Path, is_shared: Bool, open_file: fn(Path) -> io.File fails io.Error) -> Recording {
   // A link and its target have to share one undo record.
   path = file_details.resolve_link(name)
-  file = open_file(path)
-  file.lock(shared: is_shared)
+  var file = open_file(path)
+  loop {
+    // The run that had the lock may have replaced the file with a copy.
+    file.lock(shared: is_shared)
+    if io.stat(path) is some(named) and named.is_same_file(file.stat()) { break }
+    file = open_file(path)
+  }
+
   size_on_disk = file.size()
   var recording = Recording { path, file, size_on_disk, unfinished: none }
   recording.unfinished = recording.load_undo_record()
@@ -125,4 +133,31 @@ fn Recording.roll_back(edit self) {
   @overwrite(record.patches.map(patch => (patch.offset, patch.before)), record.old_size)
   @size_on_disk = record.old_size
   io.remove(@undo_path())
+}
+
+// Streams the edited file into a new one, which then takes the old one's name. Sliding the sound
+// over itself would write it twice, since it would have to go in the undo record too.
+pub fn Recording.replace_with_copy(take self, writes: [Write], new_size: Size) {
+  io.save_with(@path, add => @file.fail_if_changed(() => {
+    var done: Size = 0
+    for write in writes {
+      @stream(done, write.offset, add)
+      match write.source {
+        :new_bytes(bytes) => add(bytes)
+        :old_bytes(offset, size) => @stream(offset, offset + size, add)
+      }
+
+      done = write.offset + write.size()
+    }
+
+    @stream(done, new_size, add)
+  }))
+}
+
+fn Recording.stream(self, start: Size, end: Size, add: fn([u8]) fails io.Error) {
+  require start <= end
+
+  for offset in start..end by copy_block_size {
+    add(@read(offset, min(copy_block_size, end - offset)))
+  }
 }

@@ -13,8 +13,7 @@ pub fn chunk_table(layout: riff.Layout) -> Text {
   unicode.format_table(rows, [:right, :right])
 }
 
-// `saved` has the size of the undo record.
-pub type Outcome = dry_run | saved(Size)
+pub type Outcome = dry_run | copied | patched(undo_size: Size)
 
 pub fn edit_summary(change: Change, outcome: Outcome) -> Text {
   plan = change.plan
@@ -25,7 +24,8 @@ pub fn edit_summary(change: Change, outcome: Outcome) -> Text {
   moved = count_bytes(plan.cost.moved)
   totals: Text = match outcome {
     :dry_run => "Would move {moved} and write {written}."
-    :saved(undo_size) =>
+    :copied => "Moved {moved} and wrote {written}, as a new copy of the file."
+    :patched(undo_size) =>
       "Moved {moved} and wrote {written}, plus {undo_size.with_commas()} in an undo record."
   }
 

@@ -6,6 +6,8 @@ import ./plans { Plan }
 import ./riff
 import ./writes { Write }
 
+pub data Request { batch: List<Edit>, labels_first: Bool }
+
 pub data Change { job: Job, plan: Plan, writes: List<Write> }
 
 // The offsets of the chunks that are neither edited nor moved.
@@ -18,12 +20,13 @@ pub data NoPlanFits {}
 // `read(offset, size)` returns that part of the file, with a zero for a last pad byte that's
 // missing.
 pub fn prepare<E>(
-  batch: [Edit],
+  request: Request,
   file_size: Size,
   read: fn(Size, Size) -> List<u8> fails E,
 ) -> Change {
   layout = riff.scan(file_size, read)
-  job = jobs.new(layout, revise(labels.load(layout, read), batch), read)
+  var job = jobs.new(layout, revise(labels.load(layout, read), request.batch), read)
+  if request.labels_first { job.put_labels_first() }
   plan = plans.choose(job) else fail NoPlanFits {}
   Change { writes: writes.for_file(job, plan.arrangement, layout.form), job, plan }
 }

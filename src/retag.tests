@@ -4,7 +4,7 @@ import ./samples { chunk, cue_points, cue_texts, filler, format, noise, rf64, so
 type Small = Int where 0 <= it <= 24
 type Number = Int where 1 <= it <= 3
 type Extra = filler(Small) | movable(Small) | unknown(Small) | tags | cue_points | cue_texts
-type Request = tag(Number, Small) | cue(Number, Small) | label(Number, Small) | remove_cues
+type Wish = tag(Number, Small) | cue(Number, Small) | label(Number, Small) | remove_cues
 
 data Seen { name: Text, offset: Int, bytes: List<u8> }
 
@@ -74,9 +74,9 @@ fn listed(file: List<u8>) -> Map<Text, Text> {
   values
 }
 
-// Makes the request of the model, and returns it as an edit. A size of 0 removes the label.
-fn ask(edit model: Map<Text, Text>, request: Request) -> Text? {
-  (name, value): (Text, Text) = match request {
+// Grants the wish in the model, and returns it as an edit. A size of 0 removes the label.
+fn ask(edit model: Map<Text, Text>, wish: Wish) -> Text? {
+  (name, value): (Text, Text) = match wish {
     :tag(number, size) => ("TAG{number}", "t".repeat(size))
     :cue(number, 0) => ("cue.{number}", "")
     :cue(number, frame) => ("cue.{number}", "0:00:00.{frame.zero_pad(3)}")
@@ -96,14 +96,20 @@ fn ask(edit model: Map<Text, Text>, request: Request) -> Text? {
   "{name}={value}"
 }
 
-fn expect_others_survive(before: [Seen], after: [Seen]) {
+fn behind_sound(chunks: [Seen]) -> List<Text> {
+  at = chunks.find_where(seen => seen.name == "data") else panic("no sound")
+  chunks[at + 1..].map(seen => seen.name)
+}
+
+fn expect_others_survive(before: [Seen], after: [Seen], may_move_sound: Bool) {
   was = before.filter(seen => seen.name != "JUNK" and not label_chunks.has(seen.name))
   now = after.filter(seen => seen.name != "JUNK" and not label_chunks.has(seen.name))
   expect now.size == was.size
   for index, seen in was {
     from = if seen.name == "ds64" { 16 } else { 0 }  // The file's size comes first in ds64.
     expect now[index].bytes[from..] == seen.bytes[from..]
-    if seen.name != "bext" { expect now[index].offset == seen.offset }
+    may_move = seen.name == "bext" or (seen.name == "data" and may_move_sound)
+    if not may_move { expect now[index].offset == seen.offset }
   }
 }
 
@@ -123,7 +129,7 @@ test "batch after batch, the rules hold" (
   front: List<Extra>,
   back: List<Extra>,
   is_rf64: Bool,
-  batches: List<List<Request>>,
+  batches: List<(List<Wish>, Bool)>,
 ) {
   var used = List<Extra>()
   var file = if is_rf64 {
@@ -133,16 +139,31 @@ test "batch after batch, the rules hold" (
   }
 
   var model = listed(file)
-  for requests in batches {
-    batch = requests.filter_map(request => ask(edit model, request)).map(line => edits.parse(line))
-    change = prepare(batch, file.size, (at, size) => copy file[at..at + size])
+  for (wishes, labels_first) in batches {
+    batch = wishes.filter_map(wish => ask(edit model, wish)).map(line => edits.parse(line))
     before = walk(file)
+    request = Request { batch, labels_first }
+    change = prepare(
+      request,
+      file.size,
+      (at, size) => copy file[at..at + size],
+    ) catch NoPlanFits(_) {
+      expect labels_first and behind_sound(before).has("isle")
+      return
+    }
+
     file = written(file, change)
     after = walk(file)
 
     expect listed(file) == model
-    expect_others_survive(before, after)
-    expect change.plan.cost.written == change.writes.sum(write => write.size())
+    expect_others_survive(before, after, may_move_sound: labels_first)
+    if labels_first {
+      expect not behind_sound(after).any(name => label_chunks.has(name))
+    }
+
+    is_copy = change.plan.strategy == :move_sound
+    expect change.plan.cost.written
+      == if is_copy { file.size } else { change.writes.sum(write => write.size()) }
     expect change.plan.cost.moved == bytes_moved(before, after)
   }
 }
