@@ -146,6 +146,10 @@ test "with --labels-first, the sound moves if the labels don't fit before it" wi
     expect summary.count("doesn't fit") == 3 and summary.contains("'data' moves from byte 178")
     expect read_file_bytes("a.wav") is some(file) and file.ends_with(sound(2000))
     expect run_command("show a.wav").stdout == listing
+
+    // The copy has room for more.
+    later = run_command("set a.wav comment={"x".repeat(3000)} --labels-first")
+    expect later.exit_code == 0 and not later.stdout.contains("move the sound")
   })
 }
 

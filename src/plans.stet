@@ -3,6 +3,10 @@ import ./arrangements { Arrangement }
 import ./jobs { Job }
 import ./search { Cost, Strategy, cheapest }
 
+// A sound that has to move gets this much filler before it if it can, so that it needn't soon
+// again.
+const headroom = 4096
+
 // What a strategy would cost, or none if it doesn't fit.
 pub data Quote { strategy: Strategy, cost: Cost? }
 
@@ -39,7 +43,7 @@ pub fn choose(job: Job) -> Plan? {
     return Plan { strategy: best.strategy, arrangement: best.arrangement, cost: best.cost, quotes }
   }
 
-  last_resort = try cheapest(job, :move_sound)
+  last_resort = try (cheapest(job, :move_sound, headroom) else cheapest(job, :move_sound))
   if not last_resort.arrangement.is_valid(job) { panic("the search broke a rule") }
 
   // The sound is never slid over itself. It goes into a new copy of the file, which is all written.

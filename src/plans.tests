@@ -62,3 +62,9 @@ test "in a file that can't grow, the sound moves, unless a fixed chunk is in its
   pinned = job_to_grow([title(0), sound(500), chunk("isle", ""), filler(18)], 10)
   expect outcome(Job { ..pinned, max_end: pinned.end }) is none
 }
+
+test "a shifted neighbor leaves the rest of the filler beside the label" {
+  plan = choose(job_to_grow([title(0), neighbor(20), filler(50), sound(500)], 10))
+  expect plan is some(found)
+    and found.arrangement.spots.map(spot => spot.offset) == [12, 36, 206, 226]
+}

@@ -35,14 +35,16 @@ data Step { previous: Size, spot: Spot?, cost: Cost }
 type Search {
   job: read Job,
   strategy: Strategy,
+  headroom: Size,
   queue: List<Size>,  // the pieces that keep their order
   loose: List<Size>,  // the labels that may go anywhere, of which there are at most three
   steps: List<Step>,
   reached: Map<State, Size>,  // the cheapest last step to each state of the current round
 }
 
-pub fn cheapest(job: Job, strategy: Strategy) -> Found? {
-  var search = Search.new(job, strategy)
+// With `headroom`, the sound has to come after that much filler.
+pub fn cheapest(job: Job, strategy: Strategy, headroom: Size = 0) -> Found? {
+  var search = Search.new(job, strategy, headroom)
   for _ in job.pieces {
     for state, step in replace(edit search.reached, Map()) { search.extend(state, step) }
   }
@@ -50,7 +52,7 @@ pub fn cheapest(job: Job, strategy: Strategy) -> Found? {
   search.finish()
 }
 
-fn Search.new(job: Job, strategy: Strategy) -> Search {
+fn Search.new(job: Job, strategy: Strategy, headroom: Size) -> Search {
   var queue = List<Size>(), loose = List<Size>()
   for index, piece in job.pieces {
     is_loose = piece.home() is none or (strategy.reorders_labels and piece.kind.role == :label)
@@ -59,7 +61,15 @@ fn Search.new(job: Job, strategy: Strategy) -> Search {
 
   start = State { next: 0, placed: 0, end: first_chunk_offset }
   first = Step { previous: 0, spot: none, cost: Cost { written: 0 } }
-  Search { job, strategy, queue, loose, steps: [first], reached: Map.of_pairs([(start, 0)]) }
+  Search {
+    job,
+    strategy,
+    headroom,
+    queue,
+    loose,
+    steps: [first],
+    reached: Map.of_pairs([(start, 0)]),
+  }
 }
 
 // Tries each piece that could come next.
@@ -82,7 +92,12 @@ fn Search.place(edit self, index: Size, state: State, previous: Size) {
 
   job = @job
   piece = job.pieces[index]
-  candidates: [Size?; 3] = [piece.home(), state.end, job.gaps.get(state.end)]
+  candidates: [Size?; 3] = if piece.kind == :sound and @headroom > 0 {
+    [state.end + @headroom, none, none]
+  } else {
+    [piece.home(), state.end, job.gaps.get(state.end)]
+  }
+
   for candidate in candidates {
     offset = candidate else continue
     spot = Spot { piece: index, offset, end: offset + piece.size() }
@@ -148,7 +163,24 @@ fn Search.finish(self) -> Found? {
   }
 
   (cost, step, end) = try endings.min()
-  Found { strategy: @strategy, arrangement: Arrangement { spots: @spots_up_to(step), end }, cost }
+  var arrangement = Arrangement { spots: @spots_up_to(step), end }
+  if @strategy != :move_sound { move_filler_forward(@job, edit arrangement) }
+  Found { strategy: @strategy, arrangement, cost }
+}
+
+// A neighbor that has to move anyway goes to the far side of the filler that's left. That costs the
+// same, and leaves the filler beside the label, ready for its next edit.
+fn move_filler_forward(job: Job, edit arrangement: Arrangement) {
+  for index in reverse 0..arrangement.spots.size {
+    spot = arrangement.spots[index]
+    limit = arrangement.gap_end(index + 1)
+    is_pushed = job.pieces[spot.piece].content is :kept(home, _) and home < spot.offset
+    if is_pushed
+        and arrangement.gap_start(index) == spot.offset
+        and needs_header(job, spot.end, limit) {
+      arrangement.spots[index] = Spot { ..spot, offset: spot.offset + limit - spot.end, end: limit }
+    }
+  }
 }
 
 fn Search.spots_up_to(self, last: Size) -> List<Spot> {
