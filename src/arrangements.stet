@@ -52,3 +52,17 @@ fn Spot.suits_its_piece(self, job: Job) -> Bool {
 fn Arrangement.has_each_piece_once(self, job: Job) -> Bool {
   @spots.map(spot => spot.piece).sorted() == List.filled_by(job.pieces.size, index => Size(index))
 }
+
+// No byte is in two pieces or outside the file, and no gap is too small for a filler's header.
+pub proof fn pieces_are_apart(job: Job, arrangement: Arrangement) {
+  require arrangement.is_valid(job)
+  claim every j in 0..arrangement.spots.size {
+    every i in 0..j { arrangement.spots[i].end <= arrangement.spots[j].offset }
+  }
+
+  claim every spot in arrangement.spots { 12 <= spot.offset and spot.end <= arrangement.end }
+  claim every index in 0..=arrangement.spots.size {
+    gap = arrangement.gap_end(index) - arrangement.gap_start(index)
+    gap == 0 or gap >= 8
+  }
+}

@@ -26,6 +26,13 @@ pub fn choose(job: Job) -> Plan? {
     }
   }
 
+  // That cost is the one that the search found for this very arrangement.
+  claim if result is some(plan) and plan.strategy != :move_sound {
+    cheapest(job, plan.strategy) is some(found)
+      and found.arrangement == plan.arrangement
+      and found.cost == plan.cost
+  }
+
   in_place = cheapest(job, :in_place)
   shift = cheapest(job, :shift)
   relocate = cheapest(job, :relocate)

@@ -16,14 +16,34 @@ pub fn Write.size(self) -> Size {
 
 // Returns the writes in the file's order. A source is to be read before anything is written.
 pub fn for_file(job: Job, arrangement: Arrangement, form: riff.Form) -> List<Write> {
+  proved require arrangement.is_valid(job)
+
   var writes = for_chunks(job, arrangement)
   if arrangement.end != job.recorded_end { writes.insert(0, for_file_size(form, arrangement.end)) }
   writes
 }
 
+spec fn Write.is_within(self, start: Int, end: Int) -> Bool {
+  start <= @offset and @offset + @size() <= end
+}
+
+spec fn Write.spares_untouched(self, job: Job, arrangement: Arrangement) -> Bool {
+  every spot in arrangement.spots {
+    if spot.is_untouched(job) { @offset + @size() <= spot.offset or spot.end <= @offset }
+  }
+}
+
 fn for_chunks(job: Job, arrangement: Arrangement) -> List<Write> {
+  proved require arrangement.is_valid(job)
+
+  // Nothing is written over a chunk that's neither edited nor moved.
+  claim every write in result { write.spares_untouched(job, arrangement) }
+
+  proof arrangements.pieces_are_apart(job, arrangement)
   var writes = List<Write>()
   for index in 0..arrangement.spots.size + 1 {
+    invariant every write in writes { write.spares_untouched(job, arrangement) }
+
     writes.append(for_gap(job, arrangement.gap_start(index), arrangement.gap_end(index)))
     if arrangement.spots.get(index) is some(spot) {
       writes.append(for_piece(job.pieces[spot.piece], spot.offset))
@@ -35,11 +55,15 @@ fn for_chunks(job: Job, arrangement: Arrangement) -> List<Write> {
 
 // Only the header of a filler is written. Its payload is whatever was there.
 fn for_gap(job: Job, start: Size, end: Size) -> List<Write> {
+  claim every write in result { write.is_within(start, end) }
+
   if not needs_header(job, start, end) { return [] }
   [Write { offset: start, source: header("JUNK", end - start) }]
 }
 
 fn for_piece(piece: Piece, offset: Size) -> List<Write> {
+  claim every write in result { write.is_within(offset, offset + piece.size()) }
+
   match piece.content {
     :kept(home, _) if home == offset => []
     :kept(home, size) => [Write { offset, source: :old_bytes(home, size) }]
