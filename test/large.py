@@ -1,0 +1,57 @@
+#!/usr/bin/env python3
+"""Runs the built program on the largest files, whose sounds are holes, and on a long cue list."""
+import os
+import struct
+import subprocess
+
+
+def retag(*arguments, batch=None):
+    command = [os.environ["PROGRAM"], *arguments]
+    return subprocess.run(command, input=batch, capture_output=True, text=True)
+
+
+def chunk(name, payload):
+    return name + struct.pack("<I", len(payload)) + payload
+
+
+def create(name, start, size):
+    with open(name, "wb") as out:
+        out.write(start)
+        out.truncate(size)
+
+
+FORMAT = chunk(b"fmt ", struct.pack("<HHIIHH", 1, 2, 48000, 192000, 4, 16))
+
+# A day's broadcast, of 16 GB, takes a few bytes to label.
+frames = 48000 * 86400
+size = 80 + 4 * frames
+sizes = chunk(b"ds64", struct.pack("<QQQI", size - 8, 4 * frames, frames, 0))
+create("day.wav", b"RF64\xff\xff\xff\xffWAVE" + sizes + FORMAT + b"data\xff\xff\xff\xff", size)
+assert "Moved 0 bytes and wrote 34 bytes" in retag("set", "day.wav", "title=Tides").stdout
+assert retag("show", "day.wav").stdout == "title=Tides\n"
+
+# It gets a cue for each second, and correcting one of them writes only that one.
+batch = "".join(f"cue.{n}={n}\ncue.{n}.label=Second {n}\n" for n in range(86400))
+assert retag("set", "day.wav", "--from", "-", batch=batch).returncode == 0
+assert "Moved 0 bytes and wrote 18 bytes" in retag("set", "day.wav", "cue.0=0.5").stdout
+assert retag("show", "day.wav").stdout.count("\n") == 1 + 2 * 86400
+os.remove("day.wav")
+
+# The largest RIFF file has room for exactly this title, and then for nothing more.
+limit = 2**32 + 6
+size = limit - 26
+header = b"RIFF" + struct.pack("<I", size - 8) + b"WAVE"
+create("full.wav", header + FORMAT + b"data" + struct.pack("<I", size - 44), size)
+assert retag("set", "full.wav", "title=Tides").returncode == 0
+assert "no plan fits" in retag("set", "full.wav", "title=Ferries").stderr
+assert retag("show", "full.wav").stdout == "title=Tides\n"
+assert os.path.getsize("full.wav") == limit
+os.remove("full.wav")
+
+# A sound that's copied in several blocks arrives whole.
+sound = chunk(b"data", os.urandom(20_000_004))
+with open("copied.wav", "wb") as out:
+    out.write(chunk(b"RIFF", b"WAVE" + FORMAT + sound))
+assert "'data' moves" in retag("set", "copied.wav", "title=Tides", "--labels-first").stdout
+with open("copied.wav", "rb") as copied:
+    assert copied.read().endswith(sound)
