@@ -45,8 +45,11 @@ type Search {
 // With `headroom`, the sound has to come after that much filler.
 pub fn cheapest(job: Job, strategy: Strategy, headroom: Size = 0) -> Found? {
   var search = Search.new(job, strategy, headroom)
+  label_sizes = job.pieces.sum(piece => if piece.kind.role == :label { piece.size() } else { 0 })
+  ample_room = label_sizes + headroom + 2 * header_size
   for _ in job.pieces {
     for state, step in replace(edit search.reached, Map()) { search.extend(state, step) }
+    search.drop_hopeless(ample_room)
   }
 
   search.finish()
@@ -147,6 +150,29 @@ fn Search.offer(edit self, state: State, step: Step) {
     @reached[state] = @steps.size
     @steps.push(step)
   }
+}
+
+// A state with ample room can finish as any other does, at worst by rewriting every label and two
+// headers. So one that has paid more than that to gather further room can't win. Without this, the
+// search would be quadratic in the number of movable chunks.
+fn Search.drop_hopeless(edit self, ample_room: Int) {
+  var roomy = Map<(Size, u8), (Int, Size)>()  // the cost and end of the cheapest such state
+  for state, step in @reached {
+    if @next_home(state) - state.end < ample_room { continue }
+    this = (@steps[step].cost.written, state.end)
+    edit best = roomy.get_or_insert((state.next, state.placed), this)
+    if this < best { best = this }
+  }
+
+  @reached.retain((state, step) => {
+    (written, end) = roomy.get((state.next, state.placed)) else return true
+    state.end >= end or @steps[step].cost.written <= written + ample_room
+  })
+}
+
+fn Search.next_home(self, state: State) -> Size {
+  index = @queue.get(state.next) else return @job.end
+  @job.pieces[index].home() else panic("an added piece is never queued")
 }
 
 // The file either keeps its size, or ends with its last piece.

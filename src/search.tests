@@ -145,3 +145,20 @@ test "of two ways that write the same, the file keeps its size" {
   job = job_of([:filler(5), :sound, :added(0)], 10, false)
   expect cheapest(job, :relocate)?.cost == Cost { written: 16 }
 }
+
+test "the cheapest of many fillers to gather isn't dropped" (
+  runs: [(Words, Words); 7],
+  last: Shape,
+) {
+  shapes = runs.flat_map(run => [Shape.filler(run.0), Shape.movable(run.1)]) + [last, :sound]
+  job = job_of(shapes, 0, false)
+  var known = Map<(List<Int>, Int), Int>()
+  least = model_least(job, 1, List.filled_by(job.pieces.size, i => i), 12, edit known)
+  expect cheapest(job, :shift)?.cost.written == least
+}
+
+test "thousands of movable chunks don't take long" {
+  pair: List<Shape> = [:movable(1), :filler(2)]
+  job = job_of(List.filled(10_000, pair).join([]) + [:edited(0, 5), :sound], 0, false)
+  expect cheapest(job, :relocate) is not none
+}
