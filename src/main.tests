@@ -161,3 +161,10 @@ test "a sound with a fixed chunk right behind it can't move" with scenarios {
     expect read_file_bytes("a.wav") == pinned
   })
 }
+
+test "the report says where a new chunk goes" with scenarios {
+  with_recording(wave([format(), sound(100)]), () => {
+    expect run_command("set a.wav title=A").stdout
+      .contains("'LIST/INFO' is added at the end (22 bytes).")
+  })
+}

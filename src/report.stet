@@ -46,12 +46,15 @@ fn list_moves(change: Change) -> Text {
   var output = ""
   for spot in change.plan.arrangement.spots {
     piece = change.job.pieces[spot.piece]
-    if piece.home() is some(home) and home != spot.offset {
-      target: Text = if spot.offset >= change.job.end { "the end" } else { "byte {spot.offset}" }
-      output.add(
-        "'{piece.name}' moves from byte {home} to {target} ({count_bytes(piece.size())}).\n"
-      )
+    if piece.home() == spot.offset { continue }
+    action: Text = if piece.home() is some(home) {
+      "moves from byte {home} to"
+    } else {
+      "is added at"
     }
+
+    target: Text = if spot.offset >= change.job.end { "the end" } else { "byte {spot.offset}" }
+    output.add("'{piece.name}' {action} {target} ({count_bytes(piece.size())}).\n")
   }
 
   output
