@@ -50,7 +50,8 @@ fn open(name: Path, is_shared: Bool, open_file: fn(Path) -> io.File fails io.Err
 fn Recording.undo_path(self) -> Path { "{@path}.retag-undo" }
 
 fn Recording.load_undo_record(self) -> undo.Record? {
-  saved = io.read(@undo_path()) catch io.Error { reason: :missing, .. } { return none }
+  // The name is invalid if it's too long, and then no record can have been saved under it.
+  saved = io.read(@undo_path()) catch io.Error { reason: :missing | :invalid, .. } { return none }
   if undo.decode(saved) is some(record)
       and record.describes(@size_on_disk, (at, size) => @read(at, size)) {
     return record

@@ -41,3 +41,12 @@ printf 'title=Tides\ncue.1=0:00:02.500\ncue.1.label=Weather\n' | diff - out
 cp original.wav b.wav
 "$PROGRAM" set b.wav title=Tides --labels-first > out
 expect_same_sound b.wav
+
+# A name that's too long to have an undo record can be read, but isn't edited without one.
+long=$(printf '%0250d.wav' 0)
+cp b.wav "$long"
+test "$("$PROGRAM" show "$long")" = title=Tides
+code=0
+"$PROGRAM" set "$long" title=Ferries 2> err || code=$?
+test "$code" = 3
+cmp b.wav "$long"
