@@ -152,22 +152,35 @@ fn Search.offer(edit self, state: State, step: Step) {
   }
 }
 
-// A state with ample room can finish as any other does, at worst by rewriting every label and two
-// headers. So one that has paid more than that to gather further room can't win. Without this, the
-// search would be quadratic in the number of movable chunks.
+// Of two states with the same pieces placed, one can finish as the other does if it has ample room,
+// or ends a header earlier. At worst it rewrites every label and two headers, so the other can't
+// win if it's dearer by more than that. Without this, the search would be quadratic in the movable
+// chunks.
 fn Search.drop_hopeless(edit self, ample_room: Int) {
-  var roomy = Map<(Size, u8), (Int, Size)>()  // the cost and end of the cheapest such state
+  best = @cheapest_states(_ => true)
+  best_roomy = @cheapest_states(state => @next_home(state) - state.end >= ample_room)
+  @reached.retain((state, step) => {
+    group = (state.next, state.placed)
+    bar = @steps[step].cost.written - ample_room
+    is_overtaken =
+      best.get(group) is some((written, end)) and written < bar and end + header_size <= state.end
+    is_wasteful = best_roomy.get(group) is some((written, _)) and written < bar
+    not is_overtaken and not is_wasteful
+  })
+}
+
+// For each set of placed pieces, the bytes written and the end of the cheapest state that
+// qualifies.
+fn Search.cheapest_states(self, qualifies: fn(State) -> Bool) -> Map<(Size, u8), (Int, Size)> {
+  var found = Map<(Size, u8), (Int, Size)>()
   for state, step in @reached {
-    if @next_home(state) - state.end < ample_room { continue }
+    if not qualifies(state) { continue }
     this = (@steps[step].cost.written, state.end)
-    edit best = roomy.get_or_insert((state.next, state.placed), this)
+    edit best = found.get_or_insert((state.next, state.placed), this)
     if this < best { best = this }
   }
 
-  @reached.retain((state, step) => {
-    (written, end) = roomy.get((state.next, state.placed)) else return true
-    state.end >= end or @steps[step].cost.written <= written + ample_room
-  })
+  found
 }
 
 fn Search.next_home(self, state: State) -> Size {

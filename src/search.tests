@@ -153,12 +153,13 @@ test "the cheapest of many fillers to gather isn't dropped" (
   shapes = runs.flat_map(run => [Shape.filler(run.0), Shape.movable(run.1)]) + [last, :sound]
   job = job_of(shapes, 0, false)
   var known = Map<(List<Int>, Int), Int>()
-  least = model_least(job, 1, List.filled_by(job.pieces.size, i => i), 12, edit known)
-  expect cheapest(job, :shift)?.cost.written == least
+  freedom = each(1, 2)
+  least = model_least(job, freedom, List.filled_by(job.pieces.size, i => i), 12, edit known)
+  expect cheapest(job, Strategy.all[freedom])?.cost.written == least
 }
 
 test "thousands of movable chunks don't take long" {
-  pair: List<Shape> = [:movable(1), :filler(2)]
-  job = job_of(List.filled(10_000, pair).join([]) + [:edited(0, 5), :sound], 0, false)
+  pair: List<Shape> = [:movable(1), each(Shape.filler(2), Shape.movable(2))]
+  job = job_of(List.filled(10_000, pair).join([]) + [:edited(0, 5), :sound], 9, false)
   expect cheapest(job, :relocate) is not none
 }
