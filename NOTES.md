@@ -13,3 +13,20 @@
 5. The labels say what I asked for, and those that I didn't name are as they were.
 6. A batch happens completely or not at all, even if the power fails.
 7. Looking at a file, or a dry run, never changes it.
+
+## Other rules
+- A plan's cost is the bytes that it writes into the recording. The undo record, which is about twice what's overwritten, is reported but not compared.
+- Of plans that write the same, the one that changes the file's size least wins, then the one that moves least, then the simpler.
+- A 28-byte `JUNK` that comes first is room for a `ds64`, and is fixed. In `ds64`, only the file's size is ever rewritten.
+- A RIFF file isn't turned into RF64, so it can't grow past 4 GiB.
+- Labels stay behind `fmt `, and cues before their texts, unless the file had them the other way round.
+- A chunk that loses its last label becomes filler. Filler isn't wiped, so a removed title may still be found in it.
+- A neighbor that's pushed back goes to the far side of the filler, which leaves the room beside the label.
+- A file is refused if it has bytes outside its chunks (such as an ID3v1 tag at the end), or two formats, sounds, or label chunks of one kind. A last pad byte that's missing is accepted, and `set` mends it when it next writes, or at once if the header doesn't count it.
+- Text is written as UTF-8. `show` reads other text as Latin-1, and prints control characters as U+FFFD.
+- A cue goes to the nearest frame, which has to fit in 32 bits. It can't be past the end of the sound, though that isn't checked for a compressed one.
+- Removing a cue removes its label and notes. Titles in `bext`, `cart` or `id3 `, and cue numbers in `plst` or `smpl`, are never edited.
+- The undo record goes by the file's name. After a crash, run `retag set FILE` before you rename the file or edit it with another program or through a hard link. A record that doesn't match its file stops every command until it's deleted.
+- An edit needs to write in the recording's folder, and a name that's 11 bytes short of the disk's limit.
+- When the sound moves, other hard links keep the old file.
+- Runs on the same file wait their turn.
