@@ -103,6 +103,7 @@ table Way     | command: Str {
 }
 
 test "whatever fails, the recording is the old one or the new one" with scenarios {
+  set_time_limit(120s)
   way = each(Way.all)
   with_recording(broadcast(), () => check_all_or_nothing(way.command, reads: [
     "show a.wav", "chunks a.wav",
