@@ -3,7 +3,7 @@ import server/scenarios {
   CommandResult, check_all_or_nothing, check_concurrent, main_host, read_file_bytes, run_command,
   write_file,
 }
-import ./samples { broadcast, chunk, filler, format, sound, tags, wave }
+import ./samples { broadcast, chunk, cue_points, cue_texts, filler, format, sound, tags, wave }
 
 // Runs a test's commands on a machine that has this recording as a.wav.
 fn with_recording(file: [u8], scene: fn()) {
@@ -151,6 +151,102 @@ test "with --labels-first, the sound moves if the labels don't fit before it" wi
     // The copy has room for more.
     later = run_command("set a.wav comment={"x".repeat(3000)} --labels-first")
     expect later.exit_code == 0 and not later.stdout.contains("move the sound")
+  })
+}
+
+fn copy_report(size: Str, moves: Str, moved: Str) -> CommandResult {
+  stdout = """
+    edit in place    doesn't fit
+    shift neighbors  doesn't fit
+    relocate labels  doesn't fit
+    move the sound   {size} bytes (chosen)
+
+    {moves}
+    Moved {moved} bytes and wrote {size} bytes, as a new copy of the file.
+
+    """
+  CommandResult { stdout }
+}
+
+test "a copy has the labels, the room and the sound, and nothing more" with scenarios {
+  with_recording(wave([format(), sound(8192), tags([("INAM", "Tides")])]), () => {
+    moves = """
+      'LIST/INFO' moves from byte 8236 to byte 36 (26 bytes).
+      'data' moves from byte 36 to byte 4158 (8,200 bytes).
+      """
+    expect run_command("set a.wav --labels-first") == copy_report("12,358", moves, "8,226")
+    expect run_command("chunks a.wav").stdout == """
+      offset  size  chunk      role
+          12    24  fmt        fixed
+          36    26  LIST/INFO  label
+          62  4096  JUNK       filler
+        4158  8200  data       sound
+
+      """
+  })
+}
+
+test "a copy leaves out the old filler, and a label that can stay does" with scenarios {
+  file = wave([
+    format(),
+    tags([("INAM", "Tides")]),
+    filler(20),
+    sound(8192),
+    chunk("iXML", "<BWFXML/>\n"),
+    cue_points([(1, 0)]),
+    cue_texts([("labl", 1, "News")]),
+    filler(620),
+  ])
+
+  with_recording(file, () => {
+    moves = """
+      'cue ' moves from byte 8300 to byte 62 (60 bytes).
+      'LIST/adtl' moves from byte 8336 to byte 122 (30 bytes).
+      'data' moves from byte 82 to byte 4248 (8,200 bytes).
+      'iXML' moves from byte 8282 to the end (18 bytes).
+      """
+    expect run_command("set a.wav cue.2=1 --labels-first") == copy_report("12,466", moves, "8,308")
+    expect run_command("chunks a.wav").stdout == """
+      offset  size  chunk      role
+          12    24  fmt        fixed
+          36    26  LIST/INFO  label
+          62    60  cue        label
+         122    30  LIST/adtl  label
+         152  4096  JUNK       filler
+        4248  8200  data       sound
+       12448    18  iXML       movable
+
+      """
+    expect run_command("show a.wav").stdout
+      == "title=Tides\ncue.1=0:00:00.000\ncue.1.label=News\ncue.2=0:00:01.000\n"
+  })
+}
+
+test "a copy goes without the room if a fixed chunk rules it out" with scenarios {
+  rock = chunk("isle", "rock")
+  with_recording(wave([format(), sound(8192), tags([("INAM", "Tides")]), rock, filler(40)]), () => {
+    moves = """
+      'LIST/INFO' moves from byte 8236 to byte 36 (26 bytes).
+      'data' moves from byte 36 to byte 62 (8,200 bytes).
+      """
+    expect run_command("set a.wav --labels-first") == copy_report("8,274", moves, "8,226")
+    expect run_command("chunks a.wav").stdout == """
+      offset  size  chunk      role
+          12    24  fmt        fixed
+          36    26  LIST/INFO  label
+          62  8200  data       sound
+        8262    12  isle       fixed
+
+      """
+  })
+}
+
+test "a file isn't copied just to shrink it" with scenarios {
+  file = wave([format(), filler(8200), tags([("INAM", "Tides")]), filler(4104), sound(8192)])
+  with_recording(file, () => {
+    expect run_command("set a.wav --labels-first")
+      == CommandResult { stdout: "Nothing to change.\n" }
+    expect read_file_bytes("a.wav") == file
   })
 }
 
