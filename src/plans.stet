@@ -33,6 +33,11 @@ pub fn choose(job: Job) -> Plan? {
       and found.cost == plan.cost
   }
 
+  // A copy has no filler that it could simply leave out.
+  claim if result is some(plan) and plan.strategy == :move_sound {
+    is_packed(job, plan.arrangement)
+  }
+
   in_place = cheapest(job, :in_place)
   shift = cheapest(job, :shift)
   relocate = cheapest(job, :relocate)
@@ -69,4 +74,16 @@ fn leaves_sound(job: Job, arrangement: Arrangement) -> Bool {
     job.pieces.get(spot.piece) is some(piece)
       and (piece.kind != :sound or piece.home() == spot.offset)
   })
+}
+
+// Whether the only filler behind the last fixed chunk, if there's any, is the sound's headroom.
+fn is_packed(job: Job, arrangement: Arrangement) -> Bool {
+  var waste = 0
+  for index, spot in arrangement.spots {
+    kind = job.pieces[spot.piece].kind
+    gap = spot.offset - arrangement.gap_start(index)
+    if kind.role == :fixed { waste = 0 } else if kind != :sound or gap != headroom { waste += gap }
+  }
+
+  waste == 0 and arrangement.gap_start(arrangement.spots.size) == arrangement.end
 }

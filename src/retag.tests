@@ -125,6 +125,18 @@ fn bytes_moved(before: [Seen], after: [Seen]) -> Int {
   moved
 }
 
+// Behind its last fixed chunk, a copy's only filler is the room before the sound.
+fn expect_no_waste(chunks: [Seen]) {
+  last_fixed = chunks.find_last_where(seen => seen.name is "fmt " | "isle") else panic("no format")
+  for index in last_fixed..chunks.size {
+    if chunks.get(index + 1)?.name == "data" {
+      expect chunks[index].name == "JUNK" and chunks[index].bytes.size == 4096
+    } else {
+      expect chunks[index].name != "JUNK"
+    }
+  }
+}
+
 test "batch after batch, the rules hold" (
   front: List<Extra>,
   back: List<Extra>,
@@ -162,6 +174,7 @@ test "batch after batch, the rules hold" (
     }
 
     is_copy = change.plan.strategy == :move_sound
+    if is_copy { expect_no_waste(after) }
     expect change.plan.cost.written
       == if is_copy { file.size } else { change.writes.sum(write => write.size()) }
     expect change.plan.cost.moved == bytes_moved(before, after)

@@ -158,6 +158,87 @@ test "the cheapest of many fillers to gather isn't dropped" (
   expect cheapest(job, Strategy.all[freedom])?.cost.written == least
 }
 
+// The size of the smallest copy that has `room` before its sound, and the fewest bytes that it
+// moves.
+fn model_smallest(
+  job: Job,
+  room: Int,
+  left: List<Int>,
+  from: Size,
+  edit known: Map<(List<Int>, Int), (Int, Int)?>,
+) -> (Int, Int)? {
+  if from + left.sum(index => job.pieces[index].size()) > job.max_end { return none }
+  if left.is_empty() { return (from, 0) }
+  if known.get((left, from)) is some(smallest) { return smallest }
+  var copies = List<(Int, Int)>()
+  for index in left.filter(index => model_may_be_next(job, 2, left, index)) {
+    piece = job.pieces[index]
+    rest = left.filter(other => other != index)
+    for offset in from..=job.max_end by 2 {
+      moves = piece.home() is some(home) and home != offset
+      if 0 < offset - from < 8 or (moves and piece.kind == :other) { continue }
+      if piece.kind == :sound and room > 0 and offset - from != room { continue }
+      (size, moved) =
+        model_smallest(job, room, rest, offset + piece.size(), edit known) else continue
+      copies.push((size, moved + if moves { piece.size() } else { 0 }))
+    }
+  }
+
+  known[(left, from)] = copies.min()
+  copies.min()
+}
+
+fn with_labels_first(take job: Job) -> Job {
+  sound = job.pieces.find_where(piece => piece.kind == :sound) else panic("no sound")
+  for index, piece in job.pieces {
+    if piece.kind == :tags { job.orders.push(Order { earlier: index, later: sound }) }
+  }
+
+  job
+}
+
+fn expect_smallest_copy(job: Job, room: Size) {
+  var known = Map<(List<Int>, Int), (Int, Int)?>()
+  smallest = model_smallest(job, room, List.filled_by(job.pieces.size, i => i), 12, edit known)
+  if cheapest(job, :move_sound, room) is some(found) {
+    expect smallest == (Int(found.arrangement.end), found.cost.moved)
+    expect found.arrangement.is_valid(job)
+  } else {
+    expect smallest is none
+  }
+}
+
+test "no copy is smaller, or the same size and moves less" (
+  front: List<Shape>,
+  back: List<Shape>,
+  spare: u8,
+  is_ordered: Bool,
+) {
+  before = front.filter(shape => shape != :sound).first_items(3)
+  after = back.filter(shape => shape != :sound).first_items(4)
+  var job = job_of(before + [:sound] + after, spare % 32, is_ordered)
+  if each(false, true) { job = with_labels_first(job) }
+  expect_smallest_copy(job, 0)
+
+  // Only a sound that has to move is given room.
+  if cheapest(job, :relocate) is none { expect_smallest_copy(job, 12) }
+}
+
+test "the smallest copy isn't dropped for all that it moves" (
+  neighbors: [Words; 7],
+  fillers: [Words; 2],
+  label: Words,
+  last: Shape,
+) {
+  // The label may only fit before the fixed chunk if every neighbor moves, to join the two fillers.
+  shapes = [Shape.filler(fillers[0])]
+    + neighbors.map(words => Shape.movable(words))
+    + [:filler(fillers[1]), :fixed, :sound, :label(5), :label(label), :label(5), last]
+  job = with_labels_first(job_of(shapes, 20, false))
+  expect_smallest_copy(job, 0)
+  if last != :sound and cheapest(job, :relocate) is none { expect_smallest_copy(job, 8) }
+}
+
 test "thousands of movable chunks don't take long" {
   pair: List<Shape> = [:movable(1), each(Shape.filler(2), Shape.movable(2))]
   job = job_of(List.filled(10_000, pair).join([]) + [:edited(0, 5), :sound], 9, false)
