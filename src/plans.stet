@@ -56,10 +56,11 @@ pub fn choose(job: Job) -> Plan? {
   }
 
   last_resort = try (cheapest(job, :move_sound, headroom) else cheapest(job, :move_sound))
-  if not last_resort.arrangement.is_valid(job) { panic("the search broke a rule") }
+  if not last_resort.arrangement.is_valid(job) or not is_packed(job, last_resort.arrangement) {
+    panic("the search broke a rule")
+  }
 
-  // The sound is never slid over itself. It goes into a new copy of the file, which is all written.
-  cost = Cost { ..last_resort.cost, written: last_resort.arrangement.end }
+  cost = last_resort.cost
   quotes.push(Quote { strategy: :move_sound, cost })
   Plan { strategy: :move_sound, arrangement: last_resort.arrangement, cost, quotes }
 }

@@ -58,9 +58,33 @@ test "even a tiny sound stays while another plan fits" {
 
 test "in a file that can't grow, the sound moves, unless a fixed chunk is in its way" {
   job = job_to_grow([title(0), sound(500), filler(18)], 10)
-  expect outcome(Job { ..job, max_end: job.end }) == (:move_sound, job.end, 508)
+  expect outcome(Job { ..job, max_end: job.end }) == (:move_sound, job.end - 8, 508)
   pinned = job_to_grow([title(0), sound(500), chunk("isle", ""), filler(18)], 10)
   expect outcome(Job { ..pinned, max_end: pinned.end }) is none
+}
+
+fn room_before_sound(job: Job) -> Int? {
+  arrangement = (try choose(job)).arrangement
+  index = try arrangement.spots.find_where(spot => job.pieces[spot.piece].kind == :sound)
+  arrangement.gap_end(index) - arrangement.gap_start(index)
+}
+
+test "a copy has its room if the size limit allows all of it" {
+  var job = job_to_grow([sound(500), title(0)], 0)
+  job.put_labels_first()
+  expect room_before_sound(Job { ..job, max_end: job.end + 4096 }) == 4096
+  expect room_before_sound(Job { ..job, max_end: job.end + 4094 }) == 0
+}
+
+test "a copy has its room if that leaves no gap, or one for a header, before a fixed chunk" {
+  for (spare, room) in [(4094, 0), (4096, 4096), (4098, 0), (4102, 0), (4104, 4096)] {
+    var job = job_to_grow([sound(500), title(0), filler(spare), chunk("isle", "")], 0)
+    job.put_labels_first()
+    expect room_before_sound(job) == room
+
+    // Without the room, the sound fits behind the title, which then needn't move.
+    expect outcome(job) == (:move_sound, job.end, if room == 0 { 508 } else { 508 + 120 })
+  }
 }
 
 test "a shifted neighbor leaves the rest of the filler beside the label" {

@@ -1,7 +1,8 @@
 // Finds the arrangement that writes the least, among those that a strategy allows.
 //
 // Writing costs the size of each chunk that's moved or added, the changed bytes of each that's
-// edited where it is, and a header for each new gap and for a new file size.
+// edited where it is, and a header for each new gap and for a new file size. But the sound is never
+// slid over itself. It goes into a new copy of the file, which is all written, even its filler.
 //
 // Pieces are placed from the front of the file to the back, and only the cheapest way to reach each
 // state is kept. Three offsets are enough to try for a piece: its home, right after the piece
@@ -38,6 +39,7 @@ type Search {
   headroom: Size,
   queue: List<Size>,  // the pieces that keep their order
   loose: List<Size>,  // the labels that may go anywhere, of which there are at most three
+  last_fixed: Size?,  // a position in the queue
   steps: List<Step>,
   reached: Map<State, Size>,  // the cheapest last step to each state of the current round
 }
@@ -68,6 +70,7 @@ fn Search.new(job: Job, strategy: Strategy, headroom: Size) -> Search {
     job,
     strategy,
     headroom,
+    last_fixed: queue.find_last_where(index => job.pieces[index].kind.role == :fixed),
     queue,
     loose,
     steps: [first],
@@ -97,6 +100,8 @@ fn Search.place(edit self, index: Size, state: State, previous: Size) {
   piece = job.pieces[index]
   candidates: [Size?; 3] = if piece.kind == :sound and @headroom > 0 {
     [state.end + @headroom, none, none]
+  } else if @is_packing(state) and piece.kind.role != :fixed {
+    [state.end, none, none]
   } else {
     [piece.home(), state.end, job.gaps.get(state.end)]
   }
@@ -107,10 +112,20 @@ fn Search.place(edit self, index: Size, state: State, previous: Size) {
     if not can_fill(job, state.end, offset) or not @allows(piece, spot) { continue }
 
     var cost = @steps[previous].cost
-    cost.written += gap_cost(job, state.end, offset) + piece_cost(piece, offset)
+    if @strategy == :move_sound {
+      cost.written = spot.end
+    } else {
+      cost.written += gap_cost(job, state.end, offset) + piece_cost(piece, offset)
+    }
+
     if piece.home() is some(home) and home != offset { cost.moved += piece.size() }
     @offer(State { ..state, end: spot.end }, Step { previous, spot, cost })
   }
+}
+
+// Once a copy has all its fixed pieces, any gap would make it larger.
+fn Search.is_packing(self, state: State) -> Bool {
+  @strategy == :move_sound and not (@last_fixed is some(position) and state.next <= position)
 }
 
 fn Search.is_placed(self, index: Size, state: State) -> Bool {
@@ -156,26 +171,38 @@ fn Search.offer(edit self, state: State, step: Step) {
 // or ends a header earlier. At worst it rewrites every label and two headers, so the other can't
 // win if it's dearer by more than that. Without this, the search would be quadratic in the movable
 // chunks.
+//
+// A state that's packing is kept, since the smaller copy wins however much it moves. There are few
+// of those: they differ only in which labels came before the last fixed piece.
 fn Search.drop_hopeless(edit self, ample_room: Int) {
   best = @cheapest_states(_ => true)
   best_roomy = @cheapest_states(state => @next_home(state) - state.end >= ample_room)
-  @reached.retain((state, step) => {
+  var hopeful = replace(edit @reached, Map())
+  hopeful.retain((state, step) => {
     group = (state.next, state.placed)
-    bar = @steps[step].cost.written - ample_room
+    bar = @spent(step) - ample_room
     is_overtaken =
-      best.get(group) is some((written, end)) and written < bar and end + header_size <= state.end
-    is_wasteful = best_roomy.get(group) is some((written, _)) and written < bar
-    not is_overtaken and not is_wasteful
+      best.get(group) is some((spent, end)) and spent < bar and end + header_size <= state.end
+    is_wasteful = best_roomy.get(group) is some((spent, _)) and spent < bar
+    @is_packing(state) or (not is_overtaken and not is_wasteful)
   })
+
+  @reached = hopeful
 }
 
-// For each set of placed pieces, the bytes written and the end of the cheapest state that
-// qualifies.
+// What makes one state dearer than another. Every copy writes the same up to its last fixed piece,
+// so there it's the bytes moved.
+fn Search.spent(self, step: Size) -> Int {
+  cost = @steps[step].cost
+  if @strategy == :move_sound { cost.moved } else { cost.written }
+}
+
+// For each set of placed pieces, the bytes spent and the end of the cheapest state that qualifies.
 fn Search.cheapest_states(self, qualifies: fn(State) -> Bool) -> Map<(Size, u8), (Int, Size)> {
   var found = Map<(Size, u8), (Int, Size)>()
   for state, step in @reached {
     if not qualifies(state) { continue }
-    this = (@steps[step].cost.written, state.end)
+    this = (@spent(step), state.end)
     edit best = found.get_or_insert((state.next, state.placed), this)
     if this < best { best = this }
   }
@@ -188,10 +215,15 @@ fn Search.next_home(self, state: State) -> Size {
   @job.pieces[index].home() else panic("an added piece is never queued")
 }
 
-// The file either keeps its size, or ends with its last piece.
+// The file either keeps its size, or ends with its last piece, as a copy always does.
 fn Search.finish(self) -> Found? {
   var endings = List<(Cost, Size, Size)>()
   for state, step in @reached {
+    if @strategy == :move_sound {
+      if state.end <= @job.max_end { endings.push((@steps[step].cost, step, state.end)) }
+      continue
+    }
+
     for end in [@job.end, state.end] {
       if end > @job.max_end or not can_fill(@job, state.end, end) { continue }
       var cost = Cost { ..@steps[step].cost, resized: (end - @job.end).abs() }

@@ -62,7 +62,7 @@ fn model_gap(job: Job, start: Size, end: Size) -> Int {
   if end - start >= 8 { 8 } else { impossible }
 }
 
-// `freedom` is 0 to edit in place, 1 to shift too, 2 to reorder labels and 3 to move the sound.
+// `freedom` is 0 to edit in place, 1 to shift too and 2 to reorder labels.
 fn model_piece(piece: Piece, offset: Int, freedom: Int, old_end: Int) -> Int {
   match piece.content {
     :added(bytes) => if freedom < 2 and offset + bytes.size > old_end {
@@ -72,13 +72,8 @@ fn model_piece(piece: Piece, offset: Int, freedom: Int, old_end: Int) -> Int {
     }
     :edited(home, bytes, changes) => if offset == home { changes[0].size } else { bytes.size }
     :kept(home, size) => {
-      needed = match piece.kind {
-        :other => 4
-        :sound => 3
-        else => 1
-      }
-
-      if offset == home { 0 } else if freedom >= needed { size } else { impossible }
+      may_move = freedom > 0 and piece.kind is not :other | :sound
+      if offset == home { 0 } else if may_move { size } else { impossible }
     }
   }
 }
@@ -129,7 +124,8 @@ test "nothing that a strategy allows writes less" (
 ) {
   job = job_of(shapes.first_items(6), spare % 16, is_ordered)
   indexes = List.filled_by(job.pieces.size, i => i)
-  for freedom, strategy in Strategy.all {
+  expect_smallest_copy(job, 0)
+  for freedom, strategy in [Strategy.in_place, :shift, :relocate] {
     var known = Map<(List<Int>, Int), Int>()
     least = model_least(job, freedom, indexes, 12, edit known)
     if cheapest(job, strategy) is some(found) {
@@ -243,4 +239,11 @@ test "thousands of movable chunks don't take long" {
   pair: List<Shape> = [:movable(1), each(Shape.filler(2), Shape.movable(2))]
   job = job_of(List.filled(10_000, pair).join([]) + [:edited(0, 5), :sound], 9, false)
   expect cheapest(job, :relocate) is not none
+}
+
+test "nor do they in a copy, on either side of a fixed chunk" {
+  pair: List<Shape> = [:movable(1), each(Shape.filler(2), Shape.movable(2))]
+  many = List.filled(5000, pair).join([])
+  job = with_labels_first(job_of(many + [:fixed, :sound] + many + [:label(5)], 3000, false))
+  expect cheapest(job, :move_sound, 4096) is not none
 }

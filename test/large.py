@@ -55,3 +55,12 @@ with open("copied.wav", "wb") as out:
 assert "'data' moves" in retag("set", "copied.wav", "title=Tides", "--labels-first").stdout
 with open("copied.wav", "rb") as copied:
     assert copied.read().endswith(sound)
+
+# An hour's recording, or the largest that can, grows by just the room when its title goes first.
+for size in 691_200_044, limit - 26 - 4096:
+    header = b"RIFF" + struct.pack("<I", size - 8) + b"WAVE"
+    create("news.wav", header + FORMAT + b"data" + struct.pack("<I", size - 44), size)
+    assert retag("set", "news.wav", "title=Tides").returncode == 0
+    report = retag("set", "news.wav", "--labels-first", "--dry-run").stdout
+    assert f"and write {size + 26 + 4096:,} bytes" in report
+os.remove("news.wav")
