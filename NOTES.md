@@ -1,5 +1,8 @@
 # Notes
 
+## Open questions
+- **May a copy reorder chunks that aren't labels?** It could sometimes be smaller if, say, an `iXML` from behind the sound went into filler before a fixed chunk. This takes their order to be one of the rules of order, as it is in the other plans.
+
 ## Rules that always hold
 1. My sound, and every chunk that I didn't edit, comes through byte for byte. A fixed chunk stays where it was, and every unknown chunk is fixed, since something may refer to it by its offset.
 2. Every byte of my file belongs to exactly one chunk, and no gap is too small for a filler header.
@@ -8,6 +11,7 @@
 5. The labels say what I asked for, and those that I didn't name are as they were.
 6. A batch happens completely or not at all, even if the power fails.
 7. Looking at a file, or a dry run, never changes it.
+8. When my sound is copied, the copy is no larger than it has to be, apart from the 4,096 bytes of room.
 
 ## Other rules
 - The format is WAVE: RIFF, and RF64 or BW64 for recordings over 4 GiB.
@@ -15,7 +19,7 @@
 - Of plans that write the same, the one that changes the file's size least wins, then the one that moves least, then the simpler.
 - A 28-byte `JUNK` that comes first is room for a `ds64`, and is fixed. In `ds64`, only the file's size is ever rewritten.
 - A RIFF file isn't turned into RF64, so it can't grow past 4 GiB.
-- Labels stay behind `fmt `, and cues before their texts, unless the file had them the other way round.
+- Chunks that aren't labels keep their order. Labels stay behind `fmt `, and cues before their texts, unless the file had them the other way round.
 - A chunk that loses its last label becomes filler. Filler isn't wiped, so a removed title may still be found in it.
 - A neighbor that's pushed back goes to the far side of the filler, which leaves the room beside the label.
 - A file is refused if it has bytes outside its chunks (such as an ID3v1 tag at the end), or two formats, sounds, or label chunks of one kind. A last pad byte that's missing is accepted, and `set` mends it when it next writes, or at once if the header doesn't count it.
@@ -24,5 +28,6 @@
 - Removing a cue removes its label and notes. Titles in `bext`, `cart` or `id3 `, and cue numbers in `plst` or `smpl`, are never edited.
 - The undo record goes by the file's name. After a crash, run `retag set FILE` before you rename the file or edit it with another program or through a hard link. A record that doesn't match its file stops every command until it's deleted.
 - An edit needs to write in the recording's folder, and a name that's 11 bytes short of the disk's limit.
+- A copy's room is exactly 4,096 bytes. A fixed chunk also rules it out if the gap that it would leave before that chunk can't be one filler: under 8 bytes, or over 4 GiB.
 - When the sound moves, other hard links keep the old file.
 - Runs on the same file wait their turn.

@@ -53,7 +53,9 @@ The exit code is 1 if the recording is damaged or can't take the edits, 2 for a 
 2. **Shift neighbors.** Movable chunks also slide over, to bring filler from further away.
 3. **Relocate labels.** A label may also go to the end of the file, or to any other filler.
 
-The one that writes the least is applied. If none fits, which takes `--labels-first` or a RIFF file at its 4 GiB limit, the sound moves. That makes a new copy of the file, so it needs as much free space, and it leaves 4 KiB of filler for later edits if it can.
+The one that writes the least is applied. If none fits, which takes `--labels-first` or a RIFF file at its 4 GiB limit, the sound moves. That makes a new copy of the file, so it needs as much free space.
+
+The copy has 4,096 bytes of filler, counting its header, right before the sound, as room for later edits. It goes without if a fixed chunk or RIFF's size limit rules that out. Given that, it's the smallest that the fixed chunks and the order of chunks allow, and of two the same size, the one that moves fewer bytes. A file is never copied just to shrink it.
 
 The labels and these chunks are movable: `bext cart mext levl fact plst smpl inst acid DISP iXML axml _PMX id3 ID3`. Filler is `JUNK`, `junk`, `PAD` or `FLLR`. `fmt`, `ds64` and all unknown chunks are fixed.
 
@@ -70,6 +72,6 @@ A title on a 4 GB recording took 0.01 s, and 86,400 labeled cues 0.1 s. Moving i
 - `show`, `chunks` and a dry run never change a file.
 - No bytes can crash the code that finds the chunks, or the entries of a list.
 
-**Checked on every run,** before anything is written: the arrangement has each chunk once, at its full size and at an even offset, with fixed chunks where they were, gaps that filler can cover, and the sound where it was unless it's the last resort.
+**Checked on every run,** before anything is written: the arrangement has each chunk once, at its full size and at an even offset, with fixed chunks where they were, gaps that filler can cover, and the sound where it was unless it's the last resort. A copy has no filler behind its last fixed chunk, apart from the room.
 
-**Only tested:** the search, against one that tries every order and offset on tiny files; that moved chunks arrive unchanged, labels read back as asked, and the report's numbers are true, on generated files; all or nothing, under simulated kills, power cuts and disk failures; and two runs at once.
+**Only tested:** that the search finds the cheapest plan and the smallest copy, against one that tries every order and offset on tiny files; that a copy gets its room when it can; that moved chunks arrive unchanged, labels read back as asked, and the report's numbers are true, on generated files; all or nothing, under simulated kills, power cuts and disk failures; and two runs at once.
