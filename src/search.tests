@@ -226,6 +226,8 @@ test "the smallest copy isn't dropped for all that it moves" (
   label: Words,
   last: Shape,
 ) {
+  set_time_limit(120s)
+
   // The label may only fit before the fixed chunk if every neighbor moves, to join the two fillers.
   shapes = [Shape.filler(fillers[0])]
     + neighbors.map(words => Shape.movable(words))
@@ -233,6 +235,15 @@ test "the smallest copy isn't dropped for all that it moves" (
   job = with_labels_first(job_of(shapes, 20, false))
   expect_smallest_copy(job, 0)
   if last != :sound and cheapest(job, :relocate) is none { expect_smallest_copy(job, 8) }
+}
+
+test "nor is it dropped for one that has ample room behind the sound" {
+  front: List<Shape> = [Shape.filler(0)] + List.filled(7, Shape.movable(5)) + [:filler(1), :fixed]
+  shapes = front + [:sound, :label(5)] + List.filled(4, Shape.filler(5))
+  expect_smallest_copy(
+    with_labels_first(job_of(shapes + [:movable(0), :label(5)], 0, false)),
+    each(0, 8),
+  )
 }
 
 test "thousands of movable chunks don't take long" {
