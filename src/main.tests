@@ -3,6 +3,7 @@ import server/scenarios {
   CommandResult, check_all_or_nothing, check_concurrent, main_host, read_file_bytes, run_command,
   write_file,
 }
+import ./drawn { Sketch, Wish }
 import ./samples { broadcast, chunk, cue_points, cue_texts, filler, format, sound, tags, wave }
 
 // Runs a test's commands on a machine that has this recording as a.wav.
@@ -263,5 +264,58 @@ test "the report says where a new chunk goes" with scenarios {
   with_recording(wave([format(), sound(100)]), () => {
     expect run_command("set a.wav title=A").stdout
       .contains("'LIST/INFO' is added at the end (22 bytes).")
+  })
+}
+
+fn stored() -> List<u8> { read_file_bytes("a.wav") else panic("the recording is gone") }
+
+fn shown() -> Map<Text, Text> { drawn.listed(run_command("show a.wav").stdout) }
+
+fn bytes_sent_to_disk() -> Int { Disk.write_at.calls.sum(call => call.args.data.size) }
+
+// The numbers in a report's last line: the bytes moved, those written, and any in an undo record.
+fn totals_in(summary: Str) -> (Int, Int, Int) {
+  line = summary.lines().last() else panic("no report")
+  match line.replace(",", "").words().filter_map(word => word.to_int())[..] {
+    [] => (0, 0, 0)
+    [moved, written] => (moved, written, 0)
+    [moved, written, undo] => (moved, written, undo)
+    else => panic("not a report")
+  }
+}
+
+test "batch after batch, the rules hold" (sketch: Sketch, batches: List<(List<Wish>, Bool)>)
+    with scenarios {
+  with_recording(sketch.file(), () => {
+    var model = shown()
+    for (wishes, labels_first) in batches {
+      batch = wishes.filter_map(wish => drawn.ask(edit model, wish)).join("\n")
+      option = if labels_first { "--labels-first" } else { "" }
+      file = stored()
+      before = drawn.walk(file)
+      sent = bytes_sent_to_disk()
+      result = run_command("set a.wav --from - {option}", input: batch)
+      if result.exit_code != 0 {
+        expect result == refusal(1, "a.wav: no plan fits its fixed chunks and size limit")
+        expect labels_first and drawn.behind_sound(before).has("isle")
+        expect stored() == file
+        return
+      }
+
+      after = drawn.walk(stored())
+      expect shown() == model
+      drawn.expect_others_survive(before, after, may_move_sound: labels_first)
+      if labels_first {
+        expect not drawn.behind_sound(after).any(name => drawn.label_chunks.has(name))
+      }
+
+      (moved, written, undo) = totals_in(result.stdout)
+      expect moved == drawn.bytes_moved(before, after)
+      expect written + undo == bytes_sent_to_disk() - sent
+      if result.stdout.contains("as a new copy") {
+        drawn.expect_no_waste(after)
+        expect written == stored().size
+      }
+    }
   })
 }

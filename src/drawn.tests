@@ -1,14 +1,18 @@
-// Edits generated files again and again, and reads each result with a parser of its own.
+// Builds recordings and edits from drawn values, and checks what becomes of them with a parser of
+// its own.
 import ./samples { chunk, cue_points, cue_texts, filler, format, noise, rf64, sound, tags, wave }
 
-type Small = Int where 0 <= it <= 24
-type Number = Int where 1 <= it <= 3
-type Extra = filler(Small) | movable(Small) | unknown(Small) | tags | cue_points | cue_texts
-type Wish = tag(Number, Small) | cue(Number, Small) | label(Number, Small) | remove_cues
+pub type Small = Int where 0 <= it <= 24
+pub type Number = Int where 1 <= it <= 3
+pub type Extra = filler(Small) | movable(Small) | unknown(Small) | tags | cue_points | cue_texts
+pub type Wish = tag(Number, Small) | cue(Number, Small) | label(Number, Small) | remove_cues
 
-data Seen { name: Text, offset: Int, bytes: List<u8> }
+// The chunks before a recording's sound, and behind it.
+pub data Sketch { front: List<Extra>, back: List<Extra>, is_rf64: Bool }
 
-const label_chunks: List<Text> = ["INFO", "cue ", "adtl"]
+pub data Seen { name: Text, offset: Int, bytes: List<u8> }
+
+pub const label_chunks: List<Text> = ["INFO", "cue ", "adtl"]
 
 fn chunks_for(extras: [Extra], edit used: List<Extra>) -> List<List<u8>> {
   var chunks = List<List<u8>>()
@@ -28,8 +32,14 @@ fn chunks_for(extras: [Extra], edit used: List<Extra>) -> List<List<u8>> {
   chunks
 }
 
+pub fn Sketch.file(self) -> List<u8> {
+  var used = List<Extra>()
+  if @is_rf64 { return rf64(31, chunks_for(@back, edit used)) }
+  wave([format()] + chunks_for(@front, edit used) + [sound(31)] + chunks_for(@back, edit used))
+}
+
 // Fails the test unless every byte belongs to exactly one chunk.
-fn walk(file: List<u8>) -> List<Seen> {
+pub fn walk(file: List<u8>) -> List<Seen> {
   recorded = if file.starts_with("RF64") { file.load_le64(20) } else { u64(file.load_le32(4)) }
   expect Int(recorded) + 8 == file.size
   var seen = List<Seen>(), at = 12
@@ -49,24 +59,10 @@ fn walk(file: List<u8>) -> List<Seen> {
   seen
 }
 
-fn written(file: List<u8>, change: Change) -> List<u8> {
-  var output = copy file
-  output.grow_to(change.plan.arrangement.end, 0)
-  output.truncate(change.plan.arrangement.end)
-  for write in change.writes {
-    output[write.offset..write.offset + write.size()].copy_from(match write.source {
-      :new_bytes(bytes) => bytes[..]
-      :old_bytes(offset, size) => file[offset..offset + size]
-    })
-  }
-
-  output
-}
-
-fn listed(file: List<u8>) -> Map<Text, Text> {
-  layout = riff.scan(file.size, (at, size) => copy file[at..at + size])
+// Reads what `show` printed.
+pub fn listed(listing: Str) -> Map<Text, Text> {
   var values = Map<Text, Text>()
-  for line in labels.load(layout, (at, size) => copy file[at..at + size]).listing().lines() {
+  for line in listing.lines() {
     (name, some(value)) = line.cut('=') else panic("not an edit")
     values[name] = value
   }
@@ -75,7 +71,7 @@ fn listed(file: List<u8>) -> Map<Text, Text> {
 }
 
 // Grants the wish in the model, and returns it as an edit. A size of 0 removes the label.
-fn ask(edit model: Map<Text, Text>, wish: Wish) -> Text? {
+pub fn ask(edit model: Map<Text, Text>, wish: Wish) -> Text? {
   (name, value): (Text, Text) = match wish {
     :tag(number, size) => ("TAG{number}", "t".repeat(size))
     :cue(number, 0) => ("cue.{number}", "")
@@ -96,12 +92,12 @@ fn ask(edit model: Map<Text, Text>, wish: Wish) -> Text? {
   "{name}={value}"
 }
 
-fn behind_sound(chunks: [Seen]) -> List<Text> {
+pub fn behind_sound(chunks: [Seen]) -> List<Text> {
   at = chunks.find_where(seen => seen.name == "data") else panic("no sound")
   chunks[at + 1..].map(seen => seen.name)
 }
 
-fn expect_others_survive(before: [Seen], after: [Seen], may_move_sound: Bool) {
+pub fn expect_others_survive(before: [Seen], after: [Seen], may_move_sound: Bool) {
   was = before.filter(seen => seen.name != "JUNK" and not label_chunks.has(seen.name))
   now = after.filter(seen => seen.name != "JUNK" and not label_chunks.has(seen.name))
   expect now.size == was.size
@@ -113,7 +109,7 @@ fn expect_others_survive(before: [Seen], after: [Seen], may_move_sound: Bool) {
   }
 }
 
-fn bytes_moved(before: [Seen], after: [Seen]) -> Int {
+pub fn bytes_moved(before: [Seen], after: [Seen]) -> Int {
   var moved = 0
   for name in label_chunks + ["bext", "data"] {
     was = before.filter(seen => seen.name == name)
@@ -126,7 +122,7 @@ fn bytes_moved(before: [Seen], after: [Seen]) -> Int {
 }
 
 // Behind its last fixed chunk, a copy's only filler is the room before the sound.
-fn expect_no_waste(chunks: [Seen]) {
+pub fn expect_no_waste(chunks: [Seen]) {
   last_fixed = chunks.find_last_where(seen => seen.name is "fmt " | "isle") else panic("no format")
   for index in last_fixed..chunks.size {
     if chunks.get(index + 1)?.name == "data" {
@@ -134,49 +130,5 @@ fn expect_no_waste(chunks: [Seen]) {
     } else {
       expect chunks[index].name != "JUNK"
     }
-  }
-}
-
-test "batch after batch, the rules hold" (
-  front: List<Extra>,
-  back: List<Extra>,
-  is_rf64: Bool,
-  batches: List<(List<Wish>, Bool)>,
-) {
-  var used = List<Extra>()
-  var file = if is_rf64 {
-    rf64(31, chunks_for(back, edit used))
-  } else {
-    wave([format()] + chunks_for(front, edit used) + [sound(31)] + chunks_for(back, edit used))
-  }
-
-  var model = listed(file)
-  for (wishes, labels_first) in batches {
-    batch = wishes.filter_map(wish => ask(edit model, wish)).map(line => edits.parse(line))
-    before = walk(file)
-    request = Request { batch, labels_first }
-    change = prepare(
-      request,
-      file.size,
-      (at, size) => copy file[at..at + size],
-    ) catch NoPlanFits(_) {
-      expect labels_first and behind_sound(before).has("isle")
-      return
-    }
-
-    file = written(file, change)
-    after = walk(file)
-
-    expect listed(file) == model
-    expect_others_survive(before, after, may_move_sound: labels_first)
-    if labels_first {
-      expect not behind_sound(after).any(name => label_chunks.has(name))
-    }
-
-    is_copy = change.plan.strategy == :move_sound
-    if is_copy { expect_no_waste(after) }
-    expect change.plan.cost.written
-      == if is_copy { file.size } else { change.writes.sum(write => write.size()) }
-    expect change.plan.cost.moved == bytes_moved(before, after)
   }
 }
