@@ -1,18 +1,51 @@
 // Builds recordings and edits from drawn values, and checks what becomes of them with a parser of
 // its own.
-import ./samples { chunk, cue_points, cue_texts, filler, format, noise, rf64, sound, tags, wave }
+import ./samples { chunk, cue_points, cue_texts, format, long_wave, noise, sound, tags, wave }
+
+// These come from the README, and not from the program's table.
+pub const filler_ids: List<Text> = ["JUNK", "junk", "PAD ", "FLLR"]
+
+pub const movable_ids: List<Text> = [
+  "bext", "cart", "mext", "levl", "fact", "plst", "smpl", "inst", "acid", "DISP", "iXML", "axml",
+  "_PMX", "id3 ", "ID3 ",
+]
+
+// Most of these are nearly a known id.
+pub const unknown_ids: List<Text> = ["isle", "LIST", "Junk", "pad ", "BEXT", "ixml", "DATA", "INFO"]
+
+const label_chunks: List<Text> = ["LIST/INFO", "cue ", "LIST/adtl"]
 
 pub type Small = Int where 0 <= it <= 24
 pub type Number = Int where 1 <= it <= 3
-pub type Extra = filler(Small) | movable(Small) | unknown(Small) | tags | cue_points | cue_texts
+
+// An `id` picks from one of the lists above.
+pub type Extra =
+  | filler(id: u8, size: Small)
+  | roomy_filler(id: u8, size: u8)  // about as large as a copy's room
+  | movable(id: u8, size: Small)
+  | unknown(id: u8, size: Small)
+  | tags
+  | cue_points
+  | cue_texts
+
 pub type Wish = tag(Number, Small) | cue(Number, Small) | label(Number, Small) | remove_cues
+pub type Form = riff | riff_with_ds64_room | rf64 | bw64
 
-// The chunks before a recording's sound, and behind it.
-pub data Sketch { front: List<Extra>, back: List<Extra>, is_rf64: Bool }
+// The format comes before the chunks in front, after that many of them, or behind the sound.
+pub type FormatPlace = first | after(Number) | behind_sound
 
-pub data Seen { name: Text, offset: Int, bytes: List<u8> }
+// `front` has the chunks before a recording's sound, and `back` those behind it.
+pub data Sketch {
+  form: Form,
+  front: List<Extra>,
+  back: List<Extra>,
+  format_place: FormatPlace,
+  spare_frames: u8,  // how much sound there is behind the latest cue that a wish can name
+  omits_last_pad: Bool,
+  miscounts_last_pad: Bool,
+}
 
-pub const label_chunks: List<Text> = ["INFO", "cue ", "adtl"]
+fn pick(ids: [Text], number: u8) -> Text { ids[Int(number) % ids.size] }
 
 fn chunks_for(extras: [Extra], edit used: List<Extra>) -> List<List<u8>> {
   var chunks = List<List<u8>>()
@@ -20,9 +53,10 @@ fn chunks_for(extras: [Extra], edit used: List<Extra>) -> List<List<u8>> {
     if extra is :tags | :cue_points | :cue_texts and used.has(extra) { continue }
     used.push(extra)
     chunks.push(match extra {
-      :filler(size) => filler(8 + size)
-      :movable(size) => chunk("bext", noise(size))
-      :unknown(size) => chunk("isle", noise(size))
+      :filler(id, size) => chunk(pick(filler_ids, id), noise(size))
+      :roomy_filler(id, size) => chunk(pick(filler_ids, id), noise(4080 + Int(size)))
+      :movable(id, size) => chunk(pick(movable_ids, id), noise(size))
+      :unknown(id, size) => chunk(pick(unknown_ids, id), noise(size))
       :tags => tags([("ICMT", "long".repeat(20)), ("TAG1", "one")])
       :cue_points => cue_points([(1, 5), (7, 6), (8, 7)])
       :cue_texts => cue_texts([("note", 9, "long".repeat(20))])
@@ -34,21 +68,56 @@ fn chunks_for(extras: [Extra], edit used: List<Extra>) -> List<List<u8>> {
 
 pub fn Sketch.file(self) -> List<u8> {
   var used = List<Extra>()
-  if @is_rf64 { return rf64(31, chunks_for(@back, edit used)) }
-  wave([format()] + chunks_for(@front, edit used) + [sound(31)] + chunks_for(@back, edit used))
+  front = chunks_for(@front, edit used)
+  var chunks = front + [sound(24 + Int(@spare_frames))] + chunks_for(@back, edit used)
+  format_index = match @format_place {
+    :first => 0
+    :after(count) => min(count, front.size)
+    :behind_sound => front.size + 1
+  }
+
+  chunks.insert(format_index, format())
+  var file = match @form {
+    :riff => wave(chunks)
+    :riff_with_ds64_room => wave([chunk("JUNK", noise(28))] + chunks)
+    :rf64 => long_wave("RF64", chunks)
+    :bw64 => long_wave("BW64", chunks)
+  }
+
+  if chunks[chunks.size - 1].load_le32(4) % 2 == 1 {
+    at = if file.starts_with("RIFF") { 4 } else { 20 }
+    if @miscounts_last_pad { file[at..at + 4].copy_from(samples.le32(file.size - 9)) }
+    if @omits_last_pad { file.truncate(file.size - 1) }
+  }
+
+  file
 }
 
-// Fails the test unless every byte belongs to exactly one chunk.
-pub fn walk(file: List<u8>) -> List<Seen> {
-  recorded = if file.starts_with("RF64") { file.load_le64(20) } else { u64(file.load_le32(4)) }
-  expect Int(recorded) + 8 == file.size
+pub fn recorded_size(file: [u8]) -> Int {
+  8 + if file.starts_with("RIFF") { Int(file.load_le32(4)) } else { Int(file.load_le64(20)) }
+}
+
+pub data Seen { name: Text, offset: Int, bytes: List<u8> }
+
+pub fn Seen.is_label(self) -> Bool { label_chunks.has(@name) }
+
+fn Seen.is_filler(self) -> Bool { filler_ids.has(@name) }
+
+pub fn Seen.is_fixed(self) -> Bool {
+  not (@is_label() or @is_filler() or movable_ids.has(@name) or @name == "data")
+}
+
+// Fails the test unless every byte belongs to exactly one chunk. The last may lack its pad byte.
+pub fn walk(take file: List<u8>) -> List<Seen> {
+  file.grow_to(file.size.round_up(2), 0)
   var seen = List<Seen>(), at = 12
   while at < file.size {
     id = file[at..at + 4].utf8_lossy()
-    size = Int(file.load_le32(if id == "data" and file.starts_with("RF64") { 28 } else { at + 4 }))
+    is_in_ds64 = id == "data" and not file.starts_with("RIFF")
+    size = Int(file.load_le32(if is_in_ds64 { 28 } else { at + 4 }))
     bytes = file[at..at + 8 + size + size % 2]
     seen.push(Seen {
-      name: if id == "LIST" { bytes[8..12].utf8_lossy() } else { id },
+      name: if id == "LIST" and size >= 4 { "LIST/{bytes[8..12].utf8_lossy()}" } else { id },
       offset: at,
       bytes,
     })
@@ -92,26 +161,31 @@ pub fn ask(edit model: Map<Text, Text>, wish: Wish) -> Text? {
   "{name}={value}"
 }
 
-pub fn behind_sound(chunks: [Seen]) -> List<Text> {
+pub fn behind_sound(chunks: [Seen]) -> [Seen] {
   at = chunks.find_where(seen => seen.name == "data") else panic("no sound")
-  chunks[at + 1..].map(seen => seen.name)
+  chunks[at + 1..]
 }
 
 pub fn expect_others_survive(before: [Seen], after: [Seen], may_move_sound: Bool) {
-  was = before.filter(seen => seen.name != "JUNK" and not label_chunks.has(seen.name))
-  now = after.filter(seen => seen.name != "JUNK" and not label_chunks.has(seen.name))
+  is_ds64_room = before[0].name == "JUNK" and before[0].bytes.load_le32(4) == 28
+  if is_ds64_room { expect after[0] == before[0] }
+
+  was = before.filter(seen => not seen.is_filler() and not seen.is_label())
+  now = after.filter(seen => not seen.is_filler() and not seen.is_label())
   expect now.size == was.size
   for index, seen in was {
-    from = if seen.name == "ds64" { 16 } else { 0 }  // The file's size comes first in ds64.
+    from = if seen.name == "ds64" { 16 } else { 8 }  // The file's size comes first in ds64.
+    expect now[index].bytes[..8] == seen.bytes[..8]
     expect now[index].bytes[from..] == seen.bytes[from..]
-    may_move = seen.name == "bext" or (seen.name == "data" and may_move_sound)
-    if not may_move { expect now[index].offset == seen.offset }
+    if seen.is_fixed() or (seen.name == "data" and not may_move_sound) {
+      expect now[index].offset == seen.offset
+    }
   }
 }
 
 pub fn bytes_moved(before: [Seen], after: [Seen]) -> Int {
   var moved = 0
-  for name in label_chunks + ["bext", "data"] {
+  for name in label_chunks + movable_ids + ["data"] {
     was = before.filter(seen => seen.name == name)
     for index, now in after.filter(seen => seen.name == name) {
       if index < was.size and was[index].offset != now.offset { moved += now.bytes.size }
@@ -123,12 +197,15 @@ pub fn bytes_moved(before: [Seen], after: [Seen]) -> Int {
 
 // Behind its last fixed chunk, a copy's only filler is the room before the sound.
 pub fn expect_no_waste(chunks: [Seen]) {
-  last_fixed = chunks.find_last_where(seen => seen.name is "fmt " | "isle") else panic("no format")
-  for index in last_fixed..chunks.size {
-    if chunks.get(index + 1)?.name == "data" {
-      expect chunks[index].name == "JUNK" and chunks[index].bytes.size == 4096
+  last_fixed = chunks.find_last_where(seen => seen.is_fixed()) else panic("no format")
+  var gap = 0
+  for seen in chunks[last_fixed..] {
+    if seen.is_filler() {
+      gap += seen.bytes.size
     } else {
-      expect chunks[index].name != "JUNK"
+      expect replace(edit gap, 0) == if seen.name == "data" { 4096 } else { 0 }
     }
   }
+
+  expect gap == 0
 }

@@ -297,25 +297,51 @@ test "batch after batch, the rules hold" (sketch: Sketch, batches: List<(List<Wi
       result = run_command("set a.wav --from - {option}", input: batch)
       if result.exit_code != 0 {
         expect result == refusal(1, "a.wav: no plan fits its fixed chunks and size limit")
-        expect labels_first and drawn.behind_sound(before).has("isle")
+        expect labels_first and drawn.behind_sound(before).any(seen => seen.is_fixed())
         expect stored() == file
         return
       }
 
+      // A last pad byte may only stay missing if nothing is written.
+      expect drawn.recorded_size(stored()) == stored().size.round_up(2)
+      expect stored().size % 2 == 0 or stored() == file
+      kept_header = if file.starts_with("RIFF") { 4 } else { 12 }
+      expect stored().starts_with(file[..kept_header])
+
       after = drawn.walk(stored())
+      is_copy = result.stdout.contains("as a new copy")
       expect shown() == model
-      drawn.expect_others_survive(before, after, may_move_sound: labels_first)
+      drawn.expect_others_survive(before, after, may_move_sound: labels_first and is_copy)
       if labels_first {
-        expect not drawn.behind_sound(after).any(name => drawn.label_chunks.has(name))
+        expect not drawn.behind_sound(after).any(seen => seen.is_label())
       }
 
       (moved, written, undo) = totals_in(result.stdout)
       expect moved == drawn.bytes_moved(before, after)
       expect written + undo == bytes_sent_to_disk() - sent
-      if result.stdout.contains("as a new copy") {
+      if is_copy {
         drawn.expect_no_waste(after)
         expect written == stored().size
       }
     }
+  })
+}
+
+fn title_of(size: Size) -> List<u8> { tags([("INAM", "x".repeat(size))]) }
+
+test "every kind of filler is spent, and every movable chunk slides to bring it" with scenarios {
+  neighbor = chunk(each(drawn.movable_ids), "ab")
+  spare = chunk(each(drawn.filler_ids), "cd")
+  with_recording(wave([format(), title_of(99), neighbor, spare, sound(2)]), () => {
+    expect run_command("set a.wav title={"x".repeat(109)}").exit_code == 0
+    expect stored() == wave([format(), title_of(109), neighbor, sound(2)])
+  })
+}
+
+test "old fillers that happen to lie just where a copy's room goes serve as it" with scenarios {
+  fillers: List<List<u8>> = [filler(8), filler(4088)]
+  with_recording(wave([format(), sound(27)] + fillers), () => {
+    expect run_command("set a.wav cue.1=0.001 --labels-first").exit_code == 0
+    expect stored() == wave([format(), cue_points([(1, 1)])] + fillers + [sound(27)])
   })
 }

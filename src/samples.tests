@@ -23,10 +23,18 @@ pub fn wave(chunks: List<List<u8>>) -> List<u8> { chunk("RIFF", concat(["WAVE", 
 
 // An RF64 file that has a format, a sound and then the other chunks.
 pub fn rf64(sound_size: Size, others: List<List<u8>>) -> List<u8> {
+  long_wave("RF64", [format(), sound(sound_size)] + others)
+}
+
+// An RF64 or BW64 file that has these chunks behind its ds64.
+pub fn long_wave(id: Text, take chunks: List<List<u8>>) -> List<u8> {
   unknown = le32(0xffff_ffff)
-  rest = concat([format(), "data", unknown, sound(sound_size)[8..], others.join([])])
+  at = chunks.find_where(bytes => bytes.starts_with("data")) else panic("no sound")
+  sound_size = Int(chunks[at].load_le32(4))
+  chunks[at][4..8].copy_from(unknown)
+  rest = chunks.join([])
   sizes = [40 + rest.size, 0, sound_size, 0, sound_size, 0, 0].flat_map(half => le32(half))
-  concat(["RF64", unknown, "WAVE", chunk("ds64", sizes), rest])
+  concat([id, unknown, "WAVE", chunk("ds64", sizes), rest])
 }
 
 pub fn tags(entries: List<(Text, Text)>) -> List<u8> {
