@@ -47,6 +47,11 @@ pub data Sketch {
 
 fn pick(ids: [Text], number: u8) -> Text { ids[Int(number) % ids.size] }
 
+// Some programs end a chunk with zeros. Encoding it again would drop them.
+fn with_zeros(bytes: [u8]) -> List<u8> {
+  chunk(bytes[..4].utf8_lossy(), concat([bytes[8..], [0; 8]]))
+}
+
 fn chunks_for(extras: [Extra], edit used: List<Extra>) -> List<List<u8>> {
   var chunks = List<List<u8>>()
   for extra in extras.first_items(8) {
@@ -57,9 +62,10 @@ fn chunks_for(extras: [Extra], edit used: List<Extra>) -> List<List<u8>> {
       :roomy_filler(id, size) => chunk(pick(filler_ids, id), noise(4080 + Int(size)))
       :movable(id, size) => chunk(pick(movable_ids, id), noise(size))
       :unknown(id, size) => chunk(pick(unknown_ids, id), noise(size))
-      :tags => tags([("ICMT", "long".repeat(20)), ("TAG1", "one")])
-      :cue_points => cue_points([(1, 5), (7, 6), (8, 7)])
-      :cue_texts => cue_texts([("note", 9, "long".repeat(20))])
+      :tags => with_zeros(tags([("ICMT", "long".repeat(20)), ("TAG1", "one")]))
+      :cue_points => with_zeros(cue_points([(1, 5), (7, 6), (8, 7)]))
+      :cue_texts =>
+        cue_texts([("note", 9, "long".repeat(20)), ("note", 1, "gale"), ("labl", 7, "news")])
     })
   }
 
@@ -139,26 +145,101 @@ pub fn listed(listing: Str) -> Map<Text, Text> {
   values
 }
 
+fn time_of(frame: Int) -> Text { "0:00:00.{frame.zero_pad(3)}" }
+
+// Reads the labels out of the chunks, by the names that `show` uses. A cue's note is "note.N".
+pub fn labels_in(chunks: [Seen]) -> Map<Text, Text> {
+  var pairs = List<(Text, Text)>()
+  for seen in chunks.filter(seen => seen.is_label()) {
+    if seen.name == "cue " {
+      for point in seen.bytes[12..12 + 24 * Int(seen.bytes.load_le32(8))].chunks(24) {
+        (number, frame) = (Int(point.load_le32(0)), Int(point.load_le32(4)))
+        expect point == cue_points([(number, frame)])[12..]
+        pairs.push(("cue.{number}", time_of(frame)))
+      }
+    } else {
+      entries = walk(seen.bytes).filter(entry => entry.bytes.any(byte => byte != 0))
+      pairs.append(entries.map(entry => name_and_text(entry)))
+    }
+  }
+
+  labels = Map.of_pairs(pairs)
+  expect labels.size == pairs.size
+  labels
+}
+
+fn name_and_text(entry: Seen) -> (Text, Text) {
+  payload = entry.bytes[8..8 + Int(entry.bytes.load_le32(4))]
+  text = payload.strip_suffix([0]) else panic("a text ends with a zero byte")
+  match entry.name {
+    "labl" => ("cue.{payload.load_le32(0)}.label", text[4..].utf8_lossy())
+    "note" => ("note.{payload.load_le32(0)}", text[4..].utf8_lossy())
+    "ICMT" => ("comment", text.utf8_lossy())
+    else => (entry.name, text.utf8_lossy())
+  }
+}
+
+// `show` leaves out notes, and a label whose cue doesn't exist.
+pub fn printable(labels: Map<Text, Text>) -> Map<Text, Text> {
+  var shown = copy labels
+  shown.retain(
+    (name, _) => not name.starts_with("note.") and labels.has(name.trim_suffix(".label"))
+  )
+  shown
+}
+
 // Grants the wish in the model, and returns it as an edit. A size of 0 removes the label.
 pub fn ask(edit model: Map<Text, Text>, wish: Wish) -> Text? {
   (name, value): (Text, Text) = match wish {
     :tag(number, size) => ("TAG{number}", "t".repeat(size))
-    :cue(number, 0) => ("cue.{number}", "")
-    :cue(number, frame) => ("cue.{number}", "0:00:00.{frame.zero_pad(3)}")
+    :cue(number, 0) => {
+      forget_cue(edit model, number)
+      return "cue.{number}="
+    }
+    :cue(number, frame) => ("cue.{number}", time_of(frame))
     :label(number, _) if not model.has("cue.{number}") => return none
     :label(number, size) => ("cue.{number}.label", "l".repeat(size))
     :remove_cues => {
-      model.retain((key, _) => not key.starts_with("cue."))
+      for number in 1..=9 {
+        if model.has("cue.{number}") { forget_cue(edit model, number) }
+      }
+
       return "cues="
     }
   }
 
-  model[name] = value
-  if value.is_empty() {
-    model.retain((key, _) => key != name and key != "{name}.label")
+  if value.is_empty() { _ = model.swap_remove(name) } else { model[name] = value }
+  "{name}={value}"
+}
+
+fn forget_cue(edit model: Map<Text, Text>, number: Int) {
+  names: List<Text> = ["cue.{number}", "cue.{number}.label", "note.{number}"]
+  model.retain((name, _) => not names.has(name))
+}
+
+// A chunk whose labels are all as they were keeps every byte.
+pub fn expect_unedited_labels_survive(before: [Seen], after: [Seen]) {
+  for name in label_chunks {
+    was = before.filter(seen => seen.name == name)
+    now = after.filter(seen => seen.name == name)
+    if labels_in(was) == labels_in(now) {
+      expect now.map(seen => seen.bytes) == was.map(seen => seen.bytes)
+    }
+  }
+}
+
+fn comes_before(chunks: [Seen], earlier: Str, later: Str) -> Bool {
+  chunks.find_where(seen => seen.name == earlier) is some(at)
+    and chunks[at..].any(seen => seen.name == later)
+}
+
+// Labels stay behind the format, and cues before their texts, unless they weren't.
+pub fn expect_customary_order(before: [Seen], after: [Seen]) {
+  for name in label_chunks {
+    expect comes_before(before, name, "fmt ") or not comes_before(after, name, "fmt ")
   }
 
-  "{name}={value}"
+  expect comes_before(before, "LIST/adtl", "cue ") or not comes_before(after, "LIST/adtl", "cue ")
 }
 
 pub fn behind_sound(chunks: [Seen]) -> [Seen] {

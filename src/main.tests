@@ -287,7 +287,7 @@ fn totals_in(summary: Str) -> (Int, Int, Int) {
 test "batch after batch, the rules hold" (sketch: Sketch, batches: List<(List<Wish>, Bool)>)
     with scenarios {
   with_recording(sketch.file(), () => {
-    var model = shown()
+    var model = drawn.labels_in(drawn.walk(stored()))
     for (wishes, labels_first) in batches {
       batch = wishes.filter_map(wish => drawn.ask(edit model, wish)).join("\n")
       option = if labels_first { "--labels-first" } else { "" }
@@ -310,7 +310,10 @@ test "batch after batch, the rules hold" (sketch: Sketch, batches: List<(List<Wi
 
       after = drawn.walk(stored())
       is_copy = result.stdout.contains("as a new copy")
-      expect shown() == model
+      expect drawn.labels_in(after) == model
+      expect shown() == drawn.printable(model)
+      drawn.expect_unedited_labels_survive(before, after)
+      drawn.expect_customary_order(before, after)
       drawn.expect_others_survive(before, after, may_move_sound: labels_first and is_copy)
       if labels_first {
         expect not drawn.behind_sound(after).any(seen => seen.is_label())
