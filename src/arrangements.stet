@@ -1,5 +1,5 @@
 // An arrangement says where each piece goes. Whatever lies between the pieces is filler.
-import ./jobs { Job }
+import ./jobs { Job, Order }
 import ./riff { first_chunk_offset, header_size }
 
 // `piece` is an index into the job's pieces.
@@ -40,6 +40,8 @@ pub fn Arrangement.is_valid(self, job: Job) -> Bool {
     and @spots.all(spot => spot.suits_its_piece(job))
     and (every index in 0..=@spots.size { can_fill(job, @gap_start(index), @gap_end(index)) })
     and @has_each_piece_once(job)
+    and @keeps_others_in_order(job)
+    and job.orders.all(order => @follows(order))
 }
 
 fn Spot.suits_its_piece(self, job: Job) -> Bool {
@@ -51,6 +53,28 @@ fn Spot.suits_its_piece(self, job: Job) -> Bool {
 
 fn Arrangement.has_each_piece_once(self, job: Job) -> Bool {
   @spots.map(spot => spot.piece).sorted() == List.filled_by(job.pieces.size, index => Size(index))
+}
+
+// Only a label may pass another piece.
+fn Arrangement.keeps_others_in_order(self, job: Job) -> Bool {
+  @spots
+    .map(spot => spot.piece)
+    .filter(index => job.pieces.get(index)?.kind.role != :label)
+    .is_sorted()
+}
+
+fn Arrangement.follows(self, order: Order) -> Bool {
+  claim if result {
+    every i, first in @spots {
+      every j, second in @spots {
+        if first.piece == order.earlier and second.piece == order.later { i < j }
+      }
+    }
+  }
+
+  @spots.find_last_where(spot => spot.piece == order.earlier) is some(earlier)
+    and @spots.find_where(spot => spot.piece == order.later) is some(later)
+    and earlier < later
 }
 
 // No byte is in two pieces or outside the file, and no gap is too small for a filler's header.

@@ -47,3 +47,22 @@ test "a new filler's size has to fit in its header" {
   expect can_fill(sample_job(), 12, 20 + 0xffff_fffe)
   expect not can_fill(sample_job(), 12, 22 + 0xffff_fffe)
 }
+
+test "only labels change places, and they follow the job's orders" {
+  kinds: List<riff.Kind> = [:movable, :sound, :tags, :cue_points]
+  job = Job {
+    ..sample_job(),
+    pieces: List.filled_by(4, i => Piece {
+      name: "",
+      kind: kinds[i],
+      content: :kept(12 + 10 * i, 10),
+    }),
+    orders: [Order { earlier: 2, later: 1 }],
+    gaps: Map(),
+  }
+
+  order: List<Size> = [each(0..4), each(0..4), each(0..4), each(0..4)]
+  spots = List.filled_by(4, i => Spot { piece: order[i], offset: 12 + 10 * i, end: 22 + 10 * i })
+  is_allowed = order.has(3) and order.filter(piece => piece != 3)[..] is [0, 2, 1] | [2, 0, 1]
+  expect Arrangement { spots, end: 52 }.is_valid(job) == is_allowed
+}

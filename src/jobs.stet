@@ -127,9 +127,19 @@ fn required_orders(pieces: [Piece]) -> List<Order> {
 
 // For players that stop reading at the sound.
 pub fn Job.put_labels_first(edit self) {
-  for kind in Kind.all {
-    if kind.role == :label and find_order(@pieces, kind, :sound) is some(order) {
-      @orders.push(order)
+  claim identical(self, Job { ..old self, orders: @orders })
+  claim every earlier, label in @pieces {
+    every later, sound in @pieces {
+      if label.kind.role == :label and sound.kind == :sound {
+        @orders.has(Order { earlier, later })
+      }
+    }
+  }
+
+  for later, sound in @pieces {
+    if sound.kind != :sound { continue }
+    for earlier, label in @pieces {
+      if label.kind.role == :label { @orders.push(Order { earlier, later }) }
     }
   }
 }

@@ -1,4 +1,5 @@
 // Works out all that a batch of edits has to write, and touches no file.
+import ./arrangements { Spot }
 import ./edits { Edit }
 import ./jobs { Job, Revision }
 import ./labels { Labels, Part }
@@ -15,6 +16,18 @@ pub fn Change.untouched(self) -> List<Size> {
   @plan.arrangement.spots.filter(spot => spot.is_untouched(@job)).map(spot => spot.offset)
 }
 
+spec fn Change.kind_at(self, spot: Spot) -> riff.Kind? { @job.pieces.get(spot.piece)?.kind }
+
+// A player that stops reading at the sound has seen every tag, cue and text.
+pub spec fn Change.has_labels_first(self) -> Bool {
+  every label in @plan.arrangement.spots {
+    every sound in @plan.arrangement.spots {
+      is_label = @kind_at(label) is some(:tags | :cue_points | :cue_texts)
+      if is_label and @kind_at(sound) == :sound { label.end <= sound.offset }
+    }
+  }
+}
+
 pub data NoPlanFits {}
 
 // `read(offset, size)` returns that part of the file, with a zero for a last pad byte that's
@@ -24,10 +37,13 @@ pub fn prepare<E>(
   file_size: Size,
   read: fn(Size, Size) -> List<u8> fails E,
 ) -> Change {
+  claim if succeeds and request.labels_first { result.has_labels_first() }
+
   layout = riff.scan(file_size, read)
   var job = jobs.new(layout, revise(labels.load(layout, read), request.batch), read)
   if request.labels_first { job.put_labels_first() }
   plan = plans.choose(job) else fail NoPlanFits {}
+  proof arrangements.pieces_are_apart(job, plan.arrangement)
   Change { writes: writes.for_file(job, plan.arrangement, layout.form), job, plan }
 }
 
