@@ -1,5 +1,6 @@
 // Compares the strategies, and chooses one.
 import ./arrangements { Arrangement }
+import ./fit
 import ./jobs { Job }
 import ./search { Cost, Strategy, cheapest }
 
@@ -38,6 +39,14 @@ pub fn choose(job: Job) -> Plan? {
     is_packed(job, plan.arrangement)
   }
 
+  // A second opinion agrees that a copy is needed, and on its room and its size.
+  claim if result is some(plan) and plan.strategy == :move_sound {
+    is_best_copy(job, plan.arrangement)
+  }
+
+  // It also agrees with a refusal.
+  claim if result is none { fit.least_size(job, :moves(0)) is none }
+
   in_place = cheapest(job, :in_place)
   shift = cheapest(job, :shift)
   relocate = cheapest(job, :relocate)
@@ -55,14 +64,21 @@ pub fn choose(job: Job) -> Plan? {
     return Plan { strategy: best.strategy, arrangement: best.arrangement, cost: best.cost, quotes }
   }
 
-  last_resort = try (cheapest(job, :move_sound, headroom) else cheapest(job, :move_sound))
-  if not last_resort.arrangement.is_valid(job) or not is_packed(job, last_resort.arrangement) {
+  last_resort = cheapest(job, :move_sound, headroom) else cheapest(job, :move_sound) else {
+    if fit.least_size(job, :moves(0)) is not none { panic("the search missed a plan") }
+    return none
+  }
+
+  arrangement = last_resort.arrangement
+  if not (arrangement.is_valid(job)
+      and is_packed(job, arrangement)
+      and is_best_copy(job, arrangement)) {
     panic("the search broke a rule")
   }
 
   cost = last_resort.cost
   quotes.push(Quote { strategy: :move_sound, cost })
-  Plan { strategy: :move_sound, arrangement: last_resort.arrangement, cost, quotes }
+  Plan { strategy: :move_sound, arrangement, cost, quotes }
 }
 
 fn cheaper(take first: search.Found?, take second: search.Found?) -> search.Found? {
@@ -87,4 +103,17 @@ fn is_packed(job: Job, arrangement: Arrangement) -> Bool {
   }
 
   waste == 0 and arrangement.gap_start(arrangement.spots.size) == arrangement.end
+}
+
+// Whether the sound has to move, has its room unless that can't fit, and is in no larger a file
+// than it then needs.
+fn is_best_copy(job: Job, arrangement: Arrangement) -> Bool {
+  has_room = any index, spot in arrangement.spots {
+    job.pieces[spot.piece].kind == :sound and spot.offset - arrangement.gap_start(index) == headroom
+  }
+
+  least = fit.least_size(job, :moves(if has_room { headroom } else { 0 }))
+  fit.least_size(job, :stays) is none
+    and (has_room or fit.least_size(job, :moves(headroom)) is none)
+    and not (least is some(size) and size < arrangement.end)
 }

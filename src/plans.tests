@@ -92,3 +92,83 @@ test "a shifted neighbor leaves the rest of the filler beside the label" {
   expect plan is some(found)
     and found.arrangement.spots.map(spot => spot.offset) == [12, 36, 206, 226]
 }
+
+// Whether the check accepts a copy that has these pieces at these offsets.
+fn accepts_copy(job: Job, places: List<(Size, Size)>) -> Bool {
+  spots = places.map(((piece, offset)) => arrangements.Spot {
+    piece,
+    offset,
+    end: offset + job.pieces[piece].size(),
+  })
+
+  arrangement = Arrangement { end: spots[spots.size - 1].end, spots }
+  expect arrangement.is_valid(job) and is_packed(job, arrangement)
+  is_best_copy(job, arrangement)
+}
+
+test "the check refuses a copy without room, unless something rules the room out" {
+  var job = job_to_grow([sound(500), title(0)], 0)
+  job.put_labels_first()
+  cramped: List<(Size, Size)> = [(0, 12), (2, 36), (1, 156)]
+  expect accepts_copy(job, [(0, 12), (2, 36), (1, 156 + 4096)])
+  expect not accepts_copy(Job { ..job, max_end: job.end + 4096 }, cramped)
+  expect accepts_copy(Job { ..job, max_end: job.end + 4094 }, cramped)
+
+  spare = each(4094, 4096, 4098, 4102, 4104)
+  var pinned = job_to_grow([sound(500), title(0), filler(spare), chunk("isle", "")], 0)
+  pinned.put_labels_first()
+  expect accepts_copy(pinned, cramped + [(3, 664 + spare)]) == (spare is not 4096 | 4104)
+}
+
+test "the check refuses a copy that isn't needed, or that leaves filler unused" {
+  expect not accepts_copy(job_to_grow([sound(500), title(0)], 0), [
+    (0, 12),
+    (2, 36),
+    (1, 156 + 4096),
+  ])
+
+  // Only the title fits before the fixed chunk.
+  var job = job_to_grow(
+    [filler(120), chunk("isle", ""), sound(500), title(0), chunk("cue ", noise(200))],
+    0,
+  )
+  job.put_labels_first()
+  expect accepts_copy(job, [(0, 12), (3, 36), (1, 156), (4, 164), (2, 372 + 4096)])
+  expect not accepts_copy(job, [(0, 12), (1, 156), (3, 164), (4, 284), (2, 492 + 4096)])
+}
+
+// A payload's size is a little under one of these.
+table Scale | limit: Size {
+  small     | 62
+  room      | 4126
+  huge      | 0xffff_fffe
+}
+
+type Pairs = Int where 0 <= it <= 31
+
+// The layout of an RF64 file, which has at most one sound, format and label chunk of each kind.
+fn layout_of(parts: [(riff.Kind, Scale, Pairs)]) -> riff.Layout {
+  var chunks = List<riff.Chunk>(), end: Size = 12
+  for (drawn, scale, less) in parts {
+    is_repeat = drawn is not :movable | :other and chunks.any(chunk => chunk.kind == drawn)
+    kind = if is_repeat { riff.Kind.filler } else { drawn }
+    payload_size = (if kind.role == :label { Scale.small } else { scale }).limit - 2 * less
+    chunks.push(riff.Chunk { name: "", kind, offset: end, payload_size })
+    end += 8 + payload_size
+  }
+
+  riff.Layout { form: :rf64, chunks, end, recorded_end: end }
+}
+
+test "the search passes the checks when chunks are as large as the room, or as they can be" (
+  parts: List<(riff.Kind, Scale, Pairs)>,
+  pairs: Pairs,
+  labels_first: Bool,
+) {
+  bytes = List.filled(8 + 2 * pairs, u8(1))
+  revision = jobs.Revision { name: "LIST/INFO", kind: :tags, bytes }
+  layout = layout_of(parts + [(:sound, :small, 0)])
+  var job = jobs.new(layout, [revision], (_, size) => List.filled(size, u8(0)))
+  if labels_first { job.put_labels_first() }
+  expect choose(job) is not none or fit.least_size(job, :moves(0)) is none
+}

@@ -1,4 +1,5 @@
 // Compares the search with one that tries every order and every offset, on tiny files.
+import ./fit
 import ./jobs { Content, Order, Span }
 import ./riff { Kind }
 
@@ -128,6 +129,10 @@ test "nothing that a strategy allows writes less" (
   for freedom, strategy in [Strategy.in_place, :shift, :relocate] {
     var known = Map<(List<Int>, Int), Int>()
     least = model_least(job, freedom, indexes, 12, edit known)
+    if strategy == :relocate {
+      expect (fit.least_size(job, :stays) is none) == (least == impossible)
+    }
+
     if cheapest(job, strategy) is some(found) {
       expect found.cost.written == least
       expect found.arrangement.is_valid(job)
@@ -196,6 +201,7 @@ fn with_labels_first(take job: Job) -> Job {
 fn expect_smallest_copy(job: Job, room: Size) {
   var known = Map<(List<Int>, Int), (Int, Int)?>()
   smallest = model_smallest(job, room, List.filled_by(job.pieces.size, i => i), 12, edit known)
+  expect fit.least_size(job, :moves(room)) == smallest.map(((size, _)) => size)
   if cheapest(job, :move_sound, room) is some(found) {
     expect smallest == (Int(found.arrangement.end), found.cost.moved)
     expect found.arrangement.is_valid(job)
@@ -257,4 +263,32 @@ test "nor do they in a copy, on either side of a fixed chunk" {
   many = List.filled(5000, pair).join([])
   job = with_labels_first(job_of(many + [:fixed, :sound] + many + [:label(5)], 3000, false))
   expect cheapest(job, :move_sound, 4096) is not none
+}
+
+test "on files too long for the model, the search and the second opinion agree" (
+  front: [Shape; 12],
+  back: [Shape; 12],
+  spare: u8,
+  is_ordered: Bool,
+  labels_first: Bool,
+) {
+  // A file has one sound and at most three labels, so any more become neighbors.
+  var shapes = front[..] + back[..], labels = 0
+  for step in 0..shapes.size {
+    edit shape = shapes[step * 7 % 24]
+    is_label = shape is :label(_) | :edited(_, _) | :added(_)
+    if is_label { labels += 1 }
+    if shape == :sound or (is_label and labels > 3) { shape = :movable(5) }
+  }
+
+  shapes.insert(front.size, :sound)
+  var job = job_of(shapes, spare % 32, is_ordered)
+  if labels_first { job = with_labels_first(job) }
+  must_copy = cheapest(job, :relocate) is none
+  expect must_copy == (fit.least_size(job, :stays) is none)
+  if not must_copy { return }
+  for room in [Size(0), 12] {
+    size = cheapest(job, :move_sound, room).map(found => Int(found.arrangement.end))
+    expect size == fit.least_size(job, :moves(room))
+  }
 }
