@@ -17,10 +17,36 @@ pub fn Write.size(self) -> Size {
 // Returns the writes in the file's order. A source is to be read before anything is written.
 pub fn for_file(job: Job, arrangement: Arrangement, form: riff.Form) -> List<Write> {
   proved require arrangement.is_valid(job)
+  require form == :riff or begins_with_ds64(job, arrangement)
 
+  // Nothing is written over a chunk that's neither edited nor moved, but the file's size in a ds64.
+  claim every write in result {
+    every spot in arrangement.spots {
+      if spot.is_untouched(job) {
+        write.misses(spot.offset, spot.end) or write.is_size_in_ds64(job, spot)
+      }
+    }
+  }
+
+  proof arrangements.pieces_are_apart(job, arrangement)
   var writes = for_chunks(job, arrangement)
   if arrangement.end != job.recorded_end { writes.insert(0, for_file_size(form, arrangement.end)) }
   writes
+}
+
+fn begins_with_ds64(job: Job, arrangement: Arrangement) -> Bool {
+  arrangement.spots.first() is some(spot)
+    and job.pieces.get(spot.piece)?.name == "ds64"
+    and spot.offset == 12
+    and spot.end >= 28
+}
+
+spec fn Write.misses(self, start: Int, end: Int) -> Bool {
+  @offset + @size() <= start or end <= @offset
+}
+
+spec fn Write.is_size_in_ds64(self, job: Job, spot: Spot) -> Bool {
+  job.pieces.get(spot.piece)?.name == "ds64" and @is_within(spot.offset + 8, spot.offset + 16)
 }
 
 spec fn Write.is_within(self, start: Int, end: Int) -> Bool {
@@ -29,7 +55,7 @@ spec fn Write.is_within(self, start: Int, end: Int) -> Bool {
 
 spec fn Write.spares_untouched(self, job: Job, arrangement: Arrangement) -> Bool {
   every spot in arrangement.spots {
-    if spot.is_untouched(job) { @offset + @size() <= spot.offset or spot.end <= @offset }
+    if spot.is_untouched(job) { @misses(spot.offset, spot.end) }
   }
 }
 
