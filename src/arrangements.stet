@@ -90,3 +90,10 @@ pub proof fn pieces_are_apart(job: Job, arrangement: Arrangement) {
     gap == 0 or gap >= 8
   }
 }
+
+pub proof fn no_piece_is_lost(job: Job, arrangement: Arrangement) {
+  require arrangement.is_valid(job)
+  claim every index in 0..job.pieces.size {
+    any spot in arrangement.spots { spot.piece == index }
+  }
+}

@@ -32,6 +32,33 @@ pub fn Piece.size(self) -> Size {
   }
 }
 
+// Whether the spans are in order, don't overlap, and end by `size`.
+pub spec fn are_in_order(spans: [Span], size: Int) -> Bool {
+  every j, span in spans {
+    span.end() <= size and every i in 0..j { spans[i].end() <= span.offset }
+  }
+}
+
+// Whether writing just these spans of `after` over `before` gives all of `after`.
+pub spec fn cover_differences(spans: [Span], before: [u8], after: [u8]) -> Bool {
+  every at, byte in after {
+    before.get(at) == byte or any span in spans { span.offset <= at < span.end() }
+  }
+}
+
+pub spec fn Piece.is_well_formed(self) -> Bool {
+  if @content is :edited(_, bytes, changes) { are_in_order(changes, bytes.size) } else { true }
+}
+
+// Whether this is all of that chunk, unedited.
+pub spec fn Piece.keeps(self, chunk: riff.Chunk) -> Bool {
+  @name == chunk.name
+    and @kind == chunk.kind
+    and @content is :kept(home, size)
+    and home == chunk.offset
+    and size == chunk.size()
+}
+
 // Two pieces, by their indexes, that have to come in this order.
 pub data Order { earlier: Size, later: Size }
 
@@ -53,6 +80,21 @@ pub fn new<E>(
   revisions: [Revision],
   read: fn(Size, Size) -> List<u8> fails E,
 ) -> Job {
+  // Only filler and the chunks that are revised can be changed or left out.
+  claim if succeeds {
+    every chunk in layout.chunks {
+      chunk.kind == :filler
+        or (any revision in revisions { revision.kind == chunk.kind })
+        or any piece in result.pieces { piece.keeps(chunk) }
+    }
+  }
+
+  claim if succeeds {
+    every piece in result.pieces { piece.is_well_formed() }
+  }
+
+  claim if succeeds { result.recorded_end == layout.recorded_end }
+
   var pieces = List<Piece>()
   for chunk in layout.chunks {
     if chunk.kind == :filler { continue }
@@ -83,8 +125,12 @@ pub fn new<E>(
 
 // Returns the parts of `after` that have to be written over `before`.
 fn find_changes(before: [u8], after: [u8]) -> List<Span> {
+  claim are_in_order(result, after.size) and cover_differences(result, before, after)
+
   var changes = List<Span>()
   for at, byte in after {
+    invariant are_in_order(changes, at) and cover_differences(changes, before, after[..at])
+
     if before.get(at) == byte { continue }
     if edit changes.last() is some(last) and at - last.end() < min_skipped_bytes {
       last.size = at + 1 - last.offset

@@ -9,7 +9,7 @@ import ./writes { Write }
 
 pub data Request { batch: List<Edit>, labels_first: Bool }
 
-pub data Change { job: Job, plan: Plan, writes: List<Write> }
+pub data Change { layout: riff.Layout, job: Job, plan: Plan, writes: List<Write> }
 
 // The offsets of the chunks that are neither edited nor moved.
 pub fn Change.untouched(self) -> List<Size> {
@@ -17,6 +17,23 @@ pub fn Change.untouched(self) -> List<Size> {
 }
 
 spec fn Change.kind_at(self, spot: Spot) -> riff.Kind? { @job.pieces.get(spot.piece)?.kind }
+
+// Each chunk that's neither a label nor filler has a place in the new file, unedited. A fixed one
+// has the place that it had.
+pub spec fn Change.keeps_other_chunks(self) -> Bool {
+  every chunk in @layout.chunks {
+    chunk.kind is :filler | :tags | :cue_points | :cue_texts
+      or any spot in @plan.arrangement.spots {
+        @job.pieces.get(spot.piece) is some(piece)
+          and piece.keeps(chunk)
+          and (spot.offset == chunk.offset or @may_move(chunk.kind))
+      }
+  }
+}
+
+spec fn Change.may_move(self, kind: riff.Kind) -> Bool {
+  kind == :movable or (kind == :sound and @plan.strategy == :move_sound)
+}
 
 // A player that stops reading at the sound has seen every tag, cue and text.
 pub spec fn Change.has_labels_first(self) -> Bool {
@@ -37,18 +54,24 @@ pub fn prepare<E>(
   file_size: Size,
   read: fn(Size, Size) -> List<u8> fails E,
 ) -> Change {
+  claim if succeeds { result.keeps_other_chunks() }
   claim if succeeds and request.labels_first { result.has_labels_first() }
 
   layout = riff.scan(file_size, read)
   var job = jobs.new(layout, revise(labels.load(layout, read), request.batch), read)
   if request.labels_first { job.put_labels_first() }
   plan = plans.choose(job) else fail NoPlanFits {}
+  proof arrangements.no_piece_is_lost(job, plan.arrangement)
   proof arrangements.pieces_are_apart(job, plan.arrangement)
-  Change { writes: writes.for_file(job, plan.arrangement, layout.form), job, plan }
+  Change { writes: writes.for_file(job, plan.arrangement, layout.form), layout, job, plan }
 }
 
 // A chunk whose labels end up as they were isn't revised, so it keeps even its quirks.
 fn revise(take current: Labels, batch: [Edit]) -> List<Revision> {
+  claim if succeeds {
+    every revision in result { revision.kind.role == :label }
+  }
+
   before = Part.all.map(part => current.encode(part))
   for change in batch { current.apply(change) }
 
