@@ -18,8 +18,8 @@ pub fn Change.untouched(self) -> List<Size> {
 
 spec fn Change.kind_at(self, spot: Spot) -> riff.Kind? { @job.pieces.get(spot.piece)?.kind }
 
-// Each chunk that's neither a label nor filler has a place in the new file, unedited. A fixed one
-// has the place that it had.
+// Each chunk that's neither a label nor filler has a place in the new file, unedited. It stays
+// where it was, unless it's movable, or is the sound of a copy.
 pub spec fn Change.keeps_other_chunks(self) -> Bool {
   every chunk in @layout.chunks {
     chunk.kind is :filler | :tags | :cue_points | :cue_texts
@@ -55,6 +55,14 @@ pub fn prepare<E>(
   read: fn(Size, Size) -> List<u8> fails E,
 ) -> Change {
   claim if succeeds { result.keeps_other_chunks() }
+  claim if succeeds {
+    writes.preserve_kept(result.writes, result.job, result.plan.arrangement)
+  }
+
+  claim if succeeds {
+    writes.are_complete(result.writes, result.job, result.plan.arrangement, result.layout.form)
+  }
+
   claim if succeeds and request.labels_first { result.has_labels_first() }
 
   layout = riff.scan(file_size, read)

@@ -30,13 +30,8 @@ pub fn for_file(job: Job, arrangement: Arrangement, form: riff.Form) -> List<Wri
   }
 
   claim are_in_order(result, 0, arrangement.end)
-  claim every spot in arrangement.spots { deliver(result, job.pieces[spot.piece], spot.offset) }
-  claim every index in 0..=arrangement.spots.size {
-    fill(result, job, arrangement.gap_start(index), arrangement.gap_end(index))
-  }
-
-  claim arrangement.end == job.recorded_end
-    or any write in result { write.records_size(form, arrangement.end) }
+  claim are_complete(result, job, arrangement, form)
+  claim preserve_kept(result, job, arrangement)
 
   proof arrangements.pieces_are_apart(job, arrangement)
   var writes = for_chunks(job, arrangement)
@@ -78,9 +73,54 @@ pub spec fn are_in_order(writes: [Write], start: Int, end: Int) -> Bool {
   }
 }
 
+// Each piece arrives, each gap is filler, and the file's header has its size.
+pub spec fn are_complete(
+  writes: [Write],
+  job: Job,
+  arrangement: Arrangement,
+  form: riff.Form,
+) -> Bool {
+  (every spot in arrangement.spots {
+    job.pieces.get(spot.piece) is some(piece) and deliver(writes, piece, spot.offset)
+  })
+    and (every index in 0..=arrangement.spots.size {
+      fill(writes, job, arrangement.gap_start(index), arrangement.gap_end(index))
+    })
+    and (arrangement.end == job.recorded_end
+      or any write in writes { write.records_size(form, arrangement.end) })
+}
+
+// A piece that isn't edited comes through byte for byte, whether it moves or stays.
+pub spec fn preserve_kept(writes: [Write], job: Job, arrangement: Arrangement) -> Bool {
+  every spot in arrangement.spots {
+    if job.pieces.get(spot.piece) is some(piece) and piece.content is :kept(home, size) {
+      preserve(writes, piece.name, home, size, spot.offset)
+    }
+  }
+}
+
+// After the writes, the `size` bytes at `offset` are those that the old file had at `home`, apart
+// from the file's size in a ds64.
+spec fn preserve(writes: [Write], name: Str, home: Int, size: Int, offset: Int) -> Bool {
+  every at in 0..size {
+    (name == "ds64" and 8 <= at < 16) or carry_byte(writes, home + at, offset + at)
+  }
+}
+
+// Either a write brings the byte or it's there already, and no write puts another in its place.
+spec fn carry_byte(writes: [Write], from: Int, to: Int) -> Bool {
+  (from == to or any write in writes { write.lands_on(to) }) and every write in writes {
+    if write.lands_on(to) {
+      write.source is :old_bytes(start, _) and from - start == to - write.offset
+    }
+  }
+}
+
+spec fn Write.lands_on(self, at: Int) -> Bool { @offset <= at < @offset + @size() }
+
 // A piece that's moved or added is written whole, and one that's edited where it is gets each of
 // its changes.
-pub spec fn deliver(writes: [Write], piece: Piece, offset: Int) -> Bool {
+spec fn deliver(writes: [Write], piece: Piece, offset: Int) -> Bool {
   match piece.content {
     :kept(home, size) => home == offset or any write in writes {
       write.offset == offset and write.source == :old_bytes(home, size)
@@ -100,7 +140,7 @@ spec fn put(writes: [Write], offset: Int, bytes: [u8]) -> Bool {
 }
 
 // A gap that the file has already keeps its fillers. Any other gets a header that covers just it.
-pub spec fn fill(writes: [Write], job: Job, start: Size, end: Size) -> Bool {
+spec fn fill(writes: [Write], job: Job, start: Size, end: Size) -> Bool {
   if start == end { return true }
   if job.gaps.get(start) == end {
     return every write in writes { write.misses(start, end) }
