@@ -174,18 +174,22 @@ fn required_orders(pieces: [Piece]) -> List<Order> {
 // For players that stop reading at the sound.
 pub fn Job.put_labels_first(edit self) {
   claim identical(self, Job { ..old self, orders: @orders })
-  claim every earlier, label in @pieces {
-    every later, sound in @pieces {
-      if label.kind.role == :label and sound.kind == :sound {
-        @orders.has(Order { earlier, later })
-      }
-    }
-  }
+  claim @orders_labels_first()
 
   for later, sound in @pieces {
     if sound.kind != :sound { continue }
     for earlier, label in @pieces {
       if label.kind.role == :label { @orders.push(Order { earlier, later }) }
+    }
+  }
+}
+
+pub spec fn Job.orders_labels_first(self) -> Bool {
+  every earlier, label in @pieces {
+    every later, sound in @pieces {
+      if label.kind.role == :label and sound.kind == :sound {
+        @orders.has(Order { earlier, later })
+      }
     }
   }
 }

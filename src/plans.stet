@@ -16,6 +16,7 @@ pub data Plan { strategy: Strategy, arrangement: Arrangement, cost: Cost, quotes
 // Returns none if nothing fits. Of two strategies that cost the same, the simpler is chosen.
 pub fn choose(job: Job) -> Plan? {
   claim if result is some(plan) { plan.arrangement.is_valid(job) }
+  claim if result is some(plan) { plan.cost.is_true(job, plan.strategy, plan.arrangement) }
 
   // If a strategy fits without moving the sound, then the sound stays, and the plan writes no more.
   claim every strategy: Strategy {
@@ -24,6 +25,13 @@ pub fn choose(job: Job) -> Plan? {
         and plan.strategy != :move_sound
         and leaves_sound(job, plan.arrangement)
         and plan.cost.written <= found.cost.written
+    }
+  }
+
+  // A tie goes to the plan that resizes the file least, then moves least, and then is simplest.
+  claim every strategy: Strategy {
+    if strategy != :move_sound and cheapest(job, strategy) is some(found) and result is some(plan) {
+      plan.cost < found.cost or (plan.cost == found.cost and Int(plan.strategy) <= Int(strategy))
     }
   }
 
@@ -86,7 +94,7 @@ fn cheaper(take first: search.Found?, take second: search.Found?) -> search.Foun
   first else second
 }
 
-fn leaves_sound(job: Job, arrangement: Arrangement) -> Bool {
+pub fn leaves_sound(job: Job, arrangement: Arrangement) -> Bool {
   arrangement.spots.all(spot => {
     job.pieces.get(spot.piece) is some(piece)
       and (piece.kind != :sound or piece.home() == spot.offset)

@@ -1,5 +1,6 @@
 // Works out all that a batch of edits has to write, and touches no file.
 import ./arrangements { Spot }
+import ./costs
 import ./edits { Edit }
 import ./jobs { Job, Revision }
 import ./labels { Labels, Part }
@@ -45,6 +46,14 @@ pub spec fn Change.has_labels_first(self) -> Bool {
   }
 }
 
+// The cost is the sum of the writes, or for a copy its size.
+pub spec fn Change.has_true_cost(self) -> Bool {
+  is_copy = @plan.strategy == :move_sound
+  @plan.cost.moved == costs.moved(@job, @plan.arrangement.spots)
+    and @plan.cost.written
+      == if is_copy { @plan.arrangement.end } else { writes.total_size(@writes) }
+}
+
 pub data NoPlanFits {}
 
 // `read(offset, size)` returns that part of the file, with a zero for a last pad byte that's
@@ -63,15 +72,17 @@ pub fn prepare<E>(
     writes.are_complete(result.writes, result.job, result.plan.arrangement, result.layout.form)
   }
 
+  claim if succeeds { result.has_true_cost() }
   claim if succeeds and request.labels_first { result.has_labels_first() }
 
   layout = riff.scan(file_size, read)
   var job = jobs.new(layout, revise(labels.load(layout, read), request.batch), read)
   if request.labels_first { job.put_labels_first() }
   plan = plans.choose(job) else fail NoPlanFits {}
-  proof arrangements.no_piece_is_lost(job, plan.arrangement)
-  proof arrangements.pieces_are_apart(job, plan.arrangement)
-  Change { writes: writes.for_file(job, plan.arrangement, layout.form), layout, job, plan }
+  change = Change { writes: writes.for_file(job, plan.arrangement, layout.form), layout, job, plan }
+  proof other_chunks_are_kept(change)
+  proof labels_come_first(change)
+  change
 }
 
 // A chunk whose labels end up as they were isn't revised, so it keeps even its quirks.
@@ -92,4 +103,24 @@ fn revise(take current: Labels, batch: [Edit]) -> List<Revision> {
   }
 
   revisions
+}
+
+proof fn other_chunks_are_kept(change: Change) {
+  require change.plan.arrangement.is_valid(change.job)
+  require change.plan.strategy == :move_sound
+    or plans.leaves_sound(change.job, change.plan.arrangement)
+  require every chunk in change.layout.chunks {
+    chunk.kind.role is :filler | :label or any piece in change.job.pieces { piece.keeps(chunk) }
+  }
+
+  claim change.keeps_other_chunks()
+
+  arrangements.no_piece_is_lost(change.job, change.plan.arrangement)
+}
+
+proof fn labels_come_first(change: Change) {
+  require change.plan.arrangement.is_valid(change.job)
+  claim if change.job.orders_labels_first() { change.has_labels_first() }
+
+  arrangements.pieces_are_apart(change.job, change.plan.arrangement)
 }

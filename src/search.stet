@@ -9,6 +9,7 @@
 // before it, and after the old gap that starts there. Any other needs a new gap, and it costs no
 // more to close that gap and leave the room further on.
 import ./arrangements { Arrangement, Spot, can_fill, needs_header }
+import ./costs { gap_cost, piece_cost }
 import ./jobs { Job, Piece }
 import ./riff { first_chunk_offset, header_size }
 
@@ -24,6 +25,13 @@ pub table Strategy | title: Str        | shifts_neighbors: Bool | reorders_label
 pub data Cost { written: Int, resized: Int = 0, moved: Int = 0 }
 
 pub Cost is Ordered
+
+// A copy is written from its first byte to its last.
+pub spec fn Cost.is_true(self, job: Job, strategy: Strategy, arrangement: Arrangement) -> Bool {
+  @moved == costs.moved(job, arrangement.spots)
+    and @written
+      == if strategy == :move_sound { arrangement.end } else { costs.written(job, arrangement) }
+}
 
 pub data Found { strategy: Strategy, arrangement: Arrangement, cost: Cost }
 
@@ -46,6 +54,27 @@ type Search {
 
 // With `headroom`, the sound has to come after that much filler.
 pub fn cheapest(job: Job, strategy: Strategy, headroom: Size = 0) -> Found? {
+  claim if result is some(found) {
+    found.strategy == strategy and found.cost.is_true(job, strategy, found.arrangement)
+  }
+
+  arrangement = try arrange(job, strategy, headroom)
+
+  // The search's running totals only guide it. What's compared and reported is counted afresh.
+  cost = Cost {
+    written: if strategy == :move_sound {
+      arrangement.end
+    } else {
+      costs.bytes_written(job, arrangement)
+    },
+    resized: if strategy == :move_sound { 0 } else { (arrangement.end - job.end).abs() },
+    moved: costs.bytes_moved(job, arrangement),
+  }
+
+  Found { strategy, arrangement, cost }
+}
+
+fn arrange(job: Job, strategy: Strategy, headroom: Size) -> Arrangement? {
   var search = Search.new(job, strategy, headroom)
   label_sizes = job.pieces.sum(piece => if piece.kind.role == :label { piece.size() } else { 0 })
   ample_room = label_sizes + headroom + 2 * header_size
@@ -146,18 +175,6 @@ fn Search.allows(self, piece: Piece, spot: Spot) -> Bool {
   }
 }
 
-fn piece_cost(piece: Piece, offset: Size) -> Int {
-  match piece.content {
-    :kept(home, _) if home == offset => 0
-    :edited(home, _, changes) if home == offset => changes.sum(change => change.size)
-    else => piece.size()
-  }
-}
-
-fn gap_cost(job: Job, start: Size, end: Size) -> Int {
-  if needs_header(job, start, end) { header_size } else { 0 }
-}
-
 fn Search.offer(edit self, state: State, step: Step) {
   if @reached.get(state) is some(best) {
     if step.cost < @steps[best].cost { @steps[best] = step }
@@ -216,7 +233,7 @@ fn Search.next_home(self, state: State) -> Size {
 }
 
 // The file either keeps its size, or ends with its last piece, as a copy always does.
-fn Search.finish(self) -> Found? {
+fn Search.finish(self) -> Arrangement? {
   var endings = List<(Cost, Size, Size)>()
   for state, step in @reached {
     if @strategy == :move_sound {
@@ -233,10 +250,10 @@ fn Search.finish(self) -> Found? {
     }
   }
 
-  (cost, step, end) = try endings.min()
+  (_, step, end) = try endings.min()
   var arrangement = Arrangement { spots: @spots_up_to(step), end }
   if @strategy != :move_sound { move_filler_forward(@job, edit arrangement) }
-  Found { strategy: @strategy, arrangement, cost }
+  arrangement
 }
 
 // A neighbor that has to move anyway goes to the far side of the filler that's left. That costs the

@@ -119,3 +119,5 @@ spec fn Write.records_size(self, form: riff.Form, end: Int) -> Bool {
       and 8 + bytes.load_le64(0) == end
   }
 }
+
+pub spec fn total_size(writes: [Write]) -> Int { writes.sum(write => write.size()) }

@@ -2,6 +2,7 @@
 part write_rules
 
 import ./arrangements { Arrangement, Spot, needs_header }
+import ./costs
 import ./jobs { Job, Piece }
 import ./riff { header_size }
 
@@ -34,6 +35,7 @@ pub fn for_file(job: Job, arrangement: Arrangement, form: riff.Form) -> List<Wri
   claim are_in_order(result, 0, arrangement.end)
   claim are_complete(result, job, arrangement, form)
   claim preserve_kept(result, job, arrangement)
+  claim total_size(result) == costs.written(job, arrangement)
 
   proof arrangements.pieces_are_apart(job, arrangement)
   var writes = for_chunks(job, arrangement)
@@ -66,9 +68,12 @@ fn for_chunks(job: Job, arrangement: Arrangement) -> List<Write> {
     fill(result, job, arrangement.gap_start(index), arrangement.gap_end(index))
   }
 
+  claim total_size(result) == costs.written_up_to(job, arrangement, arrangement.spots.size + 1)
+
   proof arrangements.pieces_are_apart(job, arrangement)
   var writes = List<Write>()
   for index in 0..arrangement.spots.size + 1 {
+    invariant total_size(writes) == costs.written_up_to(job, arrangement, index)
     invariant every write in writes { write.spares_untouched(job, arrangement) }
     invariant are_in_order(
       writes,
@@ -95,6 +100,7 @@ fn for_chunks(job: Job, arrangement: Arrangement) -> List<Write> {
 // Only the header of a filler is written. Its payload is whatever was there.
 fn for_gap(job: Job, start: Size, end: Size) -> List<Write> {
   claim are_in_order(result, start, end) and fill(result, job, start, end)
+  claim total_size(result) == costs.gap_cost(job, start, end)
 
   if not needs_header(job, start, end) { return [] }
   [Write { offset: start, source: header("JUNK", end - start) }]
@@ -103,6 +109,7 @@ fn for_gap(job: Job, start: Size, end: Size) -> List<Write> {
 fn for_piece(piece: Piece, offset: Size) -> List<Write> {
   proved require piece.is_well_formed()
   claim are_in_order(result, offset, offset + piece.size()) and deliver(result, piece, offset)
+  claim total_size(result) == costs.written_for_piece(piece, offset)
 
   match piece.content {
     :kept(home, _) if home == offset => []

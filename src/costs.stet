@@ -1,0 +1,78 @@
+// Counts the bytes that an arrangement writes and moves, when the file is edited in place.
+import ./arrangements { Arrangement, Spot, needs_header }
+import ./jobs { Job, Piece }
+import ./riff { header_size }
+
+pub fn piece_cost(piece: Piece, offset: Size) -> Int {
+  claim result == written_for_piece(piece, offset)
+
+  match piece.content {
+    :kept(home, _) if home == offset => 0
+    :edited(home, _, changes) if home == offset => changes.sum(change => change.size)
+    else => piece.size()
+  }
+}
+
+pub fn gap_cost(job: Job, start: Size, end: Size) -> Int {
+  if needs_header(job, start, end) { header_size } else { 0 }
+}
+
+pub fn bytes_written(job: Job, arrangement: Arrangement) -> Int {
+  claim result == written(job, arrangement)
+
+  var total = 0
+  for index in 0..arrangement.spots.size + 1 {
+    invariant total == written_up_to(job, arrangement, index)
+
+    total += gap_cost(job, arrangement.gap_start(index), arrangement.gap_end(index))
+    if arrangement.spots.get(index) is some(spot) {
+      total += piece_cost(job.pieces[spot.piece], spot.offset)
+    }
+  }
+
+  if arrangement.end == job.recorded_end { total } else { total + header_size }
+}
+
+pub fn bytes_moved(job: Job, arrangement: Arrangement) -> Int {
+  claim result == moved(job, arrangement.spots)
+
+  var total = 0
+  for spot in arrangement.spots {
+    piece = job.pieces[spot.piece]
+    if piece.home() is some(home) and home != spot.offset { total += piece.size() }
+  }
+
+  total
+}
+
+// The rest says the same in exact arithmetic, for claims. `writes.for_file` proves that `written`
+// is the sum of its writes.
+pub spec fn written(job: Job, arrangement: Arrangement) -> Int {
+  for_size = if arrangement.end == job.recorded_end { 0 } else { 8 }
+  for_size + written_up_to(job, arrangement, arrangement.spots.size + 1)
+}
+
+// For the first `count` gaps, and the piece behind each.
+pub spec fn written_up_to(job: Job, arrangement: Arrangement, count: Int) -> Int {
+  if not 0 < count <= arrangement.spots.size + 1 { return 0 }
+  index = count - 1
+  total = written_up_to(job, arrangement, index)
+    + gap_cost(job, arrangement.gap_start(index), arrangement.gap_end(index))
+  spot = arrangement.spots.get(index) else return total
+  piece = job.pieces.get(spot.piece) else return total
+  total + written_for_piece(piece, spot.offset)
+}
+
+pub spec fn written_for_piece(piece: Piece, offset: Size) -> Int {
+  if piece.home() != offset { return piece.size() }
+  if piece.content is :edited(_, _, changes) { changes.sum(change => change.size) } else { 0 }
+}
+
+// The sizes of the pieces that were in the file already, and end up somewhere else.
+pub spec fn moved(job: Job, spots: [Spot]) -> Int {
+  spots.sum(spot => match job.pieces.get(spot.piece)?.content {
+    some(:kept(home, size)) if home != spot.offset => Int(size)
+    some(:edited(home, bytes, _)) if home != spot.offset => bytes.size
+    else => 0
+  })
+}
