@@ -66,6 +66,21 @@ fn preview_batch(path: Path, request: retag.Request) -> Text {
 }
 
 fn apply_batch(path: Path, request: retag.Request) -> Text {
+  // What's carried out is what was planned, and only the last resort makes a copy.
+  claim before recording.Recording.patch(_, writes, size, _) {
+    last retag.prepare returned planned
+      and planned.plan.strategy != :move_sound
+      and writes == planned.writes
+      and size == planned.plan.arrangement.end
+  }
+
+  claim before recording.Recording.replace_with_copy(_, writes, size) {
+    last retag.prepare returned planned
+      and planned.plan.strategy == :move_sound
+      and writes == planned.writes
+      and size == planned.plan.arrangement.end
+  }
+
   file = recording.open_to_edit(path)
   change = retag.prepare(request, file.size(), (at, size) => file.read(at, size))
   if change.writes.is_empty() { return report.edit_summary(change, :dry_run) }

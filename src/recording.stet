@@ -7,7 +7,7 @@ import file_details
 import io
 import ./riff
 import ./undo { Landmark, Patch }
-import ./writes { Write }
+import ./writes { Write, are_in_order }
 
 const copy_block_size = 8 << 20
 
@@ -73,8 +73,13 @@ pub fn Recording.read(self, offset: Size, size: Size) -> List<u8> {
 
 // `untouched` has the offsets of the chunks that stay as they are. Returns the undo record's size.
 pub fn Recording.patch(take self, writes: [Write], new_size: Size, untouched: [Size]) -> Size {
+  proved require are_in_order(writes, 0, new_size)
+
   // Nothing is overwritten until the undo record is safe on the disk.
   claim before Recording.overwrite(_, _, _) { io.save returned _ }
+
+  // The record stays until all of the new bytes, or all of the old ones, are on the disk.
+  claim before io.remove(_, _) { last Recording.overwrite returned _ }
 
   contents = writes.map(write => (write.offset, @contents_of(write)))
   record = @undo_record(contents, new_size, untouched)
@@ -123,6 +128,10 @@ fn Recording.undo_record(
 
 fn Recording.overwrite(self, contents: [(Size, List<u8>)], size: Size) {
   claim if succeeds { io.File.sync returned _ }
+  claim before io.File.write_at(_, _, _) { io.File.sync never called }
+  claim before io.File.sync(_) {
+    io.File.write_at.calls.size == contents.size and io.File.resize(_, size) returned _
+  }
 
   for (offset, bytes) in contents { @file.write_at(offset, bytes) }
   @file.resize(size)
@@ -130,6 +139,8 @@ fn Recording.overwrite(self, contents: [(Size, List<u8>)], size: Size) {
 }
 
 fn Recording.roll_back(edit self) {
+  claim before io.remove(_, _) { last Recording.overwrite returned _ }
+
   record = @unfinished.take() else return
   @overwrite(record.patches.map(patch => (patch.offset, patch.before)), record.old_size)
   @size_on_disk = record.old_size
@@ -139,6 +150,8 @@ fn Recording.roll_back(edit self) {
 // Streams the edited file into a new one, which then takes the old one's name. Sliding the sound
 // over itself would write it twice, since it would have to go in the undo record too.
 pub fn Recording.replace_with_copy(take self, writes: [Write], new_size: Size) {
+  proved require are_in_order(writes, 0, new_size)
+
   io.save_with(@path, add => @file.fail_if_changed(() => {
     var done: Size = 0
     for write in writes {

@@ -72,6 +72,10 @@ pub fn prepare<E>(
     writes.are_complete(result.writes, result.job, result.plan.arrangement, result.layout.form)
   }
 
+  claim if succeeds {
+    writes.are_in_order(result.writes, 0, result.plan.arrangement.end)
+  }
+
   claim if succeeds { result.has_true_cost() }
   claim if succeeds and request.labels_first { result.has_labels_first() }
 
