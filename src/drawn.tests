@@ -91,8 +91,7 @@ pub fn Sketch.file(self) -> List<u8> {
   }
 
   if chunks[chunks.size - 1].load_le32(4) % 2 == 1 {
-    at = if file.starts_with("RIFF") { 4 } else { 20 }
-    if @miscounts_last_pad { file[at..at + 4].copy_from(samples.le32(file.size - 9)) }
+    if @miscounts_last_pad { record_size(edit file, file.size - 1) }
     if @omits_last_pad { file.truncate(file.size - 1) }
   }
 
@@ -101,6 +100,19 @@ pub fn Sketch.file(self) -> List<u8> {
 
 pub fn recorded_size(file: [u8]) -> Int {
   8 + if file.starts_with("RIFF") { Int(file.load_le32(4)) } else { Int(file.load_le64(20)) }
+}
+
+fn record_size(edit file: List<u8>, size: Int) {
+  at = if file.starts_with("RIFF") { 4 } else { 20 }
+  file[at..at + 4].copy_from(samples.le32(size - 8))
+}
+
+// Even with no edits, `set` mends a header that doesn't count the last pad byte.
+pub fn with_pad_counted(take file: List<u8>) -> List<u8> {
+  if recorded_size(file) % 2 == 0 { return file }
+  file.grow_to(file.size.round_up(2), 0)
+  record_size(edit file, file.size)
+  file
 }
 
 pub data Seen { name: Text, offset: Int, bytes: List<u8> }

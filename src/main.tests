@@ -3,6 +3,7 @@ import server/scenarios {
   CommandResult, check_all_or_nothing, check_concurrent, main_host, read_file_bytes, run_command,
   write_file,
 }
+import system { FakeDisk }
 import ./drawn { Sketch, Wish }
 import ./samples { broadcast, chunk, cue_points, cue_texts, filler, format, sound, tags, wave }
 
@@ -347,4 +348,42 @@ test "old fillers that happen to lie just where a copy's room goes serve as it" 
     expect run_command("set a.wav cue.1=0.001 --labels-first").exit_code == 0
     expect stored() == wave([format(), cue_points([(1, 1)])] + fillers + [sound(27)])
   })
+}
+
+test "after a power cut, a drawn recording is the old one or the new one, to the byte" (
+  sketch: Sketch,
+  wishes: List<Wish>,
+  labels_first: Bool,
+  seed: u8,
+) with Fs, Disk, FileInfo, FileControl = FakeDisk.new() {
+  set_time_limit(120s)
+  before = sketch.file()
+  var model = drawn.labels_in(drawn.walk(before))
+  batch = wishes.filter_map(wish => drawn.ask(edit model, wish)).map(line => edits.parse(line))
+  request = retag.Request { batch, labels_first }
+
+  io.save("a.wav", before)
+  first_change = Disk.changes_tried
+  _ = apply_batch("a.wav", request) catch retag.NoPlanFits(_) { return }
+  change_count = Disk.changes_tried - first_change
+  after = io.read("a.wav")
+
+  for cut in 0..=change_count {
+    io.save("a.wav", before)
+    Disk.power_loss_after = cut
+    var is_done = true
+    _ = apply_batch("a.wav", request) catch io.Error(_) { is_done = false }
+    Disk.restart(seed)
+
+    // Looking changes nothing, and sees what the next edit then leaves.
+    left = copy Fs.files
+    seen = (show_labels("a.wav"), list_chunks("a.wav"))
+    expect Fs.files == left
+    _ = apply_batch("a.wav", retag.Request { batch: [], labels_first: false })
+    expect seen == (show_labels("a.wav"), list_chunks("a.wav"))
+
+    mended = io.read("a.wav")
+    expect mended == after or (not is_done and mended == drawn.with_pad_counted(before))
+    expect not io.exists("a.wav.retag-undo")
+  }
 }
