@@ -56,11 +56,18 @@ fn job_of(shapes: [Shape], spare_words: Int, is_ordered: Bool) -> Job {
 fn piece_of(kind: Kind, take content: Content) -> Piece { Piece { name: "", kind, content } }
 
 // The rest is the model, which calls nothing of the search's. This cost means that nothing fits.
-const impossible = 1_000_000
+const impossible = 1_000_000_000_000
+
+// A cost as one number, which orders plans as the notes do. These files are under 1,000 bytes.
+fn score(written: Int, resized: Int = 0, moved: Int = 0) -> Int {
+  (written * 1000 + resized) * 1000 + moved
+}
+
+fn Found.score(self) -> Int { score(@cost.written, @cost.resized, @cost.moved) }
 
 fn model_gap(job: Job, start: Size, end: Size) -> Int {
   if start == end or job.gaps.get(start) == end { return 0 }
-  if end - start >= 8 { 8 } else { impossible }
+  if end - start >= 8 { score(8) } else { impossible }
 }
 
 // `freedom` is 0 to edit in place, 1 to shift too and 2 to reorder labels.
@@ -69,12 +76,16 @@ fn model_piece(piece: Piece, offset: Int, freedom: Int, old_end: Int) -> Int {
     :added(bytes) => if freedom < 2 and offset + bytes.size > old_end {
       impossible
     } else {
-      bytes.size
+      score(bytes.size)
     }
-    :edited(home, bytes, changes) => if offset == home { changes[0].size } else { bytes.size }
+    :edited(home, bytes, changes) => if offset == home {
+      score(changes[0].size)
+    } else {
+      score(bytes.size, moved: bytes.size)
+    }
     :kept(home, size) => {
       may_move = freedom > 0 and piece.kind is not :other | :sound
-      if offset == home { 0 } else if may_move { size } else { impossible }
+      if offset == home { 0 } else if may_move { score(size, moved: size) } else { impossible }
     }
   }
 }
@@ -100,7 +111,8 @@ fn model_least(
   for offset in from..=job.max_end by 2 {
     gap = model_gap(job, from, offset)
     if left.is_empty() {
-      least = min(least, gap + if offset == job.end { 0 } else { 8 })
+      resized = (offset - job.end).abs()
+      least = min(least, gap + if resized == 0 { 0 } else { score(8, resized) })
     }
 
     for index in left {
@@ -118,7 +130,7 @@ fn model_least(
   least
 }
 
-test "nothing that a strategy allows writes less" (
+test "nothing that a strategy allows writes less, or wins a tie" (
   shapes: List<Shape>,
   spare: u8,
   is_ordered: Bool,
@@ -134,7 +146,7 @@ test "nothing that a strategy allows writes less" (
     }
 
     if cheapest(job, strategy) is some(found) {
-      expect found.cost.written == least
+      expect found.score() == least
       expect found.arrangement.is_valid(job)
     } else {
       expect least == impossible
@@ -156,7 +168,7 @@ test "the cheapest of many fillers to gather isn't dropped" (
   var known = Map<(List<Int>, Int), Int>()
   freedom = each(1, 2)
   least = model_least(job, freedom, List.filled_by(job.pieces.size, i => i), 12, edit known)
-  expect cheapest(job, Strategy.all[freedom])?.cost.written == least
+  expect cheapest(job, Strategy.all[freedom])?.score() == least
 }
 
 // The size of the smallest copy that has `room` before its sound, and the fewest bytes that it
