@@ -387,3 +387,17 @@ test "after a power cut, a drawn recording is the old one or the new one, to the
     expect not io.exists("a.wav.retag-undo")
   }
 }
+
+test "the report gives each dearer plan's cost, and says which would save nothing" with scenarios {
+  // The title takes 24 bytes to grow, and 8 more go to the filler's header.
+  (neighbor, comparison) = each(
+    (104, "shift neighbors  144 bytes (chosen)\nrelocate labels  saves nothing"),
+    (108, "shift neighbors  148 bytes\nrelocate labels  146 bytes (chosen)"),
+  )
+
+  bext = chunk("bext", samples.noise(neighbor))
+  with_recording(wave([format(), title_of(99), bext, filler(18), sound(2)]), () => {
+    expect run_command("set a.wav title={"x".repeat(109)}").stdout
+      .starts_with("edit in place    doesn't fit\n{comparison}\n\n")
+  })
+}

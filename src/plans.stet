@@ -42,6 +42,14 @@ pub fn choose(job: Job) -> Plan? {
       and found.cost == plan.cost
   }
 
+  // The report compares what the search found for each strategy.
+  claim if result is some(plan) {
+    every strategy: Strategy {
+      strategy == :move_sound
+        or plan.quotes.get(Int(strategy)) == Quote { strategy, cost: cheapest(job, strategy)?.cost }
+    }
+  }
+
   // A copy has no filler that it could simply leave out.
   claim if result is some(plan) and plan.strategy == :move_sound {
     is_packed(job, plan.arrangement)
