@@ -34,3 +34,8 @@ test "changes that are close together are joined" {
   expect find_changes([0; 58], after)
     == [Span { offset: 2, size: 17 }, Span { offset: 35, size: 1 }, Span { offset: 58, size: 2 }]
 }
+
+test "each label stays behind the format" {
+  job = job_for(wave([format(), tags([]), cue_texts([]), cue_points([]), sound(2)]), [])
+  expect job.orders.has(Order { earlier: 0, later: each(1, 2, 3) })
+}

@@ -69,3 +69,50 @@ test "a compressed sound's cues are limited only by their 32 bits" {
     == cue_points([(1, 0xffff_ffff)])
   expect edited(mpeg, "cue.1=4294967.296") fails BadCue.too_late(1)
 }
+
+test "each name sets the tag that players know it by" {
+  (name, id): (Text, Text) = each(
+    ("title", "INAM"),
+    ("artist", "IART"),
+    ("album", "IPRD"),
+    ("date", "ICRD"),
+    ("genre", "IGNR"),
+    ("subject", "ISBJ"),
+    ("keywords", "IKEY"),
+    ("comment", "ICMT"),
+    ("engineer", "IENG"),
+    ("copyright", "ICOP"),
+  )
+
+  expect edited(wave([format(), sound(2)]), "{name}=x").encode(:tags) == tags([(id, "x")])
+}
+
+test "every known kind of text goes with its cue, and an unknown kind stays" {
+  texts = cue_texts([(each("labl", "note", "ltxt", "file"), 1, "gone"), ("isle", 1, "kept")])
+  file = wave([format(), sound(2), cue_points([(1, 0)]), texts])
+  expect edited(file, each("cue.1=", "cues=")).encode(:cue_texts)
+    == cue_texts([("isle", 1, "kept")])
+}
+
+test "a sound's end is counted in frames, in every uncompressed format" {
+  var stereo = format()
+  stereo[8..10].copy_from(le32(each(1, 3, 6, 7, 0xfffe))[..2])
+  stereo[20] = 2  // the size of a frame
+  file = wave([stereo, sound(2000)])
+  expect edited(file, "cue.1=1").encode(:cue_points) == cue_points([(1, 1000)])
+  expect edited(file, "cue.1=1.001") fails BadCue.past_the_end(1)
+}
+
+test "a cue whose play position is zero still has its time, and keeps its bytes" {
+  var points = cue_points([(1, 500)])
+  points[16..20].copy_from(le32(0))
+  labels = edited(wave([format(), sound(2000), points]), "cue.2=1")
+  expect labels.listing() == "cue.1=0:00:00.500\ncue.2=0:00:01.000\n"
+  expect labels.encode(:cue_points)[12..36] == points[12..]
+}
+
+test "a damaged list is refused, and not taken for an empty one" {
+  list_type = each("INFO", "adtl")
+  list = chunk("LIST", concat([list_type, "note", le32(9), "ab"]))
+  expect labels_of(wave([format(), sound(2), list])) fails Damaged.malformed(_)
+}

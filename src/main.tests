@@ -350,42 +350,56 @@ test "old fillers that happen to lie just where a copy's room goes serve as it" 
   })
 }
 
+// Cuts the power at each step of the edit. `seed` decides which unsynced changes are lost.
+fn expect_power_cuts_are_safe(before: List<u8>, request: retag.Request, seed: Int) {
+  with Fs, Disk, FileInfo, FileControl = FakeDisk.new() {
+    io.save("a.wav", before)
+    first_change = Disk.changes_tried
+    _ = apply_batch("a.wav", request) catch retag.NoPlanFits(_) { return }
+    change_count = Disk.changes_tried - first_change
+    after = io.read("a.wav")
+
+    for cut in 0..=change_count {
+      io.save("a.wav", before)
+      Disk.power_loss_after = cut
+      var is_done = true
+      _ = apply_batch("a.wav", request) catch io.Error(_) { is_done = false }
+      Disk.restart(seed)
+
+      // Looking changes nothing, and sees what the next edit then leaves.
+      left = copy Fs.files
+      seen = (show_labels("a.wav"), list_chunks("a.wav"))
+      expect Fs.files == left
+      _ = apply_batch("a.wav", retag.Request { batch: [], labels_first: false })
+      expect seen == (show_labels("a.wav"), list_chunks("a.wav"))
+
+      mended = io.read("a.wav")
+      expect mended == after or (not is_done and mended == drawn.with_pad_counted(before))
+      expect not io.exists("a.wav.retag-undo")
+    }
+  }
+}
+
 test "after a power cut, a drawn recording is the old one or the new one, to the byte" (
   sketch: Sketch,
   wishes: List<Wish>,
   labels_first: Bool,
   seed: u8,
-) with Fs, Disk, FileInfo, FileControl = FakeDisk.new() {
+) {
   set_time_limit(120s)
   before = sketch.file()
   var model = drawn.labels_in(drawn.walk(before))
   batch = wishes.filter_map(wish => drawn.ask(edit model, wish)).map(line => edits.parse(line))
-  request = retag.Request { batch, labels_first }
+  expect_power_cuts_are_safe(before, retag.Request { batch, labels_first }, seed)
+}
 
-  io.save("a.wav", before)
-  first_change = Disk.changes_tried
-  _ = apply_batch("a.wav", request) catch retag.NoPlanFits(_) { return }
-  change_count = Disk.changes_tried - first_change
-  after = io.read("a.wav")
-
-  for cut in 0..=change_count {
-    io.save("a.wav", before)
-    Disk.power_loss_after = cut
-    var is_done = true
-    _ = apply_batch("a.wav", request) catch io.Error(_) { is_done = false }
-    Disk.restart(seed)
-
-    // Looking changes nothing, and sees what the next edit then leaves.
-    left = copy Fs.files
-    seen = (show_labels("a.wav"), list_chunks("a.wav"))
-    expect Fs.files == left
-    _ = apply_batch("a.wav", retag.Request { batch: [], labels_first: false })
-    expect seen == (show_labels("a.wav"), list_chunks("a.wav"))
-
-    mended = io.read("a.wav")
-    expect mended == after or (not is_done and mended == drawn.with_pad_counted(before))
-    expect not io.exists("a.wav.retag-undo")
-  }
+test "even two bytes that an edit cut off the end come back after a power cut" {
+  request = retag.Request { batch: [edits.parse("title=Tid")], labels_first: false }
+  expect_power_cuts_are_safe(
+    wave([format(), sound(2), tags([("INAM", "Tides")])]),
+    request,
+    each(0..4),
+  )
 }
 
 test "the report gives each dearer plan's cost, and says which would save nothing" with scenarios {
