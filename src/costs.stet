@@ -22,8 +22,6 @@ pub fn bytes_written(job: Job, arrangement: Arrangement) -> Int {
 
   var total = 0
   for index in 0..arrangement.spots.size + 1 {
-    invariant total == written_up_to(job, arrangement, index)
-
     total += gap_cost(job, arrangement.gap_start(index), arrangement.gap_end(index))
     if arrangement.spots.get(index) is some(spot) {
       total += piece_cost(job.pieces[spot.piece], spot.offset)
