@@ -2,6 +2,7 @@
 
 ## Open questions
 - **May a copy reorder chunks that aren't labels?** It could sometimes be smaller if, say, an `iXML` from behind the sound went into filler before a fixed chunk. This takes their order to be one of the rules of order, as it is in the other plans.
+- **Should an RF64 file's 32-bit size be kept up to date?** Bytes 4 to 7 of such a file normally hold 0xFFFFFFFF, and are never read or written. If a recorder put the real size there, it's out of date once an edit resizes the file, though the size in `ds64` is right.
 
 ## Rules that always hold
 1. My sound, and every chunk that I didn't edit, comes through byte for byte. A fixed chunk stays where it was, and every unknown chunk is fixed, since something may refer to it by its offset.
@@ -25,9 +26,10 @@
 - A file is refused if it has bytes outside its chunks (such as an ID3v1 tag at the end), or two formats, sounds, or label chunks of one kind. A last pad byte that's missing is accepted, and `set` mends it when it next writes, or at once if the header doesn't count it.
 - Text is written as UTF-8. `show` reads other text as Latin-1, and prints control characters as U+FFFD.
 - A cue goes to the nearest frame, which has to fit in 32 bits. It can't be past the end of the sound, though that isn't checked for a compressed one.
+- A label whose cue doesn't exist is kept, and `show` leaves it out.
 - Removing a cue removes its label and notes. Titles in `bext`, `cart` or `id3 `, and cue numbers in `plst` or `smpl`, are never edited.
 - The undo record goes by the file's name. After a crash, run `retag set FILE` before you rename the file or edit it with another program or through a hard link. A record that doesn't match its file stops every command until it's deleted.
 - An edit needs to write in the recording's folder, and a name that's 11 bytes short of the disk's limit.
-- A copy's room is exactly 4,096 bytes. A fixed chunk also rules it out if the gap that it would leave before that chunk can't be one filler: under 8 bytes, or over 4 GiB.
+- A copy's room is exactly 4,096 bytes, in one `JUNK` unless old fillers lie exactly there. A fixed chunk also rules it out if the gap that it would leave before that chunk can't be one filler: under 8 bytes, or over 4 GiB.
 - When the sound moves, other hard links keep the old file.
 - Runs on the same file wait their turn.

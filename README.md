@@ -63,15 +63,30 @@ During an edit, `FILE.retag-undo` holds the bytes that are overwritten. After a 
 
 A title on a 4 GB recording took 0.01 s, and 86,400 labeled cues 0.1 s. Moving its sound took 6 s and under 20 MB of memory, where `dd` took 5 s.
 
-## What's proved
-- A file is accepted only if the chunks that were found in it cover every byte exactly once.
-- If the search finds an arrangement for any of the three plans, the last resort isn't used, and the arrangement that's chosen is the cheapest of those found. That the search finds the cheapest, and counts it right, is only tested.
-- An arrangement that passes the check below has no chunks that overlap, and no gap too small for a filler header.
-- No write that's planned for a chunk or a filler lands on a chunk that's neither edited nor moved. Writing the file's size, and carrying out the writes, are only tested.
-- An edit in place saves its undo record before it overwrites anything.
+## What's checked, proved and tested
+A search proposes where each chunk goes, a check accepts that arrangement, and the writes are worked out from it and then carried out. The search isn't proved, so the proofs about a plan rest on the check.
+
+### Checked on every run
+If one of these fails, the command panics before it writes any of the edit.
+- The arrangement has each chunk once, at its full size and at an even offset, with gaps that filler can cover. Fixed chunks are where they were, and so is the sound unless it's the last resort. An RF64 file still begins with its `ds64`.
+- Chunks that aren't labels keep their order, and labels keep the rules of order that were listed for the file, including `--labels-first`.
+- A copy has no filler behind its last fixed chunk, apart from the room.
+- A second opinion, worked out from sizes alone, finds no way to spare a sound that's copied, no way to give room to a copy that has none, no smaller copy, and no plan for an edit that's refused for lack of one. It doesn't look at arrangements that have over 4 GiB of filler between two chunks that can't move.
+
+### Proved
+- A file is accepted only if the chunks that were found in it cover every byte exactly once. No bytes can crash the code that finds the chunks, or the entries of a list.
+- An arrangement that passes the check has no chunks that overlap, and no gap too small for a filler header. With `--labels-first`, it has no label behind the sound.
+- The planned writes bring the sound, and every chunk that's neither a label nor filler, through byte for byte. They land on no chunk that's neither edited nor moved. The one exception to both is the file's size in a `ds64`. Which id has which role is only tested.
+- Those writes are complete. Each chunk that's moved or added arrives whole, one that's edited in place gets every change that was found, each new gap gets a `JUNK` header of its size, and a new file size is recorded. No two writes overlap, and none is past the end. Finding the old gaps, which get no write, is only tested.
+- The changes that are found between two versions of a chunk cover every byte that differs. Reading the old version and making the new one are only tested.
+- A plan's cost is the sum of its writes, or for a copy its size. Its bytes moved are the sizes of the chunks that change place. Printing those numbers is only tested.
+- If the search finds an arrangement for any of the three plans, the last resort isn't used, and the one that's chosen is the cheapest of those found, with ties broken as NOTES.md says.
+- The code that patches or copies the file is given just the planned writes, and only the last resort copies it. That this code puts them in the right places is only tested.
+- An edit in place saves its undo record before it overwrites anything, and removes it only once the file is written and synced. What the record holds is only tested.
 - `show`, `chunks` and a dry run never change a file.
-- No bytes can crash the code that finds the chunks, or the entries of a list.
 
-**Checked on every run,** before anything is written: the arrangement has each chunk once, at its full size and at an even offset, with fixed chunks where they were, gaps that filler can cover, and the sound where it was unless it's the last resort. A copy has no filler behind its last fixed chunk, apart from the room.
-
-**Only tested:** that the search finds the cheapest plan and the smallest copy, against one that tries every order and offset on tiny files; that a copy gets its room when it can; that moved chunks arrive unchanged, labels read back as asked, and the report's numbers are true, on generated files; all or nothing, under simulated kills, power cuts and disk failures; and two runs at once.
+### Only tested
+- That the search finds the cheapest plan, and of the smallest copies the one that moves least, and that the second opinion is right. Both are compared with a search of every order and offset, on tiny files.
+- The whole command, on generated RIFF, RF64 and BW64 files with every kind of chunk, which a separate parser reads back. Labels say what was asked, the others are unchanged, they stay behind `fmt ` with cues before their texts, and the report's numbers match what the disk was sent.
+- All or nothing, under simulated kills, power cuts and disk failures on one recording, and under power cuts on generated ones. Also two runs at once.
+- Real copies of an hour's recording and of the largest RIFF file, whose sounds are read back. test/copies.py needs 5 GB of free space for that, and says that it's skipped if there's less.
