@@ -83,6 +83,16 @@ test "what show prints is a batch that labels another file alike" with scenarios
   })
 }
 
+test "correcting one line of what show printed leaves the other labels alone" with scenarios {
+  others: List<(Text, Text)> = [("ICMT", "High\r\nLow"), ("IART", "Ann"), ("IART", "Ian")]
+  points = cue_points([(0, 5), (0, 9)])
+  with_recording(wave([format(), tags(others + [("INAM", "Tides")]), points, sound(20)]), () => {
+    batch = run_command("show a.wav").stdout.replace("Tides", "Tidal")
+    expect run_command("set a.wav --from -", input: batch).exit_code == 0
+    expect stored() == wave([format(), tags(others + [("INAM", "Tidal")]), points, sound(20)])
+  })
+}
+
 test "one bad edit stops the whole batch" with scenarios {
   with_recording(broadcast(), () => {
     expect run_command("set a.wav title=A artist") == refusal(2, "'artist': expected NAME=VALUE")
