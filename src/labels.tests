@@ -116,3 +116,28 @@ test "a damaged list is refused, and not taken for an empty one" {
   list = chunk("LIST", concat([list_type, "note", le32(9), "ab"]))
   expect labels_of(wave([format(), sound(2), list])) fails Damaged.malformed(_)
 }
+
+// Labels as any program may have written them: they repeat, and hold any bytes. The sound is too
+// short for most of the cues.
+test "what show prints of any labels changes none of them" (
+  texts: List<(Bool, u8, List<u8>)>,
+  cues: List<(Bool, [u8; 20])>,
+) {
+  var tag_list = copy "INFO".bytes, text_list = copy "adtl".bytes, points = le32(cues.size)
+  for (is_title, first, rest) in texts {
+    // A text that's empty is printed as the edit that removes it.
+    text = concat([[max(first, 1)], rest])
+    tag_list += chunk(if is_title { "INAM" } else { "ISFT" }, text)
+    text_list += chunk("labl", le32(if is_title { 1 } else { 2 }) + text)
+  }
+
+  for (is_first, rest) in cues {
+    points += concat([le32(if is_first { 1 } else { 2 }), rest])
+  }
+
+  lists = chunk("LIST", tag_list) + chunk("LIST", text_list)
+  file = wave([format(), sound(2000), chunk("cue ", points), lists])
+  before = labels_of(file)
+  after = edited(file, before.listing())
+  for part in Part.all { expect after.encode(part) == before.encode(part) }
+}
