@@ -86,6 +86,8 @@ pub BadCue is Shown {
 }
 
 pub fn Labels.apply(edit self, change: Edit) fails BadCue {
+  // The listing can't say all that a label holds, so writing a line of it back would lose the rest.
+  if @is_listed(change) { return }
   match change {
     :tag(id, some(text)) => @tags.set(Key { id }, concat([text, [0]]))
     :tag(id, none) => @tags.remove(Key { id })
@@ -98,6 +100,23 @@ pub fn Labels.apply(edit self, change: Edit) fails BadCue {
     :cue_label(number, none) => @cue_texts.remove(label_key(number))
     :remove_cues => for number in @points.keys() { @remove_cue(number) }
   }
+}
+
+fn Labels.is_listed(self, change: Edit) -> Bool {
+  match change {
+    :tag(id, some(text)) => @tag_text(id) == text
+    :cue(number, some(time)) => @points.get(number) is some(points)
+      and points.any(point => frame_of(point) == time.nearest_frame(@rate))
+    :cue_label(number, some(text)) => @has_cue(number) and @label_text(number) == text
+    else => false
+  }
+}
+
+fn Labels.tag_text(self, id: entries.Id) -> Text? { printable(try @tags.get(Key { id })) }
+
+fn Labels.label_text(self, number: u32) -> Text? {
+  entry = try @cue_texts.get(label_key(number))
+  printable(entry[4..])
 }
 
 fn label_key(number: u32) -> Key { Key { id: "labl", cue: number } }
@@ -144,17 +163,14 @@ fn Labels.encode_points(self) -> List<u8> {
 pub fn Labels.listing(self) -> Text {
   var output = ""
   for key in @tags.keys() {
-    if @tags.get(key) is some(text) {
-      add_line(edit output, names.of_tag(key.id), decode_text(text))
-    }
+    name = printf.replace_control_chars(names.of_tag(key.id))
+    if @tag_text(key.id) is some(text) { output.add("{name}={text}\n") }
   }
 
   for point in @points.values().join([]).sorted_by(point => frame_of(point)) {
     number = point.load_le32(0)
-    add_line(edit output, "cue.{number}", timecode.format(frame_of(point), @rate))
-    if @cue_texts.get(label_key(number)) is some(entry) {
-      add_line(edit output, "cue.{number}.label", decode_text(entry[4..]))
-    }
+    output.add("cue.{number}={timecode.format(frame_of(point), @rate)}\n")
+    if @label_text(number) is some(text) { output.add("cue.{number}.label={text}\n") }
   }
 
   output
@@ -162,10 +178,7 @@ pub fn Labels.listing(self) -> Text {
 
 fn frame_of(point: [u8]) -> u32 { point.load_le32(20) }
 
-fn add_line(edit output: Text, name: Str, value: Str) {
-  output.add(printf.replace_control_chars("{name}={value}"))
-  output.push('\n')
-}
+fn printable(field: [u8]) -> Text { printf.replace_control_chars(decode_text(field)) }
 
 // Text that isn't UTF-8 comes from older programs, and is taken to be Latin-1.
 fn decode_text(field: [u8]) -> Text {
