@@ -137,19 +137,30 @@ test "a file that can't grow is put back at once" with scenarios {
   })
 }
 
-test "an undo record isn't applied to a file that has been replaced" with scenarios {
-  with_recording(broadcast(), () => {
+// The command leaves its undo record behind, and then `other` takes the file's name.
+fn expect_undo_is_refused(file: [u8], command: Str, other: List<u8>) {
+  with_recording(file, () => {
     // Syncs fail once the record is saved, so that it can't be rolled back and removed.
     main_host().edit_disk(disk => { disk.syncs_before_failure = 3 })
-    expect run_command(Way.into_filler.command).exit_code == 3
+    expect run_command(command).exit_code == 3
     main_host().edit_disk(disk => { disk.syncs_before_failure = none })
 
-    other = wave([format(), sound(broadcast().size - 44)])
     write_file("a.wav", other)
     result = run_command("set a.wav title=A")
     expect result.exit_code == 1 and result.stderr.contains("a.wav.retag-undo doesn't match a.wav")
     expect read_file_bytes("a.wav") == other
   })
+}
+
+test "an undo record isn't applied to a file that has been replaced" with scenarios {
+  other = wave([format(), sound(broadcast().size - 44)])
+  expect_undo_is_refused(broadcast(), Way.into_filler.command, other)
+}
+
+test "nor to another day's broadcast of the same length" with scenarios {
+  monday = wave([format(), chunk("data", "surf".repeat(500).into_bytes())])
+  friday = wave([format(), sound(2000), tags([("INAM", "Friday")])])
+  expect_undo_is_refused(monday, "set a.wav title=Monday", friday)
 }
 
 test "with --labels-first, the sound moves if the labels don't fit before it" with scenarios {
