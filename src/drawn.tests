@@ -146,6 +146,15 @@ pub fn walk(take file: List<u8>) -> List<Seen> {
   seen
 }
 
+pub fn with_another_sound(take file: List<u8>) -> List<u8> {
+  chunks = walk(file)
+  seen = chunks.first_where(each_one => each_one.name == "data") else panic("no sound")
+
+  // The last byte is left, since it may be the pad.
+  for at in seen.offset + 8..seen.offset + seen.bytes.size - 1 { file[at] = ~file[at] }
+  file
+}
+
 // Reads what `show` printed.
 pub fn listed(listing: Str) -> Map<Text, Text> {
   var values = Map<Text, Text>()

@@ -414,6 +414,37 @@ test "after a power cut, a drawn recording is the old one or the new one, to the
   expect_power_cuts_are_safe(before, retag.Request { batch, labels_first }, seed)
 }
 
+test "no undo record is applied to a recording that differs only in its sound" (
+  sketch: Sketch,
+  wishes: List<Wish>,
+) {
+  set_time_limit(120s)
+  before = sketch.file()
+  var model = drawn.labels_in(drawn.walk(before))
+  batch = wishes.filter_map(wish => drawn.ask(edit model, wish)).map(line => edits.parse(line))
+  request = retag.Request { batch, labels_first: false }
+  with Fs, Disk, FileInfo, FileControl = FakeDisk.new() {
+    io.save("a.wav", drawn.with_another_sound(before))
+    first_change = Disk.changes_tried
+    _ = apply_batch("a.wav", request)
+    change_count = Disk.changes_tried - first_change
+    other = io.read("a.wav")
+
+    for cut in 0..change_count {
+      io.save("a.wav", before)
+      Disk.power_loss_after = cut
+      _ = apply_batch("a.wav", request) catch io.Error(_) {}
+      Disk.restart(0)
+      if not io.exists("a.wav.retag-undo") { continue }
+
+      io.save("a.wav", other)
+      expect apply_batch("a.wav", request) fails recording.StrayUndoRecord { .. }
+      expect io.read("a.wav") == other
+      io.remove("a.wav.retag-undo")
+    }
+  }
+}
+
 test "even two bytes that an edit cut off the end come back after a power cut" {
   request = retag.Request { batch: [edits.parse("title=Tid")], labels_first: false }
   expect_power_cuts_are_safe(
