@@ -29,7 +29,7 @@
 - A cue goes to the nearest frame, which has to fit in 32 bits. It can't be past the end of the sound, though that isn't checked for a compressed one.
 - A label whose cue doesn't exist is kept, and `show` leaves it out.
 - Removing a cue removes its label and notes. Titles in `bext`, `cart` or `id3 `, and cue numbers in `plst` or `smpl`, are never edited.
-- The undo record goes by the file's name. After a crash, run `retag set FILE` before you rename the file or edit it with another program or through a hard link. A record that doesn't match its file stops every command until it's deleted.
+- The undo record goes by the file's name. After a crash, run `retag set FILE` before you rename the file or edit it with another program or through a hard link. A record that doesn't match its file stops every command until it's deleted. It knows the file by its size, its chunks' headers, the bytes that were being overwritten and four samples of its sound.
 - An edit needs to write in the recording's folder, and a name that's 11 bytes short of the disk's limit.
 - A copy's room is exactly 4,096 bytes, in one `JUNK` unless old fillers lie exactly there. A fixed chunk also rules it out if the gap that it would leave before that chunk can't be one filler: under 8 bytes, or over 4 GiB.
 - When the sound moves, other hard links keep the old file.

@@ -90,7 +90,7 @@ fn apply_batch(path: Path, request: retag.Request) -> Text {
     return report.edit_summary(change, :copied)
   }
 
-  undo_size = file.patch(change.writes, new_size, change.untouched())
+  undo_size = file.patch(change.writes, new_size, change.landmarks())
   report.edit_summary(change, :patched(undo_size))
 }
 

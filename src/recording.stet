@@ -71,8 +71,8 @@ pub fn Recording.read(self, offset: Size, size: Size) -> List<u8> {
   bytes
 }
 
-// `untouched` has the offsets of the chunks that stay as they are. Returns the undo record's size.
-pub fn Recording.patch(take self, writes: [Write], new_size: Size, untouched: [Size]) -> Size {
+// `landmarks` has the offsets of bytes that stay as they are. Returns the undo record's size.
+pub fn Recording.patch(take self, writes: [Write], new_size: Size, landmarks: [Size]) -> Size {
   proved require are_in_order(writes, 0, new_size)
 
   // Nothing is overwritten until the undo record is safe on the disk.
@@ -82,7 +82,7 @@ pub fn Recording.patch(take self, writes: [Write], new_size: Size, untouched: [S
   claim before io.remove(_, _) { last Recording.overwrite returned _ }
 
   contents = writes.map(write => (write.offset, @contents_of(write)))
-  record = @undo_record(contents, new_size, untouched)
+  record = @undo_record(contents, new_size, landmarks)
   saved = record.encode()
   io.save(@undo_path(), saved)
   @overwrite(contents, new_size) catch failure {
@@ -107,7 +107,7 @@ fn Recording.undo_record(
   self,
   contents: [(Size, List<u8>)],
   new_size: Size,
-  untouched: [Size],
+  offsets: [Size],
 ) -> undo.Record {
   old_size = @size()
   var patches = List<Patch>()
@@ -122,7 +122,7 @@ fn Recording.undo_record(
     patches.push(Patch { offset: new_size, after: List.filled(before.size, 0), before })
   }
 
-  landmarks = untouched.map(offset => Landmark { offset, bytes: @read(offset, riff.header_size) })
+  landmarks = offsets.map(offset => Landmark { offset, bytes: @read(offset, riff.header_size) })
   undo.Record { old_size, new_size, patches, landmarks }
 }
 

@@ -8,13 +8,25 @@ import ./plans { Plan }
 import ./riff
 import ./writes { Write }
 
+const landmarks_in_sound = 5  // Each costs a seek, and the first is its header.
+
 pub data Request { batch: List<Edit>, labels_first: Bool }
 
 pub data Change { layout: riff.Layout, job: Job, plan: Plan, writes: List<Write> }
 
-// The offsets of the chunks that are neither edited nor moved.
-pub fn Change.untouched(self) -> List<Size> {
-  @plan.arrangement.spots.filter(spot => spot.is_untouched(@job)).map(spot => spot.offset)
+// Where the file can be recognized at any stage of the edit, by a header's worth of bytes: at each
+// chunk that's neither edited nor moved, and in the sound, since many broadcasts are laid out
+// alike.
+pub fn Change.landmarks(self) -> List<Size> {
+  var offsets = List<Size>()
+  for spot in @plan.arrangement.spots {
+    if not spot.is_untouched(@job) { continue }
+    count = if @job.pieces[spot.piece].kind == :sound { landmarks_in_sound } else { 1 }
+    payload_size = spot.end - spot.offset - riff.header_size
+    for index in 0..count { offsets.push(spot.offset + payload_size * index / count) }
+  }
+
+  offsets
 }
 
 spec fn Change.kind_at(self, spot: Spot) -> riff.Kind? { @job.pieces.get(spot.piece)?.kind }
