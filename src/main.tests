@@ -105,6 +105,14 @@ test "one bad edit stops the whole batch" with scenarios {
   })
 }
 
+test "an edit that isn't UTF-8 is refused on the command line too" with scenarios {
+  with_recording(broadcast(), () => {
+    title = system.decode_file_name(['M', 0xf2, 'd'])
+    expect run_command("set a.wav title={title}") == refusal(2, "the batch of edits isn't UTF-8")
+    expect stored() == broadcast()
+  })
+}
+
 // A command for each way that the broadcast can change.
 table Way     | command: Str {
   into_filler | "set a.wav title=Ferries cue.2=1"
