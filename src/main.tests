@@ -3,6 +3,7 @@ import server/scenarios {
   CommandResult, check_all_or_nothing, check_concurrent, main_host, read_file_bytes, run_command,
   write_file,
 }
+import shlex
 import system { FakeDisk }
 import ./drawn { Sketch, Wish }
 import ./samples { broadcast, chunk, cue_points, cue_texts, filler, format, sound, tags, wave }
@@ -110,6 +111,20 @@ test "an edit that isn't UTF-8 is refused on the command line too" with scenario
     title = system.decode_file_name(['M', 0xf2, 'd'])
     expect run_command("set a.wav title={title}") == refusal(2, "the batch of edits isn't UTF-8")
     expect stored() == broadcast()
+  })
+}
+
+test "an edit does the same as an argument and as a line of a batch" (parts: List<(Text, u8?)>)
+    with scenarios {
+  bytes = parts.flat_map(((text, byte)) => concat([text, [byte else ' ']]))
+
+  // An argument can't hold a zero byte, nor a line a line break.
+  line = concat(["title=", bytes.filter(byte => byte is not 0 | '\n' | '\r')])
+  with_recording(broadcast(), () => {
+    write_file("b.wav", broadcast())
+    expect run_command(shlex.join(["set", "a.wav", system.decode_file_name(line)]))
+      == run_command("set b.wav --from -", input: line)
+    expect read_file_bytes("b.wav") == stored()
   })
 }
 
