@@ -51,11 +51,13 @@ fn read_batch(lines: [Text], from: cli.FileOrDash?) -> List<Edit> {
   var batch = List<Edit>()
   if from is some(source) {
     reader = io.reader_or_stdin(source.path())
-    batch = edits.parse_batch(reader.read_all().into_text() else fail BatchNotUtf8 {})
+    batch = edits.parse_batch(as_text(reader.read_all()))
   }
 
-  batch + lines.map(line => edits.parse(line))
+  batch + lines.map(line => edits.parse(as_text(system.raw_name_bytes(line))))
 }
+
+fn as_text(take bytes: List<u8>) -> Text { bytes.into_text() else fail BatchNotUtf8 {} }
 
 fn preview_batch(path: Path, request: retag.Request) -> Text {
   file = recording.open_to_read(path)
