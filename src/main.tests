@@ -128,6 +128,16 @@ test "an edit does the same as an argument and as a line of a batch" (parts: Lis
   })
 }
 
+test "a second batch is refused, and doesn't take the place of the first" with scenarios {
+  with_recording(broadcast(), () => {
+    write_file("tags", "title=Ferries")
+    write_file("cues", "cue.3=1")
+    result = run_command("set a.wav --from tags --from cues")
+    expect result.exit_code == 2 and result.stderr.contains("--from was given twice")
+    expect stored() == broadcast()
+  })
+}
+
 // A command for each way that the broadcast can change.
 table Way     | command: Str {
   into_filler | "set a.wav title=Ferries cue.2=1"
