@@ -33,4 +33,5 @@
 - An edit needs to write in the recording's folder, and a name that's 11 bytes short of the disk's limit.
 - A copy's room is exactly 4,096 bytes, in one `JUNK` unless old fillers lie exactly there. A fixed chunk also rules it out if the gap that it would leave before that chunk can't be one filler: under 8 bytes, or over 4 GiB.
 - When the sound moves, other hard links keep the old file.
+- An option that's given twice is refused.
 - Runs on the same file wait their turn.

@@ -120,7 +120,7 @@ fn report_error(exit_code: u8, message: Str) -> u8 {
 }
 
 fn main() -> u8 {
-  command = cli.read<Command>("retag") catch e { return cli.report(e) }
+  command = cli.read<Command>("retag", reject_repeats: true) catch e { return cli.report(e) }
   output = run(command) catch failure {
     name = command.file_name()
     return match failure {
