@@ -70,6 +70,19 @@ test "a compressed sound's cues are limited only by their 32 bits" {
   expect edited(mpeg, "cue.1=4294967.296") fails BadCue.too_late(1)
 }
 
+// A format with blocks of 256 bytes. An extensible one has its code at the start of a GUID.
+fn format_with(code: u16, is_extensible: Bool) -> List<u8> {
+  fields = concat([[1, 0], le32(1000), le32(500), [0, 1, 4, 0]])
+  if not is_extensible { return chunk("fmt ", concat([code.le_bytes(), fields])) }
+  guid = concat([le32(code), [0, 0, 0x10, 0, 0x80, 0, 0, 0xaa, 0, 0x38, 0x9b, 0x71]])
+  chunk("fmt ", concat([[0xfe, 0xff], fields, [22, 0, 0, 0], le32(4), guid]))
+}
+
+test "an extensible format may be compressed" {
+  adpcm = wave([format_with(0x11, is_extensible: true), sound(1024)])
+  expect edited(adpcm, "cue.1=1").encode(:cue_points) == cue_points([(1, 1000)])
+}
+
 test "each name sets the tag that players know it by" {
   (name, id): (Text, Text) = each(
     ("title", "INAM"),
