@@ -13,8 +13,12 @@ import ./timecode { FrameRate }
 
 const point_size = 24
 
-// PCM, floats, A-law, µ-law and the extensible format have one block for each frame.
-const uncompressed_formats: List<u16> = [1, 3, 6, 7, 0xfffe]
+// This format has its real code at byte 24.
+const extensible = 0xfffe
+
+// PCM, floats, A-law and µ-law have one block for each frame. An extensible format that doesn't say
+// what it holds is taken for PCM.
+const uncompressed_formats: List<u16> = [1, 3, 6, 7, extensible]
 
 // The kinds of entry that describe a cue, and so go when it does.
 const cue_text_ids: List<entries.Id> = ["labl", "note", "ltxt", "file"]
@@ -32,10 +36,12 @@ pub fn load<E>(layout: riff.Layout, read: fn(Size, Size) -> List<u8> fails E) ->
   format_chunk = layout.find(:format) else fail Damaged.missing("fmt ")
   sound = layout.find(:sound) else fail Damaged.missing("data")
   if format_chunk.payload_size < 14 { fail Damaged.malformed("fmt ") }
-  format = read(format_chunk.offset + riff.header_size, 14)
+  format = read(format_chunk.offset + riff.header_size, min(format_chunk.payload_size, 26))
   rate = FrameRate.of(format.load_le32(4)) else fail Damaged.malformed("fmt ")
   block_size = format.load_le16(12)
-  has_plain_frames = uncompressed_formats.has(format.load_le16(0)) and block_size > 0
+  var code = format.load_le16(0)
+  if code == extensible and format.le16(24) is some(real_code) { code = real_code }
+  has_plain_frames = uncompressed_formats.has(code) and block_size > 0
   var labels = Labels {
     tags: Entries.new(),
     points: Map(),
