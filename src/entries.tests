@@ -22,3 +22,8 @@ test "a list may end with zeros or lack its last pad byte, but an entry can't be
   expect entries_of(entry[..11]) == entries_of(entry)
   expect parse(entry[..each(1..11)], is_by_cue: false) is none
 }
+
+test "a megabyte of zeros before an entry doesn't take long" {
+  body = List.filled(1 << 20, u8(0)) + chunk("INAM", "abc")
+  expect entries_of(body).get(Key { id: "INAM" }) == "abc".bytes
+}
