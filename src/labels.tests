@@ -160,3 +160,13 @@ test "what show prints of any labels changes none of them" (
   after = edited(file, before.listing())
   for part in Part.all { expect after.encode(part) == before.encode(part) }
 }
+
+test "no list takes long to read, print or write, whatever it repeats" {
+  entry = chunk(each("\0\0\0\0", "labl"), List.filled(each(0, 1, 4), u8(each(0, 1))))
+  body = List.filled(100_000, entry).join([]) + chunk("note", "last")
+  (part, list_type): (Part, Text) = each((Part.tags, "INFO"), (Part.cue_texts, "adtl"))
+  list = chunk("LIST", concat([list_type, body]))
+  labels = labels_of(wave([format(), sound(2), list]))
+  expect labels.listing().lines().size == if part == :tags { 2 } else { 0 }
+  expect labels.encode(part) == list
+}
