@@ -19,7 +19,8 @@ pub fn parse(body: [u8], is_by_cue: Bool) -> Entries? {
   var entries = Entries.new(), rest = body
 
   // Some programs end the list with zeros, and some leave out its last pad byte.
-  while rest.any(byte => byte != 0) {
+  last_used = body.find_last_where(byte => byte != 0) else return entries
+  while body.size - rest.size <= last_used {
     if rest.size < header_size { return none }
     size = Int(rest.load_le32(4))
     payload = try rest.slice(header_size, header_size + size)
