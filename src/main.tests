@@ -322,6 +322,15 @@ test "the report says where a new chunk goes" with scenarios {
   })
 }
 
+test "an RF64 file that grows isn't left with its old size in bytes 4 to 7" with scenarios {
+  var file = samples.rf64(100, [])
+  file[4..8].copy_from(samples.le32(file.size - 8))
+  with_recording(file, () => {
+    expect run_command("set a.wav title=A").exit_code == 0
+    expect stored() == samples.rf64(100, [tags([("INAM", "A")])])
+  })
+}
+
 fn stored() -> List<u8> { read_file_bytes("a.wav") else panic("the recording is gone") }
 
 fn shown() -> Map<Text, Text> { drawn.listed(run_command("show a.wav").stdout) }
