@@ -43,6 +43,7 @@ pub data Sketch {
   spare_frames: u8,  // how much sound there is behind the latest cue that a wish can name
   omits_last_pad: Bool,
   miscounts_last_pad: Bool,
+  has_short_size: Bool,  // whether even an RF64 or BW64 file has its size in bytes 4 to 7
 }
 
 fn pick(ids: [Text], number: u8) -> Text { ids[Int(number) % ids.size] }
@@ -95,6 +96,7 @@ pub fn Sketch.file(self) -> List<u8> {
     if @omits_last_pad { file.truncate(file.size - 1) }
   }
 
+  if @has_short_size { file[4..8].copy_from(samples.le32(recorded_size(file) - 8)) }
   file
 }
 
@@ -103,6 +105,7 @@ pub fn recorded_size(file: [u8]) -> Int {
 }
 
 fn record_size(edit file: List<u8>, size: Int) {
+  file[4..8].copy_from(samples.le32(0xffff_ffff))
   at = if file.starts_with("RIFF") { 4 } else { 20 }
   file[at..at + 4].copy_from(samples.le32(size - 8))
 }

@@ -369,7 +369,9 @@ test "batch after batch, the rules hold" (sketch: Sketch, batches: List<(List<Wi
       // A last pad byte may only stay missing if nothing is written.
       expect drawn.recorded_size(stored()) == stored().size.round_up(2)
       expect stored().size % 2 == 0 or stored() == file
-      kept_header = if file.starts_with("RIFF") { 4 } else { 12 }
+      short_size = Int(stored().load_le32(4))
+      expect short_size == 0xffff_ffff or 8 + short_size == stored().size.round_up(2)
+      kept_header = if file.load_le32(4) == 0xffff_ffff { 12 } else { 4 }
       expect stored().starts_with(file[..kept_header])
 
       after = drawn.walk(stored())
