@@ -2,7 +2,6 @@
 
 ## Open questions
 - **May a copy reorder chunks that aren't labels?** It could sometimes be smaller if, say, an `iXML` from behind the sound went into filler before a fixed chunk. This takes their order to be one of the rules of order, as it is in the other plans.
-- **Should an RF64 file's 32-bit size be kept up to date?** Bytes 4 to 7 of such a file normally hold 0xFFFFFFFF, and are never read or written. If a recorder put the real size there, it's out of date once an edit resizes the file, though the size in `ds64` is right.
 
 ## Rules that always hold
 1. My sound, and every chunk that I didn't edit, comes through byte for byte. A fixed chunk stays where it was, and every unknown chunk is fixed, since something may refer to it by its offset.
@@ -19,6 +18,7 @@
 - A plan's cost is the bytes that it writes into the recording. The undo record, which is about twice what's overwritten, is reported but not compared.
 - Of plans that write the same, the one that changes the file's size least wins, then the one that moves least, then the simpler.
 - A 28-byte `JUNK` that comes first is room for a `ds64`, and is fixed. In `ds64`, only the file's size is ever rewritten.
+- An RF64 file's size is read from `ds64`. An edit that resizes it also puts the usual 0xFFFFFFFF in bytes 4 to 7, if they hold anything else.
 - A RIFF file isn't turned into RF64, so it can't grow past 4 GiB.
 - Chunks that aren't labels keep their order. Labels stay behind `fmt `, and cues before their texts, unless the file had them the other way round.
 - A chunk that loses its last label becomes filler. Filler isn't wiped, so a removed title may still be found in it.

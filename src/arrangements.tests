@@ -12,6 +12,7 @@ fn sample_job() -> Job {
     end: 52,
     recorded_end: 52,
     max_end: 100,
+    resize_cost: 8,
   }
 }
 

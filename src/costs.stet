@@ -28,7 +28,7 @@ pub fn bytes_written(job: Job, arrangement: Arrangement) -> Int {
     }
   }
 
-  if arrangement.end == job.recorded_end { total } else { total + header_size }
+  if arrangement.end == job.recorded_end { total } else { total + job.resize_cost }
 }
 
 pub fn bytes_moved(job: Job, arrangement: Arrangement) -> Int {
@@ -46,7 +46,7 @@ pub fn bytes_moved(job: Job, arrangement: Arrangement) -> Int {
 // The rest says the same in exact arithmetic, for claims. `writes.for_file` proves that `written`
 // is the sum of its writes.
 pub spec fn written(job: Job, arrangement: Arrangement) -> Int {
-  for_size = if arrangement.end == job.recorded_end { 0 } else { 8 }
+  for_size = if arrangement.end == job.recorded_end { 0 } else { job.resize_cost }
   for_size + written_up_to(job, arrangement, arrangement.spots.size + 1)
 }
 

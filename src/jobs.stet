@@ -69,6 +69,7 @@ pub data Job {
   end: Size,
   recorded_end: Size,
   max_end: Size,
+  resize_cost: Size,
 }
 
 // The new bytes of a chunk of labels, with its header. If there are none, the chunk is removed.
@@ -94,6 +95,7 @@ pub fn new<E>(
   }
 
   claim if succeeds { result.recorded_end == layout.recorded_end }
+  claim if succeeds { result.resize_cost == layout.form.resize_cost }
 
   var pieces = List<Piece>()
   for chunk in layout.chunks {
@@ -120,6 +122,7 @@ pub fn new<E>(
     end: layout.end,
     recorded_end: layout.recorded_end,
     max_end: layout.form.max_end,
+    resize_cost: layout.form.resize_cost,
   }
 }
 

@@ -4,7 +4,8 @@
 //   chunk  a four-byte id, the size of the payload, the payload, and a pad byte if that size is odd
 //
 // Sizes are 32 bits, little-endian. A file that begins with "RF64" or "BW64" keeps its own size and
-// the sound's as 64-bit numbers, in a first chunk called "ds64".
+// the sound's as 64-bit numbers, in a first chunk called "ds64". A player only looks there in place
+// of a size of 0xFFFFFFFF.
 
 must not panic
 
@@ -13,9 +14,12 @@ pub const first_chunk_offset = 12
 pub const max_payload_size = 0xffff_fffe  // The next size up means "look in ds64".
 const ds64_payload_size = 28
 
-pub table Form | max_end: Size {
-  riff         | header_size + max_payload_size
-  rf64         | 1 << 55
+// `resize_cost` is the bytes that it takes to record a new size. Some RF64 files have theirs in the
+// header as well as in ds64.
+pub table Form   | max_end: Size                  | resize_cost: Size {
+  riff           | header_size + max_payload_size | 8
+  rf64           | 1 << 55                        | 8
+  rf64_two_sizes | 1 << 55                        | 12
 }
 
 // What a plan may do with a chunk.
@@ -133,7 +137,8 @@ fn parse_file_header(start: [u8]) -> FileHeader fails Damaged {
   if start.load_le32(16) < ds64_payload_size { fail :malformed("ds64") }
   recorded_end = Size.of(i128(start.load_le64(20)) + header_size) else fail :wrong_size
   sound_size = Size.of(start.load_le64(28)) else fail :malformed("ds64")
-  FileHeader { form: :rf64, recorded_end, sound_size }
+  form: Form = if start.load_le32(4) > max_payload_size { :rf64 } else { :rf64_two_sizes }
+  FileHeader { form, recorded_end, sound_size }
 }
 
 fn parse_chunk_header(start: [u8], offset: Size, sound_size: Size?) -> Chunk? {

@@ -77,7 +77,7 @@ pub fn cheapest(job: Job, strategy: Strategy, headroom: Size = 0) -> Found? {
 fn arrange(job: Job, strategy: Strategy, headroom: Size) -> Arrangement? {
   var search = Search.new(job, strategy, headroom)
   label_sizes = job.pieces.sum(piece => if piece.kind.role == :label { piece.size() } else { 0 })
-  ample_room = label_sizes + headroom + 2 * header_size
+  ample_room = label_sizes + headroom + header_size + job.resize_cost
   for _ in job.pieces {
     for state, step in replace(edit search.reached, Map()) { search.extend(state, step) }
     search.drop_hopeless(ample_room)
@@ -185,9 +185,9 @@ fn Search.offer(edit self, state: State, step: Step) {
 }
 
 // Of two states with the same pieces placed, one can finish as the other does if it has ample room,
-// or ends a header earlier. At worst it rewrites every label and two headers, so the other can't
-// win if it's dearer by more than that. Without this, the search would be quadratic in the movable
-// chunks.
+// or ends a header earlier. At worst it rewrites every label, a header and the file's size, so the
+// other can't win if it's dearer by more than that. Without this, the search would be quadratic in
+// the movable chunks.
 //
 // A state that's packing is kept, since the smaller copy wins however much it moves. There are few
 // of those: they differ only in which labels came before the last fixed piece.
@@ -245,7 +245,7 @@ fn Search.finish(self) -> Arrangement? {
       if end > @job.max_end or not can_fill(@job, state.end, end) { continue }
       var cost = Cost { ..@steps[step].cost, resized: (end - @job.end).abs() }
       cost.written += gap_cost(@job, state.end, end)
-      if end != @job.recorded_end { cost.written += header_size }
+      if end != @job.recorded_end { cost.written += @job.resize_cost }
       endings.push((cost, step, end))
     }
   }

@@ -50,7 +50,15 @@ fn job_of(shapes: [Shape], spare_words: Int, is_ordered: Bool) -> Job {
   labels = List.filled_by(pieces.size, i => Size(i)).filter(i => pieces[i].kind == :tags)
   var orders = List<Order>()
   if is_ordered and labels.size > 1 { orders.push(Order { earlier: labels[0], later: labels[1] }) }
-  Job { pieces, orders, gaps, end, recorded_end: end, max_end: end + 2 * spare_words }
+  Job {
+    pieces,
+    orders,
+    gaps,
+    end,
+    recorded_end: end,
+    max_end: end + 2 * spare_words,
+    resize_cost: 8,
+  }
 }
 
 fn piece_of(kind: Kind, take content: Content) -> Piece { Piece { name: "", kind, content } }
@@ -112,7 +120,7 @@ fn model_least(
     gap = model_gap(job, from, offset)
     if left.is_empty() {
       resized = (offset - job.end).abs()
-      least = min(least, gap + if resized == 0 { 0 } else { score(8, resized) })
+      least = min(least, gap + if resized == 0 { 0 } else { score(job.resize_cost, resized) })
     }
 
     for index in left {
@@ -134,8 +142,10 @@ test "nothing that a strategy allows writes less, or wins a tie" (
   shapes: List<Shape>,
   spare: u8,
   is_ordered: Bool,
+  form: riff.Form,
 ) {
-  job = job_of(shapes.first_items(6), spare % 16, is_ordered)
+  var job = job_of(shapes.first_items(6), spare % 16, is_ordered)
+  job.resize_cost = form.resize_cost
   indexes = List.filled_by(job.pieces.size, i => i)
   expect_smallest_copy(job, 0)
   for freedom, strategy in [Strategy.in_place, :shift, :relocate] {

@@ -39,8 +39,7 @@ pub spec fn are_complete(
     and (every index in 0..=arrangement.spots.size {
       fill(writes, job, arrangement.gap_start(index), arrangement.gap_end(index))
     })
-    and (arrangement.end == job.recorded_end
-      or any write in writes { write.records_size(form, arrangement.end) })
+    and (arrangement.end == job.recorded_end or record_size(writes, form, arrangement.end))
 }
 
 // A piece that isn't edited comes through byte for byte, whether it moves or stays.
@@ -110,10 +109,16 @@ spec fn Write.is_header(self, id: [u8], start: Int, end: Int) -> Bool {
     and start + 8 + bytes.load_le32(4) == end
 }
 
+// A second size would be out of date, so it's made to say "look in ds64".
+spec fn record_size(writes: [Write], form: riff.Form, end: Int) -> Bool {
+  (any write in writes { write.records_size(form, end) })
+    and (form != :rf64_two_sizes or put(writes, 4, [0xff, 0xff, 0xff, 0xff]))
+}
+
 spec fn Write.records_size(self, form: riff.Form, end: Int) -> Bool {
   match form {
     :riff => @is_header("RIFF", 0, end)
-    :rf64 => @offset == 20
+    :rf64 | :rf64_two_sizes => @offset == 20
       and @source is :new_bytes(bytes)
       and bytes.size == 8
       and 8 + bytes.load_le64(0) == end

@@ -21,6 +21,7 @@ pub fn Write.size(self) -> Size {
 pub fn for_file(job: Job, arrangement: Arrangement, form: riff.Form) -> List<Write> {
   proved require arrangement.is_valid(job)
   proved require every piece in job.pieces { piece.is_well_formed() }
+  proved require job.resize_cost == form.resize_cost
   require form == :riff or begins_with_ds64(job, arrangement)
 
   // Nothing is written over a chunk that's neither edited nor moved, but the file's size in a ds64.
@@ -38,10 +39,10 @@ pub fn for_file(job: Job, arrangement: Arrangement, form: riff.Form) -> List<Wri
   claim total_size(result) == costs.written(job, arrangement)
 
   proof arrangements.pieces_are_apart(job, arrangement)
-  var writes = for_chunks(job, arrangement)
+  writes = for_chunks(job, arrangement)
   prove arrangement.gap_start(0) <= arrangement.gap_end(0) <= arrangement.end
-  if arrangement.end != job.recorded_end { writes.insert(0, for_file_size(form, arrangement.end)) }
-  writes
+  if arrangement.end == job.recorded_end { return writes }
+  for_file_size(form, arrangement.end) + writes
 }
 
 fn begins_with_ds64(job: Job, arrangement: Arrangement) -> Bool {
@@ -122,13 +123,13 @@ fn for_piece(piece: Piece, offset: Size) -> List<Write> {
   }
 }
 
-fn for_file_size(form: riff.Form, end: Size) -> Write {
-  claim result.records_size(form, end) and result.size() == header_size
+fn for_file_size(form: riff.Form, end: Size) -> List<Write> {
+  claim record_size(result, form, end) and total_size(result) == form.resize_cost
 
-  match form {
-    :riff => Write { offset: 0, source: header("RIFF", end) }
-    :rf64 => Write { offset: 20, source: :new_bytes(u64(end - header_size).le_bytes()) }
-  }
+  if form == :riff { return [Write { offset: 0, source: header("RIFF", end) }] }
+  in_ds64 = Write { offset: 20, source: :new_bytes(u64(end - header_size).le_bytes()) }
+  if form == :rf64 { return [in_ds64] }
+  [Write { offset: 4, source: :new_bytes([0xff, 0xff, 0xff, 0xff]) }, in_ds64]
 }
 
 fn header(id: [u8; 4], chunk_size: Int) -> Source {
