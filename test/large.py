@@ -37,6 +37,22 @@ assert "Moved 0 bytes and wrote 18 bytes" in retag("set", "day.wav", "cue.0=0.5"
 assert retag("show", "day.wav").stdout.count("\n") == 1 + 2 * 86400
 os.remove("day.wav")
 
+# Beside more filler than one chunk can hold, a title still grows or goes, and the sound stays.
+spare = 3 << 30
+title = chunk(b"LIST", b"INFO" + chunk(b"INAM", b"Tides\0"))
+for edit in "title=Ferries", "title=":
+    size = 126 + 2 * spare
+    with open("roomy.wav", "wb") as out:
+        sizes = chunk(b"ds64", struct.pack("<QQQI", size - 8, 4, 1, 0))
+        out.write(b"RF64\xff\xff\xff\xffWAVE" + sizes + FORMAT + title)
+        for _ in range(2):
+            out.write(b"JUNK" + struct.pack("<I", spare))
+            out.seek(spare, os.SEEK_CUR)
+        out.write(chunk(b"data", b"surf"))
+    assert "Moved 0 bytes" in retag("set", "roomy.wav", edit, "--labels-first").stdout
+    assert retag("chunks", "roomy.wav").stdout.split()[-4:] == [f"{size - 12}", "12", "data", "sound"]
+os.remove("roomy.wav")
+
 # The largest RIFF file has room for exactly this title, and then for nothing more.
 limit = 2**32 + 6
 size = limit - 26
