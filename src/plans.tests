@@ -172,3 +172,14 @@ test "the search passes the checks when chunks are as large as the room, or as t
   if labels_first { job.put_labels_first() }
   expect choose(job) is not none or fit.least_size(job, :moves(0)) is none
 }
+
+test "without --labels-first, an RF64 file's sound stays, however large its gaps" (
+  parts: List<(riff.Kind, Scale, Pairs)>,
+  pairs: Pairs,
+) {
+  bytes = List.filled(each(0, 8 + 2 * pairs), u8(1))
+  revision = jobs.Revision { name: "LIST/INFO", kind: :tags, bytes }
+  layout = layout_of([(riff.Kind.tags, Scale.small, Pairs(9))] + parts + [(:sound, :small, 0)])
+  job = jobs.new(layout, [revision], (_, size) => List.filled(size, u8(0)))
+  expect choose(job) is some(plan) and plan.strategy != :move_sound
+}
