@@ -31,7 +31,7 @@
 - Removing a cue removes its label and notes. Titles in `bext`, `cart` or `id3 `, and cue numbers in `plst` or `smpl`, are never edited.
 - The undo record goes by the file's name. After a crash, run `retag set FILE` before you rename the file or edit it with another program or through a hard link. A record that doesn't match its file stops every command until it's deleted. It knows the file by its size, its chunks' headers, the bytes that were being overwritten and four samples of its sound.
 - An edit needs to write in the recording's folder, and a name that's 11 bytes short of the disk's limit.
-- A copy's room is exactly 4,096 bytes, in one `JUNK` unless old fillers lie exactly there. A fixed chunk also rules it out if the gap that it would leave before that chunk can't be one filler: under 8 bytes, or over 4 GiB.
+- A copy's room is exactly 4,096 bytes, in one `JUNK` unless old fillers lie exactly there. A fixed chunk also rules it out if the gap that it would leave before that chunk is under 8 bytes.
 - When the sound moves, other hard links keep the old file.
 - An option that's given twice is refused.
 - Runs on the same file wait their turn.

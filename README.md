@@ -71,13 +71,13 @@ If one of these fails, the command panics before it writes any of the edit.
 - The arrangement has each chunk once, at its full size and at an even offset, with gaps that filler can cover. Fixed chunks are where they were, and so is the sound unless it's the last resort. An RF64 file still begins with its `ds64`.
 - Chunks that aren't labels keep their order, and labels keep the rules of order that were listed for the file, including `--labels-first`.
 - A copy has no filler behind its last fixed chunk, apart from the room.
-- A second opinion, worked out from sizes alone, finds no way to spare a sound that's copied, no way to give room to a copy that has none, no smaller copy, and no plan for an edit that's refused for lack of one. It doesn't look at arrangements that have over 4 GiB of filler between two chunks that can't move.
+- A second opinion, worked out from sizes alone, finds no way to spare a sound that's copied, no way to give room to a copy that has none, no smaller copy, and no plan for an edit that's refused for lack of one.
 
 ### Proved
 - A file is accepted only if the chunks that were found in it cover every byte exactly once. No bytes can crash the code that finds the chunks, or the entries of a list.
 - An arrangement that passes the check has no chunks that overlap, and no gap too small for a filler header. With `--labels-first`, it has no label behind the sound.
 - The planned writes bring the sound, and every chunk that's neither a label nor filler, through byte for byte. They land on no chunk that's neither edited nor moved. The one exception to both is the file's size in a `ds64`. Which id has which role is only tested.
-- Those writes are complete. Each chunk that's moved or added arrives whole, one that's edited in place gets every change that was found, each new gap gets a `JUNK` header of its size, and a new file size is recorded. No two writes overlap, and none is past the end. Finding the old gaps, which get no write, is only tested.
+- Those writes are complete. Each chunk that's moved or added arrives whole, one that's edited in place gets every change that was found, each new gap gets `JUNK` headers that cover just it, and a new file size is recorded. No two writes overlap, and none is past the end. Finding the old gaps, which get no write, is only tested.
 - The changes that are found between two versions of a chunk cover every byte that differs. Reading the old version and making the new one are only tested.
 - A plan's cost is the sum of its writes, or for a copy its size. Its bytes moved are the sizes of the chunks that change place. Printing those numbers is only tested.
 - If the search finds an arrangement for any of the three plans, the last resort isn't used, and the one that's chosen is the cheapest of those found, with ties broken as NOTES.md says.

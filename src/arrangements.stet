@@ -27,18 +27,14 @@ pub fn needs_header(job: Job, start: Size, end: Size) -> Bool {
   start != end and job.gaps.get(start) != end
 }
 
-pub fn can_fill(job: Job, start: Size, end: Size) -> Bool {
-  payload_size = end - start - header_size
-  if payload_size > riff.max_payload_size { return not needs_header(job, start, end) }
-  start == end or payload_size >= 0
-}
+pub fn can_fill(start: Size, end: Size) -> Bool { start == end or end - start >= header_size }
 
 // The search only proposes an arrangement, and this decides whether it may be written.
 pub fn Arrangement.is_valid(self, job: Job) -> Bool {
   @end <= job.max_end
     and @end % 2 == 0
     and @spots.all(spot => spot.suits_its_piece(job))
-    and (every index in 0..=@spots.size { can_fill(job, @gap_start(index), @gap_end(index)) })
+    and (every index in 0..=@spots.size { can_fill(@gap_start(index), @gap_end(index)) })
     and @has_each_piece_once(job)
     and @keeps_others_in_order(job)
     and job.orders.all(order => @follows(order))

@@ -44,11 +44,6 @@ test "no piece is lost, repeated, cut or made up, and a fixed one doesn't move" 
   expect not accepts([(0, 12, 22), (1, 22, 32)], 52)
 }
 
-test "a new filler's size has to fit in its header" {
-  expect can_fill(sample_job(), 12, 20 + 0xffff_fffe)
-  expect not can_fill(sample_job(), 12, 22 + 0xffff_fffe)
-}
-
 test "only labels change places, and they follow the job's orders" {
   kinds: List<riff.Kind> = [:movable, :sound, :tags, :cue_points]
   job = Job {

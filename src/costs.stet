@@ -14,7 +14,8 @@ pub fn piece_cost(piece: Piece, offset: Size) -> Int {
 }
 
 pub fn gap_cost(job: Job, start: Size, end: Size) -> Int {
-  if needs_header(job, start, end) { header_size } else { 0 }
+  if not needs_header(job, start, end) { return 0 }
+  header_size * (end - start).ceil_div(riff.max_chunk_size)
 }
 
 pub fn bytes_written(job: Job, arrangement: Arrangement) -> Int {

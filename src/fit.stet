@@ -3,9 +3,6 @@
 //
 // The pieces that can't move are anchors, which divide the file into stretches. Any other piece
 // stays in its stretch, unless it's a label. So all there is to choose is which labels go in each.
-//
-// A stretch counts as not fitting if what's left of it is too large for one filler, though the
-// search may find a way. So a size that's given here can always be reached.
 import ./jobs { Job }
 import ./riff { header_size }
 
@@ -70,6 +67,5 @@ fn LabelSet.has_placed(self, job: Job, next: Int, index: Size) -> Bool {
 // Whether a stretch that has `spare` bytes free can take the labels that `earlier` lacks.
 fn LabelSet.can_follow(self, earlier: LabelSet, spare: Int) -> Bool {
   left = spare - (@size - earlier.size)
-  earlier.indexes.all(index => @indexes.has(index))
-    and (left == 0 or 0 <= left - header_size <= riff.max_payload_size)
+  earlier.indexes.all(index => @indexes.has(index)) and (left == 0 or left >= header_size)
 }

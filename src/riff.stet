@@ -12,14 +12,15 @@ must not panic
 pub const header_size = 8
 pub const first_chunk_offset = 12
 pub const max_payload_size = 0xffff_fffe  // The next size up means "look in ds64".
+pub const max_chunk_size = header_size + max_payload_size
 const ds64_payload_size = 28
 
 // `resize_cost` is the bytes that it takes to record a new size. Some RF64 files have theirs in the
 // header as well as in ds64.
-pub table Form   | max_end: Size                  | resize_cost: Size {
-  riff           | header_size + max_payload_size | 8
-  rf64           | 1 << 55                        | 8
-  rf64_two_sizes | 1 << 55                        | 12
+pub table Form   | max_end: Size  | resize_cost: Size {
+  riff           | max_chunk_size | 8
+  rf64           | 1 << 55        | 8
+  rf64_two_sizes | 1 << 55        | 12
 }
 
 // What a plan may do with a chunk.

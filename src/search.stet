@@ -1,8 +1,9 @@
 // Finds the arrangement that writes the least, among those that a strategy allows.
 //
 // Writing costs the size of each chunk that's moved or added, the changed bytes of each that's
-// edited where it is, and a header for each new gap and for a new file size. But the sound is never
-// slid over itself. It goes into a new copy of the file, which is all written, even its filler.
+// edited where it is, and a header for each new filler and for a new file size. But the sound is
+// never slid over itself. It goes into a new copy of the file, which is all written, even its
+// filler.
 //
 // Pieces are placed from the front of the file to the back, and only the cheapest way to reach each
 // state is kept. Three offsets are enough to try for a piece: its home, right after the piece
@@ -138,7 +139,7 @@ fn Search.place(edit self, index: Size, state: State, previous: Size) {
   for candidate in candidates {
     offset = candidate else continue
     spot = Spot { piece: index, offset, end: offset + piece.size() }
-    if not can_fill(job, state.end, offset) or not @allows(piece, spot) { continue }
+    if not can_fill(state.end, offset) or not @allows(piece, spot) { continue }
 
     var cost = @steps[previous].cost
     if @strategy == :move_sound {
@@ -242,7 +243,7 @@ fn Search.finish(self) -> Arrangement? {
     }
 
     for end in [@job.end, state.end] {
-      if end > @job.max_end or not can_fill(@job, state.end, end) { continue }
+      if end > @job.max_end or not can_fill(state.end, end) { continue }
       var cost = Cost { ..@steps[step].cost, resized: (end - @job.end).abs() }
       cost.written += gap_cost(@job, state.end, end)
       if end != @job.recorded_end { cost.written += @job.resize_cost }

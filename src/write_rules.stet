@@ -91,14 +91,21 @@ spec fn put(writes: [Write], offset: Int, bytes: [u8]) -> Bool {
   }
 }
 
-// A gap that the file has already keeps its fillers. Any other gets a header that covers just it.
+// A gap that the file has already keeps its fillers. Any other gets headers that cover just it.
 spec fn fill(writes: [Write], job: Job, start: Size, end: Size) -> Bool {
   if start == end { return true }
   if job.gaps.get(start) == end {
     return every write in writes { write.misses(start, end) }
   }
 
-  any write in writes { write.is_header("JUNK", start, end) }
+  count = (end - start).ceil_div(riff.max_chunk_size)
+  filler_edge(start, end, 0) == start
+    and filler_edge(start, end, count) == end
+    and every i in 0..count {
+      any write in writes {
+        write.is_header("JUNK", filler_edge(start, end, i), filler_edge(start, end, i + 1))
+      }
+    }
 }
 
 spec fn Write.is_header(self, id: [u8], start: Int, end: Int) -> Bool {

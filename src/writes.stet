@@ -100,11 +100,22 @@ fn for_chunks(job: Job, arrangement: Arrangement) -> List<Write> {
 
 // Only the header of a filler is written. Its payload is whatever was there.
 fn for_gap(job: Job, start: Size, end: Size) -> List<Write> {
+  proved require arrangements.can_fill(start, end)
   claim are_in_order(result, start, end) and fill(result, job, start, end)
   claim total_size(result) == costs.gap_cost(job, start, end)
 
   if not needs_header(job, start, end) { return [] }
-  [Write { offset: start, source: header("JUNK", end - start) }]
+  List.filled_by((end - start).ceil_div(riff.max_chunk_size), index => {
+    offset = filler_edge(start, end, index)
+    Write { offset, source: header("JUNK", filler_edge(start, end, index + 1) - offset) }
+  })
+}
+
+// Where a gap's first `count` fillers end. Each is as large as it can be, and leaves room for the
+// next one's header.
+fn filler_edge(start: Size, end: Size, count: Int) -> Int {
+  edge = start + count * riff.max_chunk_size
+  if edge >= end { end } else { min(edge, end - header_size) }
 }
 
 fn for_piece(piece: Piece, offset: Size) -> List<Write> {
