@@ -396,6 +396,15 @@ test "batch after batch, the rules hold" (sketch: Sketch, batches: List<(List<Wi
   })
 }
 
+test "a large last filler doesn't end up in the undo record" with scenarios {
+  var file = wave([format(), sound(2), title_of(3), chunk("JUNK", samples.noise(100_001))])
+  file[4..8].copy_from(samples.le32(file.size - 9))  // The pad byte isn't counted.
+  with_recording(file, () => {
+    (_, written, undo) = totals_in(run_command("set a.wav title=Ferries").stdout)
+    expect written + undo < 300
+  })
+}
+
 fn title_of(size: Size) -> List<u8> { tags([("INAM", "x".repeat(size))]) }
 
 test "every kind of filler is spent, and every movable chunk slides to bring it" with scenarios {
