@@ -183,3 +183,16 @@ test "without --labels-first, an RF64 file's sound stays, however large its gaps
   job = jobs.new(layout, [revision], (_, size) => List.filled(size, u8(0)))
   expect choose(job) is some(plan) and plan.strategy != :move_sound
 }
+
+test "an edit in place cuts off nothing that could stay as filler" (
+  parts: List<(riff.Kind, Scale, Pairs)>,
+  pairs: Pairs,
+) {
+  bytes = List.filled(each(0, 8 + 2 * pairs), u8(1))
+  revision = jobs.Revision { name: "LIST/INFO", kind: :tags, bytes }
+  front: List<(riff.Kind, Scale, Pairs)> = [(:sound, :small, 0), (:tags, :small, 9)]
+  var layout = layout_of(front + parts)
+  layout.recorded_end -= each(0, 1)
+  job = jobs.new(layout, [revision], (_, size) => List.filled(size, u8(0)))
+  expect choose(job) is some(plan) and job.end - plan.arrangement.end < 8
+}
