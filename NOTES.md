@@ -16,6 +16,7 @@
 ## Other rules
 - The format is WAVE: RIFF, and RF64 or BW64 for recordings over 4 GiB.
 - A plan's cost is the bytes that it writes into the recording. The undo record, which is about twice what's overwritten, is reported but not compared.
+- An edit in place never cuts off what could stay as filler, even to save a header, since the undo record would have to hold it all.
 - Of plans that write the same, the one that changes the file's size least wins, then the one that moves least, then the simpler.
 - A 28-byte `JUNK` that comes first is room for a `ds64`, and is fixed. In `ds64`, only the file's size is ever rewritten.
 - An RF64 file's size is read from `ds64`. An edit that resizes it also puts the usual 0xFFFFFFFF in bytes 4 to 7, if they hold anything else.

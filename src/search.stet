@@ -233,7 +233,8 @@ fn Search.next_home(self, state: State) -> Size {
   @job.pieces[index].home() else panic("an added piece is never queued")
 }
 
-// The file either keeps its size, or ends with its last piece, as a copy always does.
+// A copy ends with its last piece. Otherwise the file keeps its size if it can, since whatever is
+// cut off has to go in the undo record.
 fn Search.finish(self) -> Arrangement? {
   var endings = List<(Cost, Size, Size)>()
   for state, step in @reached {
@@ -242,13 +243,12 @@ fn Search.finish(self) -> Arrangement? {
       continue
     }
 
-    for end in [@job.end, state.end] {
-      if end > @job.max_end or not can_fill(state.end, end) { continue }
-      var cost = Cost { ..@steps[step].cost, resized: (end - @job.end).abs() }
-      cost.written += gap_cost(@job, state.end, end)
-      if end != @job.recorded_end { cost.written += @job.resize_cost }
-      endings.push((cost, step, end))
-    }
+    end = if can_fill(state.end, @job.end) { @job.end } else { state.end }
+    if end > @job.max_end { continue }
+    var cost = Cost { ..@steps[step].cost, resized: (end - @job.end).abs() }
+    cost.written += gap_cost(@job, state.end, end)
+    if end != @job.recorded_end { cost.written += @job.resize_cost }
+    endings.push((cost, step, end))
   }
 
   (_, step, end) = try endings.min()
