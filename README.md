@@ -81,8 +81,8 @@ If one of these fails, the command panics before it writes any of the edit.
 - The changes that are found between two versions of a chunk cover every byte that differs. Reading the old version and making the new one are only tested.
 - A plan's cost is the sum of its writes, or for a copy its size. Its bytes moved are the sizes of the chunks that change place. Printing those numbers is only tested.
 - If the search finds an arrangement for any of the three plans, the last resort isn't used, and the one that's chosen is the cheapest of those found, with ties broken as NOTES.md says.
-- The code that patches or copies the file is given just the planned writes, and only the last resort copies it. That this code puts them in the right places is only tested.
-- An edit in place saves its undo record before it overwrites anything, and removes it only once the file is written and synced. What the record holds is only tested.
+- The code that patches or copies the file is given just the planned writes, and only the last resort copies it. An edit that has writes doesn't succeed unless that code does. That this code puts them in the right places is only tested.
+- An edit in place saves its undo record before it overwrites or cuts off anything, removes it only once the file is written and synced, and doesn't succeed until it has. What the record holds is only tested.
 - `show`, `chunks` and a dry run never change a file.
 
 ### Only tested

@@ -83,6 +83,13 @@ fn apply_batch(path: Path, request: retag.Request) -> Text {
       and size == planned.plan.arrangement.end
   }
 
+  // It doesn't succeed without carrying out its writes.
+  claim if succeeds {
+    (last retag.prepare returned planned and planned.writes.is_empty())
+      or recording.Recording.patch returned _
+      or recording.Recording.replace_with_copy returned _
+  }
+
   file = recording.open_to_edit(path)
   change = retag.prepare(request, file.size(), (at, size) => file.read(at, size))
   if change.writes.is_empty() { return report.edit_summary(change, :dry_run) }

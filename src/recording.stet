@@ -75,11 +75,18 @@ pub fn Recording.read(self, offset: Size, size: Size) -> List<u8> {
 pub fn Recording.patch(take self, writes: [Write], new_size: Size, landmarks: [Size]) -> Size {
   proved require are_in_order(writes, 0, new_size)
 
-  // Nothing is overwritten until the undo record is safe on the disk.
-  claim before Recording.overwrite(_, _, _) { io.save returned _ }
+  // Nothing is overwritten or cut off until the undo record is safe, where the next run will look.
+  claim before io.save(path, _, _) { identical(path, @undo_path()) }
+  claim before io.File.write_at(_, _, _) { io.save returned _ }
+  claim before io.File.resize(_, _) { io.save returned _ }
 
   // The record stays until all of the new bytes, or all of the old ones, are on the disk.
   claim before io.remove(_, _) { last Recording.overwrite returned _ }
+
+  // An edit that has succeeded won't be undone.
+  claim if succeeds {
+    last io.remove(path, _) returned _ and identical(path, @undo_path())
+  }
 
   contents = writes.map(write => (write.offset, @contents_of(write)))
   record = @undo_record(contents, new_size, landmarks)
