@@ -1,6 +1,10 @@
 # Notes
 
 ## Open questions
+- **May a label be padded with zeros?** A list that gets 2, 4 or 6 bytes shorter, with no filler beside it, has to move, and with `--labels-first` that can mean copying the sound. An edit also drops any zeros that the list ended with. Padding a text would let it stay, but this writes each label at its exact size.
+- **Should fillers that touch be spent one by one?** They count as one gap, which gets a new header whenever its ends move, even if what's left is a whole old filler. So a plan can write 8 bytes more for that gap than it strictly must.
+- **Should a run of zeros between chunks be refused?** Every eight are taken for an empty fixed chunk, so the file is safe, but 32 MB of them take over 1 GB of memory. Refusing would also shut out files that have only a few.
+- **Should `set` clear away an interrupted copy?** It stays until that file is next copied (README.md). Looking for it would mean listing the folder at every edit.
 - **May a copy reorder chunks that aren't labels?** It could sometimes be smaller if, say, an `iXML` from behind the sound went into filler before a fixed chunk. This takes their order to be one of the rules of order, as it is in the other plans.
 
 ## Rules that always hold
@@ -19,7 +23,7 @@
 - An edit in place never cuts off what could stay as filler, even to save a header, since the undo record would have to hold it all.
 - Of plans that write the same, the one that changes the file's size least wins, then the one that moves least, then the simpler.
 - A 28-byte `JUNK` that comes first is room for a `ds64`, and is fixed. In `ds64`, only the file's size is ever rewritten.
-- An RF64 file's size is read from `ds64`. An edit that resizes it also puts the usual 0xFFFFFFFF in bytes 4 to 7, if they hold anything else.
+- An RF64 file's size is read from `ds64`. An edit that resizes it also puts the usual 0xFFFFFFFF in bytes 4 to 7, if they hold anything else. The table in `ds64` isn't read, so only the sound can be over 4 GiB.
 - A RIFF file isn't turned into RF64, so it can't grow past 4 GiB.
 - Chunks that aren't labels keep their order. Labels stay behind `fmt `, and cues before their texts, unless the file had them the other way round.
 - A chunk that loses its last label becomes filler. Filler isn't wiped, so a removed title may still be found in it.
@@ -28,6 +32,8 @@
 - Text is written as UTF-8. `show` reads other text as Latin-1, and prints control characters as U+FFFD.
 - Setting a label to what `show` prints for it leaves it as it is, with its encoding, line breaks and repeats. To write it afresh, remove it first, as in `title= title=Tides`. A listing that's given to another file, or follows `cues=`, is written as it reads, U+FFFD and all.
 - A cue goes to the nearest frame, which has to fit in 32 bits. It can't be past the end of the sound, though that isn't checked for a compressed one.
+- A cue's time is read from its sample offset alone, even in a compressed sound whose cues count from a block.
+- `show` prints a tag whose id isn't capitals and digits, but `set` can't name it.
 - A label whose cue doesn't exist is kept, and `show` leaves it out.
 - Removing a cue removes its label and notes. Titles in `bext`, `cart` or `id3 `, and cue numbers in `plst` or `smpl`, are never edited.
 - The undo record goes by the file's name. After a crash, run `retag set FILE` before you rename the file or edit it with another program or through a hard link. A record that doesn't match its file stops every command until it's deleted. It knows the file by its size, its chunks' headers, the bytes that were being overwritten and four samples of its sound.

@@ -12,7 +12,7 @@ Build it with `stet build -o tmp/retag`. Then, on a recording that has a title, 
     'LIST/INFO' moves from byte 36 to byte 672 (44 bytes).
     'cue ' is added at byte 716 (36 bytes).
     'LIST/adtl' is added at byte 752 (32 bytes).
-    Moved 44 bytes and wrote 128 bytes, plus 356 in an undo record.
+    Moved 44 bytes and wrote 128 bytes, plus 412 in an undo record.
 
     $ retag show news.wav
     title=Morning news and tides
@@ -53,7 +53,7 @@ The exit code is 1 if the recording is damaged or can't take the edits, 2 for a 
 2. **Shift neighbors.** Movable chunks also slide over, to bring filler from further away.
 3. **Relocate labels.** A label may also go to the end of the file, or to any other filler.
 
-The one that writes the least is applied. If none fits, which takes `--labels-first` or a RIFF file at its 4 GiB limit, the sound moves. That makes a new copy of the file, so it needs as much free space.
+The one that writes the least is applied. If none fits, which takes `--labels-first` or a RIFF file at its 4 GiB limit, the sound moves. That makes a new copy of the file, so it needs as much free space. If it's interrupted, the recording is as it was, and a hidden `.FILE.*.saving~` stays beside it until you delete that or make the copy again.
 
 The copy has 4,096 bytes of filler, counting its header, right before the sound, as room for later edits. It goes without if a fixed chunk or RIFF's size limit rules that out. Given that, it's the smallest that the fixed chunks and the order of chunks allow, and of two the same size, the one that moves fewer bytes. A file is never copied just to shrink it.
 
@@ -61,7 +61,7 @@ The labels and these chunks are movable: `bext cart mext levl fact plst smpl ins
 
 During an edit, `FILE.retag-undo` holds the bytes that are overwritten. After a crash or a power cut, `show` sees the file as it was, and the next `retag set FILE`, even with no edits, puts it back. Until then, other programs may find it damaged.
 
-A title on a 4 GB recording took 0.01 s, and 86,400 labeled cues 0.1 s. Moving its sound took 6 s and under 20 MB of memory, where `dd` took 5 s.
+A title on a 4 GB recording took 0.01 s, and 86,400 labeled cues 0.1 s. Moving its sound took 6 s and under 20 MB of memory, where `dd` took 5 s. Planning is slow if a file has both large labels and thousands of movable chunks: 100 KB and 2,000 took 7 s and 2.4 GB.
 
 ## What's checked, proved and tested
 A search proposes where each chunk goes, a check accepts that arrangement, and the writes are worked out from it and then carried out. The search isn't proved, so the proofs about a plan rest on the check.
@@ -88,5 +88,6 @@ If one of these fails, the command panics before it writes any of the edit.
 ### Only tested
 - That the search finds the cheapest plan, and of the smallest copies the one that moves least, and that the second opinion is right. Both are compared with a search of every order and offset, on tiny files.
 - The whole command, on generated RIFF, RF64 and BW64 files with every kind of chunk, which a separate parser reads back. Labels say what was asked, the others are unchanged, they stay behind `fmt ` with cues before their texts, and the report's numbers match what the disk was sent.
-- All or nothing, under simulated kills, power cuts and disk failures on one recording, and under power cuts on generated ones. Also two runs at once.
+- All or nothing, under simulated kills, power cuts and disk failures on one recording, and under power cuts on generated ones. Also two runs at once, and that an undo record isn't applied to a recording with another sound.
+- That giving a file what `show` printed of it changes no label, unless one is empty, which removes it.
 - Real copies of an hour's recording and of the largest RIFF file, whose sounds are read back. test/copies.py needs 5 GB of free space for that, and says that it's skipped if there's less.
