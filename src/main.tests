@@ -520,3 +520,54 @@ test "the report gives each dearer plan's cost, and says which would save nothin
       .starts_with("edit in place    doesn't fit\n{comparison}\n\n")
   })
 }
+
+fn in_place_report(size: Int, totals: Str) -> CommandResult {
+  stdout = """
+    edit in place    {size} bytes (chosen)
+    shift neighbors  saves nothing
+    relocate labels  saves nothing
+
+    {totals}
+
+    """
+  CommandResult { stdout }
+}
+
+fn in_place_preview(size: Int) -> CommandResult {
+  in_place_report(size, "Would move 0 bytes and write {size} bytes.")
+}
+
+fn news(title: Text) -> List<u8> {
+  wave([format(), tags([("INAM", title), ("IART", "Isle FM")]), sound(16)])
+}
+
+test "a title that's four bytes shorter is padded, and nothing moves" with scenarios {
+  with_recording(news("Morning newscast"), () => {
+    expect run_command("set a.wav {each("--labels-first", "")} 'title=Morning news'")
+      == in_place_report(4, "Moved 0 bytes and wrote 4 bytes, plus 108 in an undo record.")
+    expect stored() == news("Morning news\0\0\0\0")
+    expect run_command("show a.wav").stdout == "title=Morning news\nartist=Isle FM\n"
+    expect run_command("set a.wav -n title=Morning") == in_place_preview(47)
+  })
+}
+
+test "a list that grows into filler takes up the last of it" with scenarios {
+  with_recording(wave([format(), tags([("INAM", "Tides")]), filler(8), sound(16)]), () => {
+    expect run_command("set a.wav -n --labels-first 'title=Tides 2'") == in_place_preview(30)
+  })
+}
+
+test "both lists are padded at once" with scenarios {
+  file = wave([
+    format(),
+    tags([("INAM", "Tides at noon")]),
+    cue_points([(1, 0), (2, 8)]),
+    cue_texts([("labl", 1, "Weather today"), ("labl", 2, "Ferry times and the fares")]),
+    sound(50),
+  ])
+
+  with_recording(file, () => {
+    expect run_command("set a.wav -n 'title=Tides at 12' cue.1.label=Weather")
+      == in_place_preview(10)
+  })
+}
