@@ -314,3 +314,49 @@ pub fn expect_no_waste(chunks: [Seen]) {
 
   expect gap == 0
 }
+
+pub type Letters = Int where 1 <= it <= 24
+
+// A list whose edits leave 2, 4 or 6 bytes before the next chunk. Its first text is always changed.
+// Each of the others has its old size and any new one, where 0 means that there's no such text.
+pub data Squeeze { first: (Letters, Letters), others: [(Small, Small?); 2], spare_pairs: Number }
+
+// `before` is the list with any filler that it grows into, and `after` takes up the same bytes.
+pub data Squeezed { before: List<u8>, batch: List<Text>, after: List<u8> }
+
+// The texts are numbered from 1. A long entry comes first, so that it never pays to move the list.
+fn list_of(texts: [Text], is_tags: Bool) -> List<u8> {
+  numbers = List.filled_by(texts.size, i => i + 1).filter(n => not texts[n - 1].is_empty())
+  if is_tags {
+    tags([("ICMT", "long".repeat(50))] + numbers.map(n => ("TAG{n}", texts[n - 1])))
+  } else {
+    cue_texts([("note", 1, "long".repeat(100))] + numbers.map(n => ("labl", n, texts[n - 1])))
+  }
+}
+
+pub fn Squeeze.of_list(self, is_tags: Bool) -> Squeezed {
+  var was: List<Text> = ["o".repeat(@first.0)], now: List<Text> = ["n".repeat(@first.1)]
+  var named: List<Int> = [0], last_changed = 0
+
+  // A text that's new goes at the end of its list.
+  for (old_size, new_size) in @others.sorted_by(sizes => sizes.0 == 0) {
+    if new_size is not none { named.push(now.size) }
+    if new_size is some(size) and size > 0 and size != old_size { last_changed = now.size }
+    was.push("t".repeat(old_size))
+    now.push("t".repeat(new_size else old_size))
+  }
+
+  spare = 2 * @spare_pairs
+  growth = list_of(now, is_tags).size + spare - list_of(was, is_tags).size
+  if growth < 0 { now[0].add("n".repeat(-growth)) }
+  if 0 < growth < 8 { was[0].add("o".repeat(growth)) }
+  room: List<u8> = if growth >= 8 { samples.filler(growth) } else { [] }
+
+  // The batch's order isn't the list's.
+  batch = (named[1..] + [0]).map(
+    i => if is_tags { "TAG{i + 1}={now[i]}" } else { "cue.{i + 1}.label={now[i]}" }
+  )
+
+  now[last_changed].add("\0".repeat(spare))
+  Squeezed { before: list_of(was, is_tags) + room, batch, after: list_of(now, is_tags) }
+}

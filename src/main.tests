@@ -5,7 +5,7 @@ import server/scenarios {
 }
 import shlex
 import system { FakeDisk }
-import ./drawn { Sketch, Wish }
+import ./drawn { Sketch, Squeeze, Wish }
 import ./samples { broadcast, chunk, cue_points, cue_texts, filler, format, sound, tags, wave }
 
 // Runs a test's commands on a machine that has this recording as a.wav.
@@ -569,5 +569,26 @@ test "both lists are padded at once" with scenarios {
   with_recording(file, () => {
     expect run_command("set a.wav -n 'title=Tides at 12' cue.1.label=Weather")
       == in_place_preview(10)
+  })
+}
+
+test "bytes that are too few for a filler go in a list's last changed text, whatever follows it" (
+  for_tags: Squeeze,
+  for_cues: Squeeze,
+  neighbors: [u8; 2],
+  labels_first: Bool,
+) with scenarios {
+  choices: List<List<u8>> = [[], chunk("bext", "ab"), chunk("isle", "")]
+  next = neighbors.map(number => choices[Int(number) % choices.size])
+  front = format() + cue_points([(1, 0), (2, 0), (3, 0)])
+  info = for_tags.of_list(is_tags: true)
+  adtl = for_cues.of_list(is_tags: false)
+  option = if labels_first { "--labels-first" } else { "" }
+  with_recording(wave([front, info.before, next[0], adtl.before, next[1], sound(20)]), () => {
+    sent = bytes_sent_to_disk()
+    result = run_command("set a.wav --from - {option}", input: (info.batch + adtl.batch).join("\n"))
+    expect stored() == wave([front, info.after, next[0], adtl.after, next[1], sound(20)])
+    (moved, written, undo) = totals_in(result.stdout)
+    expect moved == 0 and written + undo == bytes_sent_to_disk() - sent
   })
 }
