@@ -353,9 +353,11 @@ pub fn Squeeze.of_list(self, is_tags: Bool) -> Squeezed {
   room: List<u8> = if growth >= 8 { samples.filler(growth) } else { [] }
 
   // The batch's order isn't the list's.
-  batch = (named[1..] + [0]).map(
-    i => if is_tags { "TAG{i + 1}={now[i]}" } else { "cue.{i + 1}.label={now[i]}" }
-  )
+  batch = (named[1..] + [0]).map(i => if is_tags {
+    "TAG{i + 1}={now[i]}"
+  } else {
+    "cue.{i + 1}.label={now[i]}"
+  })
 
   now[last_changed].add("\0".repeat(spare))
   Squeezed { before: list_of(was, is_tags) + room, batch, after: list_of(now, is_tags) }

@@ -8,9 +8,12 @@ pub type Id = [u8; 4]
 pub data Key { id: Id, cue: u32? = none }
 
 // A key that's removed keeps its place, so that setting it again doesn't disturb the others.
-pub type Entries { payloads: Map<Key, List<List<u8>>> }
+pub type Entries {
+  payloads: Map<Key, List<List<u8>>>,
+  originals: Map<Key, List<List<u8>>>,  // what was read, for each key that's been set or removed
+}
 
-pub fn Entries.new() -> Entries { Entries { payloads: Map() } }
+pub fn Entries.new() -> Entries { Entries { payloads: Map(), originals: Map() } }
 
 // `body` is what follows the list's type. Returns none if it's damaged.
 pub fn parse(body: [u8], is_by_cue: Bool) -> Entries? {
@@ -38,10 +41,26 @@ pub fn parse(body: [u8], is_by_cue: Bool) -> Entries? {
 
 pub fn Entries.get(self, key: Key) -> [u8]? { (try (try @payloads.get(key)).first())[..] }
 
-pub fn Entries.set(edit self, key: Key, take payload: List<u8>) { @payloads[key] = [payload] }
+pub fn Entries.set(edit self, key: Key, take payload: List<u8>) { @put(key, [payload]) }
 
 pub fn Entries.remove(edit self, key: Key) {
-  if edit @payloads.get(key) is some(payloads) { payloads.clear() }
+  if @payloads.has(key) { @put(key, []) }
+}
+
+fn Entries.put(edit self, key: Key, take payloads: List<List<u8>>) {
+  previous = replace(edit @payloads.get_or_insert(key, []), payloads)
+  if not @originals.has(key) { @originals[key] = previous }
+}
+
+// Adds zeros to the last entry that's new or changed. Returns false if there's none.
+pub fn Entries.pad(edit self, count: Size) -> Bool {
+  key = @keys().last_where(each_key => @is_changed(each_key)) else return false
+  @payloads[key][0].grow_by(count, 0)
+  true
+}
+
+fn Entries.is_changed(self, key: Key) -> Bool {
+  @originals.get(key) is some(original) and @get(key) is some(now) and original.first() != now
 }
 
 pub fn Entries.keys(self) -> List<Key> { @payloads.keys() }

@@ -15,18 +15,23 @@ pub type Content =
   | edited(home: Size, bytes: List<u8>, changes: List<Span>)
   | added(bytes: List<u8>)
 
-// A chunk of the edited file that isn't filler.
-pub data Piece { name: Text, kind: Kind, content: Content }
+// A chunk of the edited file that isn't filler. An edited list may have a second version, `padded`,
+// which reaches another chunk's home, where `content` would leave too little for a filler.
+pub data Piece { name: Text, kind: Kind, content: Content, padded: Content? = none }
 
-pub fn Piece.home(self) -> Size? {
-  match @content {
+pub fn Piece.home(self) -> Size? { @content.home() }
+
+pub fn Piece.size(self) -> Size { @content.size() }
+
+pub fn Content.home(self) -> Size? {
+  match self {
     :kept(home, _) | :edited(home, _, _) => home
     :added(_) => none
   }
 }
 
-pub fn Piece.size(self) -> Size {
-  match @content {
+pub fn Content.size(self) -> Size {
+  match self {
     :kept(_, size) => size
     :edited(_, bytes, _) | :added(bytes) => bytes.size
   }
@@ -73,7 +78,7 @@ pub data Job {
 }
 
 // The new bytes of a chunk of labels, with its header. If there are none, the chunk is removed.
-pub data Revision { name: Text, kind: Kind, bytes: List<u8> }
+pub data Revision { name: Text, kind: Kind, bytes: List<u8>, padded: List<u8>? = none }
 
 // `read(offset, size)` returns that part of the file.
 pub fn new<E>(
@@ -100,14 +105,17 @@ pub fn new<E>(
   var pieces = List<Piece>()
   for chunk in layout.chunks {
     if chunk.kind == :filler { continue }
-    var content = Content.kept(chunk.offset, chunk.size())
+    var content = Content.kept(chunk.offset, chunk.size()), padded: Content? = none
     if revisions.first_where(each_one => each_one.kind == chunk.kind) is some(revision) {
       if revision.bytes.is_empty() { continue }
-      changes = find_changes(read(chunk.offset, chunk.size()), revision.bytes)
-      content = :edited(chunk.offset, revision.bytes, changes)
+      before = read(chunk.offset, chunk.size())
+      content = :edited(chunk.offset, revision.bytes, find_changes(before, revision.bytes))
+      if revision.padded is some(bytes) {
+        padded = :edited(chunk.offset, bytes, find_changes(before, bytes))
+      }
     }
 
-    pieces.push(Piece { name: chunk.name, kind: chunk.kind, content })
+    pieces.push(Piece { name: chunk.name, kind: chunk.kind, content, padded })
   }
 
   for revision in revisions {

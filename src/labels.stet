@@ -143,6 +143,15 @@ fn Labels.remove_cue(edit self, number: u32) {
   for id in cue_text_ids { @cue_texts.remove(Key { id, cue: number }) }
 }
 
+// Adds zeros to a list's last new or changed text. Returns false if that part has none.
+pub fn Labels.pad(edit self, part: Part, count: Size) -> Bool {
+  match part {
+    :tags => @tags.pad(count)
+    :cue_points => false
+    :cue_texts => @cue_texts.pad(count)
+  }
+}
+
 // Returns the chunk with its header, or nothing if it would hold no labels.
 pub fn Labels.encode(self, part: Part) -> List<u8> {
   payload = match part {

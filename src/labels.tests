@@ -170,3 +170,28 @@ test "no list takes long to read, print or write, whatever it repeats" {
   expect labels.listing().lines().size == if part == :tags { 2 } else { 0 }
   expect labels.encode(part) == list
 }
+
+test "zeros go in the last text whose bytes the batch changed" {
+  (batch, title, software): (Text, Text, Text) = each(
+    ("title=Tidal", "Tidal\0\0", "Recorder"),
+    ("ISFT=Tape\ntitle=Tidal", "Tidal", "Tape\0\0"),
+    ("title=Tidal\nISFT=Tape\nISFT=Recorder", "Tidal\0\0", "Recorder"),
+    ("title=Tidal\nISFT=\nISFT=Recorder\nartist=Ann\nartist=", "Tidal\0\0", "Recorder"),
+  )
+
+  var labels = edited(broadcast(), batch)
+  expect labels.pad(:tags, 2)
+  expect labels.encode(:tags) == tags([("INAM", title), ("ISFT", software)])
+}
+
+test "without a new or changed text, there's nothing to pad" {
+  var labels = edited(broadcast(), "title=\ncue.1.label=\ncue.3=1")
+  expect not labels.pad(each(Part.all), 2)
+}
+
+test "a padded text keeps its zeros until it's edited" {
+  file = wave([format(), tags([("INAM", "Tid\0\0")]), sound(2)])
+  expect edited(file, "title=Tid\nartist=Ann").encode(:tags)
+    == tags([("INAM", "Tid\0\0"), ("IART", "Ann")])
+  expect edited(file, "title=Ebb").encode(:tags) == tags([("INAM", "Ebb")])
+}

@@ -92,7 +92,7 @@ pub fn prepare<E>(
   claim if succeeds and request.labels_first { result.has_labels_first() }
 
   layout = riff.scan(file_size, read)
-  var job = jobs.new(layout, revise(labels.load(layout, read), request.batch), read)
+  var job = jobs.new(layout, revise(layout, labels.load(layout, read), request.batch), read)
   if request.labels_first { job.put_labels_first() }
   plan = plans.choose(job) else fail NoPlanFits {}
   change = Change { writes: writes.for_file(job, plan.arrangement, layout.form), layout, job, plan }
@@ -102,7 +102,7 @@ pub fn prepare<E>(
 }
 
 // A chunk whose labels end up as they were isn't revised, so it keeps even its quirks.
-fn revise(take current: Labels, batch: [Edit]) -> List<Revision> {
+fn revise(layout: riff.Layout, take current: Labels, batch: [Edit]) -> List<Revision> {
   claim if succeeds {
     every revision in result { revision.kind.role == :label }
   }
@@ -113,12 +113,24 @@ fn revise(take current: Labels, batch: [Edit]) -> List<Revision> {
   var revisions = List<Revision>()
   for index, part in Part.all {
     bytes = current.encode(part)
-    if bytes != before[index] {
-      revisions.push(Revision { name: part.chunk_name, kind: part.kind, bytes })
+    if bytes == before[index] { continue }
+    var padded: List<u8>? = none
+    if bytes_to_take_up(layout, part.kind, bytes.size) is some(count) and current.pad(part, count) {
+      padded = current.encode(part)
     }
+
+    revisions.push(Revision { name: part.chunk_name, kind: part.kind, bytes, padded })
   }
 
   revisions
+}
+
+// If the chunk of that kind stayed where it is with this size, the bytes that it would leave before
+// another, if they're too few for a filler. Any chunks between the two may yet move or go.
+fn bytes_to_take_up(layout: riff.Layout, kind: riff.Kind, size: Size) -> Size? {
+  end = (try layout.chunks.first_where(chunk => chunk.kind == kind)).offset + size
+  next = try layout.chunks.first_where(chunk => chunk.kind != :filler and chunk.offset > end)
+  if next.offset - end < riff.header_size { next.offset - end } else { none }
 }
 
 proof fn other_chunks_are_kept(change: Change) {
