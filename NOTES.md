@@ -1,7 +1,7 @@
 # Notes
 
 ## Open questions
-- **May a label be padded with zeros?** A list that gets 2, 4 or 6 bytes shorter, with no filler beside it, has to move, and with `--labels-first` that can mean copying the sound. An edit also drops any zeros that the list ended with. Padding a text would let it stay, but this writes each label at its exact size.
+- **Should a list be padded up to a filler?** "The next chunk" is taken to be one that isn't filler. So a list that gets 2, 4 or 6 bytes shorter gives them to the filler behind it, as it always has. Padding would often write less there, but never spares the sound.
 - **Should fillers that touch be spent one by one?** They count as one gap, which gets a new header whenever its ends move, even if what's left is a whole old filler. So a plan can write 8 bytes more for that gap than it strictly must.
 - **Should a run of zeros between chunks be refused?** Every eight are taken for an empty fixed chunk, so the file is safe, but 32 MB of them take over 1 GB of memory. Refusing would also shut out files that have only a few.
 - **Should `set` clear away an interrupted copy?** It stays until that file is next copied (README.md). Looking for it would mean listing the folder at every edit.
@@ -11,8 +11,8 @@
 1. My sound, and every chunk that I didn't edit, comes through byte for byte. A fixed chunk stays where it was, and every unknown chunk is fixed, since something may refer to it by its offset.
 2. Every byte of my file belongs to exactly one chunk, and no gap is too small for a filler header.
 3. Of the plans that fit, I get the one that writes the least, and the report gives its true cost.
-4. My sound is copied only when no other plan fits, however short it is.
-5. The labels say what I asked for, and those that I didn't name are as they were.
+4. My sound is copied only when no other plan fits, with or without padding, however short it is.
+5. The labels say what I asked for, and those that I didn't name are as they were, byte for byte.
 6. A batch happens completely or not at all, even if the power fails.
 7. Looking at a file, or a dry run, never changes it.
 8. When my sound is copied, the copy is no larger than it has to be, apart from the 4,096 bytes of room.
@@ -27,6 +27,9 @@
 - A RIFF file isn't turned into RF64, so it can't grow past 4 GiB.
 - Chunks that aren't labels keep their order. Labels stay behind `fmt `, and cues before their texts, unless the file had them the other way round.
 - A chunk that loses its last label becomes filler. Filler isn't wiped, so a removed title may still be found in it.
+- Padding goes in the text that's last in its list, whatever the order of the batch. A text counts as changed if its bytes differ from those in the file.
+- A list that ends the file isn't padded, since no chunk follows it. The file shrinks instead.
+- An edit drops any zeros that its list had behind the last entry.
 - A neighbor that's pushed back goes to the far side of the filler, which leaves the room beside the label.
 - A file is refused if it has bytes outside its chunks (such as an ID3v1 tag at the end), or two formats, sounds, or label chunks of one kind. A last pad byte that's missing is accepted, and `set` mends it when it next writes, or at once if the header doesn't count it.
 - Text is written as UTF-8. `show` reads other text as Latin-1, and prints control characters as U+FFFD.

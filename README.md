@@ -53,6 +53,8 @@ The exit code is 1 if the recording is damaged or can't take the edits, 2 for a 
 2. **Shift neighbors.** Movable chunks also slide over, to bring filler from further away.
 3. **Relocate labels.** A label may also go to the end of the file, or to any other filler.
 
+All three may pad a list. If a `LIST/INFO` or `LIST/adtl` that the batch changes would end 2, 4 or 6 bytes short of the next chunk, which is too little for a filler, and both stay where they are, those bytes become zeros at the end of its last new or changed text. The text keeps them until it's next edited, and `show` never prints them. A copy adds none.
+
 The one that writes the least is applied. If none fits, which takes `--labels-first` or a RIFF file at its 4 GiB limit, the sound moves. That makes a new copy of the file, so it needs as much free space. If it's interrupted, the recording is as it was, and a hidden `.FILE.*.saving~` stays beside it until you delete that or make the copy again.
 
 The copy has 4,096 bytes of filler, counting its header, right before the sound, as room for later edits. It goes without if a fixed chunk or RIFF's size limit rules that out. Given that, it's the smallest that the fixed chunks and the order of chunks allow, and of two the same size, the one that moves fewer bytes. A file is never copied just to shrink it.
@@ -69,6 +71,7 @@ A search proposes where each chunk goes, a check accepts that arrangement, and t
 ### Checked on every run
 If one of these fails, the command panics before it writes any of the edit.
 - The arrangement has each chunk once, at its full size and at an even offset, with gaps that filler can cover. Fixed chunks are where they were, and so is the sound unless it's the last resort. An RF64 file still begins with its `ds64`.
+- A list is padded by under 8 bytes, only between two chunks that stay where they were, and never in a copy.
 - Chunks that aren't labels keep their order, and labels keep the rules of order that were listed for the file, including `--labels-first`.
 - A copy has no filler behind its last fixed chunk, apart from the room.
 - A second opinion, worked out from sizes alone, finds no way to spare a sound that's copied, no way to give room to a copy that has none, no smaller copy, and no plan for an edit that's refused for lack of one.
@@ -88,6 +91,7 @@ If one of these fails, the command panics before it writes any of the edit.
 ### Only tested
 - That the search finds the cheapest plan, and of the smallest copies the one that moves least, and that the second opinion is right. Both are compared with a search of every order and offset, on tiny files.
 - The whole command, on generated RIFF, RF64 and BW64 files with every kind of chunk, which a separate parser reads back. Labels say what was asked, the others are unchanged, they stay behind `fmt ` with cues before their texts, and the report's numbers match what the disk was sent.
+- That a list is offered padding whenever the rule allows, and that the zeros go in its last new or changed text.
 - All or nothing, under simulated kills, power cuts and disk failures on one recording, and under power cuts on generated ones. Also two runs at once, and that an undo record isn't applied to a recording with another sound.
 - That giving a file what `show` printed of it changes no label, unless one is empty, which removes it.
 - Real copies of an hour's recording and of the largest RIFF file, whose sounds are read back. test/copies.py needs 5 GB of free space for that, and says that it's skipped if there's less.

@@ -1,5 +1,5 @@
 // An arrangement says where each piece goes. Whatever lies between the pieces is filler.
-import ./jobs { Job, Order }
+import ./jobs { Content, Job, Order, Piece }
 import ./riff { first_chunk_offset, header_size }
 
 // `piece` is an index into the job's pieces.
@@ -7,6 +7,13 @@ pub data Spot { piece: Size, offset: Size, end: Size }
 
 pub fn Spot.is_untouched(self, job: Job) -> Bool {
   job.pieces.get(@piece) is some(piece) and piece.content is :kept(home, _) and home == @offset
+}
+
+pub fn Spot.is_padded(self, piece: Piece) -> Bool { @end - @offset != piece.size() }
+
+// The version of its piece that the spot holds.
+pub fn Spot.content(self, piece: Piece) -> read Content {
+  if @is_padded(piece) and piece.padded is some(padded) { padded } else { piece.content }
 }
 
 // The spots are in the file's order.
@@ -35,6 +42,7 @@ pub fn Arrangement.is_valid(self, job: Job) -> Bool {
     and @end % 2 == 0
     and @spots.all(spot => spot.suits_its_piece(job))
     and (every index in 0..=@spots.size { can_fill(@gap_start(index), @gap_end(index)) })
+    and (every index in 0..@spots.size { @allows_padding_at(job, index) })
     and @has_each_piece_once(job)
     and @keeps_others_in_order(job)
     and job.orders.all(order => @follows(order))
@@ -43,8 +51,20 @@ pub fn Arrangement.is_valid(self, job: Job) -> Bool {
 fn Spot.suits_its_piece(self, job: Job) -> Bool {
   piece = job.pieces.get(@piece) else return false
   @offset % 2 == 0
-    and @end - @offset == piece.size()
+    and @end - @offset == @content(piece).size()
     and (piece.kind.role != :fixed or piece.home() == @offset)
+}
+
+// Padding takes up only what's too little for a filler, between two pieces that stay.
+fn Arrangement.allows_padding_at(self, job: Job, index: Size) -> Bool {
+  spot = @spots[index]
+  piece = job.pieces.get(spot.piece) else return false
+  if not spot.is_padded(piece) { return true }
+  next = @spots.get(index + 1) else return false
+  piece.home() == spot.offset
+    and 0 < spot.end - spot.offset - piece.size() < header_size
+    and next.offset == spot.end
+    and job.pieces.get(next.piece)?.home() == next.offset
 }
 
 fn Arrangement.has_each_piece_once(self, job: Job) -> Bool {

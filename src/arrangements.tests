@@ -62,3 +62,30 @@ test "only labels change places, and they follow the job's orders" {
   is_allowed = order.has(3) and order.filter(piece => piece != 3)[..] is [0, 2, 1] | [2, 0, 1]
   expect Arrangement { spots, end: 52 }.is_valid(job) == is_allowed
 }
+
+test "padding is under 8 bytes, and lies between two pieces that stay" {
+  (extra, offset, next) = (each(2, 6, 8), each(12, 20, 28), each(36, 44, 52))
+  list = Piece {
+    name: "LIST/INFO",
+    kind: :tags,
+    content: :edited(20, List.filled(16 - extra, 0), []),
+    padded: :edited(20, List.filled(16, 0), []),
+  }
+
+  job = Job {
+    ..sample_job(),
+    pieces: [list, Piece { name: "bext", kind: :movable, content: :kept(each(36, 44), 10) }],
+  }
+
+  spots: List<Spot> = [
+    Spot { piece: 0, offset, end: offset + 16 },
+    Spot { piece: 1, offset: next, end: next + 10 },
+  ]
+
+  expect Arrangement { spots, end: next + 10 }.is_valid(job)
+    == (extra < 8 and offset == 20 and next == 36 and job.pieces[1].home() == 36)
+  expect not Arrangement { spots: spots[..1], end: offset + 16 }.is_valid(Job {
+    ..job,
+    pieces: [list],
+  })
+}

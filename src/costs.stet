@@ -1,15 +1,15 @@
 // Counts the bytes that an arrangement writes and moves, when the file is edited in place.
 import ./arrangements { Arrangement, Spot, needs_header }
-import ./jobs { Job, Piece }
+import ./jobs { Content, Job }
 import ./riff { header_size }
 
-pub fn piece_cost(piece: Piece, offset: Size) -> Int {
-  claim result == written_for_piece(piece, offset)
+pub fn piece_cost(content: Content, offset: Size) -> Int {
+  claim result == written_for_piece(content, offset)
 
-  match piece.content {
+  match content {
     :kept(home, _) if home == offset => 0
     :edited(home, _, changes) if home == offset => changes.sum(change => change.size)
-    else => piece.size()
+    else => content.size()
   }
 }
 
@@ -25,7 +25,7 @@ pub fn bytes_written(job: Job, arrangement: Arrangement) -> Int {
   for index in 0..arrangement.spots.size + 1 {
     total += gap_cost(job, arrangement.gap_start(index), arrangement.gap_end(index))
     if arrangement.spots.get(index) is some(spot) {
-      total += piece_cost(job.pieces[spot.piece], spot.offset)
+      total += piece_cost(spot.content(job.pieces[spot.piece]), spot.offset)
     }
   }
 
@@ -59,12 +59,12 @@ pub spec fn written_up_to(job: Job, arrangement: Arrangement, count: Int) -> Int
     + gap_cost(job, arrangement.gap_start(index), arrangement.gap_end(index))
   spot = arrangement.spots.get(index) else return total
   piece = job.pieces.get(spot.piece) else return total
-  total + written_for_piece(piece, spot.offset)
+  total + written_for_piece(spot.content(piece), spot.offset)
 }
 
-pub spec fn written_for_piece(piece: Piece, offset: Size) -> Int {
-  if piece.home() != offset { return piece.size() }
-  if piece.content is :edited(_, _, changes) { changes.sum(change => change.size) } else { 0 }
+pub spec fn written_for_piece(content: Content, offset: Size) -> Int {
+  if content.home() != offset { return content.size() }
+  if content is :edited(_, _, changes) { changes.sum(change => change.size) } else { 0 }
 }
 
 // The sizes of the pieces that were in the file already, and end up somewhere else.

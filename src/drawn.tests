@@ -182,8 +182,7 @@ pub fn labels_in(chunks: [Seen]) -> Map<Text, Text> {
         pairs.push(("cue.{number}", time_of(frame)))
       }
     } else {
-      entries = walk(seen.bytes).filter(entry => entry.bytes.any(byte => byte != 0))
-      pairs.append(entries.map(entry => name_and_text(entry)))
+      pairs.append(entries_in(seen).map(entry => name_and_text(entry)))
     }
   }
 
@@ -194,10 +193,12 @@ pub fn labels_in(chunks: [Seen]) -> Map<Text, Text> {
 
 fn name_and_text(entry: Seen) -> (Text, Text) {
   payload = entry.bytes[8..8 + Int(entry.bytes.load_le32(4))]
-  text = payload.strip_suffix([0]) else panic("a text ends with a zero byte")
+  start = if entry.name == "labl" or entry.name == "note" { 4 } else { 0 }
+  (text, some(padding)) = payload[start..].cut(0) else panic("a text ends with a zero byte")
+  expect padding.size is 0 | 2 | 4 | 6 and padding.all(byte => byte == 0)
   match entry.name {
-    "labl" => ("cue.{payload.load_le32(0)}.label", text[4..].utf8_lossy())
-    "note" => ("note.{payload.load_le32(0)}", text[4..].utf8_lossy())
+    "labl" => ("cue.{payload.load_le32(0)}.label", text.utf8_lossy())
+    "note" => ("note.{payload.load_le32(0)}", text.utf8_lossy())
     "ICMT" => ("comment", text.utf8_lossy())
     else => (entry.name, text.utf8_lossy())
   }
@@ -248,6 +249,32 @@ pub fn expect_unedited_labels_survive(before: [Seen], after: [Seen]) {
     now = after.filter(seen => seen.name == name)
     if labels_in(was) == labels_in(now) {
       expect now.map(seen => seen.bytes) == was.map(seen => seen.bytes)
+    }
+  }
+}
+
+fn entries_in(list: Seen) -> List<Seen> {
+  walk(list.bytes).filter(entry => entry.bytes.any(byte => byte != 0))
+}
+
+// An entry that the batch didn't write keeps every byte. One that it did has its exact size, unless
+// it's the last such in a list that stays where it is, right before a chunk that does too.
+pub fn expect_padding_by_the_rule(before: [Seen], after: [Seen], batch: Str, is_copy: Bool) {
+  for index, list in after {
+    if list.name != "LIST/INFO" and list.name != "LIST/adtl" { continue }
+    old_entries = before.filter(seen => seen.name == list.name).flat_map(seen => entries_in(seen))
+    written = entries_in(list).filter(entry => not old_entries.any(was => was.bytes == entry.bytes))
+    for position, entry in written {
+      (name, text) = name_and_text(entry)
+      expect batch.lines().has("{name}={text}")
+      if entry.bytes.load_le32(4) == text.size + if entry.name == "labl" { 5 } else { 1 } {
+        continue
+      }
+
+      expect position == written.size - 1 and not is_copy and not after[index + 1].is_filler()
+      for stayed in after[index..index + 2] {
+        expect before.any(was => was.name == stayed.name and was.offset == stayed.offset)
+      }
     }
   }
 }

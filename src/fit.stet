@@ -3,6 +3,7 @@
 //
 // The pieces that can't move are anchors, which divide the file into stretches. Any other piece
 // stays in its stretch, unless it's a label. So all there is to choose is which labels go in each.
+// Their order in a stretch only matters if it has 2, 4 or 6 bytes over, which padding may take up.
 import ./jobs { Job }
 import ./riff { header_size }
 
@@ -12,18 +13,26 @@ pub type Sound = stays | moves(room: Size)
 pub fn least_size(job: Job, sound: Sound) -> Int? {
   choices = label_sets(job)
   var reachable: List<LabelSet> = [LabelSet {}], end: Int = riff.first_chunk_offset
+  var stretch = Stretch { start: end, others: [] }
   for index, piece in job.pieces {
     role = piece.kind.role
     if role == :label { continue }
+    stretch.others.push(index)
     if role == :fixed or (role == :sound and sound == :stays) {
       anchor = piece.home() else panic("only labels are added")
       reachable = choices.filter(placed => {
         placed.is_in_order(job, index)
           and placed.is_in_order(job, index + 1)
-          and reachable.any(earlier => placed.can_follow(earlier, anchor - end))
+          and reachable.any(earlier => {
+            left = placed.room_left(earlier, anchor - end) else return false
+            if left == 0 or left >= header_size { return true }
+            labels = placed.indexes.filter(label => not earlier.indexes.has(label))
+            sound == :stays and can_lie_end_to_end(job, stretch.start, labels, stretch.others)
+          })
       })
 
       end = anchor
+      stretch = Stretch { start: anchor + piece.size(), others: [] }
     } else if role == :sound and sound is :moves(room) {
       end += room
     }
@@ -35,6 +44,9 @@ pub fn least_size(job: Job, sound: Sound) -> Int? {
   size = end + all_labels.size - (try reachable.map(placed => placed.size).max())
   if size <= job.max_end { size } else { none }
 }
+
+// `others` are its pieces that aren't labels, the last of which is the anchor that ends it.
+data Stretch { start: Int, others: List<Size> }
 
 // The labels that come before some point in the file, and the bytes that they take.
 data LabelSet { indexes: List<Size> = [], size: Int = 0 }
@@ -64,8 +76,53 @@ fn LabelSet.has_placed(self, job: Job, next: Int, index: Size) -> Bool {
   if job.pieces[index].kind.role == :label { @indexes.has(index) } else { index < next }
 }
 
-// Whether a stretch that has `spare` bytes free can take the labels that `earlier` lacks.
-fn LabelSet.can_follow(self, earlier: LabelSet, spare: Int) -> Bool {
+// What's left of a stretch's `spare` bytes once it has the labels that `earlier` lacks. Returns
+// none if this set can't follow that one.
+fn LabelSet.room_left(self, earlier: LabelSet, spare: Int) -> Int? {
   left = spare - (@size - earlier.size)
-  earlier.indexes.all(index => @indexes.has(index)) and (left == 0 or left >= header_size)
+  if left >= 0 and earlier.indexes.all(index => @indexes.has(index)) { left } else { none }
+}
+
+// Whether the rest of a stretch can be filled from `offset` on, with no gap. Behind padding, the
+// first piece `must_stay` at its home.
+fn can_lie_end_to_end(
+  job: Job,
+  offset: Int,
+  labels: [Size],
+  others: [Size],
+  must_stay: Bool = false,
+) -> Bool {
+  first = job.pieces[others[0]]
+  if must_stay and first.home() == offset {
+    if others.size == 1 { return labels.is_empty() }
+    return can_lie_end_to_end(job, offset + first.size(), labels, others[1..])
+  }
+
+  if labels.is_empty() {
+    anchor = job.pieces[others[others.size - 1]].home() else panic("only labels are added")
+    return not must_stay and count_up_to(job, offset, others, anchor) == others.size - 1
+  }
+
+  labels.any(label => {
+    piece = job.pieces[label]
+    rest = labels.filter(other => other != label)
+    if must_stay and piece.home() != offset { return false }
+    if job.orders.any(order => order.later == label and rest.has(order.earlier)) { return false }
+    if can_lie_end_to_end(job, offset + piece.size(), rest, others) { return true }
+    piece.padded is some(padded)
+      and piece.home() is some(home)
+      and count_up_to(job, offset, others, home) is some(count)
+      and can_lie_end_to_end(job, home + padded.size(), rest, others[count..], must_stay: true)
+  })
+}
+
+// How many of `others`, short of the anchor, reach from `start` to exactly `end`.
+fn count_up_to(job: Job, start: Int, others: [Size], end: Int) -> Size? {
+  var offset = start
+  for count, index in others {
+    if offset == end { return count }
+    offset += job.pieces[index].size()
+  }
+
+  none
 }

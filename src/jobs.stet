@@ -51,8 +51,19 @@ pub spec fn cover_differences(spans: [Span], before: [u8], after: [u8]) -> Bool 
   }
 }
 
+pub spec fn Content.is_well_formed(self) -> Bool {
+  if self is :edited(_, bytes, changes) { are_in_order(changes, bytes.size) } else { true }
+}
+
+// Only a piece that's edited has a padded version.
 pub spec fn Piece.is_well_formed(self) -> Bool {
-  if @content is :edited(_, bytes, changes) { are_in_order(changes, bytes.size) } else { true }
+  @content.is_well_formed()
+    and if @padded is some(padded) {
+      padded.is_well_formed()
+        and padded is :edited(home, _, _)
+        and @content is :edited(same, _, _)
+        and home == same
+    }
 }
 
 // Whether this is all of that chunk, unedited.

@@ -54,21 +54,21 @@ test "show prints the tags, and the cues in order of time" with scenarios {
 
 test "set reports the plans that it compared, and a dry run changes nothing" with scenarios {
   with_recording(broadcast(), () => {
-    edit_title = "set a.wav 'title=The tides and the ferry times for Monday'"
+    edit_title = "set a.wav 'title=The tides and the ferry times for Monday morning'"
     comparison = """
       edit in place    doesn't fit
       shift neighbors  doesn't fit
-      relocate labels  96 bytes (chosen)
+      relocate labels  104 bytes (chosen)
 
-      'LIST/INFO' moves from byte 36 to the end (80 bytes).
+      'LIST/INFO' moves from byte 36 to the end (88 bytes).
       """
     expect run_command("{edit_title} -n").stdout
-      == "{comparison}\nWould move 80 bytes and write 96 bytes.\n"
+      == "{comparison}\nWould move 88 bytes and write 104 bytes.\n"
     expect read_file_bytes("a.wav") == broadcast()
     expect run_command(edit_title).stdout
-      .starts_with("{comparison}\nMoved 80 bytes and wrote 96 bytes, plus")
+      .starts_with("{comparison}\nMoved 88 bytes and wrote 104 bytes, plus")
     expect run_command("show a.wav").stdout
-      .starts_with("title=The tides and the ferry times for Monday\n")
+      .starts_with("title=The tides and the ferry times for Monday morning\n")
     expect run_command(edit_title) == CommandResult { stdout: "Nothing to change.\n" }
     expect read_file_bytes("a.wav.retag-undo") is none
   })
@@ -141,8 +141,9 @@ test "a second batch is refused, and doesn't take the place of the first" with s
 // A command for each way that the broadcast can change.
 table Way     | command: Str {
   into_filler | "set a.wav title=Ferries cue.2=1"
+  padding     | "set a.wav 'title=The tides and the ferry times for Monday'"
   shifting    | "set a.wav cue.3=1"
-  to_the_end  | "set a.wav 'title=The tides and the ferry times for Monday'"
+  to_the_end  | "set a.wav 'title=The tides and the ferry times for Monday morning'"
   shrinking   | "set a.wav cue.1.label=Rain"
   copying     | "set a.wav title=Ferries --labels-first"
 }
@@ -379,6 +380,7 @@ test "batch after batch, the rules hold" (sketch: Sketch, batches: List<(List<Wi
       expect drawn.labels_in(after) == model
       expect shown() == drawn.printable(model)
       drawn.expect_unedited_labels_survive(before, after)
+      drawn.expect_padding_by_the_rule(before, after, batch, is_copy)
       drawn.expect_customary_order(before, after)
       drawn.expect_others_survive(before, after, may_move_sound: labels_first and is_copy)
       if labels_first {

@@ -50,9 +50,9 @@ pub fn choose(job: Job) -> Plan? {
     }
   }
 
-  // A copy has no filler that it could simply leave out.
+  // A copy has no filler that it could simply leave out, and adds no padding.
   claim if result is some(plan) and plan.strategy == :move_sound {
-    is_packed(job, plan.arrangement)
+    is_packed(job, plan.arrangement) and not has_padding(job, plan.arrangement)
   }
 
   // A second opinion agrees that a copy is needed, and on its room and its size.
@@ -61,7 +61,9 @@ pub fn choose(job: Job) -> Plan? {
   }
 
   // It also agrees with a refusal.
-  claim if result is none { fit.least_size(job, :moves(0)) is none }
+  claim if result is none {
+    fit.least_size(job, :stays) is none and fit.least_size(job, :moves(0)) is none
+  }
 
   in_place = cheapest(job, :in_place)
   shift = cheapest(job, :shift)
@@ -81,13 +83,17 @@ pub fn choose(job: Job) -> Plan? {
   }
 
   last_resort = cheapest(job, :move_sound, headroom) else cheapest(job, :move_sound) else {
-    if fit.least_size(job, :moves(0)) is not none { panic("the search missed a plan") }
+    if (fit.least_size(job, :stays) else fit.least_size(job, :moves(0))) is not none {
+      panic("the search missed a plan")
+    }
+
     return none
   }
 
   arrangement = last_resort.arrangement
   if not (arrangement.is_valid(job)
       and is_packed(job, arrangement)
+      and not has_padding(job, arrangement)
       and is_best_copy(job, arrangement)) {
     panic("the search broke a rule")
   }
@@ -107,6 +113,10 @@ pub fn leaves_sound(job: Job, arrangement: Arrangement) -> Bool {
     job.pieces.get(spot.piece) is some(piece)
       and (piece.kind != :sound or piece.home() == spot.offset)
   })
+}
+
+fn has_padding(job: Job, arrangement: Arrangement) -> Bool {
+  arrangement.spots.any(spot => spot.is_padded(job.pieces[spot.piece]))
 }
 
 // Whether the only filler behind the last fixed chunk, if there's any, is the sound's headroom.

@@ -8,7 +8,8 @@
 // Pieces are placed from the front of the file to the back, and only the cheapest way to reach each
 // state is kept. Three offsets are enough to try for a piece: its home, right after the piece
 // before it, and after the old gap that starts there. Any other needs a new gap, and it costs no
-// more to close that gap and leave the room further on.
+// more to close that gap and leave the room further on. A list that's at home is also
+// tried with its padding, and then the next piece has to be at home right behind it.
 import ./arrangements { Arrangement, Spot, can_fill, needs_header }
 import ./costs { gap_cost, piece_cost }
 import ./jobs { Job, Piece }
@@ -37,7 +38,8 @@ pub spec fn Cost.is_true(self, job: Job, strategy: Strategy, arrangement: Arrang
 pub data Found { strategy: Strategy, arrangement: Arrangement, cost: Cost }
 
 // `next` is a position in the queue, and `placed` has a bit for each loose piece.
-data State { next: Size, placed: u8, end: Size }
+// `ends_in_padding` says that the last piece was placed with its padding.
+data State { next: Size, placed: u8, end: Size, ends_in_padding: Bool = false }
 
 // The placing of one piece, after the step at index `previous`.
 data Step { previous: Size, spot: Spot?, cost: Cost }
@@ -139,18 +141,35 @@ fn Search.place(edit self, index: Size, state: State, previous: Size) {
   for candidate in candidates {
     offset = candidate else continue
     spot = Spot { piece: index, offset, end: offset + piece.size() }
-    if not can_fill(state.end, offset) or not @allows(piece, spot) { continue }
-
-    var cost = @steps[previous].cost
-    if @strategy == :move_sound {
-      cost.written = spot.end
+    is_home = piece.home() == offset
+    may_follow = if state.ends_in_padding {
+      is_home and offset == state.end
     } else {
-      cost.written += gap_cost(job, state.end, offset) + piece_cost(piece, offset)
+      can_fill(state.end, offset)
     }
 
-    if piece.home() is some(home) and home != offset { cost.moved += piece.size() }
-    @offer(State { ..state, end: spot.end }, Step { previous, spot, cost })
+    if not may_follow or not @allows(piece, spot) { continue }
+    @occupy(spot, state, previous)
+    if is_home and @strategy != :move_sound and piece.padded is some(padded) {
+      @occupy(Spot { ..spot, end: offset + padded.size() }, state, previous)
+    }
   }
+}
+
+fn Search.occupy(edit self, spot: Spot, state: State, previous: Size) {
+  job = @job
+  piece = job.pieces[spot.piece]
+  var cost = @steps[previous].cost
+  if @strategy == :move_sound {
+    cost.written = spot.end
+  } else {
+    cost.written += gap_cost(job, state.end, spot.offset)
+    cost.written += piece_cost(spot.content(piece), spot.offset)
+  }
+
+  if piece.home() is some(home) and home != spot.offset { cost.moved += piece.size() }
+  reached = State { ..state, end: spot.end, ends_in_padding: spot.is_padded(piece) }
+  @offer(reached, Step { previous, spot, cost })
 }
 
 // Once a copy has all its fixed pieces, any gap would make it larger.
@@ -216,10 +235,11 @@ fn Search.spent(self, step: Size) -> Int {
 }
 
 // For each set of placed pieces, the bytes spent and the end of the cheapest state that qualifies.
+// One that ends in padding never does, since it isn't free to finish as another would.
 fn Search.cheapest_states(self, qualifies: fn(State) -> Bool) -> Map<(Size, u8), (Int, Size)> {
   var found = Map<(Size, u8), (Int, Size)>()
   for state, step in @reached {
-    if not qualifies(state) { continue }
+    if state.ends_in_padding or not qualifies(state) { continue }
     this = (@spent(step), state.end)
     edit best = found.get_or_insert((state.next, state.placed), this)
     if this < best { best = this }
@@ -238,6 +258,7 @@ fn Search.next_home(self, state: State) -> Size {
 fn Search.finish(self) -> Arrangement? {
   var endings = List<(Cost, Size, Size)>()
   for state, step in @reached {
+    if state.ends_in_padding { continue }
     if @strategy == :move_sound {
       if state.end <= @job.max_end { endings.push((@steps[step].cost, step, state.end)) }
       continue

@@ -46,6 +46,16 @@ fn job_of(shapes: [Shape], spare_words: Int, is_ordered: Bool) -> Job {
     if shape is not :filler(_) { gap_start = end }
   }
 
+  homes = pieces.filter_map(piece => piece.home())
+  for edit piece in pieces {
+    :edited(home, bytes, changes) = piece.content else continue
+    extra = [2, 4, 6].first_where(count => homes.has(home + bytes.size + count)) else continue
+
+    // Padding may save writes, or add to them.
+    written = Span { offset: 4, size: if extra == 4 { 1 } else { changes[0].size + extra } }
+    piece.padded = :edited(home, List.filled(bytes.size + extra, 0), [written])
+  }
+
   pieces.append(added)
   labels = List.filled_by(pieces.size, i => Size(i)).filter(i => pieces[i].kind == :tags)
   var orders = List<Order>()
@@ -116,6 +126,13 @@ fn model_least(
 ) -> Int {
   if known.get((left, from)) is some(cost) { return cost }
   var least = impossible
+  for index in left {
+    home = job.pieces[index].home() else continue
+    if home < from { continue }
+    padded = model_padded(job, freedom, left, index, edit known)
+    least = min(least, model_gap(job, from, home) + padded)
+  }
+
   for offset in from..=job.max_end by 2 {
     gap = model_gap(job, from, offset)
     if left.is_empty() {
@@ -138,6 +155,27 @@ fn model_least(
   least
 }
 
+// The least that the pieces that are left can cost, if this one comes first, padded and at its
+// home. The next one stays at its own, and may be padded in turn.
+fn model_padded(
+  job: Job,
+  freedom: Int,
+  left: List<Int>,
+  index: Int,
+  edit known: Map<(List<Int>, Int), Int>,
+) -> Int {
+  some(:edited(home, bytes, changes)) = job.pieces[index].padded else return impossible
+  end = home + bytes.size
+  rest = left.filter(other => other != index)
+  next = rest.first_where(other => job.pieces[other].home() == end) else return impossible
+  if not model_may_be_next(job, freedom, left, index) { return impossible }
+  if not model_may_be_next(job, freedom, rest, next) { return impossible }
+  piece = job.pieces[next]
+  plain = model_piece(piece, end, freedom, job.end)
+    + model_least(job, freedom, rest.filter(other => other != next), end + piece.size(), edit known)
+  score(changes[0].size) + min(plain, model_padded(job, freedom, rest, next, edit known))
+}
+
 test "nothing that a strategy allows writes less, or wins a tie" (
   shapes: List<Shape>,
   spare: u8,
@@ -146,8 +184,26 @@ test "nothing that a strategy allows writes less, or wins a tie" (
 ) {
   var job = job_of(shapes.first_items(6), spare % 16, is_ordered)
   job.resize_cost = form.resize_cost
-  indexes = List.filled_by(job.pieces.size, i => i)
   expect_smallest_copy(job, 0)
+  expect_cheapest_plans(job)
+}
+
+// Every label has to fit before the sound, so the plan often depends on padding.
+test "nor does anything in a file that's tight enough to need padding" (
+  lists: [(Words, Words); 2],
+  neighbors: [Shape; 3],
+  is_ordered: Bool,
+) {
+  set_time_limit(120s)
+  var shapes = neighbors[..].map(shape => if shape == :sound { Shape.fixed } else { shape })
+  place = each(0..4)
+  shapes.insert(place, :edited(lists[0].0, lists[0].1))
+  shapes.insert(each(place + 1..5), :edited(lists[1].0, lists[1].1))
+  expect_cheapest_plans(with_labels_first(job_of(shapes + [:sound], 0, is_ordered)))
+}
+
+fn expect_cheapest_plans(job: Job) {
+  indexes = List.filled_by(job.pieces.size, i => i)
   for freedom, strategy in [Strategy.in_place, :shift, :relocate] {
     var known = Map<(List<Int>, Int), Int>()
     least = model_least(job, freedom, indexes, 12, edit known)
@@ -313,4 +369,11 @@ test "on files too long for the model, the search and the second opinion agree" 
     size = cheapest(job, :move_sound, room).map(found => Int(found.arrangement.end))
     expect size == fit.least_size(job, :moves(room))
   }
+}
+
+test "a cheap padded list doesn't crowd out the only plan that fits" {
+  // The second list can only grow if every neighbor moves back, which the padding would prevent.
+  neighbors = List.filled(12, Shape.movable(5))
+  shapes = [Shape.edited(2, 0)] + neighbors + [:edited(0, 2), :sound]
+  expect_cheapest_plans(with_labels_first(job_of(shapes, 0, false)))
 }

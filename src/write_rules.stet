@@ -34,7 +34,7 @@ pub spec fn are_complete(
   form: riff.Form,
 ) -> Bool {
   (every spot in arrangement.spots {
-    job.pieces.get(spot.piece) is some(piece) and deliver(writes, piece, spot.offset)
+    job.pieces.get(spot.piece) is some(piece) and deliver(writes, spot.content(piece), spot.offset)
   })
     and (every index in 0..=arrangement.spots.size {
       fill(writes, job, arrangement.gap_start(index), arrangement.gap_end(index))
@@ -72,8 +72,8 @@ spec fn Write.lands_on(self, at: Int) -> Bool { @offset <= at < @offset + @size(
 
 // A piece that's moved or added is written whole, and one that's edited where it is gets each of
 // its changes.
-spec fn deliver(writes: [Write], piece: Piece, offset: Int) -> Bool {
-  match piece.content {
+spec fn deliver(writes: [Write], content: Content, offset: Int) -> Bool {
+  match content {
     :kept(home, size) => home == offset or any write in writes {
       write.offset == offset and write.source == :old_bytes(home, size)
     }

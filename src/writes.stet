@@ -3,7 +3,7 @@ part write_rules
 
 import ./arrangements { Arrangement, Spot, needs_header }
 import ./costs
-import ./jobs { Job, Piece }
+import ./jobs { Content, Job }
 import ./riff { header_size }
 
 pub type Source = new_bytes(List<u8>) | old_bytes(offset: Size, size: Size)
@@ -64,7 +64,10 @@ fn for_chunks(job: Job, arrangement: Arrangement) -> List<Write> {
     every write in result { write.offset >= 28 }
   }
 
-  claim every spot in arrangement.spots { deliver(result, job.pieces[spot.piece], spot.offset) }
+  claim every spot in arrangement.spots {
+    deliver(result, spot.content(job.pieces[spot.piece]), spot.offset)
+  }
+
   claim every index in 0..=arrangement.spots.size {
     fill(result, job, arrangement.gap_start(index), arrangement.gap_end(index))
   }
@@ -82,7 +85,7 @@ fn for_chunks(job: Job, arrangement: Arrangement) -> List<Write> {
       if index > arrangement.spots.size { arrangement.end } else { arrangement.gap_start(index) },
     )
     invariant every i, spot in arrangement.spots {
-      i >= index or deliver(writes, job.pieces[spot.piece], spot.offset)
+      i >= index or deliver(writes, spot.content(job.pieces[spot.piece]), spot.offset)
     }
 
     invariant every i in 0..index {
@@ -91,7 +94,7 @@ fn for_chunks(job: Job, arrangement: Arrangement) -> List<Write> {
 
     writes.append(for_gap(job, arrangement.gap_start(index), arrangement.gap_end(index)))
     if arrangement.spots.get(index) is some(spot) {
-      writes.append(for_piece(job.pieces[spot.piece], spot.offset))
+      writes.append(for_piece(spot.content(job.pieces[spot.piece]), spot.offset))
     }
   }
 
@@ -118,12 +121,12 @@ fn filler_edge(start: Size, end: Size, count: Int) -> Int {
   if edge >= end { end } else { min(edge, end - header_size) }
 }
 
-fn for_piece(piece: Piece, offset: Size) -> List<Write> {
-  proved require piece.is_well_formed()
-  claim are_in_order(result, offset, offset + piece.size()) and deliver(result, piece, offset)
-  claim total_size(result) == costs.written_for_piece(piece, offset)
+fn for_piece(content: Content, offset: Size) -> List<Write> {
+  proved require content.is_well_formed()
+  claim are_in_order(result, offset, offset + content.size()) and deliver(result, content, offset)
+  claim total_size(result) == costs.written_for_piece(content, offset)
 
-  match piece.content {
+  match content {
     :kept(home, _) if home == offset => []
     :kept(home, size) => [Write { offset, source: :old_bytes(home, size) }]
     :edited(home, bytes, changes) if home == offset => changes.map(change => Write {
