@@ -82,6 +82,7 @@ If one of these fails, the command panics before it writes any of the edit.
 - The planned writes bring the sound, and every chunk that's neither a label nor filler, through byte for byte. They land on no chunk that's neither edited nor moved. The one exception to both is the file's size in a `ds64`. Which id has which role is only tested.
 - Those writes are complete. Each chunk that's moved or added arrives whole, one that's edited in place gets every change that was found, each new gap gets `JUNK` headers that cover just it, and a new file size is recorded. No two writes overlap, and none is past the end. Finding the old gaps, which get no write, is only tested, and so is noticing an RF64 file's second size.
 - The changes that are found between two versions of a chunk cover every byte that differs. Reading the old version and making the new one are only tested.
+- Padding a list adds nothing but zeros, at the end of an entry that differs from the one that was read. Encoding the list is only tested.
 - A plan's cost is the sum of its writes, or for a copy its size. Its bytes moved are the sizes of the chunks that change place. Printing those numbers is only tested.
 - If the search finds an arrangement for any of the three plans, the last resort isn't used, and the one that's chosen is the cheapest of those found, with ties broken as NOTES.md says.
 - The code that patches or copies the file is given just the planned writes, and only the last resort copies it. An edit that has writes doesn't succeed unless that code does. That this code puts them in the right places is only tested.

@@ -54,8 +54,17 @@ fn Entries.put(edit self, key: Key, take payloads: List<List<u8>>) {
 
 // Adds zeros to the last entry that's new or changed. Returns false if there's none.
 pub fn Entries.pad(edit self, count: Size) -> Bool {
-  key = @keys().last_where(each_key => @is_changed(each_key)) else return false
-  @payloads[key][0].grow_by(count, 0)
+  // An entry that's as it was read stays so, and any other gains nothing but zeros at its end.
+  claim every key: Key {
+    @payloads.get(key) == (old self).payloads.get(key)
+      or ((old self).is_changed(key)
+        and (old self).get(key) is some(exact)
+        and @get(key) is some(padded)
+        and padded == exact + List.filled(count, u8(0)))
+  }
+
+  last = @keys().last_where(key => @is_changed(key)) else return false
+  @payloads[last][0].grow_by(count, 0)
   true
 }
 
