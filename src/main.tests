@@ -594,3 +594,30 @@ test "bytes that are too few for a filler go in a list's last changed text, what
     expect moved == 0 and written + undo == bytes_sent_to_disk() - sent
   })
 }
+
+fn gale() -> List<u8> {
+  wave([format(), tags([("INAM", "Tides"), ("ICMT", "Gale warnign\r\nFerry off")]), sound(16)])
+}
+
+test "a corrected line of show's that stands for a line break is refused" with scenarios {
+  with_recording(gale(), () => {
+    corrected = "comment=Gale warning\u{fffd}\u{fffd}Ferry off"
+    how = each("--from -", "-n --from -", "title=Tydes '{corrected}'")
+    result = run_command("set a.wav {how}", input: "title=Tydes\n{corrected}\n")
+    expect result.exit_code == 1 and result.stdout == ""
+    expect result.stderr.contains("comment") and result.stderr.contains("U+FFFD")
+    expect stored() == gale()
+
+    listing = "title=Tides\ncomment=Gale warnign\u{fffd}\u{fffd}Ferry off\n"
+    expect run_command("set a.wav --from -", input: listing)
+      == CommandResult { stdout: "Nothing to change.\n" }
+  })
+}
+
+test "a line break can be given in an argument" with scenarios {
+  with_recording(gale(), () => {
+    comment = "Gale warning\r\nFerry off"
+    expect run_command(shlex.join(["set", "a.wav", "comment={comment}"])).exit_code == 0
+    expect stored() == wave([format(), tags([("INAM", "Tides"), ("ICMT", comment)]), sound(16)])
+  })
+}
