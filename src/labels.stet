@@ -92,6 +92,11 @@ pub BadCue is Shown {
 }
 
 pub fn Labels.apply(edit self, change: Edit) fails BadCue {
+  // A U+FFFD may stand for something that `show` couldn't print, so no edit stores one.
+  claim if change is :tag(_, some(text)) | :cue_label(_, some(text)) and text.contains("\u{fffd}") {
+    identical(self, old self)
+  }
+
   // The listing can't say all that a label holds, so writing a line of it back would lose the rest.
   if @is_listed(change) { return }
   match change {

@@ -195,3 +195,27 @@ test "a padded text keeps its zeros until it's edited" {
     == tags([("INAM", "Tid\0\0"), ("IART", "Ann")])
   expect edited(file, "title=Ebb").encode(:tags) == tags([("INAM", "Ebb")])
 }
+
+// There are few of these, so that an edit often gives just what show prints.
+table Wording | text: Str {
+  removed     | ""
+  plain       | "Gale"
+  other_break | "Gale\t"
+  line_break  | "Gale\n"
+  as_shown    | "Gale\u{fffd}"
+  corrected   | "Hail\u{fffd}"
+}
+
+test "no edit stores a U+FFFD: it's left alone if show prints it, and otherwise refused" (
+  steps: List<(Bool, Wording)>,
+) {
+  var labels = labels_of(broadcast())
+  for (is_tag, wording) in steps {
+    line = "{if is_tag { "title" } else { "cue.1.label" }}={wording.text}"
+    is_shown = labels.listing().lines().has(line)
+    var is_refused = false
+    labels.apply(edits.parse(line)) catch _ { is_refused = true }
+    expect is_refused == (line.contains("\u{fffd}") and not is_shown)
+    for part in Part.all { expect not labels.encode(part).contains("\u{fffd}") }
+  }
+}
