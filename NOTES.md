@@ -33,7 +33,7 @@
 - A neighbor that's pushed back goes to the far side of the filler, which leaves the room beside the label.
 - A file is refused if it has bytes outside its chunks (such as an ID3v1 tag at the end), or two formats, sounds, or label chunks of one kind. A last pad byte that's missing is accepted, and `set` mends it when it next writes, or at once if the header doesn't count it.
 - Text is written as UTF-8. `show` reads other text as Latin-1, and prints control characters as U+FFFD.
-- Setting a label to what `show` prints for it leaves it as it is, with its encoding, line breaks and repeats. To write it afresh, remove it first, as in `title= title=Tides`. A line that's changed, given to another file or put after `cues=` is written as it reads, U+FFFD and all.
+- Setting a label to what `show` prints for it leaves it as it is, with its encoding, line breaks and repeats. To write it afresh, remove it first, as in `title= title=Tides`. A line that's changed, given to another file or put after `cues=` is written as it reads, or refused if it holds U+FFFD.
 - A cue goes to the nearest frame, which has to fit in 32 bits. It can't be past the end of the sound, though that isn't checked for a compressed one.
 - A cue's time is read from its sample offset alone, even in a compressed sound whose cues count from a block.
 - `show` prints a tag whose id isn't capitals and digits, but `set` can't name it.

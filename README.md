@@ -40,6 +40,8 @@ A batch is applied in order, and completely or not at all. An empty value remove
 | `cue.3.label=TEXT` | Its label |
 | `cues=` | Removes every cue |
 
+A text can't hold U+FFFD, which `show` prints in place of a line break or any other control character. Such an edit is refused with exit code 1, and so is the rest of its batch, unless it's just what `show` would print for that label at that point, which leaves the label alone. A line break can be given in an argument, as in bash's `retag set news.wav $'comment=Gale warning\r\nFerry off'`.
+
 | Option of `set` | What it does |
 |-|-|
 | `--from BATCH` | Reads edits from a file, or `-` for standard input: one on each line, as `show` prints them. A line that begins with `#` is a comment |
@@ -87,6 +89,7 @@ If one of these fails, the command panics before it writes any of the edit.
 - If the search finds an arrangement for any of the three plans, the last resort isn't used, and the one that's chosen is the cheapest of those found, with ties broken as NOTES.md says.
 - The code that patches or copies the file is given just the planned writes, and only the last resort copies it. An edit that has writes doesn't succeed unless that code does. That this code puts them in the right places is only tested.
 - An edit in place saves its undo record before it overwrites or cuts off anything, removes it only once the file is written and synced, and doesn't succeed until it has. What the record holds is only tested.
+- An edit whose text holds U+FFFD changes no label. Which of those edits are refused, and that this stops the batch, is only tested.
 - `show`, `chunks` and a dry run never change a file.
 
 ### Only tested

@@ -91,7 +91,16 @@ pub BadCue is Shown {
   }
 }
 
-pub fn Labels.apply(edit self, change: Edit) fails BadCue {
+// `label` is the name that `show` uses.
+pub data LossyText { label: Text }
+
+pub LossyText is Shown {
+  fn text(self) -> Text {
+    "the text for {@label} holds U+FFFD, which stands for a character that show can't print"
+  }
+}
+
+pub fn Labels.apply(edit self, change: Edit) fails BadCue | LossyText {
   // A U+FFFD may stand for something that `show` couldn't print, so no edit stores one.
   claim if change is :tag(_, some(text)) | :cue_label(_, some(text)) and text.contains("\u{fffd}") {
     identical(self, old self)
@@ -100,13 +109,14 @@ pub fn Labels.apply(edit self, change: Edit) fails BadCue {
   // The listing can't say all that a label holds, so writing a line of it back would lose the rest.
   if @is_listed(change) { return }
   match change {
-    :tag(id, some(text)) => @tags.set(Key { id }, concat([text, [0]]))
+    :tag(id, some(text)) => @tags.set(Key { id }, encode_text(text, names.of_tag(id)))
     :tag(id, none) => @tags.remove(Key { id })
     :cue(number, some(time)) => @set_cue(number, time)
     :cue(number, none) => @remove_cue(number)
     :cue_label(number, some(text)) => {
-      if not @has_cue(number) { fail :missing(number) }
-      @cue_texts.set(label_key(number), concat([number.le_bytes(), text, [0]]))
+      field = encode_text(text, "cue.{number}.label")
+      if not @has_cue(number) { fail BadCue.missing(number) }
+      @cue_texts.set(label_key(number), concat([number.le_bytes(), field]))
     }
     :cue_label(number, none) => @cue_texts.remove(label_key(number))
     :remove_cues => for number in @points.keys() { @remove_cue(number) }
@@ -199,6 +209,11 @@ pub fn Labels.listing(self) -> Text {
 fn frame_of(point: [u8]) -> u32 { point.load_le32(20) }
 
 fn printable(field: [u8]) -> Text { printf.replace_control_chars(decode_text(field)) }
+
+fn encode_text(text: Str, label: Str) -> List<u8> {
+  if text.contains("\u{fffd}") { fail LossyText { label } }
+  concat([text, [0]])
+}
 
 // Text that isn't UTF-8 comes from older programs, and is taken to be Latin-1.
 fn decode_text(field: [u8]) -> Text {

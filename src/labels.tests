@@ -219,3 +219,10 @@ test "no edit stores a U+FFFD: it's left alone if show prints it, and otherwise 
     for part in Part.all { expect not labels.encode(part).contains("\u{fffd}") }
   }
 }
+
+test "a refusal names the label, even if the batch has removed what show printed" {
+  file = wave([format(), sound(2), cue_points([(3, 0)]), cue_texts([("labl", 3, "a\nb")])])
+  expect edited(file, "cues=\n{labels_of(file).listing()}") fails LossyText { label: "cue.3.label" }
+  expect edited(file, "cue.4.label=\u{fffd}") fails LossyText { label: "cue.4.label" }
+  expect edited(file, "ISFT=\u{fffd}") fails LossyText { label: "ISFT" }
+}

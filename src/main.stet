@@ -133,6 +133,7 @@ fn main() -> u8 {
     return match failure {
       riff.Damaged(e) => report_error(1, "{name}: {e}")
       labels.BadCue(e) => report_error(1, "{name}: {e}")
+      labels.LossyText(e) => report_error(1, "{name}: {e}")
       riff.ChunkTooLarge(_) => report_error(1, "{name}: the labels are too large for a chunk")
       retag.NoPlanFits(_) => report_error(1, "{name}: no plan fits its fixed chunks and size limit")
       recording.StrayUndoRecord(e) => report_error(

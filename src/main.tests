@@ -121,10 +121,10 @@ test "an edit does the same as an argument and as a line of a batch" (parts: Lis
   // An argument can't hold a zero byte, nor a line a line break.
   line = concat(["title=", bytes.filter(byte => byte is not 0 | '\n' | '\r')])
   with_recording(broadcast(), () => {
-    write_file("b.wav", broadcast())
-    expect run_command(shlex.join(["set", "a.wav", system.decode_file_name(line)]))
-      == run_command("set b.wav --from -", input: line)
-    expect read_file_bytes("b.wav") == stored()
+    by_argument =
+      (run_command(shlex.join(["set", "a.wav", system.decode_file_name(line)])), stored())
+    write_file("a.wav", broadcast())
+    expect by_argument == (run_command("set a.wav --from -", input: line), stored())
   })
 }
 
