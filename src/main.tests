@@ -621,3 +621,30 @@ test "a line break can be given in an argument" with scenarios {
     expect stored() == wave([format(), tags([("INAM", "Tides"), ("ICMT", comment)]), sound(16)])
   })
 }
+
+fn zeros(size: Size) -> List<u8> { List.filled(size, 0) }
+
+test "chunks lists a run of zeros on one line" with scenarios {
+  title = tags([("INAM", "Tides")])
+  file = wave([format(), zeros(8), title, sound(106), zeros(40), filler(24), zeros(16)])
+  with_recording(file, () => {
+    expect run_command("chunks a.wav").stdout == """
+      offset  size  chunk      role
+          12    24  fmt        fixed
+          36     8  zeros      fixed
+          44    26  LIST/INFO  label
+          70   114  data       sound
+         184    40  zeros      fixed
+         224    24  JUNK       filler
+         248    16  zeros      fixed
+
+      """
+  })
+}
+
+test "zeros behind the sound don't fill the undo record" with scenarios {
+  with_recording(wave([format(), title_of(3), sound(2), zeros(80_000)]), () => {
+    (_, written, undo) = totals_in(run_command("set a.wav title=xxy").stdout)
+    expect written == 1 and undo < 200
+  })
+}
