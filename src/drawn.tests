@@ -24,6 +24,7 @@ pub type Extra =
   | roomy_filler(id: u8, size: u8)  // about as large as a copy's room
   | movable(id: u8, size: Small)
   | unknown(id: u8, size: Small)
+  | zeros(eights: Number)
   | tags
   | cue_points
   | cue_texts
@@ -53,7 +54,7 @@ fn with_zeros(bytes: [u8]) -> List<u8> {
   chunk(bytes[..4].utf8_lossy(), concat([bytes[8..], [0; 8]]))
 }
 
-fn chunks_for(extras: [Extra], edit used: List<Extra>) -> List<List<u8>> {
+fn chunks_for(extras: [Extra], zeros_scale: Size, edit used: List<Extra>) -> List<List<u8>> {
   var chunks = List<List<u8>>()
   for extra in extras.first_items(8) {
     if extra is :tags | :cue_points | :cue_texts and used.has(extra) { continue }
@@ -63,6 +64,7 @@ fn chunks_for(extras: [Extra], edit used: List<Extra>) -> List<List<u8>> {
       :roomy_filler(id, size) => chunk(pick(filler_ids, id), noise(4080 + Int(size)))
       :movable(id, size) => chunk(pick(movable_ids, id), noise(size))
       :unknown(id, size) => chunk(pick(unknown_ids, id), noise(size))
+      :zeros(eights) => List.filled(8 * eights * zeros_scale, 0)
       :tags => with_zeros(tags([("ICMT", "long".repeat(20)), ("TAG1", "one")]))
       :cue_points => with_zeros(cue_points([(1, 5), (7, 6), (8, 7)]))
       :cue_texts =>
@@ -73,10 +75,11 @@ fn chunks_for(extras: [Extra], edit used: List<Extra>) -> List<List<u8>> {
   chunks
 }
 
-pub fn Sketch.file(self) -> List<u8> {
+// Each run of zeros is `zeros_scale` times as long as it was drawn.
+pub fn Sketch.file(self, zeros_scale: Size = 1) -> List<u8> {
   var used = List<Extra>()
-  front = chunks_for(@front, edit used)
-  var chunks = front + [sound(24 + Int(@spare_frames))] + chunks_for(@back, edit used)
+  front = chunks_for(@front, zeros_scale, edit used)
+  var chunks = front + [sound(24 + Int(@spare_frames))] + chunks_for(@back, zeros_scale, edit used)
   format_index = match @format_place {
     :first => 0
     :after(count) => min(count, front.size)

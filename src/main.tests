@@ -648,3 +648,23 @@ test "zeros behind the sound don't fill the undo record" with scenarios {
     expect written == 1 and undo < 200
   })
 }
+
+// The record's offsets take as many bytes at either scale.
+test "longer runs of zeros make no more chunks, and no larger an undo record" (
+  drawn_sketch: Sketch,
+  wishes: List<Wish>,
+  is_in_front: Bool,
+) with scenarios {
+  var sketch = copy drawn_sketch
+  edit extras = if is_in_front { sketch.front } else { sketch.back }
+  extras.insert(extras.size / 2 % 8, :zeros(1))
+  var model = drawn.labels_in(drawn.walk(sketch.file()))
+  batch = wishes.filter_map(wish => drawn.ask(edit model, wish)).join("\n")
+  with_recording(sketch.file(zeros_scale: 2048), () => {
+    write_file("b.wav", sketch.file(zeros_scale: 4099))
+    expect run_command("chunks a.wav").stdout.count("\n")
+      == run_command("chunks b.wav").stdout.count("\n")
+    expect totals_in(run_command("set a.wav --from -", input: batch).stdout)
+      == totals_in(run_command("set b.wav --from -", input: batch).stdout)
+  })
+}

@@ -1,3 +1,4 @@
+import arrays
 import ./samples { chunk, filler, format, noise, rf64, sound, wave }
 
 fn scan_bytes(file: [u8]) -> Layout { scan(file.size, (at, size) => copy file[at..at + size]) }
@@ -50,4 +51,36 @@ test "other formats are refused" {
   expect scan_bytes(chunk("RIFF", "AVI ")) fails Damaged.not_wave
   expect scan_bytes(chunk("RIFX", "WAVE")) fails Damaged.not_wave
   expect scan_bytes(chunk("RF64", "WAVE")) fails Damaged.missing("ds64")
+}
+
+test "a run of zeros is one fixed chunk, up to the last eight that are all zeros" (
+  eights: u16,
+  id_zeros: [Bool; 4],
+) {
+  size = 8 + 8 * Int(eights)
+  header = arrays.map(id_zeros, is_zero => if is_zero { u8(0) } else { 'x' })
+  next: List<u8> = each([], concat([header, [0, 1, 0, 0], [0; 256]]))
+  chunks = scan_bytes(wave([format(), List.filled(size, 0), next])).chunks
+  expect chunks[1] == Chunk { name: "zeros", kind: :other, offset: 36, payload_size: size - 8 }
+  expect chunks.size == if next.is_empty() { 2 } else { 3 }
+}
+
+test "zeros that are too few for a header still belong to no chunk" {
+  file = wave([format(), List.filled(16 + each(2, 4, 6), 0)])
+  expect scan_bytes(file) fails Damaged.bad_chunk(52)
+}
+
+fn largest_read(file: [u8]) -> Int {
+  var largest = 0
+  _ = scan(file.size, (at, size) => {
+    largest = max(largest, size)
+    copy file[at..at + size]
+  })
+
+  largest
+}
+
+test "a longer run of zeros isn't read in larger parts" {
+  expect largest_read(wave([List.filled(1 << 20, 0)]))
+    == largest_read(wave([List.filled(4 << 20, 0)]))
 }
