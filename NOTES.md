@@ -3,12 +3,11 @@
 ## Open questions
 - **Should a list be padded up to a filler?** "The next chunk" is taken to be one that isn't filler. So a list that gets 2, 4 or 6 bytes shorter gives them to the filler behind it, as it always has. Padding would often write less there, but never spares the sound.
 - **Should fillers that touch be spent one by one?** They count as one gap, which gets a new header whenever its ends move, even if what's left is a whole old filler. So a plan can write 8 bytes more for that gap than it strictly must.
-- **Should a run of zeros between chunks be refused?** Every eight are taken for an empty fixed chunk, so the file is safe, but 32 MB of them take over 1 GB of memory. Refusing would also shut out files that have only a few.
 - **Should `set` clear away an interrupted copy?** It stays until that file is next copied (README.md). Looking for it would mean listing the folder at every edit.
 - **May a copy reorder chunks that aren't labels?** It could sometimes be smaller if, say, an `iXML` from behind the sound went into filler before a fixed chunk. This takes their order to be one of the rules of order, as it is in the other plans.
 
 ## Rules that always hold
-1. My sound, and every chunk that I didn't edit, comes through byte for byte. A fixed chunk stays where it was, and every unknown chunk is fixed, since something may refer to it by its offset.
+1. My sound, and every chunk that I didn't edit, comes through byte for byte. A fixed chunk stays where it was, and every unknown chunk and run of zeros is fixed, since something may refer to it by its offset.
 2. Every byte of my file belongs to exactly one chunk, and no gap is too small for a filler header.
 3. Of the plans that fit, I get the one that writes the least, and the report gives its true cost.
 4. My sound is copied only when no other plan fits, with or without padding, however short it is.
@@ -31,7 +30,7 @@
 - A list that ends the file isn't padded, since no chunk follows it. The file shrinks instead.
 - An edit drops any zeros that its list had behind the last entry.
 - A neighbor that's pushed back goes to the far side of the filler, which leaves the room beside the label.
-- A file is refused if it has bytes outside its chunks (such as an ID3v1 tag at the end), or two formats, sounds, or label chunks of one kind. A last pad byte that's missing is accepted, and `set` mends it when it next writes, or at once if the header doesn't count it.
+- A file is refused if it has bytes outside its chunks (such as an ID3v1 tag at the end, or under eight zeros that are left over from a run), or two formats, sounds, or label chunks of one kind. A last pad byte that's missing is accepted, and `set` mends it when it next writes, or at once if the header doesn't count it.
 - Text is written as UTF-8. `show` reads other text as Latin-1, and prints control characters as U+FFFD.
 - Setting a label to what `show` prints for it leaves it as it is, with its encoding, line breaks and repeats. To write it afresh, remove it first, as in `title= title=Tides`. A line that's changed, given to another file or put after `cues=` is written as it reads, or refused if it holds U+FFFD.
 - A cue goes to the nearest frame, which has to fit in 32 bits. It can't be past the end of the sound, though that isn't checked for a compressed one.

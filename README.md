@@ -61,7 +61,7 @@ The one that writes the least is applied. If none fits, which takes `--labels-fi
 
 The copy has 4,096 bytes of filler, counting its header, right before the sound, as room for later edits. It goes without if a fixed chunk or RIFF's size limit rules that out. Given that, it's the smallest that the fixed chunks and the order of chunks allow, and of two the same size, the one that moves fewer bytes. A file is never copied just to shrink it.
 
-The labels and these chunks are movable: `bext cart mext levl fact plst smpl inst acid DISP iXML axml _PMX id3 ID3`. Filler is `JUNK`, `junk`, `PAD` or `FLLR`. `fmt`, `ds64` and all unknown chunks are fixed.
+The labels and these chunks are movable: `bext cart mext levl fact plst smpl inst acid DISP iXML axml _PMX id3 ID3`. Filler is `JUNK`, `junk`, `PAD` or `FLLR`. `fmt`, `ds64` and all unknown chunks are fixed. Where a chunk would begin with eight zeros, the whole run of them, in eights, is one fixed chunk, which `chunks` calls `zeros`. Every command reads through it, but needs no more memory for a long one.
 
 During an edit, `FILE.retag-undo` holds the bytes that are overwritten. After a crash or a power cut, `show` sees the file as it was, and the next `retag set FILE`, even with no edits, puts it back. Until then, other programs may find it damaged.
 
@@ -96,6 +96,7 @@ If one of these fails, the command panics before it writes any of the edit.
 - That the search finds the cheapest plan, and of the smallest copies the one that moves least, and that the second opinion is right. Both are compared with a search of every order and offset, on tiny files.
 - The whole command, on generated RIFF, RF64 and BW64 files with every kind of chunk, which a separate parser reads back. Labels say what was asked, the others are unchanged, they stay behind `fmt ` with cues before their texts, and the report's numbers match what the disk was sent.
 - That a list is offered padding whenever the rule allows, and that the zeros go in its last new or changed text.
+- That a run of zeros is found as one chunk, and that neither the size of a read nor the undo record grows with it.
 - All or nothing, under simulated kills, power cuts and disk failures on one recording, and under power cuts on generated ones. Also two runs at once, and that an undo record isn't applied to a recording with another sound.
 - That giving a file what `show` printed of it changes no label, unless one is empty, which removes it.
 - Real copies of an hour's recording and of the largest RIFF file, whose sounds are read back. test/copies.py needs 5 GB of free space for that, and says that it's skipped if there's less.

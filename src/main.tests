@@ -649,7 +649,8 @@ test "zeros behind the sound don't fill the undo record" with scenarios {
   })
 }
 
-// The record's offsets take as many bytes at either scale.
+// At both scales, an offset behind a run is between 2^16 and 2^24, and so is saved in as many
+// bytes.
 test "longer runs of zeros make no more chunks, and no larger an undo record" (
   drawn_sketch: Sketch,
   wishes: List<Wish>,
@@ -660,8 +661,8 @@ test "longer runs of zeros make no more chunks, and no larger an undo record" (
   extras.insert(extras.size / 2 % 8, :zeros(1))
   var model = drawn.labels_in(drawn.walk(sketch.file()))
   batch = wishes.filter_map(wish => drawn.ask(edit model, wish)).join("\n")
-  with_recording(sketch.file(zeros_scale: 2048), () => {
-    write_file("b.wav", sketch.file(zeros_scale: 4099))
+  with_recording(sketch.file(zeros_scale: 8192), () => {
+    write_file("b.wav", sketch.file(zeros_scale: 16_387))
     expect run_command("chunks a.wav").stdout.count("\n")
       == run_command("chunks b.wav").stdout.count("\n")
     expect totals_in(run_command("set a.wav --from -", input: batch).stdout)

@@ -6,6 +6,9 @@
 // Sizes are 32 bits, little-endian. A file that begins with "RF64" or "BW64" keeps its own size and
 // the sound's as 64-bit numbers, in a first chunk called "ds64". A player only looks there in place
 // of a size of 0xFFFFFFFF.
+//
+// Eight zeros are the header of an empty chunk. A run of those is taken as one chunk, since some
+// recorders leave millions.
 
 must not panic
 
@@ -14,6 +17,7 @@ pub const first_chunk_offset = 12
 pub const max_payload_size = 0xffff_fffe  // The next size up means "look in ds64".
 pub const max_chunk_size = header_size + max_payload_size
 const ds64_payload_size = 28
+const max_zeros_per_read = 64 << 10
 
 // `resize_cost` is the bytes that it takes to record a new size. Some RF64 files have theirs in the
 // header as well as in ds64.
@@ -37,7 +41,7 @@ pub table Kind | role: Role {
   other        | :fixed
 }
 
-// `name` is the id, followed for a list by its type, as in "LIST/INFO".
+// `name` is the id, followed for a list by its type, as in "LIST/INFO". A run of zeros is "zeros".
 pub data Chunk { name: Text, kind: Kind, offset: Size, payload_size: Size }
 
 // The size with the header and the pad byte.
@@ -113,7 +117,12 @@ pub fn scan<E>(file_size: Size, read: fn(Size, Size) -> List<u8> fails E) -> Lay
 
     if file_size - offset < header_size { fail Damaged.bad_chunk(offset) }
     start = read(offset, min(file_size - offset, header_size + 4))
-    chunk = parse_chunk_header(start, offset, header.sound_size) else fail Damaged.bad_chunk(offset)
+    chunk = if start.le64(0) == 0 {
+      scan_zeros(offset, file_size, read)
+    } else {
+      parse_chunk_header(start, offset, header.sound_size) else fail Damaged.bad_chunk(offset)
+    }
+
     if chunk.payload_size > file_size - offset - header_size or chunk.end() > end {
       fail Damaged.bad_chunk(offset)
     }
@@ -123,6 +132,22 @@ pub fn scan<E>(file_size: Size, read: fn(Size, Size) -> List<u8> fails E) -> Lay
   }
 
   Layout { form: header.form, chunks, end, recorded_end: header.recorded_end }
+}
+
+// Returns the run that begins with the eight zeros at `offset`. Each read is at most as long as the
+// run so far, so that a short run is quick.
+fn scan_zeros<E>(offset: Size, file_size: Size, read: fn(Size, Size) -> List<u8> fails E) -> Chunk {
+  proved require offset + header_size <= file_size
+
+  var end: Size = offset + header_size
+  loop {
+    size = min(min(end - offset, max_zeros_per_read), file_size - end)
+    count = read(end, size).first_items(size).find_where(byte => byte != 0) else size
+    if count < header_size { break }
+    end += count - count % header_size
+  }
+
+  Chunk { name: "zeros", kind: :other, offset, payload_size: end - offset - header_size }
 }
 
 data FileHeader { form: Form, recorded_end: Size, sound_size: Size? = none }

@@ -53,6 +53,18 @@ for edit in "title=Ferries", "title=":
     assert retag("chunks", "roomy.wav").stdout.split()[-4:] == [f"{size - 12}", "12", "data", "sound"]
 os.remove("roomy.wav")
 
+# Zeros behind the sound are one chunk, even if they're more than one chunk could hold.
+for zeros in 32_000_000, 5 << 30:
+    size = 110 + zeros
+    sizes = chunk(b"ds64", struct.pack("<QQQI", size - 8, 4, 1, 0))
+    start = b"RF64\xff\xff\xff\xffWAVE" + sizes + FORMAT + title + chunk(b"data", b"surf")
+    create("quiet.wav", start, size)
+    report = retag("set", "quiet.wav", "title=Tydes").stdout.split()
+    assert report[-9:-5] == ["wrote", "1", "byte,", "plus"] and int(report[-5]) < 200
+    assert retag("chunks", "quiet.wav").stdout.split()[-4:] == ["110", f"{zeros}", "zeros", "fixed"]
+    assert os.path.getsize("quiet.wav") == size
+os.remove("quiet.wav")
+
 # The largest RIFF file has room for exactly this title, and then for nothing more.
 limit = 2**32 + 6
 size = limit - 26
@@ -71,6 +83,15 @@ with open("copied.wav", "wb") as out:
 assert "'data' moves" in retag("set", "copied.wav", "title=Tides", "--labels-first").stdout
 with open("copied.wav", "rb") as copied:
     assert copied.read().endswith(sound)
+
+# An hour's title that gets four bytes shorter is padded.
+title = chunk(b"LIST", b"INFO" + chunk(b"INAM", b"Morning newscast\0") + b"\0")
+size = 44 + len(title) + 691_200_000
+header = b"RIFF" + struct.pack("<I", size - 8) + b"WAVE"
+create("news.wav", header + FORMAT + title + b"data" + struct.pack("<I", 691_200_000), size)
+assert "wrote 4 bytes" in retag("set", "news.wav", "--labels-first", "title=Morning news").stdout
+assert retag("show", "news.wav").stdout == "title=Morning news\n"
+assert os.path.getsize("news.wav") == size
 
 # An hour's recording, or the largest that can, grows by just the room when its title goes first.
 for size in 691_200_044, limit - 26 - 4096:
