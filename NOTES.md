@@ -2,9 +2,6 @@
 
 ## Open questions
 - **Should a list be padded up to a filler?** "The next chunk" is taken to be one that isn't filler. So a list that gets 2, 4 or 6 bytes shorter gives them to the filler behind it, as it always has. Padding would often write less there, but never spares the sound.
-- **Should fillers that touch be spent one by one?** They count as one gap, which gets a new header whenever its ends move, even if what's left is a whole old filler. So a plan can write 8 bytes more for that gap than it strictly must.
-- **Should `set` clear away an interrupted copy?** It stays until that file is next copied (README.md). Looking for it would mean listing the folder at every edit.
-- **May a copy reorder chunks that aren't labels?** It could sometimes be smaller if, say, an `iXML` from behind the sound went into filler before a fixed chunk. This takes their order to be one of the rules of order, as it is in the other plans.
 
 ## Rules that always hold
 1. My sound, and every chunk that I didn't edit, comes through byte for byte. A fixed chunk stays where it was, and every unknown chunk and run of zeros is fixed, since something may refer to it by its offset.
@@ -18,13 +15,14 @@
 
 ## Other rules
 - The format is WAVE: RIFF, and RF64 or BW64 for recordings over 4 GiB.
-- A plan's cost is the bytes that it writes into the recording. The undo record, which is about twice what's overwritten, is reported but not compared.
+- A plan's cost is the bytes that it writes into the recording. The undo record, which is about twice what's overwritten, is reported but not compared. Its offsets take a byte or two more in a longer file.
+- Fillers that touch count as one gap, which gets a new header whenever its ends move. "Writes the least" is judged that way.
 - An edit in place never cuts off what could stay as filler, even to save a header, since the undo record would have to hold it all.
 - Of plans that write the same, the one that changes the file's size least wins, then the one that moves least, then the simpler.
 - A 28-byte `JUNK` that comes first is room for a `ds64`, and is fixed. In `ds64`, only the file's size is ever rewritten.
 - An RF64 file's size is read from `ds64`. An edit that resizes it also puts the usual 0xFFFFFFFF in bytes 4 to 7, if they hold anything else. The table in `ds64` isn't read, so only the sound can be over 4 GiB.
 - A RIFF file isn't turned into RF64, so it can't grow past 4 GiB.
-- Chunks that aren't labels keep their order. Labels stay behind `fmt `, and cues before their texts, unless the file had them the other way round.
+- Chunks that aren't labels keep their order, even in a copy that could otherwise be smaller. Labels stay behind `fmt `, and cues before their texts, unless the file had them the other way round.
 - A chunk that loses its last label becomes filler. Filler isn't wiped, so a removed title may still be found in it.
 - Padding goes in the text that's last in its list, whatever the order of the batch. A text counts as changed if its bytes differ from those in the file.
 - A list that ends the file isn't padded, since no chunk follows it. The file shrinks instead.
@@ -41,6 +39,7 @@
 - The undo record goes by the file's name. After a crash, run `retag set FILE` before you rename the file or edit it with another program or through a hard link. A record that doesn't match its file stops every command until it's deleted. It knows the file by its size, its chunks' headers, the bytes that were being overwritten and four samples of its sound.
 - An edit needs to write in the recording's folder, and a name that's 11 bytes short of the disk's limit.
 - A copy's room is exactly 4,096 bytes, in one `JUNK` unless old fillers lie exactly there. A fixed chunk also rules it out if the gap that it would leave before that chunk is under 8 bytes.
+- An interrupted copy stays until it's deleted or that file is next copied. No other edit clears it away.
 - When the sound moves, other hard links keep the old file.
 - An option that's given twice is refused.
 - Runs on the same file wait their turn.
