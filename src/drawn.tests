@@ -245,15 +245,33 @@ fn forget_cue(edit model: Map<Text, Text>, number: Int) {
   model.retain((name, _) => not names.has(name))
 }
 
-// A chunk whose labels are all as they were keeps every byte.
-pub fn expect_unedited_labels_survive(before: [Seen], after: [Seen]) {
+// A chunk whose labels are all as they were keeps every byte, unless the batch changed a padded
+// text and then put it back, which starts from its exact size again.
+pub fn expect_unedited_labels_survive(before: [Seen], after: [Seen], batch: Str) {
   for name in label_chunks {
     was = before.filter(seen => seen.name == name)
     now = after.filter(seen => seen.name == name)
-    if labels_in(was) == labels_in(now) {
+    is_unpadded = name != "cue " and was.any(list => changes_padded_text(batch, list))
+    if labels_in(was) == labels_in(now) and not is_unpadded {
       expect now.map(seen => seen.bytes) == was.map(seen => seen.bytes)
     }
   }
+}
+
+fn changes_padded_text(batch: Str, list: Seen) -> Bool {
+  entries_in(list).filter(entry => is_padded(entry)).any(entry => {
+    (name, text) = name_and_text(entry)
+    batch.lines().any(line => {
+      removes_its_cue =
+        entry.name == "labl" and (line == "cues=" or line == "{name.trim_suffix(".label")}=")
+      removes_its_cue or (line.starts_with("{name}=") and line != "{name}={text}")
+    })
+  })
+}
+
+// No drawn text is empty, so this can't be the end of a cue's number.
+fn is_padded(entry: Seen) -> Bool {
+  entry.bytes[..8 + Int(entry.bytes.load_le32(4))].ends_with([0, 0])
 }
 
 fn entries_in(list: Seen) -> List<Seen> {
@@ -270,10 +288,7 @@ pub fn expect_padding_by_the_rule(before: [Seen], after: [Seen], batch: Str, is_
     for position, entry in written {
       (name, text) = name_and_text(entry)
       expect batch.lines().has("{name}={text}")
-      if entry.bytes.load_le32(4) == text.size + if entry.name == "labl" { 5 } else { 1 } {
-        continue
-      }
-
+      if not is_padded(entry) { continue }
       expect position == written.size - 1 and not is_copy and not after[index + 1].is_filler()
       for stayed in after[index..index + 2] {
         expect before.any(was => was.name == stayed.name and was.offset == stayed.offset)

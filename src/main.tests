@@ -379,7 +379,7 @@ test "batch after batch, the rules hold" (sketch: Sketch, batches: List<(List<Wi
       is_copy = result.stdout.contains("as a new copy")
       expect drawn.labels_in(after) == model
       expect shown() == drawn.printable(model)
-      drawn.expect_unedited_labels_survive(before, after)
+      drawn.expect_unedited_labels_survive(before, after, batch)
       drawn.expect_padding_by_the_rule(before, after, batch, is_copy)
       drawn.expect_customary_order(before, after)
       drawn.expect_others_survive(before, after, may_move_sound: labels_first and is_copy)
@@ -550,6 +550,17 @@ test "a title that's four bytes shorter is padded, and nothing moves" with scena
     expect stored() == news("Morning news\0\0\0\0")
     expect run_command("show a.wav").stdout == "title=Morning news\nartist=Isle FM\n"
     expect run_command("set a.wav -n title=Morning") == in_place_preview(47)
+  })
+}
+
+test "a padded text that's written afresh is padded again only if it has to be" with scenarios {
+  padded = tags([("INAM", "Tid\0\0")])
+  with_recording(wave([format(), padded, sound(2)]), () => {
+    expect run_command("set a.wav title= title=Tid")
+      == CommandResult { stdout: "Nothing to change.\n" }
+    write_file("a.wav", wave([format(), sound(2), padded]))
+    expect run_command("set a.wav title= title=Tid").exit_code == 0
+    expect stored() == wave([format(), sound(2), tags([("INAM", "Tid")])])
   })
 }
 
