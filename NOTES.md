@@ -1,7 +1,7 @@
 # Notes
 
 ## Open questions
-- **Should a list be padded up to a filler?** "The next chunk" is taken to be one that isn't filler. So a list that gets 2, 4 or 6 bytes shorter gives them to the filler behind it, as it always has. Padding would often write less there, but never spares the sound.
+- **Should a list be padded up to a filler?** "The next chunk" is taken to be one that isn't filler. So a list that gets 2, 4 or 6 bytes shorter gives them to the filler behind it, as it always has. Padding would often write less there, but isn't needed to spare the sound.
 
 ## Rules that always hold
 1. My sound, and every chunk that I didn't edit, comes through byte for byte. A fixed chunk stays where it was, and every unknown chunk and run of zeros is fixed, since something may refer to it by its offset.
@@ -26,7 +26,7 @@
 - A chunk that loses its last label becomes filler. Filler isn't wiped, so a removed title may still be found in it.
 - Padding goes in the text that's last in its list, whatever the order of the batch. A text counts as changed if its bytes differ from those in the file.
 - A list that ends the file isn't padded, since no chunk follows it. The file shrinks instead.
-- An edit drops any zeros that its list had behind the last entry.
+- An edit of a list drops any zeros behind its last entry, writes each pad byte as a zero, and puts the repeats of an entry next to each other.
 - A neighbor that's pushed back goes to the far side of the filler, which leaves the room beside the label.
 - A file is refused if it has bytes outside its chunks (such as an ID3v1 tag at the end, or under eight zeros that are left over from a run), or two formats, sounds, or label chunks of one kind. A last pad byte that's missing is accepted, and `set` mends it when it next writes, or at once if the header doesn't count it.
 - Text is written as UTF-8. `show` reads other text as Latin-1, and prints control characters as U+FFFD.

@@ -7,8 +7,8 @@
 // the sound's as 64-bit numbers, in a first chunk called "ds64". A player only looks there in place
 // of a size of 0xFFFFFFFF.
 //
-// Eight zeros are the header of an empty chunk. A run of those is taken as one chunk, since some
-// recorders leave millions.
+// Eight zeros are the header of an empty chunk. A run of those is taken as one chunk, since a file
+// may have millions.
 
 must not panic
 

@@ -8,8 +8,8 @@
 // Pieces are placed from the front of the file to the back, and only the cheapest way to reach each
 // state is kept. Three offsets are enough to try for a piece: its home, right after the piece
 // before it, and after the old gap that starts there. Any other needs a new gap, and it costs no
-// more to close that gap and leave the room further on. A list that's at home is also
-// tried with its padding, and then the next piece has to be at home right behind it.
+// more to close that gap and leave the room further on. A list that's at home is also tried with
+// its padding, and then the next piece has to be at home right behind it.
 import ./arrangements { Arrangement, Spot, can_fill, needs_header }
 import ./costs { gap_cost, piece_cost }
 import ./jobs { Job, Piece }
