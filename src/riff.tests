@@ -1,4 +1,3 @@
-import arrays
 import ./samples { chunk, filler, format, noise, rf64, sound, wave }
 
 fn scan_bytes(file: [u8]) -> Layout { scan(file.size, (at, size) => copy file[at..at + size]) }
@@ -58,8 +57,8 @@ test "a run of zeros is one fixed chunk, up to the last eight that are all zeros
   id_zeros: [Bool; 4],
 ) {
   size = 8 + 8 * Int(eights)
-  header = arrays.map(id_zeros, is_zero => if is_zero { u8(0) } else { 'x' })
-  next: List<u8> = each([], concat([header, [0, 1, 0, 0], [0; 256]]))
+  id = id_zeros[..].map(is_zero => if is_zero { u8(0) } else { 'x' })
+  next: List<u8> = each([], concat([id, [0, 1, 0, 0], [0; 256]]))
   chunks = scan_bytes(wave([format(), List.filled(size, 0), next])).chunks
   expect chunks[1] == Chunk { name: "zeros", kind: :other, offset: 36, payload_size: size - 8 }
   expect chunks.size == if next.is_empty() { 2 } else { 3 }
