@@ -40,6 +40,14 @@ pub fn for_file(job: Job, arrangement: Arrangement, form: riff.Form) -> List<Wri
 
   proof arrangements.pieces_are_apart(job, arrangement)
   writes = for_chunks(job, arrangement)
+
+  // A piece that's kept has no padded version, so it's delivered as it is.
+  prove every spot in arrangement.spots {
+    if job.pieces[spot.piece].content is :kept(home, size) {
+      spot.end - spot.offset == size and deliver(writes, :kept(home, size), spot.offset)
+    }
+  }
+
   prove arrangement.gap_start(0) <= arrangement.gap_end(0) <= arrangement.end
   if arrangement.end == job.recorded_end { return writes }
   for_file_size(form, arrangement.end) + writes
