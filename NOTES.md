@@ -1,17 +1,19 @@
 # Notes
 
 ## Open questions
-- **Should a list be padded up to a filler?** "The next chunk" is taken to be one that isn't filler. So a list that gets 2, 4 or 6 bytes shorter gives them to the filler behind it, as it always has. Padding would often write less there, but isn't needed to spare the sound.
+- **Should a description come back after `--everywhere title= title=Tides`?** As the ticket has it, the first edit empties a description that matched, and an empty one follows no title. So it stays empty unless the batch also names `bext.description`.
 
 ## Rules that always hold
 1. My sound, and every chunk that I didn't edit, comes through byte for byte. A fixed chunk stays where it was, and every unknown chunk and run of zeros is fixed, since something may refer to it by its offset.
 2. Every byte of my file belongs to exactly one chunk, and no gap is too small for a filler header.
 3. Of the plans that fit, I get the one that writes the least, and the report gives its true cost.
 4. My sound is copied only when no other plan fits, with or without padding, however short it is.
-5. The labels say what I asked for, and those that I didn't name are as they were, byte for byte.
-6. A batch happens completely or not at all, even if the power fails.
+5. The labels say what I asked for, and those that I didn't name, directly or through `--everywhere`, are as they were, byte for byte. So is every other field and frame in `bext`, `cart` and ID3.
+6. A batch happens in all chunks or in none, even if the power fails.
 7. Looking at a file, or a dry run, never changes it.
 8. When my sound is copied, the copy is no larger than it has to be, apart from the 4,096 bytes of room.
+9. When `--everywhere` succeeds, each tag that I named shows the same text as all its namesakes, unless a later edit named one of those. A description is a namesake only if it wasn't empty, and was shown just like one of the three titles.
+10. A `bext`, `cart` or ID3 chunk is never added or removed.
 
 ## Other rules
 - The format is WAVE: RIFF, and RF64 or BW64 for recordings over 4 GiB.
@@ -22,9 +24,12 @@
 - A 28-byte `JUNK` that comes first is room for a `ds64`, and is fixed. In `ds64`, only the file's size is ever rewritten.
 - An RF64 file's size is read from `ds64`. An edit that resizes it also puts the usual 0xFFFFFFFF in bytes 4 to 7, if they hold anything else. The table in `ds64` isn't read, so only the sound can be over 4 GiB.
 - A RIFF file isn't turned into RF64, so it can't grow past 4 GiB.
-- Chunks that aren't labels keep their order, even in a copy that could otherwise be smaller. Labels stay behind `fmt `, and cues before their texts, unless the file had them the other way round.
+- Chunks that aren't labels keep their order, even in a copy that could otherwise be smaller, apart from an ID3 chunk that grows. Labels and that chunk stay behind `fmt `, and cues before their texts, unless the file had them the other way round.
+- An ID3 chunk grows if it takes more of the file once the whole batch is done. One that only takes up its own pad byte doesn't. One that grows behind the sound may go to filler before it, like any label.
+- A `bext`, a `cart` or an ID3 chunk that's edited and doesn't grow is a neighbor like any other, so "edit in place" never moves it.
 - A chunk that loses its last label becomes filler. Filler isn't wiped, so a removed title may still be found in it.
 - Padding goes in the text that's last in its list, whatever the order of the batch. A text counts as changed if its bytes differ from those in the file.
+- A list isn't padded up to a filler. One that gets 2, 4 or 6 bytes shorter gives them to the filler behind it, even if padding would write less.
 - A list that ends the file isn't padded, since no chunk follows it. The file shrinks instead.
 - An edit of a list drops any zeros behind its last entry, writes each pad byte as a zero, and puts the repeats of an entry next to each other.
 - A neighbor that's pushed back goes to the far side of the filler, which leaves the room beside the label.
@@ -35,7 +40,12 @@
 - A cue's time is read from its sample offset alone, even in a compressed sound whose cues count from a block.
 - `show` prints a tag whose id isn't capitals and digits, but `set` can't name it.
 - A label whose cue doesn't exist is kept, and `show` leaves it out.
-- Removing a cue removes its label and notes. Titles in `bext`, `cart` or `id3 `, and cue numbers in `plst` or `smpl`, are never edited.
+- Removing a cue removes its label and notes. Cue numbers in `plst` or `smpl` are never edited.
+- With `--everywhere`, `INAM=`, `IART=` and `IPRD=` do just what `title=`, `artist=` and `album=` do. Each namesake is edited as if it were named, so one that already shows the text is left alone, and any other refuses a U+FFFD.
+- An empty value zeroes all of a field in `bext` or `cart`, even bytes behind its first zero.
+- An ID3 frame that's removed and set again in one batch keeps its place. Of repeats, an edit leaves the first one's place.
+- Any revision of ID3 2.3 or 2.4 is read, and so is a 2.3 frame in one of 2.4's encodings. UTF-16 can't be decoded if it has half a character, or lacks the byte order mark that its encoding calls for, unless it's empty. A frame's id has to be capitals and digits.
+- An `id3 ` and an `ID3 ` in one file count as the same chunk twice.
 - The undo record goes by the file's name. After a crash, run `retag set FILE` before you rename the file or edit it with another program or through a hard link. A record that doesn't match its file stops every command until it's deleted. It knows the file by its size, its chunks' headers, the bytes that were being overwritten and four samples of its sound.
 - An edit needs to write in the recording's folder, and a name that's 11 bytes short of the disk's limit.
 - A copy's room is exactly 4,096 bytes, in one `JUNK` unless old fillers lie exactly there. A fixed chunk also rules it out if the gap that it would leave before that chunk is under 8 bytes.
