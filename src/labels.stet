@@ -4,9 +4,12 @@
 //   cue        a count, and then 24 bytes for each cue: its number, its frame, "data", two offsets
 //              that are zero in a file with one sound, and its frame again
 //   LIST/adtl  an entry for each text about a cue. A "labl" is its number, a text and a zero byte
+//
+// The labels that live in other programs' chunks are in fields.stet.
 import printf
 import ./edits { Edit }
 import ./entries { Entries, Key }
+import ./fields { Field, Fields }
 import ./names
 import ./riff { Damaged, Kind }
 import ./timecode { FrameRate }
@@ -27,12 +30,18 @@ pub type Labels {
   tags: Entries,
   points: Map<u32, List<List<u8>>>,  // Like entries, these may repeat, and keep their places.
   cue_texts: Entries,
+  fields: Fields,
   rate: FrameRate,
   frame_count: Size?,  // This is unknown for a compressed sound.
 }
 
-// `read(offset, size)` returns that part of the file.
-pub fn load<E>(layout: riff.Layout, read: fn(Size, Size) -> List<u8> fails E) -> Labels {
+// `read(offset, size)` returns that part of the file. Fields are read only from the chunks in
+// `field_kinds`.
+pub fn load<E>(
+  layout: riff.Layout,
+  read: fn(Size, Size) -> List<u8> fails E,
+  field_kinds: [Kind] = [],
+) -> Labels {
   format_chunk = layout.find(:format) else fail Damaged.missing("fmt ")
   sound = layout.find(:sound) else fail Damaged.missing("data")
   if format_chunk.payload_size < 14 { fail Damaged.malformed("fmt ") }
@@ -46,6 +55,7 @@ pub fn load<E>(layout: riff.Layout, read: fn(Size, Size) -> List<u8> fails E) ->
     tags: Entries.new(),
     points: Map(),
     cue_texts: Entries.new(),
+    fields: fields.load(layout, field_kinds, read),
     rate,
     frame_count: if has_plain_frames { sound.payload_size / block_size } else { none },
   }
@@ -135,6 +145,10 @@ fn Labels.is_listed(self, change: Edit) -> Bool {
 
 fn Labels.tag_text(self, id: entries.Id) -> Text? { printable(try @tags.get(Key { id })) }
 
+fn Labels.field_text(self, field: Field) -> Text {
+  printf.replace_control_chars(@fields.text(field))
+}
+
 fn Labels.label_text(self, number: u32) -> Text? {
   entry = try @cue_texts.get(label_key(number))
   printable(entry[4..])
@@ -192,6 +206,11 @@ fn Labels.encode_points(self) -> List<u8> {
 // A line for each label, in the form of the edit that would set it, with the cues in order of time.
 pub fn Labels.listing(self) -> Text {
   var output = ""
+  for field in Field.all {
+    text = @field_text(field)
+    if not text.is_empty() { output.add("{field.label}={text}\n") }
+  }
+
   for key in @tags.keys() {
     name = printf.replace_control_chars(names.of_tag(key.id))
     if @tag_text(key.id) is some(text) { output.add("{name}={text}\n") }
@@ -208,18 +227,9 @@ pub fn Labels.listing(self) -> Text {
 
 fn frame_of(point: [u8]) -> u32 { point.load_le32(20) }
 
-fn printable(field: [u8]) -> Text { printf.replace_control_chars(decode_text(field)) }
+fn printable(field: [u8]) -> Text { printf.replace_control_chars(riff.decode_text(field)) }
 
 fn encode_text(text: Str, label: Str) -> List<u8> {
   if text.contains("\u{fffd}") { fail LossyText { label } }
   concat([text, [0]])
-}
-
-// Text that isn't UTF-8 comes from older programs, and is taken to be Latin-1.
-fn decode_text(field: [u8]) -> Text {
-  (bytes, _) = field.cut(0)
-  if bytes.utf8() is some(text) { return text }
-  var text = ""
-  for byte in bytes { text.push_char(Char(byte)) }
-  text
 }

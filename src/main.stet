@@ -3,6 +3,7 @@ import cli
 import io
 import system
 import ./edits { Edit }
+import ./fields
 import ./labels
 import ./recording
 import ./report
@@ -11,10 +12,14 @@ import ./riff
 
 // Edits the titles and cue lists of WAVE recordings, and writes as little as it can.
 type Command =
-  | show(file: cli.File)    // print the tags and cues
-  | chunks(file: cli.File)  // list the chunks, and which of them may move
+  | show(file: cli.File, ShowOptions)  // print the tags and cues
+  | chunks(file: cli.File)             // list the chunks, and which of them may move
   // edit them, as in title=Tides cue.3=1:30 cue.3.label=News artist=
   | set(file: cli.File, edits: List<Text>, SetOptions)
+
+data ShowOptions {
+  everywhere: Bool,  // also print the labels in bext, cart and ID3
+}
 
 data SetOptions {
   from: cli.FileOrDash?,  // read edits from this file first, one on each line
@@ -23,6 +28,7 @@ data SetOptions {
 }
 
 Command is cli.Cli
+ShowOptions is cli.Cli
 SetOptions is cli.Cli { from as "--from BATCH", dry_run as "-n --dry-run" }
 
 data BatchNotUtf8 {}
@@ -32,14 +38,15 @@ claim never uses files except [files.read, io.File.lock, apply_batch]
 
 fn Command.file_name(self) -> Str {
   match self {
-    :show(file) | :chunks(file) | :set(file, _, _) => file.text()
+    :show(file, _) | :chunks(file) | :set(file, _, _) => file.text()
   }
 }
 
-fn show_labels(path: Path) -> Text {
+fn show_labels(path: Path, everywhere: Bool = false) -> Text {
   file = recording.open_to_read(path)
   layout = riff.scan(file.size(), (at, size) => file.read(at, size))
-  labels.load(layout, (at, size) => file.read(at, size)).listing()
+  field_kinds: List<riff.Kind> = if everywhere { fields.all_kinds } else { [] }
+  labels.load(layout, (at, size) => file.read(at, size), field_kinds).listing()
 }
 
 fn list_chunks(path: Path) -> Text {
@@ -108,7 +115,7 @@ fn run(command: Command) -> Text {
   claim if command is not :set(_, _, SetOptions { dry_run: false, .. }) { apply_batch never called }
 
   match command {
-    :show(file) => show_labels(file.path())
+    :show(file, options) => show_labels(file.path(), options.everywhere)
     :chunks(file) => list_chunks(file.path())
     :set(file, lines, options) => {
       batch = read_batch(lines, options.from)
@@ -134,6 +141,7 @@ fn main() -> u8 {
       riff.Damaged(e) => report_error(1, "{name}: {e}")
       labels.BadCue(e) => report_error(1, "{name}: {e}")
       labels.LossyText(e) => report_error(1, "{name}: {e}")
+      fields.Refusal(e) => report_error(1, "{name}: {e}")
       riff.ChunkTooLarge(_) => report_error(1, "{name}: the labels are too large for a chunk")
       retag.NoPlanFits(_) => report_error(1, "{name}: no plan fits its fixed chunks and size limit")
       recording.StrayUndoRecord(e) => report_error(

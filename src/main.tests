@@ -6,7 +6,9 @@ import server/scenarios {
 import shlex
 import system { FakeDisk }
 import ./drawn { Sketch, Squeeze, Wish }
-import ./samples { broadcast, chunk, cue_points, cue_texts, filler, format, sound, tags, wave }
+import ./samples {
+  bext, broadcast, cart, chunk, cue_points, cue_texts, filler, format, sound, tags, wave,
+}
 
 // Runs a test's commands on a machine that has this recording as a.wav.
 fn with_recording(file: [u8], scene: fn()) {
@@ -678,5 +680,28 @@ test "longer runs of zeros make no more chunks, and no larger an undo record" (
       == run_command("chunks b.wav").stdout.count("\n")
     expect totals_in(run_command("set a.wav --from -", input: batch).stdout)
       == totals_in(run_command("set b.wav --from -", input: batch).stdout)
+  })
+}
+
+test "show --everywhere prints the fields that aren't empty, before its usual lines"
+    with scenarios {
+  file = wave([format(), tags([("INAM", "Tides")]), cart("", "Ann"), sound(2), bext("High\nLow")])
+  with_recording(file, () => {
+    expect run_command("show a.wav --everywhere").stdout
+      == "bext.description=High\u{fffd}Low\ncart.artist=Ann\ntitle=Tides\n"
+    expect run_command("show a.wav").stdout == "title=Tides\n"
+  })
+}
+
+test "a chunk that's repeated or too short stops only a command that reads it" with scenarios {
+  (chunks, message): (List<u8>, Text) = each(
+    (bext("a") + bext("a"), "it has more than one 'bext' chunk"),
+    (chunk("cart", zeros(131)), "its 'cart' chunk is too short for its fields"),
+  )
+
+  with_recording(wave([format(), chunks, sound(2)]), () => {
+    expect run_command("show a.wav --everywhere") == refusal(1, "a.wav: {message}")
+    expect run_command("set a.wav title=Tides").exit_code == 0
+    expect run_command("show a.wav") == CommandResult { stdout: "title=Tides\n" }
   })
 }

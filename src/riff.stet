@@ -36,6 +36,8 @@ pub table Kind | role: Role {
   tags         | :label
   cue_points   | :label
   cue_texts    | :label
+  bext         | :movable
+  cart         | :movable
   movable      | :movable
   filler       | :filler
   other        | :fixed
@@ -91,6 +93,15 @@ pub fn put_chunk(edit output: List<u8>, id: [u8; 4], payload: [u8]) {
   output.put_le32(u32(payload.size))
   output.extend(payload)
   if payload.size % 2 == 1 { output.push(0) }
+}
+
+// Text that isn't UTF-8 comes from older programs, and is taken to be Latin-1.
+pub fn decode_text(field: [u8]) -> Text {
+  (bytes, _) = field.cut(0)
+  if bytes.utf8() is some(text) { return text }
+  var text = ""
+  for byte in bytes { text.push_char(Char(byte)) }
+  text
 }
 
 // Whether every byte from the file's header up to `end` is in exactly one of the chunks.
@@ -188,7 +199,9 @@ table kind_of(name: Str) -> Kind {
   "cue "                               => :cue_points
   "LIST/adtl"                          => :cue_texts
   "JUNK" or "junk" or "PAD " or "FLLR" => :filler
-  "bext" or "cart" or "mext" or "levl" or "fact" => :movable
+  "bext"                               => :bext
+  "cart"                               => :cart
+  "mext" or "levl" or "fact"           => :movable
   "plst" or "smpl" or "inst" or "acid" or "DISP" => :movable
   "iXML" or "axml" or "_PMX" or "id3 " or "ID3 " => :movable
   else                                 => :other

@@ -15,7 +15,7 @@ test "chunks are found by their sizes, and an odd one is padded" {
     chunk("bext", ""),
     sound(5),
   ])
-  expect outline(file) == "format@12 tags@36 other@48 filler@60 movable@68 sound@76"
+  expect outline(file) == "format@12 tags@36 other@48 filler@60 bext@68 sound@76"
   expect scan_bytes(file).end == 90
 }
 

@@ -55,6 +55,18 @@ pub fn cue_texts(entries: List<(Text, Int, Text)>) -> List<u8> {
   chunk("LIST", concat(["adtl", body.join([])]))
 }
 
+// A text in a field of that size.
+pub fn field(text: [u8], size: Size) -> List<u8> {
+  concat([text, List.filled(size - text.size, u8(0))])
+}
+
+// These two have their usual sizes, and no zero in their other fields.
+pub fn bext(description: [u8]) -> List<u8> { chunk("bext", field(description, 256) + noise(346)) }
+
+pub fn cart(title: [u8], artist: [u8]) -> List<u8> {
+  chunk("cart", concat(["0101", field(title, 64), field(artist, 64), noise(1916)]))
+}
+
 // Two seconds of sound, with every kind of chunk around it.
 pub fn broadcast() -> List<u8> {
   wave([
