@@ -145,8 +145,8 @@ fn Labels.is_listed(self, change: Edit) -> Bool {
 
 fn Labels.tag_text(self, id: entries.Id) -> Text? { printable(try @tags.get(Key { id })) }
 
-fn Labels.field_text(self, field: Field) -> Text {
-  printf.replace_control_chars(@fields.text(field))
+fn Labels.field_text(self, field: Field) -> Text? {
+  printf.replace_control_chars(try @fields.text(field))
 }
 
 fn Labels.label_text(self, number: u32) -> Text? {
@@ -207,7 +207,7 @@ fn Labels.encode_points(self) -> List<u8> {
 pub fn Labels.listing(self) -> Text {
   var output = ""
   for field in Field.all {
-    text = @field_text(field)
+    text = @field_text(field) else continue
     if not text.is_empty() { output.add("{field.label}={text}\n") }
   }
 

@@ -7,7 +7,8 @@ import shlex
 import system { FakeDisk }
 import ./drawn { Sketch, Squeeze, Wish }
 import ./samples {
-  bext, broadcast, cart, chunk, cue_points, cue_texts, filler, format, sound, tags, wave,
+  bext, broadcast, cart, chunk, cue_points, cue_texts, filler, format, frame, id3_tag, sound, tags,
+  wave,
 }
 
 // Runs a test's commands on a machine that has this recording as a.wav.
@@ -685,18 +686,36 @@ test "longer runs of zeros make no more chunks, and no larger an undo record" (
 
 test "show --everywhere prints the fields that aren't empty, before its usual lines"
     with scenarios {
-  file = wave([format(), tags([("INAM", "Tides")]), cart("", "Ann"), sound(2), bext("High\nLow")])
+  frames: List<List<u8>> = [
+    frame(3, "TALB", "\0Archive"),
+    frame(3, "TPE1", "\0"),
+    frame(3, "TIT2", "\0Ebb"),
+  ]
+  id3 = chunk(each("id3 ", "ID3 "), id3_tag(3, frames))
+  file =
+    wave([format(), id3, tags([("INAM", "Tides")]), cart("", "Ann"), sound(2), bext("High\nLow")])
   with_recording(file, () => {
-    expect run_command("show a.wav --everywhere").stdout
-      == "bext.description=High\u{fffd}Low\ncart.artist=Ann\ntitle=Tides\n"
+    expect run_command("show a.wav --everywhere").stdout == """
+      bext.description=High\u{fffd}Low
+      cart.artist=Ann
+      id3.title=Ebb
+      id3.album=Archive
+      title=Tides
+
+      """
     expect run_command("show a.wav").stdout == "title=Tides\n"
   })
 }
 
-test "a chunk that's repeated or too short stops only a command that reads it" with scenarios {
+test "a chunk that's repeated or flawed stops only a command that reads it" with scenarios {
   (chunks, message): (List<u8>, Text) = each(
     (bext("a") + bext("a"), "it has more than one 'bext' chunk"),
     (chunk("cart", zeros(131)), "its 'cart' chunk is too short for its fields"),
+    (
+      chunk("id3 ", id3_tag(3, [])) + chunk("ID3 ", id3_tag(3, [])),
+      "it has more than one 'id3 ' chunk",
+    ),
+    (chunk("ID3 ", id3_tag(2, [])), "its 'ID3 ' chunk has a tag whose version isn't 2.3 or 2.4"),
   )
 
   with_recording(wave([format(), chunks, sound(2)]), () => {

@@ -45,7 +45,7 @@ pub spec fn Change.keeps_other_chunks(self) -> Bool {
 }
 
 spec fn Change.may_move(self, kind: riff.Kind) -> Bool {
-  kind is :movable | :bext | :cart or (kind == :sound and @plan.strategy == :move_sound)
+  kind is :movable | :bext | :cart | :id3 or (kind == :sound and @plan.strategy == :move_sound)
 }
 
 // A player that stops reading at the sound has seen every tag, cue and text.

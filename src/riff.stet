@@ -38,6 +38,7 @@ pub table Kind | role: Role {
   cue_texts    | :label
   bext         | :movable
   cart         | :movable
+  id3          | :movable
   movable      | :movable
   filler       | :filler
   other        | :fixed
@@ -201,8 +202,9 @@ table kind_of(name: Str) -> Kind {
   "JUNK" or "junk" or "PAD " or "FLLR" => :filler
   "bext"                               => :bext
   "cart"                               => :cart
+  "id3 " or "ID3 "                     => :id3
   "mext" or "levl" or "fact"           => :movable
   "plst" or "smpl" or "inst" or "acid" or "DISP" => :movable
-  "iXML" or "axml" or "_PMX" or "id3 " or "ID3 " => :movable
+  "iXML" or "axml" or "_PMX"           => :movable
   else                                 => :other
 }

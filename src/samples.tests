@@ -67,6 +67,22 @@ pub fn cart(title: [u8], artist: [u8]) -> List<u8> {
   chunk("cart", concat(["0101", field(title, 64), field(artist, 64), noise(1916)]))
 }
 
+// Four digits in that base, from the highest down.
+fn digits(number: Int, base: Int) -> List<u8> {
+  List.filled_by(4, i => u8(number / base.pow(3 - i) % base))
+}
+
+// `version` is 3 or 4, as in 2.3 and 2.4.
+pub fn frame(version: u8, id: Text, body: List<u8>, flags: [u8; 2] = [0, 0]) -> List<u8> {
+  concat([id, digits(body.size, if version == 3 { 256 } else { 128 }), flags, body])
+}
+
+// The payload of an ID3 chunk, with `spare` zeros behind its frames.
+pub fn id3_tag(version: u8, frames: List<List<u8>>, spare: Size = 0) -> List<u8> {
+  rest = frames.join([]) + List.filled(spare, u8(0))
+  concat(["ID3", [version, 0, 0], digits(rest.size, 128), rest])
+}
+
 // Two seconds of sound, with every kind of chunk around it.
 pub fn broadcast() -> List<u8> {
   wave([

@@ -1,0 +1,123 @@
+// The tag in an ID3 chunk, in version 2.3 or 2.4.
+//
+//   tag    "ID3", the version, its revision, flags, the size of the rest, frames, and then zeros
+//   frame  a four-byte id, the size of the body, status flags, format flags, and the body
+//   body   for a text, a byte that names its encoding, and then the text
+//
+// A size is four bytes, big-endian. Each byte holds only seven bits, except in a frame of 2.3.
+import ./entries { Id }
+
+const header_size = 10  // of the tag, and of a frame
+
+// The title, the artist and the album. Other frames are never looked into.
+const text_ids: List<Id> = ["TIT2", "TPE1", "TALB"]
+
+type Version = v2_3 | v2_4
+
+// `bytes` has the header too.
+data Frame { id: Id, bytes: List<u8> }
+
+pub type Tag { version: Version, frames: List<Frame> }
+
+pub table Flaw | message: Str {
+  too_short    | "is too short for its tag"
+  no_tag       | "doesn't begin with an ID3 tag"
+  version      | "has a tag whose version isn't 2.3 or 2.4"
+  header_flags | "has a tag with a header flag"
+  not_frames   | "has a tag that isn't whole frames and then zeros"
+  format_flags | "has a title, artist or album with format flags"
+  undecodable  | "has a title, artist or album that can't be decoded"
+}
+
+pub fn parse(payload: [u8]) -> Tag fails Flaw {
+  claim never panics
+
+  if payload.size < header_size { fail :too_short }
+  if not payload.starts_with("ID3") { fail :no_tag }
+  version: Version = match payload[3] {
+    3 => :v2_3
+    4 => :v2_4
+    else => fail :version
+  }
+
+  if payload[5] != 0 { fail :header_flags }
+  size = from_seven_bits(payload.load_be32(6)) else fail :no_tag
+  var rest = payload.slice(header_size, header_size + size) else fail :too_short
+  var frames = List<Frame>()
+  while rest.first() is some(byte) and byte != 0 {
+    frame = first_frame(rest, version) else fail :not_frames
+    rest = rest[frame.bytes.size..]
+    if text_ids.has(frame.id) {
+      if frame.bytes[9] != 0 { fail :format_flags }
+      if decode(frame.bytes[header_size..]) is none { fail :undecodable }
+    }
+
+    frames.push(frame)
+  }
+
+  if rest.any(byte => byte != 0) { fail :not_frames }
+  Tag { version, frames }
+}
+
+fn first_frame(bytes: [u8], version: Version) -> Frame? {
+  if bytes.size < header_size { return none }
+  if not bytes[..4].all(byte => byte is 'A'..='Z' | '0'..='9') { return none }
+  stored = bytes.load_be32(4)
+  size = if version == :v2_3 { Size(stored) } else { try from_seven_bits(stored) }
+  Frame {
+    id: [bytes[0], bytes[1], bytes[2], bytes[3]],
+    bytes: try bytes.slice(0, header_size + size),
+  }
+}
+
+fn from_seven_bits(stored: u32) -> Size? {
+  [a, b, c, d] = stored.be_bytes()
+  if a > 127 or b > 127 or c > 127 or d > 127 { return none }
+  ((Int(a) * 128 + b) * 128 + c) * 128 + d
+}
+
+// Of repeats, this is the first one's. It's empty if there's no such frame.
+pub fn Tag.text(self, id: Id) -> Text {
+  require text_ids.has(id)
+
+  frame = @frames.first_where(each_one => each_one.id == id) else return ""
+  decode(frame.bytes[header_size..]) else panic("the text was decoded when it was read")
+}
+
+// In the order of the bytes that name them.
+type Encoding = latin_1 | marked_utf16 | big_endian_utf16 | utf8
+
+fn decode(body: [u8]) -> Text? {
+  encoding = try Encoding.all.get(try body.first())
+  bytes = body[1..]
+  match encoding {
+    :latin_1 => Text.from_latin1(bytes.cut(0).0)
+    :marked_utf16 => match bytes {
+      [] | [0, 0, ..] => ""
+      [0xff, 0xfe, ..] => decode_utf16(bytes[2..], is_big_endian: false)
+      [0xfe, 0xff, ..] => decode_utf16(bytes[2..], is_big_endian: true)
+      else => none
+    }
+    :big_endian_utf16 => decode_utf16(bytes, is_big_endian: true)
+    :utf8 => try bytes.cut(0).0.utf8()
+  }
+}
+
+fn decode_utf16(bytes: [u8], is_big_endian: Bool) -> Text? {
+  var units = List<u16>()
+  for pair in bytes.chunks(2) {
+    unit = try if is_big_endian { pair.be16(0) } else { pair.le16(0) }
+    if unit == 0 { break }
+    units.push(unit)
+  }
+
+  // Half a surrogate pair is decoded as U+FFFD, and so doesn't come back.
+  text = Text.from_utf16(units)
+  if utf16_of(text) == units { text } else { none }
+}
+
+fn utf16_of(text: Str) -> List<u16> {
+  var units = List<u16>()
+  units.extend_utf16(text)
+  units
+}
