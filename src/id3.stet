@@ -7,17 +7,25 @@
 // A size is four bytes, big-endian. Each byte holds only seven bits, except in a frame of 2.3.
 import ./entries { Id }
 
-const header_size = 10  // of the tag, and of a frame
+const header_size = 10          // of the tag, and of a frame
+const max_size = (1 << 28) - 1  // the most that four times seven bits can say
 
 // The title, the artist and the album. Other frames are never looked into.
 const text_ids: List<Id> = ["TIT2", "TPE1", "TALB"]
 
 type Version = v2_3 | v2_4
 
-// `bytes` has the header too.
+// `bytes` has the header too. A frame that's removed has none, and so keeps its place in case it's
+// set again.
 data Frame { id: Id, bytes: List<u8> }
 
-pub type Tag { version: Version, frames: List<Frame> }
+pub type Tag {
+  version: Version,
+  start: List<u8>,  // the header, up to its size
+  size: Size,       // as it was read
+  frames: List<Frame>,
+  behind: List<u8>,  // the rest of the chunk
+}
 
 pub table Flaw | message: Str {
   too_short    | "is too short for its tag"
@@ -56,7 +64,7 @@ pub fn parse(payload: [u8]) -> Tag fails Flaw {
   }
 
   if rest.any(byte => byte != 0) { fail :not_frames }
-  Tag { version, frames }
+  Tag { version, start: payload[..6], size, frames, behind: payload[header_size + size..] }
 }
 
 fn first_frame(bytes: [u8], version: Version) -> Frame? {
@@ -76,16 +84,62 @@ fn from_seven_bits(stored: u32) -> Size? {
   ((Int(a) * 128 + b) * 128 + c) * 128 + d
 }
 
+pub data TooLarge {}
+
+fn to_seven_bits(size: Size) -> [u8; 4] {
+  if size > max_size { fail TooLarge {} }
+  [u8(size >> 21), u8((size >> 14) & 127), u8((size >> 7) & 127), u8(size & 127)]
+}
+
 // Of repeats, this is the first one's. It's empty if there's no such frame.
 pub fn Tag.text(self, id: Id) -> Text {
   require text_ids.has(id)
 
   frame = @frames.first_where(each_one => each_one.id == id) else return ""
+  if frame.bytes.is_empty() { return "" }
   decode(frame.bytes[header_size..]) else panic("the text was decoded when it was read")
+}
+
+// An empty text removes the frame. Either way, its repeats go.
+pub fn Tag.set(edit self, id: Id, text: Str) {
+  bytes: List<u8> = if text.is_empty() { [] } else { text_frame(id, text, @version) }
+  place = @frames.find_where(frame => frame.id == id)
+  if place is none and text.is_empty() { return }
+  @frames.retain(frame => frame.id != id)
+  @frames.insert(place else @frames.size, Frame { id, bytes })
+}
+
+fn text_frame(id: Id, text: Str, version: Version) -> List<u8> {
+  body = encode_text(text, version)
+  if body.size > max_size { fail TooLarge {} }
+  size = if version == :v2_3 { u32(body.size).be_bytes() } else { to_seven_bits(body.size) }
+  concat([id, size, [0, 0], body])
+}
+
+// Returns the chunk's payload. The tag keeps its size while its frames fit.
+pub fn Tag.encode(self) -> List<u8> {
+  size = max(@size, @frames.sum(frame => frame.bytes.size))
+  var payload = concat([@start, to_seven_bits(size)])
+  for frame in @frames { payload.extend(frame.bytes) }
+  payload.grow_to(header_size + size, 0)
+  payload.extend(@behind)
+  payload
 }
 
 // In the order of the bytes that name them.
 type Encoding = latin_1 | marked_utf16 | big_endian_utf16 | utf8
+
+fn encode_text(text: Str, version: Version) -> List<u8> {
+  if version == :v2_4 { return concat([[u8(Int(Encoding.utf8))], text]) }
+  units = utf16_of(text)
+  if units.all(unit => unit <= 0xff) {
+    return concat([[u8(Int(Encoding.latin_1))], units.map(unit => u8(unit))])
+  }
+
+  var body: List<u8> = [u8(Int(Encoding.marked_utf16)), 0xff, 0xfe]
+  for unit in units { body.put_le16(unit) }
+  body
+}
 
 fn decode(body: [u8]) -> Text? {
   encoding = try Encoding.all.get(try body.first())

@@ -78,3 +78,69 @@ test "each flaw of a tag" {
   expect parse(bad) fails flaw
   expect parse(good[..9]) fails Flaw.too_short
 }
+
+fn edited(payload: [u8], batch: List<(Id, Text)>) -> List<u8> {
+  var tag = parse(payload)
+  for (id, text) in batch { tag.set(id, text) }
+  tag.encode()
+}
+
+test "2.4 is written as UTF-8, and 2.3 as Latin-1 or else UTF-16" {
+  (version, text, body): (u8, Text, List<u8>) = each(
+    (4, "Ré", [3, 'R', 0xc3, 0xa9]),
+    (3, "Rÿ", [0, 'R', 0xff]),
+    (3, "RĀ", [1, 0xff, 0xfe, 'R', 0, 0, 1]),
+    (3, "🌊", [1, 0xff, 0xfe, 0x3c, 0xd8, 0x0a, 0xdf]),
+  )
+
+  expect edited(id3_tag(version, []), [("TIT2", text)])
+    == id3_tag(version, [frame(version, "TIT2", body)])
+}
+
+test "any text reads back" (drawn: Text, count: u8) {
+  // An edit can't hold a zero.
+  text = each("", "\u{feff}", "\u{fffe}") + drawn.replace("\0", "").repeat(count)
+  expect parse(edited(id3_tag(each(3, 4), []), [("TPE1", text)])).text("TPE1") == text
+}
+
+test "a frame keeps its place and loses its flags and repeats, and a new one goes last" {
+  year = frame(3, "TYER", "\02019\0", flags: [0x40, 0x20])
+  before = id3_tag(3, [
+    frame(3, "TIT2", "\0Ebb\0", flags: [0x20, 0]),
+    year,
+    frame(3, "TIT2", "\0Neap"),
+    year,
+  ])
+  batch: List<(Id, Text)> = [
+    ("TPE1", ""),
+    ("TALB", "A"),
+    ("TIT2", each("", "Low")),
+    ("TPE1", "B"),
+    ("TIT2", "Tide"),
+  ]
+  expect edited(before, batch) == id3_tag(3, [
+    frame(3, "TIT2", "\0Tide"),
+    year,
+    year,
+    frame(3, "TALB", "\0A"),
+    frame(3, "TPE1", "\0B"),
+  ])
+  expect edited(before, [("TIT2", "")]) == id3_tag(3, [year, year], spare: 30)
+}
+
+fn tag_with_title(size: Size, spare: Size) -> List<u8> {
+  var tag = id3_tag(4, [frame(4, "TIT2", concat([[3], "x".repeat(size)]))], spare)
+  tag[4] = 1  // its revision
+  tag + "behind"
+}
+
+test "a tag keeps its size while its frames fit, and otherwise grows by just what's needed" {
+  size = each(1, 107, 108, 109, 200)
+  expect edited(tag_with_title(100, 8), [("TIT2", "y".repeat(300)), ("TIT2", "x".repeat(size))])
+    == tag_with_title(size, max(108 - size, 0))
+}
+
+test "a size is written only if it fits in 28 bits" {
+  expect to_seven_bits(max_size) == [127; 4]
+  expect to_seven_bits(max_size + 1) fails TooLarge {}
+}
