@@ -89,3 +89,14 @@ test "padding is under 8 bytes, and lies between two pieces that stay" {
     pieces: [list],
   })
 }
+
+test "an ID3 chunk may pass another only if it grows" {
+  grows = each(false, true)
+  id3 = Piece { name: "id3 ", kind: :id3, content: :edited(12, List.filled(10, 0), []), grows }
+  job = Job { ..sample_job(), pieces: [id3, sample_job().pieces[1]] }
+  spots: List<Spot> = [
+    Spot { piece: 1, offset: 42, end: 52 },
+    Spot { piece: 0, offset: 52, end: 62 },
+  ]
+  expect Arrangement { spots, end: 62 }.is_valid(job) == grows
+}

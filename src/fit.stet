@@ -4,6 +4,7 @@
 // The pieces that can't move are anchors, which divide the file into stretches. Any other piece
 // stays in its stretch, unless it's a label. So all there is to choose is which labels go in each.
 // Their order in a stretch only matters if it has 2, 4 or 6 bytes over, which padding may take up.
+// An ID3 chunk that grows counts as a label here.
 import ./jobs { Job }
 import ./riff { header_size }
 
@@ -15,7 +16,7 @@ pub fn least_size(job: Job, sound: Sound) -> Int? {
   var reachable: List<LabelSet> = [LabelSet {}], end: Int = riff.first_chunk_offset
   var stretch = Stretch { start: end, others: [] }
   for index, piece in job.pieces {
-    role = piece.kind.role
+    role = piece.role()
     if role == :label { continue }
     stretch.others.push(index)
     if role == :fixed or (role == :sound and sound == :stays) {
@@ -51,11 +52,11 @@ data Stretch { start: Int, others: List<Size> }
 // The labels that come before some point in the file, and the bytes that they take.
 data LabelSet { indexes: List<Size> = [], size: Int = 0 }
 
-// Returns every set of the labels, of which there are at most three. The last set has them all.
+// Returns every set of the labels, of which there are at most four. The last set has them all.
 fn label_sets(job: Job) -> List<LabelSet> {
   var sets: List<LabelSet> = [LabelSet {}]
   for index, piece in job.pieces {
-    if piece.kind.role != :label { continue }
+    if piece.role() != :label { continue }
     sets += sets.map(set => LabelSet {
       indexes: set.indexes + [index],
       size: set.size + piece.size(),
@@ -73,7 +74,7 @@ fn LabelSet.is_in_order(self, job: Job, next: Int) -> Bool {
 }
 
 fn LabelSet.has_placed(self, job: Job, next: Int, index: Size) -> Bool {
-  if job.pieces[index].kind.role == :label { @indexes.has(index) } else { index < next }
+  if job.pieces[index].role() == :label { @indexes.has(index) } else { index < next }
 }
 
 // What's left of a stretch's `spare` bytes once it has the labels that `earlier` lacks. Returns

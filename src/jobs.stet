@@ -17,7 +17,18 @@ pub type Content =
 
 // A chunk of the edited file that isn't filler. An edited list may have a second version, `padded`,
 // which reaches another chunk's home, where `content` would leave too little for a filler.
-pub data Piece { name: Text, kind: Kind, content: Content, padded: Content? = none }
+pub data Piece {
+  name: Text,
+  kind: Kind,
+  content: Content,
+  padded: Content? = none,
+  grows: Bool = false,
+}
+
+// An ID3 chunk that grows is placed like a label.
+pub fn Piece.role(self) -> riff.Role {
+  if @kind == :id3 and @grows { :label } else { @kind.role }
+}
 
 pub fn Piece.home(self) -> Size? { @content.home() }
 
@@ -88,7 +99,8 @@ pub data Job {
   resize_cost: Size,
 }
 
-// The new bytes of a chunk of labels, with its header. If there are none, the chunk is removed.
+// The new bytes of a chunk that holds labels, with its header. If there are none, the chunk is
+// removed.
 pub data Revision { name: Text, kind: Kind, bytes: List<u8>, padded: List<u8>? = none }
 
 // `read(offset, size)` returns that part of the file.
@@ -126,7 +138,8 @@ pub fn new<E>(
       }
     }
 
-    pieces.push(Piece { name: chunk.name, kind: chunk.kind, content, padded })
+    grows = content.size() > chunk.size()
+    pieces.push(Piece { name: chunk.name, kind: chunk.kind, content, padded, grows })
   }
 
   for revision in revisions {
@@ -179,6 +192,7 @@ const customary_orders: List<(Kind, Kind)> = [
   (:format, :tags),
   (:format, :cue_points),
   (:format, :cue_texts),
+  (:format, :id3),
   (:cue_points, :cue_texts),
 ]
 
@@ -201,17 +215,21 @@ pub fn Job.put_labels_first(edit self) {
   for later, sound in @pieces {
     if sound.kind != :sound { continue }
     for earlier, label in @pieces {
-      if label.kind.role == :label { @orders.push(Order { earlier, later }) }
+      if label.goes_before(sound) { @orders.push(Order { earlier, later }) }
     }
   }
+}
+
+// An ID3 chunk only has to if it did, which one that doesn't grow can't help.
+pub fn Piece.goes_before(self, sound: Piece) -> Bool {
+  was_before = @home() is some(home) and sound.home() is some(sound_home) and home < sound_home
+  @kind.role == :label or (@role() == :label and was_before)
 }
 
 pub spec fn Job.orders_labels_first(self) -> Bool {
   every earlier, label in @pieces {
     every later, sound in @pieces {
-      if label.kind.role == :label and sound.kind == :sound {
-        @orders.has(Order { earlier, later })
-      }
+      if sound.kind == :sound and label.goes_before(sound) { @orders.has(Order { earlier, later }) }
     }
   }
 }

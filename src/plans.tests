@@ -7,10 +7,8 @@ fn title(extra: Int) -> List<u8> { tags([("INAM", "x".repeat(99 + extra))]) }
 fn neighbor(size: Size) -> List<u8> { chunk("bext", noise(size - 8)) }
 
 fn job_to_grow(chunks: List<List<u8>>, extra: Int) -> Job {
-  file = wave([format()] + chunks)
-  layout = riff.scan(file.size, (at, size) => copy file[at..at + size])
   revision = jobs.Revision { name: "LIST/INFO", kind: :tags, bytes: title(extra) }
-  jobs.new(layout, [revision], (at, size) => copy file[at..at + size])
+  job_with([format()] + chunks, [revision])
 }
 
 // The strategy, and the bytes written and moved.
@@ -91,6 +89,56 @@ test "a shifted neighbor leaves the rest of the filler beside the label" {
   plan = choose(job_to_grow([title(0), neighbor(20), filler(50), sound(500)], 10))
   expect plan is some(found)
     and found.arrangement.spots.map(spot => spot.offset) == [12, 36, 206, 226]
+}
+
+// The last chunk of that kind gets a different last byte, and `extra` more.
+fn revision_of(chunks: [List<u8>], name: Text, kind: riff.Kind, extra: Size) -> jobs.Revision {
+  before = chunks.last_where(bytes => bytes.starts_with(name)) else panic("no such chunk")
+  bytes = chunk(name, concat([before[8..before.size - 1], List.filled(1 + extra, u8(0))]))
+  jobs.Revision { name, kind, bytes }
+}
+
+fn job_with(chunks: List<List<u8>>, revisions: List<jobs.Revision>) -> Job {
+  file = wave(chunks)
+  layout = riff.scan(file.size, (at, size) => copy file[at..at + size])
+  jobs.new(layout, revisions, (at, size) => copy file[at..at + size])
+}
+
+fn names_in_order(job: Job) -> Text? {
+  (try choose(job)).arrangement.spots.map(spot => job.pieces[spot.piece].name.trim()).join(" ")
+}
+
+test "a neighbor that's edited too costs its changes if it stays, and is shifted like any other" {
+  chunks: List<List<u8>> = [format(), title(0), neighbor(20), filler(50), sound(500)]
+  edited = revision_of(chunks, "bext", :bext, 0)
+  expect outcome(job_with(chunks, [edited])) == (:in_place, 1, 0)
+
+  job = job_with(chunks, [
+    edited,
+    jobs.Revision { name: "LIST/INFO", kind: :tags, bytes: title(10) },
+  ])
+  expect outcome(job) == (:shift, 24 + 20 + 8, 20)
+  expect choose(job)?.arrangement.spots.map(spot => spot.offset) == [12, 36, 206, 226]
+}
+
+fn id3() -> List<u8> { chunk("id3 ", noise(20)) }
+
+test "an ID3 chunk that grows may leave its order, but stays behind the format" {
+  chunks: List<List<u8>> = [filler(100), format(), id3(), neighbor(100), sound(500)]
+  job = job_with(chunks, [revision_of(chunks, "id3 ", :id3, 2)])
+  expect names_in_order(job) == "fmt bext data id3"
+  expect outcome(job) == (:relocate, 30 + 8 + 8, 30)
+}
+
+test "with --labels-first, it has to be before the sound only if it was" {
+  rest: List<List<u8>> = [sound(500)] + each([], [title(0)])
+  front: List<List<u8>> = [format(), id3()] + rest
+  back: List<List<u8>> = [format()] + rest + [id3()]
+  for (chunks, is_first) in [(front, true), (back, false)] {
+    var job = job_with(chunks, [revision_of(chunks, "id3 ", :id3, 2)])
+    job.put_labels_first()
+    expect names_in_order(job) is some(names) and names.ends_with("data") == is_first
+  }
 }
 
 // Whether the check accepts a copy that has these pieces at these offsets.

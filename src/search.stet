@@ -49,7 +49,8 @@ type Search {
   strategy: Strategy,
   headroom: Size,
   queue: List<Size>,  // the pieces that keep their order
-  loose: List<Size>,  // the labels that may go anywhere, of which there are at most three
+  // the labels that may go anywhere, of which there are at most four, with an ID3 chunk
+  loose: List<Size>,
   last_fixed: Size?,  // a position in the queue
   steps: List<Step>,
   reached: Map<State, Size>,  // the cheapest last step to each state of the current round
@@ -79,7 +80,7 @@ pub fn cheapest(job: Job, strategy: Strategy, headroom: Size = 0) -> Found? {
 
 fn arrange(job: Job, strategy: Strategy, headroom: Size) -> Arrangement? {
   var search = Search.new(job, strategy, headroom)
-  label_sizes = job.pieces.sum(piece => if piece.kind.role == :label { piece.size() } else { 0 })
+  label_sizes = job.pieces.sum(piece => if piece.role() == :label { piece.size() } else { 0 })
   ample_room = label_sizes + headroom + header_size + job.resize_cost
   for _ in job.pieces {
     for state, step in replace(edit search.reached, Map()) { search.extend(state, step) }
@@ -92,7 +93,7 @@ fn arrange(job: Job, strategy: Strategy, headroom: Size) -> Arrangement? {
 fn Search.new(job: Job, strategy: Strategy, headroom: Size) -> Search {
   var queue = List<Size>(), loose = List<Size>()
   for index, piece in job.pieces {
-    is_loose = piece.home() is none or (strategy.reorders_labels and piece.kind.role == :label)
+    is_loose = piece.home() is none or (strategy.reorders_labels and piece.role() == :label)
     if is_loose { loose.push(index) } else { queue.push(index) }
   }
 
@@ -185,7 +186,7 @@ fn Search.is_placed(self, index: Size, state: State) -> Bool {
 fn Search.allows(self, piece: Piece, spot: Spot) -> Bool {
   if piece.home() == spot.offset { return true }
   match piece.content {
-    :edited(_, _, _) => true
+    :edited(_, _, _) => piece.role() == :label or @strategy.shifts_neighbors
     :added(_) => spot.end <= @job.end or @strategy.reorders_labels
     :kept(_, _) => match piece.kind.role {
       :movable | :label => @strategy.shifts_neighbors
@@ -284,7 +285,9 @@ fn move_filler_forward(job: Job, edit arrangement: Arrangement) {
   for index in reverse 0..arrangement.spots.size {
     spot = arrangement.spots[index]
     limit = arrangement.gap_end(index + 1)
-    is_pushed = job.pieces[spot.piece].content is :kept(home, _) and home < spot.offset
+    piece = job.pieces[spot.piece]
+    is_neighbor = piece.content is :kept(_, _) or piece.role() == :movable
+    is_pushed = is_neighbor and piece.home() is some(home) and home < spot.offset
     if is_pushed
         and arrangement.gap_start(index) == spot.offset
         and needs_header(job, spot.end, limit) {

@@ -14,6 +14,8 @@ type Shape =
   | edited(Words, Words)
   | removed(Words)
   | added(Words)
+  | edited_neighbor(Words)
+  | grown_id3(Words, Words)  // which grows by one pair more than the second
 
 fn bytes_in(words: Words) -> Size { 8 + 2 * words }
 
@@ -31,6 +33,15 @@ fn job_of(shapes: [Shape], spare_words: Int, is_ordered: Bool) -> Job {
         changes: List<Span> = [Span { offset: 4, size: 1 + 2 * max(after - before, 0) }]
         pieces.push(piece_of(:tags, :edited(home, List.filled(bytes_in(after), 0), changes)))
       }
+      :edited_neighbor(words) => {
+        changes: List<Span> = [Span { offset: 4, size: 1 + words }]
+        pieces.push(piece_of(:id3, :edited(home, List.filled(bytes_in(words), 0), changes)))
+      }
+      :grown_id3(before, more) => {
+        changes: List<Span> = [Span { offset: 4, size: 3 + 2 * more }]
+        bytes = List.filled(bytes_in(before) + 2 + 2 * more, u8(0))
+        pieces.push(Piece { ..piece_of(:id3, :edited(home, bytes, changes)), grows: true })
+      }
       :added(words) => added.push(piece_of(:tags, :added(List.filled(bytes_in(words), 0))))
       :filler(words) => gaps[gap_start] = home + bytes_in(words)
       :removed(_) => {}
@@ -39,6 +50,7 @@ fn job_of(shapes: [Shape], spare_words: Int, is_ordered: Bool) -> Job {
     end += match shape {
       :fixed | :sound => 8
       :added(_) => 0
+      :edited_neighbor(words) | :grown_id3(words, _) => bytes_in(words)
       :filler(words) | :movable(words) | :label(words) | :edited(words, _) | :removed(words) =>
         bytes_in(words)
     }
@@ -48,6 +60,7 @@ fn job_of(shapes: [Shape], spare_words: Int, is_ordered: Bool) -> Job {
 
   homes = pieces.filter_map(piece => piece.home())
   for edit piece in pieces {
+    if piece.kind != :tags { continue }
     :edited(home, bytes, changes) = piece.content else continue
     extra = [2, 4, 6].first_where(count => homes.has(home + bytes.size + count)) else continue
 
@@ -88,6 +101,8 @@ fn model_gap(job: Job, start: Size, end: Size) -> Int {
   if end - start >= 8 { score(8) } else { impossible }
 }
 
+fn model_is_like_label(piece: Piece) -> Bool { piece.kind == :tags or piece.grows }
+
 // `freedom` is 0 to edit in place, 1 to shift too and 2 to reorder labels.
 fn model_piece(piece: Piece, offset: Int, freedom: Int, old_end: Int) -> Int {
   match piece.content {
@@ -98,8 +113,10 @@ fn model_piece(piece: Piece, offset: Int, freedom: Int, old_end: Int) -> Int {
     }
     :edited(home, bytes, changes) => if offset == home {
       score(changes[0].size)
-    } else {
+    } else if freedom > 0 or model_is_like_label(piece) {
       score(bytes.size, moved: bytes.size)
+    } else {
+      impossible
     }
     :kept(home, size) => {
       may_move = freedom > 0 and piece.kind is not :other | :sound
@@ -110,7 +127,8 @@ fn model_piece(piece: Piece, offset: Int, freedom: Int, old_end: Int) -> Int {
 
 fn model_may_be_next(job: Job, freedom: Int, left: [Int], index: Int) -> Bool {
   in_line = left.filter(i => {
-    job.pieces[i].content is not :added(_) and (freedom < 2 or job.pieces[i].kind != :tags)
+    job.pieces[i].content is not :added(_)
+      and (freedom < 2 or not model_is_like_label(job.pieces[i]))
   })
 
   (not in_line.has(index) or in_line[0] == index)
@@ -270,7 +288,9 @@ fn model_smallest(
 fn with_labels_first(take job: Job) -> Job {
   sound = job.pieces.find_where(piece => piece.kind == :sound) else panic("no sound")
   for index, piece in job.pieces {
-    if piece.kind == :tags { job.orders.push(Order { earlier: index, later: sound }) }
+    if piece.kind == :tags or (piece.grows and index < sound) {
+      job.orders.push(Order { earlier: index, later: sound })
+    }
   }
 
   job
@@ -350,13 +370,15 @@ test "on files too long for the model, the search and the second opinion agree" 
   is_ordered: Bool,
   labels_first: Bool,
 ) {
-  // A file has one sound and at most three labels, so any more become neighbors.
-  var shapes = front[..] + back[..], labels = 0
+  // A file has one sound, and at most three labels and one ID3 chunk that grows, so any more become
+  // neighbors.
+  var shapes = front[..] + back[..], labels = 0, has_grown_id3 = false
   for step in 0..shapes.size {
     edit shape = shapes[step * 7 % 24]
     is_label = shape is :label(_) | :edited(_, _) | :added(_)
     if is_label { labels += 1 }
-    if shape == :sound or (is_label and labels > 3) { shape = :movable(5) }
+    is_repeat = shape is :grown_id3(_, _) and replace(edit has_grown_id3, true)
+    if shape == :sound or (is_label and labels > 3) or is_repeat { shape = :movable(5) }
   }
 
   shapes.insert(front.size, :sound)
