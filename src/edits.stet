@@ -1,5 +1,6 @@
 // Reads edits, which are written NAME=VALUE. An empty value removes the label.
 import ./entries { Id }
+import ./fields { Field }
 import ./names
 import ./timecode { Time }
 
@@ -8,10 +9,11 @@ pub type Edit =
   | cue(number: u32, time: Time?)
   | cue_label(number: u32, text: Text?)
   | remove_cues
+  | field(field: Field, text: Text?)
 
 pub table Mistake | message: Str {
   no_value        | "expected NAME=VALUE"
-  unknown_name    | "expected a tag such as title or INAM, or cue.N, cue.N.label or cues"
+  unknown_name    | "expected a tag such as title or INAM, or cue.N, cue.N.label or cues, or a label such as cart.title"
   bad_time        | "expected a time such as 90, 1:30 or 0:01:30.250"
   zero_byte       | "a label can't hold a zero byte"
   cues_with_value | "cues= removes every cue, and takes no value"
@@ -37,6 +39,10 @@ fn parse_assignment(line: Str) -> Edit fails Mistake {
   (name, some(value)) = line.cut('=') else fail :no_value
   if value.bytes.has(0) { fail :zero_byte }
   text: Text? = if value.is_empty() { none } else { value }
+  if Field.all.first_where(field => field.label == name) is some(field) {
+    return :field(field, text)
+  }
+
   match name.split('.').list()[..] {
     ["cues"] => if text is none { :remove_cues } else { fail :cues_with_value }
     ["cue", number] if text is none => :cue(parse_cue_number(number), none)

@@ -5,6 +5,8 @@ test "each kind of edit" {
   expect parse("cue.7=") == :cue(7, none)
   expect parse("cue.0.label=Tides") == :cue_label(0, "Tides")
   expect parse("cues=") == :remove_cues
+  expect parse("cart.title=Tides") == :field(:cart_title, "Tides")
+  expect parse("id3.album=") == :field(:id3_album, none)
 }
 
 test "each kind of mistake" {
@@ -12,7 +14,10 @@ test "each kind of mistake" {
   expect parse("cue.1=soon") fails BadEdit { mistake: :bad_time, .. }
   expect parse("title=a\0b") fails BadEdit { mistake: :zero_byte, .. }
   expect parse("cues=1") fails BadEdit { mistake: :cues_with_value, .. }
-  for name in ["", "titl", "Title", "cue", "cue.x", "cue.-1", "cue.4294967296", "cue.1.note"] {
+  for name in [
+    "", "titl", "Title", "cue", "cue.x", "cue.-1", "cue.4294967296", "cue.1.note", "cart.album",
+    "ID3.title",
+  ] {
     expect parse("{name}=1") fails BadEdit { mistake: :unknown_name, .. }
   }
 }

@@ -19,15 +19,26 @@ pub table Field    | label: Str         | kind: Kind | place: Place {
 pub const all_kinds: List<Kind> = [:bext, :cart, :id3]
 
 // Holds only the chunks that a command needs, so that a flaw in another doesn't stop it.
-pub type Fields { payloads: Map<Kind, List<u8>>, tag: id3.Tag? }
+pub type Fields {
+  originals: Map<Kind, List<u8>>,  // as they were read, with their headers and pad bytes
+  payloads: Map<Kind, List<u8>>,   // of a bext and a cart
+  tag: id3.Tag?,
+}
 
-pub type Refusal = too_short(chunk_name: Text) | bad_tag(chunk_name: Text, flaw: id3.Flaw)
+pub type Refusal =
+  | too_short(chunk_name: Text)
+  | bad_tag(chunk_name: Text, flaw: id3.Flaw)
+  | no_chunk(field: Field)
+  | too_long(field: Field, size: Size, limit: Size)
 
 pub Refusal is Shown {
   fn text(self) -> Text {
     match self {
       :too_short(name) => "its '{name}' chunk is too short for its fields"
       :bad_tag(name, flaw) => "its '{name}' chunk {flaw.message}"
+      :no_chunk(field) => "it has no {field.kind.name} chunk to hold {field.label}"
+      :too_long(field, size, limit) =>
+        "the text for {field.label} takes {size} bytes, and its field holds {limit}"
     }
   }
 }
@@ -38,19 +49,22 @@ pub fn load<E>(
   kinds: [Kind],
   read: fn(Size, Size) -> List<u8> fails E,
 ) -> Fields {
-  var fields = Fields { payloads: Map(), tag: none }
+  var fields = Fields { originals: Map(), payloads: Map(), tag: none }
   for kind in kinds {
     chunk = layout.find(kind) else continue
     if Field.all.any(field => field.kind == kind and field.ends_past(chunk.payload_size)) {
       fail Refusal.too_short(chunk.name)
     }
 
-    payload = read(chunk.offset + header_size, chunk.payload_size)
+    original = read(chunk.offset, chunk.size())
+    payload = original[header_size..header_size + chunk.payload_size]
     if kind == :id3 {
       fields.tag = id3.parse(payload) catch flaw { fail Refusal.bad_tag(chunk.name, flaw) }
     } else {
       fields.payloads[kind] = payload
     }
+
+    fields.originals[kind] = original
   }
 
   fields
@@ -66,4 +80,37 @@ pub fn Fields.text(self, field: Field) -> Text? {
     :bytes(offset, size) => riff.decode_text((try @payloads.get(field.kind))[offset..offset + size])
     :frame(id) => (try @tag).text(id)
   }
+}
+
+// An empty text removes the label, which does nothing if its chunk is missing.
+pub fn Fields.set(edit self, field: Field, text: Str) fails Refusal | id3.TooLarge {
+  match field.place {
+    :bytes(offset, size) => if edit @payloads.get(field.kind) is some(payload) {
+      if text.size > size { fail Refusal.too_long(field, text.size, size) }
+      payload[offset..offset + size].fill(0)
+      payload[offset..offset + text.size].copy_from(text)
+      return
+    }
+    :frame(id) => if edit @tag is some(tag) {
+      tag.set(id, text)
+      return
+    }
+  }
+
+  if not text.is_empty() { fail Refusal.no_chunk(field) }
+}
+
+// Returns the chunk of that kind with its header, unless it's just as it was read.
+pub fn Fields.revised(self, kind: Kind) -> List<u8>? {
+  original = try @originals.get(kind)
+  payload = if kind == :id3 { (try @tag).encode() } else { try @payloads.get(kind) }
+  var chunk = List<u8>()
+  riff.put_chunk(edit chunk, [original[0], original[1], original[2], original[3]], payload)
+
+  // A chunk that keeps its size keeps even its pad byte.
+  if payload.size % 2 == 1 and payload.size == original.load_le32(4) {
+    chunk[chunk.size - 1] = original[original.size - 1]
+  }
+
+  if chunk == original { none } else { chunk }
 }

@@ -10,6 +10,7 @@ import printf
 import ./edits { Edit }
 import ./entries { Entries, Key }
 import ./fields { Field, Fields }
+import ./id3
 import ./names
 import ./riff { Damaged, Kind }
 import ./timecode { FrameRate }
@@ -30,7 +31,7 @@ pub type Labels {
   tags: Entries,
   points: Map<u32, List<List<u8>>>,  // Like entries, these may repeat, and keep their places.
   cue_texts: Entries,
-  fields: Fields,
+  pub readonly fields: Fields,
   rate: FrameRate,
   frame_count: Size?,  // This is unknown for a compressed sound.
 }
@@ -110,9 +111,11 @@ pub LossyText is Shown {
   }
 }
 
-pub fn Labels.apply(edit self, change: Edit) fails BadCue | LossyText {
+pub fn Labels.apply(edit self, change: Edit)
+    fails BadCue | LossyText | fields.Refusal | id3.TooLarge {
   // A U+FFFD may stand for something that `show` couldn't print, so no edit stores one.
-  claim if change is :tag(_, some(text)) | :cue_label(_, some(text)) and text.contains("\u{fffd}") {
+  claim if change is :tag(_, some(text)) | :cue_label(_, some(text)) | :field(_, some(text))
+      and text.contains("\u{fffd}") {
     identical(self, old self)
   }
 
@@ -130,6 +133,11 @@ pub fn Labels.apply(edit self, change: Edit) fails BadCue | LossyText {
     }
     :cue_label(number, none) => @cue_texts.remove(label_key(number))
     :remove_cues => for number in @points.keys() { @remove_cue(number) }
+    :field(field, some(text)) => {
+      refuse_lossy(text, field.label)
+      @fields.set(field, text)
+    }
+    :field(field, none) => @fields.set(field, "")
   }
 }
 
@@ -139,6 +147,7 @@ fn Labels.is_listed(self, change: Edit) -> Bool {
     :cue(number, some(time)) => @points.get(number) is some(points)
       and points.any(point => frame_of(point) == time.nearest_frame(@rate))
     :cue_label(number, some(text)) => @has_cue(number) and @label_text(number) == text
+    :field(field, some(text)) => @field_text(field) == text
     else => false
   }
 }
@@ -230,6 +239,10 @@ fn frame_of(point: [u8]) -> u32 { point.load_le32(20) }
 fn printable(field: [u8]) -> Text { printf.replace_control_chars(riff.decode_text(field)) }
 
 fn encode_text(text: Str, label: Str) -> List<u8> {
-  if text.contains("\u{fffd}") { fail LossyText { label } }
+  refuse_lossy(text, label)
   concat([text, [0]])
+}
+
+fn refuse_lossy(text: Str, label: Str) {
+  if text.contains("\u{fffd}") { fail LossyText { label } }
 }

@@ -4,6 +4,7 @@ import io
 import system
 import ./edits { Edit }
 import ./fields
+import ./id3
 import ./labels
 import ./recording
 import ./report
@@ -142,6 +143,7 @@ fn main() -> u8 {
       labels.BadCue(e) => report_error(1, "{name}: {e}")
       labels.LossyText(e) => report_error(1, "{name}: {e}")
       fields.Refusal(e) => report_error(1, "{name}: {e}")
+      id3.TooLarge(_) => report_error(1, "{name}: the id3 labels are too large for an ID3 tag")
       riff.ChunkTooLarge(_) => report_error(1, "{name}: the labels are too large for a chunk")
       retag.NoPlanFits(_) => report_error(1, "{name}: no plan fits its fixed chunks and size limit")
       recording.StrayUndoRecord(e) => report_error(

@@ -708,19 +708,81 @@ test "show --everywhere prints the fields that aren't empty, before its usual li
 }
 
 test "a chunk that's repeated or flawed stops only a command that reads it" with scenarios {
-  (chunks, message): (List<u8>, Text) = each(
-    (bext("a") + bext("a"), "it has more than one 'bext' chunk"),
-    (chunk("cart", zeros(131)), "its 'cart' chunk is too short for its fields"),
+  (label, chunks, message): (Text, List<u8>, Text) = each(
+    ("bext.description", bext("a") + bext("a"), "it has more than one 'bext' chunk"),
+    ("cart.title", chunk("cart", zeros(131)), "its 'cart' chunk is too short for its fields"),
     (
+      "id3.album",
       chunk("id3 ", id3_tag(3, [])) + chunk("ID3 ", id3_tag(3, [])),
       "it has more than one 'id3 ' chunk",
     ),
-    (chunk("ID3 ", id3_tag(2, [])), "its 'ID3 ' chunk has a tag whose version isn't 2.3 or 2.4"),
+    (
+      "id3.title",
+      chunk("ID3 ", id3_tag(2, [])),
+      "its 'ID3 ' chunk has a tag whose version isn't 2.3 or 2.4",
+    ),
   )
 
   with_recording(wave([format(), chunks, sound(2)]), () => {
     expect run_command("show a.wav --everywhere") == refusal(1, "a.wav: {message}")
-    expect run_command("set a.wav title=Tides").exit_code == 0
+    expect run_command("set a.wav artist=Ann {label}={each("", "a")}")
+      == refusal(1, "a.wav: {message}")
+    other = if label == "cart.title" { "id3.title" } else { "cart.title" }
+    expect run_command("set a.wav title=Tides {other}=").exit_code == 0
     expect run_command("show a.wav") == CommandResult { stdout: "title=Tides\n" }
+  })
+}
+
+fn id3_of(title: Text, spare: Size = 0) -> List<u8> {
+  chunk(
+    "id3 ",
+    id3_tag(3, [frame(3, "TIT2", concat([[0], title])), frame(3, "TYER", "\02019")], spare),
+  )
+}
+
+test "fields are edited where they are, at the cost of their changes" with scenarios {
+  with_recording(
+    wave([format(), bext("Tydes"), cart("Tydes", "Ann"), id3_of("Tydes"), sound(2)]),
+    () => {
+      result = run_command("set a.wav bext.description=Tides cart.artist= id3.title=Tides")
+      expect totals_in(result.stdout) is (0, 5, _)
+      expect stored()
+        == wave([format(), bext("Tides"), cart("Tydes", ""), id3_of("Tides"), sound(2)])
+    },
+  )
+}
+
+test "an ID3 chunk grows into filler, but is never padded" with scenarios {
+  with_recording(wave([format(), id3_of("Ebb"), filler(10), sound(2)]), () => {
+    expect run_command("set a.wav -n 'id3.title=Ebb tide'").stdout
+      .contains("'id3 ' moves from byte 36 to the end")
+    expect run_command("set a.wav 'id3.title=Ebb and flood'").exit_code == 0
+    expect stored() == wave([format(), id3_of("Ebb and flood"), sound(2)])
+  })
+}
+
+test "fields follow the old rules for texts" with scenarios {
+  file =
+    wave([format(), bext("High\nLow"), cart(['R', 0xe9, 0, 'x'], ""), id3_of("Ebb\t\0"), sound(2)])
+  with_recording(file, () => {
+    listing = run_command("show a.wav --everywhere").stdout
+    expect run_command("set a.wav --from -", input: listing)
+      == CommandResult { stdout: "Nothing to change.\n" }
+
+    label = each("bext.description", "cart.title", "id3.title")
+    result = run_command("set a.wav title=A {label}=Hi\u{fffd}")
+    expect result.exit_code == 1 and result.stderr.contains("{label} holds U+FFFD")
+    expect stored() == file
+  })
+}
+
+test "a text that's too long, or has no chunk to go in, stops the whole batch" with scenarios {
+  file = wave([format(), cart("Tides", "Ann"), sound(2)])
+  with_recording(file, () => {
+    expect run_command("set a.wav title=A cart.title=A cart.artist={"x".repeat(65)}")
+      == refusal(1, "a.wav: the text for cart.artist takes 65 bytes, and its field holds 64")
+    expect run_command("set a.wav title=A cart.title=A id3.title=A")
+      == refusal(1, "a.wav: it has no id3 chunk to hold id3.title")
+    expect stored() == file
   })
 }

@@ -2,6 +2,7 @@
 import ./arrangements { Spot }
 import ./costs
 import ./edits { Edit }
+import ./fields
 import ./jobs { Job, Revision }
 import ./labels { Labels, Part }
 import ./plans { Plan }
@@ -11,6 +12,13 @@ import ./writes { Write }
 const landmarks_in_sound = 5  // Each costs a seek, and the first is its header.
 
 pub data Request { batch: List<Edit>, labels_first: Bool }
+
+// The kinds of chunk whose fields the batch needs.
+fn Request.field_kinds(self) -> List<riff.Kind> {
+  fields.all_kinds.filter(
+    kind => @batch.any(change => change is :field(field, _) and field.kind == kind)
+  )
+}
 
 pub data Change { layout: riff.Layout, job: Job, plan: Plan, writes: List<Write> }
 
@@ -92,7 +100,8 @@ pub fn prepare<E>(
   claim if succeeds and request.labels_first { result.has_labels_first() }
 
   layout = riff.scan(file_size, read)
-  var job = jobs.new(layout, revise(layout, labels.load(layout, read), request.batch), read)
+  revisions = revise(layout, labels.load(layout, read, request.field_kinds()), request)
+  var job = jobs.new(layout, revisions, read)
   if request.labels_first { job.put_labels_first() }
   plan = plans.choose(job) else fail NoPlanFits {}
   change = Change { writes: writes.for_file(job, plan.arrangement, layout.form), layout, job, plan }
@@ -102,13 +111,13 @@ pub fn prepare<E>(
 }
 
 // A chunk whose labels end up as they were isn't revised, so it keeps even its quirks.
-fn revise(layout: riff.Layout, take current: Labels, batch: [Edit]) -> List<Revision> {
+fn revise(layout: riff.Layout, take current: Labels, request: Request) -> List<Revision> {
   claim if succeeds {
     every revision in result { revision.kind.role == :label }
   }
 
   before = Part.all.map(part => current.encode(part))
-  for change in batch { current.apply(change) }
+  for change in request.batch { current.apply(change) }
 
   var revisions = List<Revision>()
   for index, part in Part.all {
@@ -120,6 +129,12 @@ fn revise(layout: riff.Layout, take current: Labels, batch: [Edit]) -> List<Revi
     }
 
     revisions.push(Revision { name: part.chunk_name, kind: part.kind, bytes, padded })
+  }
+
+  for kind in request.field_kinds() {
+    chunk = layout.find(kind) else continue
+    bytes = current.fields.revised(kind) else continue
+    revisions.push(Revision { name: chunk.name, kind, bytes })
   }
 
   revisions
