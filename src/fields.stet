@@ -7,13 +7,14 @@ import ./riff { Kind, header_size }
 // `offset` counts from the start of the chunk's payload.
 pub type Place = bytes(offset: Size, size: Size) | frame(id: Id)
 
-pub table Field    | label: Str         | kind: Kind | place: Place {
-  bext_description | "bext.description" | :bext      | :bytes(0, 256)
-  cart_title       | "cart.title"       | :cart      | :bytes(4, 64)
-  cart_artist      | "cart.artist"      | :cart      | :bytes(68, 64)
-  id3_title        | "id3.title"        | :id3       | :frame("TIT2")
-  id3_artist       | "id3.artist"       | :id3       | :frame("TPE1")
-  id3_album        | "id3.album"        | :id3       | :frame("TALB")
+// `tag` is the one in LIST/INFO that the field is a namesake of.
+pub table Field    | label: Str         | tag: Id | kind: Kind | place: Place {
+  bext_description | "bext.description" | "INAM"  | :bext      | :bytes(0, 256)
+  cart_title       | "cart.title"       | "INAM"  | :cart      | :bytes(4, 64)
+  cart_artist      | "cart.artist"      | "IART"  | :cart      | :bytes(68, 64)
+  id3_title        | "id3.title"        | "INAM"  | :id3       | :frame("TIT2")
+  id3_artist       | "id3.artist"       | "IART"  | :id3       | :frame("TPE1")
+  id3_album        | "id3.album"        | "IPRD"  | :id3       | :frame("TALB")
 }
 
 pub const all_kinds: List<Kind> = [:bext, :cart, :id3]

@@ -141,6 +141,22 @@ pub fn Labels.apply(edit self, change: Edit)
   }
 }
 
+// An edit of a tag also sets its namesakes, even if the tag is already right.
+pub fn Labels.apply_everywhere(edit self, change: Edit) {
+  :tag(id, text) = change else return @apply(change)
+  namesakes = Field.all.filter(field => field.tag == id and @follows_its_tag(field))
+  @apply(change)
+  for field in namesakes { @apply(:field(field, text)) }
+}
+
+// A description often holds other notes, so it follows only if it's a title now.
+fn Labels.follows_its_tag(self, field: Field) -> Bool {
+  text = @field_text(field) else return false
+  if field != :bext_description { return true }
+  titles: [Text?; 3] = [@tag_text(field.tag), @field_text(:cart_title), @field_text(:id3_title)]
+  not text.is_empty() and titles.any(title => title == text)
+}
+
 fn Labels.is_listed(self, change: Edit) -> Bool {
   match change {
     :tag(id, some(text)) => @tag_text(id) == text

@@ -1,8 +1,11 @@
-import ./samples { broadcast, chunk, cue_points, cue_texts, format, le32, sound, tags, wave }
+import ./samples {
+  bext, broadcast, cart, chunk, cue_points, cue_texts, format, frame, id3_tag, le32, sound, tags,
+  wave,
+}
 
-fn labels_of(file: [u8]) -> Labels {
+fn labels_of(file: [u8], field_kinds: [Kind] = []) -> Labels {
   layout = riff.scan(file.size, (at, size) => copy file[at..at + size])
-  load(layout, (at, size) => copy file[at..at + size])
+  load(layout, (at, size) => copy file[at..at + size], field_kinds)
 }
 
 test "labels are encoded as they were read" {
@@ -225,4 +228,45 @@ test "a refusal names the label, even if the batch has removed what show printed
   expect edited(file, "cues=\n{labels_of(file).listing()}") fails LossyText { label: "cue.3.label" }
   expect edited(file, "cue.4.label=\u{fffd}") fails LossyText { label: "cue.4.label" }
   expect edited(file, "ISFT=\u{fffd}") fails LossyText { label: "ISFT" }
+}
+
+// What show prints after the batch, of a file with three different titles.
+fn edited_everywhere(description: [u8], batch: Text) -> List<Text> {
+  id3 = chunk("id3 ", id3_tag(3, [frame(3, "TIT2", [0, 'R', 0xe9])]))
+  file = wave([
+    format(),
+    bext(description),
+    cart("Ebb\n", "Ann"),
+    tags([("INAM", "Tides")]),
+    sound(2),
+    id3,
+  ])
+  var labels = labels_of(file, fields.all_kinds)
+  for change in edits.parse_batch(batch) { labels.apply_everywhere(change) }
+  labels.listing().lines().map(line => "{line}")
+}
+
+test "namesakes follow a tag at that point in the batch, even one that's right or removed" {
+  expect edited_everywhere("", "{each("title", "INAM")}=Tides\nartist=\ndate=2019")
+    == ["cart.title=Tides", "id3.title=Tides", "title=Tides", "date=2019"]
+  expect edited_everywhere("", "id3.title=A\ntitle=\ncart.title=B\nalbum=C")
+    == ["cart.title=B", "cart.artist=Ann", "id3.album=C", "album=C"]
+}
+
+test "a description follows only if it's shown like one of the titles just then" {
+  (description, earlier, follows): (Text, Text, Bool) = each(
+    ("Tides", "", true),
+    ("Ebb\t", "", true),
+    ("Ré", "", true),
+    ("Tides ", "", false),
+    ("Ann", "", false),
+    ("", "cart.title=", false),
+    ("Ré", "id3.title=Neap", false),
+    ("Neap", "id3.title=Neap", true),
+    ("Tides", "title=Neap", true),
+    ("Tides", "title=", false),
+  )
+
+  expect edited_everywhere(description, "{earlier}\ntitle=News").has("bext.description=News")
+    == follows
 }

@@ -26,6 +26,7 @@ data SetOptions {
   from: cli.FileOrDash?,  // read edits from this file first, one on each line
   dry_run: Bool,          // compare the plans, and change nothing
   labels_first: Bool,     // put all labels before the sound, even if that means copying it
+  everywhere: Bool,       // set each title, artist or album in bext, cart and ID3 too
 }
 
 Command is cli.Cli
@@ -120,7 +121,12 @@ fn run(command: Command) -> Text {
     :chunks(file) => list_chunks(file.path())
     :set(file, lines, options) => {
       batch = read_batch(lines, options.from)
-      request = retag.Request { batch, labels_first: options.labels_first }
+      request = retag.Request {
+        batch,
+        labels_first: options.labels_first,
+        everywhere: options.everywhere,
+      }
+
       if options.dry_run {
         preview_batch(file.path(), request)
       } else {

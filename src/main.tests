@@ -786,3 +786,106 @@ test "a text that's too long, or has no chunk to go in, stops the whole batch" w
     expect stored() == file
   })
 }
+
+test "--everywhere reads only the chunks that hold namesakes of the tags that it names"
+    with scenarios {
+  (flawed, spared, stopped): (Text, Text, Text) =
+    each(("bext", "artist", "title"), ("cart", "album", "artist"), ("id3 ", "comment", "album"))
+
+  with_recording(wave([format(), chunk(flawed, "ab"), sound(2)]), () => {
+    expect run_command("set a.wav --everywhere {spared}=A").exit_code == 0
+    result = run_command("set a.wav --everywhere {stopped}={each("", "A")}")
+    expect result.exit_code == 1 and result.stderr.contains("'{flawed}' chunk is too short")
+  })
+}
+
+fn misspelled_news() -> List<u8> {
+  frames: List<List<u8>> = [
+    frame(3, "TIT2", "\0Mornign news"),
+    frame(3, "TYER", "\02019"),
+    frame(3, "TPE1", "\0Island FM"),
+  ]
+  wave([
+    format(),
+    bext("Mornign news"),
+    cart("Mornign news", "Isle FM"),
+    tags([("INAM", "Mornign news"), ("IART", "Isle FM")]),
+    sound(4352),
+    chunk("id3 ", id3_tag(3, frames, spare: 51)),
+  ])
+}
+
+test "a title is corrected in all four places, or in none" with scenarios {
+  with_recording(misspelled_news(), () => {
+    expect run_command("show a.wav --everywhere").stdout == """
+      bext.description=Mornign news
+      cart.title=Mornign news
+      cart.artist=Isle FM
+      id3.title=Mornign news
+      id3.artist=Island FM
+      title=Mornign news
+      artist=Isle FM
+
+      """
+    expect run_command("set a.wav -n --everywhere 'title=Morning news'") == in_place_preview(8)
+
+    long = "Morning news, with the tides and the ferry times for Sìde island"
+    expect run_command("set a.wav --everywhere artist=Nobody 'title={long}'")
+      == refusal(1, "a.wav: the text for cart.title takes 65 bytes, and its field holds 64")
+    expect stored() == misspelled_news()
+
+    expect run_command("set a.wav --everywhere 'title=Morning news'").exit_code == 0
+    expect stored() == misspelled_news().replace("Mornign", "Morning")
+  })
+}
+
+test "a copy has the edited fields, and leaves an ID3 chunk behind the sound" with scenarios {
+  with_recording(misspelled_news(), () => {
+    moves = """
+      'data' moves from byte 2752 to byte 6874 (4,360 bytes).
+      'id3 ' moves from byte 7112 to the end (128 bytes).
+      """
+    batch = "'title=Morning news – Sìde' album=Archive cart.artist="
+    expect run_command("set a.wav --everywhere --labels-first {batch}")
+      == copy_report("11,362", moves, "4,488")
+    expect run_command("show a.wav --everywhere").stdout == """
+      bext.description=Morning news – Sìde
+      cart.title=Morning news – Sìde
+      id3.title=Morning news – Sìde
+      id3.artist=Island FM
+      id3.album=Archive
+      title=Morning news – Sìde
+      artist=Isle FM
+      album=Archive
+
+      """
+  })
+}
+
+test "an ID3 chunk that grows goes to the end, and a description with other notes stays"
+    with scenarios {
+  id3 = chunk("id3 ", id3_tag(4, [frame(4, "TIT2", "\u{3}Tides"), frame(4, "TDRC", "\u{3}2019")]))
+  file =
+    wave([format(), tags([("INAM", "Tides and weather")]), bext("Desk 2, take 1"), id3, sound(34)])
+  with_recording(file, () => {
+    expect run_command("set a.wav -n --everywhere 'title=Tides and weather'").stdout == """
+      edit in place    doesn't fit
+      shift neighbors  doesn't fit
+      relocate labels  78 bytes (chosen)
+
+      'id3 ' moves from byte 684 to the end (62 bytes).
+      Would move 62 bytes and write 78 bytes.
+
+      """
+  })
+}
+
+test "an ID3 2.2 tag stops --everywhere, but not an edit of the description" with scenarios {
+  id3 = chunk("id3 ", id3_tag(2, [concat(["TT2", [0, 0, 6, 0], "Tides"])]))
+  with_recording(wave([format(), bext("Tides"), tags([("INAM", "Tides")]), sound(66), id3]), () => {
+    expect run_command("set a.wav --everywhere title=Tydes")
+      == refusal(1, "a.wav: its 'id3 ' chunk has a tag whose version isn't 2.3 or 2.4")
+    expect run_command("set a.wav -n 'bext.description=Tides at noon' cart.title=")
+      == in_place_preview(8)
+  })
+}

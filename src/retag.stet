@@ -2,7 +2,7 @@
 import ./arrangements { Spot }
 import ./costs
 import ./edits { Edit }
-import ./fields
+import ./fields { Field }
 import ./jobs { Job, Revision }
 import ./labels { Labels, Part }
 import ./plans { Plan }
@@ -11,13 +11,19 @@ import ./writes { Write }
 
 const landmarks_in_sound = 5  // Each costs a seek, and the first is its header.
 
-pub data Request { batch: List<Edit>, labels_first: Bool }
+pub data Request { batch: List<Edit>, labels_first: Bool, everywhere: Bool = false }
 
 // The kinds of chunk whose fields the batch needs.
 fn Request.field_kinds(self) -> List<riff.Kind> {
-  fields.all_kinds.filter(
-    kind => @batch.any(change => change is :field(field, _) and field.kind == kind)
-  )
+  fields.all_kinds.filter(kind => Field.all.any(field => field.kind == kind and @reaches(field)))
+}
+
+fn Request.reaches(self, field: Field) -> Bool {
+  @batch.any(change => match change {
+    :field(named, _) => named == field
+    :tag(id, _) => @everywhere and id == field.tag
+    :cue(_, _) | :cue_label(_, _) | :remove_cues => false
+  })
 }
 
 pub data Change { layout: riff.Layout, job: Job, plan: Plan, writes: List<Write> }
@@ -117,7 +123,9 @@ fn revise(layout: riff.Layout, take current: Labels, request: Request) -> List<R
   }
 
   before = Part.all.map(part => current.encode(part))
-  for change in request.batch { current.apply(change) }
+  for change in request.batch {
+    if request.everywhere { current.apply_everywhere(change) } else { current.apply(change) }
+  }
 
   var revisions = List<Revision>()
   for index, part in Part.all {
