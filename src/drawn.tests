@@ -75,8 +75,13 @@ fn chunks_for(extras: [Extra], zeros_scale: Size, edit used: List<Extra>) -> Lis
   chunks
 }
 
-// Each run of zeros is `zeros_scale` times as long as it was drawn.
-pub fn Sketch.file(self, zeros_scale: Size = 1) -> List<u8> {
+pub fn Extra.is_movable_among(self, ids: [Text]) -> Bool {
+  self is :movable(id, _) and ids.has(pick(movable_ids, id))
+}
+
+// Each run of zeros is `zeros_scale` times as long as it was drawn. `inserted` has more chunks,
+// each with a number that picks its place.
+pub fn Sketch.file(self, zeros_scale: Size = 1, inserted: [(u8, List<u8>)] = []) -> List<u8> {
   var used = List<Extra>()
   front = chunks_for(@front, zeros_scale, edit used)
   var chunks = front + [sound(24 + Int(@spare_frames))] + chunks_for(@back, zeros_scale, edit used)
@@ -87,6 +92,7 @@ pub fn Sketch.file(self, zeros_scale: Size = 1) -> List<u8> {
   }
 
   chunks.insert(format_index, format())
+  for (place, bytes) in inserted { chunks.insert(Int(place) % (chunks.size + 1), bytes) }
   var file = match @form {
     :riff => wave(chunks)
     :riff_with_ds64_room => wave([chunk("JUNK", noise(28))] + chunks)
@@ -297,7 +303,7 @@ pub fn expect_padding_by_the_rule(before: [Seen], after: [Seen], batch: Str, is_
   }
 }
 
-fn comes_before(chunks: [Seen], earlier: Str, later: Str) -> Bool {
+pub fn comes_before(chunks: [Seen], earlier: Str, later: Str) -> Bool {
   chunks.find_where(seen => seen.name == earlier) is some(at)
     and chunks[at..].any(seen => seen.name == later)
 }

@@ -6,6 +6,7 @@ import server/scenarios {
 import shlex
 import system { FakeDisk }
 import ./drawn { Sketch, Squeeze, Wish }
+import ./drawn_fields { DrawnFields, Model, Name, Wording, is_id3 }
 import ./samples {
   bext, broadcast, cart, chunk, cue_points, cue_texts, filler, format, frame, id3_tag, sound, tags,
   wave,
@@ -888,4 +889,85 @@ test "an ID3 2.2 tag stops --everywhere, but not an edit of the description" wit
     expect run_command("set a.wav -n 'bext.description=Tides at noon' cart.title=")
       == in_place_preview(8)
   })
+}
+
+fn edit_line(name: Name, wording: Wording) -> Text { "{name.label}={wording.text()}" }
+
+test "batch after batch, the fields say what was asked, and all around them survives" (
+  sketch: Sketch,
+  drawn_chunks: DrawnFields,
+  batches: List<(List<(Name, Wording)>, Bool, Bool)>,
+) with scenarios {
+  set_time_limit(120s)
+  var model = Model.new(drawn_chunks)
+  with_recording(model.file(sketch), () => {
+    for (wishes, everywhere, labels_first) in batches {
+      var next = copy model, is_allowed = true
+      var followers = Map<Name, Name>()  // from each namesake to the tag that it has to match
+      for (name, wording) in wishes.first_items(4) {
+        namesakes: List<Name> = if everywhere and name.is_tag() { next.namesakes(name) } else { [] }
+        followers.retain((namesake, tag) => namesake != name and tag != name)
+        for namesake in namesakes { followers[namesake] = name }
+        for target in namesakes + [name] {
+          if not next.set(target, wording) { is_allowed = false }
+        }
+      }
+
+      file = stored()
+      before = drawn.walk(file)
+      sent = bytes_sent_to_disk()
+      options = "{if everywhere { "--everywhere" } else { "" }} {if labels_first { "--labels-first" } else { "" }}"
+      batch = wishes.first_items(4).map(((name, wording)) => edit_line(name, wording)).join("\n")
+      result = run_command("set a.wav --from - {options}", input: batch)
+      if not is_allowed or result.exit_code != 0 {
+        expect result.exit_code == 1 and stored() == file
+        expect result.stderr.contains("no plan fits") == is_allowed
+        expect not is_allowed
+          or (labels_first and drawn.behind_sound(before).any(seen => seen.is_fixed()))
+        continue
+      }
+
+      model = next
+      model.end_batch()
+      listing = drawn.listed(run_command("show a.wav --everywhere").stdout)
+      for name in Name.all {
+        expect (listing.get(name.label) else "") == model.shown(name)
+      }
+
+      for namesake, tag in followers {
+        expect listing.get(namesake.label) == listing.get(tag.label)
+      }
+
+      after = drawn.walk(stored())
+      model.expect_chunks(
+        before,
+        after,
+        may_move_sound: labels_first and result.stdout.contains("as a new copy"),
+      )
+      if before.first_where(is_id3) is some(id3) {
+        expect drawn.comes_before(before, id3.name, "fmt ")
+          or drawn.comes_before(after, "fmt ", id3.name)
+        if labels_first and drawn.comes_before(before, id3.name, "data") {
+          expect drawn.comes_before(after, id3.name, "data")
+        }
+      }
+
+      (moved, written, undo) = totals_in(result.stdout)
+      expect moved == drawn.bytes_moved(before, after)
+      expect written + undo == bytes_sent_to_disk() - sent
+    }
+  })
+}
+
+test "after a power cut, a title has changed everywhere or nowhere" (
+  sketch: Sketch,
+  drawn_chunks: DrawnFields,
+  size: drawn.Small,
+  labels_first: Bool,
+  seed: u8,
+) {
+  set_time_limit(120s)
+  batch: List<Edit> = [edits.parse("title={"t".repeat(size)}")]
+  request = retag.Request { batch, labels_first, everywhere: true }
+  expect_power_cuts_are_safe(Model.new(drawn_chunks).file(sketch), request, seed)
 }
