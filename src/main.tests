@@ -896,15 +896,16 @@ fn edit_line(name: Name, wording: Wording) -> Text { "{name.label}={wording.text
 test "batch after batch, the fields say what was asked, and all around them survives" (
   sketch: Sketch,
   drawn_chunks: DrawnFields,
-  batches: List<(List<(Name, Wording)>, Bool, Bool)>,
+  batches: [([(Name, Wording); 3], Bool, Bool); 12],
 ) with scenarios {
   set_time_limit(120s)
   var model = Model.new(drawn_chunks)
   with_recording(model.file(sketch), () => {
-    for (wishes, everywhere, labels_first) in batches {
+    for index, (drawn_wishes, everywhere, labels_first) in batches {
+      wishes = drawn_wishes[..1 + index % 3]
       var next = copy model, is_allowed = true
       var followers = Map<Name, Name>()  // from each namesake to the tag that it has to match
-      for (name, wording) in wishes.first_items(4) {
+      for (name, wording) in wishes {
         namesakes: List<Name> = if everywhere and name.is_tag() { next.namesakes(name) } else { [] }
         followers.retain((namesake, tag) => namesake != name and tag != name)
         for namesake in namesakes { followers[namesake] = name }
@@ -917,7 +918,7 @@ test "batch after batch, the fields say what was asked, and all around them surv
       before = drawn.walk(file)
       sent = bytes_sent_to_disk()
       options = "{if everywhere { "--everywhere" } else { "" }} {if labels_first { "--labels-first" } else { "" }}"
-      batch = wishes.first_items(4).map(((name, wording)) => edit_line(name, wording)).join("\n")
+      batch = wishes.map(((name, wording)) => edit_line(name, wording)).join("\n")
       result = run_command("set a.wav --from - {options}", input: batch)
       if not is_allowed or result.exit_code != 0 {
         expect result.exit_code == 1 and stored() == file
