@@ -85,6 +85,24 @@ pub fn Fields.text(self, field: Field) -> Text? {
 
 // An empty text removes the label, which does nothing if its chunk is missing.
 pub fn Fields.set(edit self, field: Field, text: Str) fails Refusal | id3.TooLarge {
+  // No other byte of a bext or a cart changes.
+  claim every kind, before in (old self).payloads {
+    @payloads.get(kind) is some(after) and after.size == before.size and every at, byte in before {
+      after[at] == byte
+        or (kind == field.kind
+          and field.place is :bytes(offset, size)
+          and offset <= at < offset + size)
+    }
+  }
+
+  // The field holds all of the text, and then zeros.
+  claim if succeeds
+      and field.place is :bytes(offset, size)
+      and @payloads.get(field.kind) is some(after) {
+    text.size <= size
+      and every at in 0..size { after.get(offset + at) == (text.bytes.get(at) else 0) }
+  }
+
   match field.place {
     :bytes(offset, size) => if edit @payloads.get(field.kind) is some(payload) {
       if text.size > size { fail Refusal.too_long(field, text.size, size) }
@@ -103,6 +121,8 @@ pub fn Fields.set(edit self, field: Field, text: Str) fails Refusal | id3.TooLar
 
 // Returns the chunk of that kind with its header, unless it's just as it was read.
 pub fn Fields.revised(self, kind: Kind) -> List<u8>? {
+  claim if succeeds and result is some(bytes) { bytes.size >= header_size }
+
   original = try @originals.get(kind)
   payload = if kind == :id3 { (try @tag).encode() } else { try @payloads.get(kind) }
   var chunk = List<u8>()

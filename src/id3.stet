@@ -13,7 +13,10 @@ const max_size = (1 << 28) - 1  // the most that four times seven bits can say
 // The title, the artist and the album. Other frames are never looked into.
 const text_ids: List<Id> = ["TIT2", "TPE1", "TALB"]
 
-type Version = v2_3 | v2_4
+table Version | number: u8 {
+  v2_3        | 3
+  v2_4        | 4
+}
 
 // `bytes` has the header too. A frame that's removed has none, and so keeps its place in case it's
 // set again.
@@ -21,8 +24,8 @@ data Frame { id: Id, bytes: List<u8> }
 
 pub type Tag {
   version: Version,
-  start: List<u8>,  // the header, up to its size
-  size: Size,       // as it was read
+  revision: u8,
+  size: Size,  // as it was read
   frames: List<Frame>,
   behind: List<u8>,  // the rest of the chunk
 }
@@ -42,12 +45,7 @@ pub fn parse(payload: [u8]) -> Tag fails Flaw {
 
   if payload.size < header_size { fail :too_short }
   if not payload.starts_with("ID3") { fail :no_tag }
-  version: Version = match payload[3] {
-    3 => :v2_3
-    4 => :v2_4
-    else => fail :version
-  }
-
+  version = Version.all.first_where(known => known.number == payload[3]) else fail :version
   if payload[5] != 0 { fail :header_flags }
   size = from_seven_bits(payload.load_be32(6)) else fail :no_tag
   var rest = payload.slice(header_size, header_size + size) else fail :too_short
@@ -64,7 +62,7 @@ pub fn parse(payload: [u8]) -> Tag fails Flaw {
   }
 
   if rest.any(byte => byte != 0) { fail :not_frames }
-  Tag { version, start: payload[..6], size, frames, behind: payload[header_size + size..] }
+  Tag { version, revision: payload[4], size, frames, behind: payload[header_size + size..] }
 }
 
 fn first_frame(bytes: [u8], version: Version) -> Frame? {
@@ -102,6 +100,11 @@ pub fn Tag.text(self, id: Id) -> Text {
 
 // An empty text removes the frame. Either way, its repeats go.
 pub fn Tag.set(edit self, id: Id, text: Str) {
+  // The other frames keep their bytes and their order, and the rest of the chunk is left alone.
+  claim @frames.filter(frame => frame.id != id) == (old @frames).filter(frame => frame.id != id)
+  claim identical(self, Tag { ..old self, frames: @frames })
+  claim if succeeds { @frames.count(frame => frame.id == id) <= 1 }
+
   bytes: List<u8> = if text.is_empty() { [] } else { text_frame(id, text, @version) }
   place = @frames.find_where(frame => frame.id == id)
   if place is none and text.is_empty() { return }
@@ -118,8 +121,13 @@ fn text_frame(id: Id, text: Str, version: Version) -> List<u8> {
 
 // Returns the chunk's payload. The tag keeps its size while its frames fit.
 pub fn Tag.encode(self) -> List<u8> {
+  claim if succeeds {
+    result.size == header_size + max(@size, @frames.sum(frame => frame.bytes.size)) + @behind.size
+      and result.ends_with(@behind)
+  }
+
   size = max(@size, @frames.sum(frame => frame.bytes.size))
-  var payload = concat([@start, to_seven_bits(size)])
+  var payload = concat(["ID3", [@version.number, @revision, 0], to_seven_bits(size)])
   for frame in @frames { payload.extend(frame.bytes) }
   payload.grow_to(header_size + size, 0)
   payload.extend(@behind)

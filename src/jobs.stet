@@ -86,6 +86,11 @@ pub spec fn Piece.keeps(self, chunk: riff.Chunk) -> Bool {
     and size == chunk.size()
 }
 
+// Whether this is that chunk, edited or not.
+pub spec fn Piece.stands_for(self, chunk: riff.Chunk) -> Bool {
+  @name == chunk.name and @kind == chunk.kind and @home() == chunk.offset
+}
+
 // Two pieces, by their indexes, that have to come in this order.
 pub data Order { earlier: Size, later: Size }
 
@@ -115,6 +120,23 @@ pub fn new<E>(
       chunk.kind == :filler
         or (any revision in revisions { revision.kind == chunk.kind })
         or any piece in result.pieces { piece.keeps(chunk) }
+    }
+  }
+
+  // Only an empty revision removes a chunk, and only one of a kind that the file lacks adds one.
+  claim if succeeds {
+    every chunk in layout.chunks {
+      chunk.kind == :filler
+        or (any revision in revisions { revision.kind == chunk.kind and revision.bytes.is_empty() })
+        or any piece in result.pieces { piece.stands_for(chunk) }
+    }
+  }
+
+  claim if succeeds {
+    every piece in result.pieces {
+      piece.home() is not none or any revision in revisions {
+        revision.kind == piece.kind and not layout.chunks.any(chunk => chunk.kind == revision.kind)
+      }
     }
   }
 

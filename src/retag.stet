@@ -3,7 +3,7 @@ import ./arrangements { Spot }
 import ./costs
 import ./edits { Edit }
 import ./fields { Field }
-import ./jobs { Job, Revision }
+import ./jobs { Job, Piece, Revision }
 import ./labels { Labels, Part }
 import ./plans { Plan }
 import ./riff
@@ -15,6 +15,8 @@ pub data Request { batch: List<Edit>, labels_first: Bool, everywhere: Bool = fal
 
 // The kinds of chunk whose fields the batch needs.
 fn Request.field_kinds(self) -> List<riff.Kind> {
+  claim every kind in result { @may_edit(kind) }
+
   fields.all_kinds.filter(kind => Field.all.any(field => field.kind == kind and @reaches(field)))
 }
 
@@ -24,6 +26,18 @@ fn Request.reaches(self, field: Field) -> Bool {
     :tag(id, _) => @everywhere and id == field.tag
     :cue(_, _) | :cue_label(_, _) | :remove_cues => false
   })
+}
+
+// Whether the batch names a label in a bext, a cart or an ID3 chunk, or a namesake of one.
+spec fn Request.may_edit(self, kind: riff.Kind) -> Bool {
+  kind is :bext | :cart | :id3 and any change in @batch {
+    match change {
+      :field(field, _) => field.kind == kind
+      :tag(id, _) => @everywhere
+        and (id == "INAM" or (id == "IART" and kind != :bext) or (id == "IPRD" and kind == :id3))
+      else => false
+    }
+  }
 }
 
 pub data Change { layout: riff.Layout, job: Job, plan: Plan, writes: List<Write> }
@@ -45,17 +59,27 @@ pub fn Change.landmarks(self) -> List<Size> {
 
 spec fn Change.kind_at(self, spot: Spot) -> riff.Kind? { @job.pieces.get(spot.piece)?.kind }
 
-// Each chunk that's neither a label nor filler has a place in the new file, unedited. It stays
-// where it was, unless it's movable, or is the sound of a copy.
-pub spec fn Change.keeps_other_chunks(self) -> Bool {
+// Each chunk that's neither a label nor filler has a place in the new file, unedited, unless the
+// batch names a field of it. It stays where it was, unless it's movable, or is the sound of a copy.
+pub spec fn Change.keeps_other_chunks(self, request: Request) -> Bool {
   every chunk in @layout.chunks {
     chunk.kind is :filler | :tags | :cue_points | :cue_texts
+      or request.may_edit(chunk.kind)
       or any spot in @plan.arrangement.spots {
         @job.pieces.get(spot.piece) is some(piece)
           and piece.keeps(chunk)
           and (spot.offset == chunk.offset or @may_move(chunk.kind))
       }
   }
+}
+
+// No bext, cart or ID3 chunk is removed, and none is added.
+pub spec fn Change.has_same_field_chunks(self) -> Bool {
+  (every chunk in @layout.chunks {
+    chunk.kind is not :bext | :cart | :id3 or any spot in @plan.arrangement.spots {
+      @job.pieces.get(spot.piece) is some(piece) and piece.stands_for(chunk)
+    }
+  }) and every piece in @job.pieces { piece.kind.role == :label or piece.home() is not none }
 }
 
 spec fn Change.may_move(self, kind: riff.Kind) -> Bool {
@@ -68,6 +92,21 @@ pub spec fn Change.has_labels_first(self) -> Bool {
     every sound in @plan.arrangement.spots {
       is_label = @kind_at(label) is some(:tags | :cue_points | :cue_texts)
       if is_label and @kind_at(sound) == :sound { label.end <= sound.offset }
+    }
+  }
+}
+
+// An ID3 chunk that grows stays before the sound if it was there.
+pub spec fn Change.has_grown_id3_first(self) -> Bool {
+  every tag in @plan.arrangement.spots {
+    every sound in @plan.arrangement.spots {
+      if @job.pieces.get(tag.piece)
+            is some(Piece { kind: :id3, grows: true, content: :edited(home, _, _), .. })
+          and @job.pieces.get(sound.piece)
+            is some(Piece { kind: :sound, content: :kept(sound_home, _), .. })
+          and home < sound_home {
+        tag.end <= sound.offset
+      }
     }
   }
 }
@@ -89,7 +128,8 @@ pub fn prepare<E>(
   file_size: Size,
   read: fn(Size, Size) -> List<u8> fails E,
 ) -> Change {
-  claim if succeeds { result.keeps_other_chunks() }
+  claim if succeeds { result.keeps_other_chunks(request) }
+  claim if succeeds { result.has_same_field_chunks() }
   claim if succeeds {
     writes.preserve_kept(result.writes, result.job, result.plan.arrangement)
   }
@@ -103,7 +143,9 @@ pub fn prepare<E>(
   }
 
   claim if succeeds { result.has_true_cost() }
-  claim if succeeds and request.labels_first { result.has_labels_first() }
+  claim if succeeds and request.labels_first {
+    result.has_labels_first() and result.has_grown_id3_first()
+  }
 
   layout = riff.scan(file_size, read)
   revisions = revise(layout, labels.load(layout, read, request.field_kinds()), request)
@@ -111,7 +153,8 @@ pub fn prepare<E>(
   if request.labels_first { job.put_labels_first() }
   plan = plans.choose(job) else fail NoPlanFits {}
   change = Change { writes: writes.for_file(job, plan.arrangement, layout.form), layout, job, plan }
-  proof other_chunks_are_kept(change)
+  proof other_chunks_are_kept(change, request)
+  proof arrangements.no_piece_is_lost(change.job, change.plan.arrangement)
   proof labels_come_first(change)
   change
 }
@@ -119,7 +162,12 @@ pub fn prepare<E>(
 // A chunk whose labels end up as they were isn't revised, so it keeps even its quirks.
 fn revise(layout: riff.Layout, take current: Labels, request: Request) -> List<Revision> {
   claim if succeeds {
-    every revision in result { revision.kind.role == :label }
+    every revision in result {
+      revision.kind.role == :label
+        or (request.may_edit(revision.kind)
+          and not revision.bytes.is_empty()
+          and layout.chunks.any(chunk => chunk.kind == revision.kind))
+    }
   }
 
   before = Part.all.map(part => current.encode(part))
@@ -156,22 +204,26 @@ fn bytes_to_take_up(layout: riff.Layout, kind: riff.Kind, size: Size) -> Size? {
   if next.offset - end < riff.header_size { next.offset - end } else { none }
 }
 
-proof fn other_chunks_are_kept(change: Change) {
+proof fn other_chunks_are_kept(change: Change, request: Request) {
   require change.plan.arrangement.is_valid(change.job)
   require change.plan.strategy == :move_sound
     or plans.leaves_sound(change.job, change.plan.arrangement)
   require every chunk in change.layout.chunks {
-    chunk.kind.role is :filler | :label or any piece in change.job.pieces { piece.keeps(chunk) }
+    chunk.kind.role is :filler | :label
+      or request.may_edit(chunk.kind)
+      or any piece in change.job.pieces { piece.keeps(chunk) }
   }
 
-  claim change.keeps_other_chunks()
+  claim change.keeps_other_chunks(request)
 
   arrangements.no_piece_is_lost(change.job, change.plan.arrangement)
 }
 
 proof fn labels_come_first(change: Change) {
   require change.plan.arrangement.is_valid(change.job)
-  claim if change.job.orders_labels_first() { change.has_labels_first() }
+  claim if change.job.orders_labels_first() {
+    change.has_labels_first() and change.has_grown_id3_first()
+  }
 
   arrangements.pieces_are_apart(change.job, change.plan.arrangement)
 }
