@@ -101,3 +101,37 @@ for size in 691_200_044, limit - 26 - 4096:
     report = retag("set", "news.wav", "--labels-first", "--dry-run").stdout
     assert f"and write {size + 26 + 4096:,} bytes" in report
 os.remove("news.wav")
+
+
+def seven_bits(size):
+    return bytes(size >> shift & 127 for shift in (21, 14, 7, 0))
+
+
+def title_frame(text):
+    return b"TIT2" + seven_bits(1 + len(text)) + b"\0\0\3" + text
+
+
+# An hour's ID3 tag, whose picture is a hole, can grow to the largest size and no further.
+tag_size = 2**28 - 1 - 4
+picture = tag_size - len(title_frame(b"Tydes")) - 10
+front = FORMAT + chunk(b"bext", b"Tydes".ljust(602, b"\0"))
+front += chunk(b"LIST", b"INFO" + chunk(b"INAM", b"Tydes\0")) + chunk(b"JUNK", bytes(20))
+id3_offset = 20 + len(front) + 691_200_000
+size = id3_offset + 18 + tag_size + 1
+header = b"RIFF" + struct.pack("<I", size - 8) + b"WAVE"
+create("news.wav", header + front + b"data" + struct.pack("<I", 691_200_000), size)
+with open("news.wav", "r+b") as out:
+    out.seek(id3_offset)
+    out.write(b"id3 " + struct.pack("<I", 10 + tag_size) + b"ID3\4\0\0" + seven_bits(tag_size))
+    out.write(b"APIC" + seven_bits(picture) + b"\0\0")
+    out.seek(picture, os.SEEK_CUR)
+    out.write(title_frame(b"Tydes"))
+assert retag("set", "news.wav", "id3.title=Tides").stdout.count("wrote 1 byte,") == 1
+assert retag("set", "news.wav", "bext.description=Tides").stdout.count("wrote 1 byte,") == 1
+assert "Moved 0 bytes" in retag("set", "news.wav", "--everywhere", "title=Low tides").stdout
+refused = retag("set", "news.wav", "--everywhere", "title=High tides")
+assert refused.returncode == 1 and "id3 labels are too large" in refused.stderr
+listing = retag("show", "news.wav", "--everywhere").stdout
+assert listing == "bext.description=Low tides\nid3.title=Low tides\ntitle=Low tides\n"
+assert os.path.getsize("news.wav") == size + 4
+os.remove("news.wav")
