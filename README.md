@@ -39,6 +39,7 @@ A batch is applied in order, and completely or not at all. An empty value remove
 | `cue.3=TIME` | The time of cue 3, as `90`, `1:30` or `0:01:30.250` |
 | `cue.3.label=TEXT` | Its label |
 | `cues=` | Removes every cue |
+| `cart.title=TEXT` | One of the six labels in `bext`, `cart` and ID3, which are listed below |
 
 A text can't hold U+FFFD, which `show` prints in place of a line break or any other control character. Such an edit is refused with exit code 1, and so is the rest of its batch, unless it's just what `show` would print for that label at that point, which leaves the label alone. A line break can be given in an argument, as in bash's `retag set news.wav $'comment=Gale warning\r\nFerry off'`.
 
@@ -47,15 +48,43 @@ A text can't hold U+FFFD, which `show` prints in place of a line break or any ot
 | `--from BATCH` | Reads edits from a file, or `-` for standard input: one on each line, as `show` prints them. A line that begins with `#` is a comment |
 | `-n`, `--dry-run` | Compares the plans, and changes nothing |
 | `--labels-first` | Puts all labels before the sound, for players that stop reading there |
+| `--everywhere` | Has each `title=`, `artist=` and `album=` set its namesakes in `bext`, `cart` and ID3 too |
 
 The exit code is 1 if the recording is damaged or can't take the edits, 2 for a mistake in the command or the batch, and 3 if a file can't be read or written. 4 means that the work was done but its output was lost.
+
+## Titles in bext, cart and ID3
+| Label | Namesake of | Where it is in the chunk's contents |
+|-|-|-|
+| `bext.description` | `title` | The first 256 bytes of `bext` |
+| `cart.title`, `cart.artist` | `title`, `artist` | 64 bytes each, from bytes 4 and 68 of `cart` |
+| `id3.title`, `id3.artist`, `id3.album` | `title`, `artist`, `album` | Frames TIT2, TPE1 and TALB of `id3 ` or `ID3 ` |
+
+`set` edits these like any other text, and `show --everywhere` prints those that aren't empty, before its usual lines. A text is read up to its first zero.
+
+    $ retag set news.wav --everywhere 'title=Morning news'
+
+That also sets the title's namesakes, at that point in the batch, in whichever of these chunks the file has. It does so even if the tag is already right, or is being removed. A description often holds other notes, so it follows the title only if, before that edit, it isn't empty and is shown just like `title`, `cart.title` or `id3.title`.
+
+A text in `bext` or `cart` is written as UTF-8, with zeros to its field's end. It may fill the field, and is never cut.
+
+ID3 2.3 and 2.4 are read, in all their encodings. 2.4 is written as UTF-8, and 2.3 as Latin-1 if possible, or else as little-endian UTF-16 with a byte order mark. A written frame has no flags and no closing zero. A frame keeps its place, a new one goes last, and an empty value removes it. Of repeats, the first is shown, and an edit leaves one. The tag keeps its size while its frames fit, with zeros behind them, and otherwise grows by just what's needed. Any bytes behind it in its chunk stay behind it.
+
+These chunks are never added or removed. Each of the following exits with 1, names the label or the chunk, and applies none of the batch:
+- A text that takes more than 256 bytes in `bext` or 64 in `cart`, or an ID3 tag that would reach 256 MiB, which its header can't say.
+- Naming a label whose chunk is missing, except with an empty value, which does nothing.
+- Reading or editing one of these chunks that appears twice, or is too short for its fields. A `bext` needs 256 bytes, and a `cart` 132.
+- Reading or editing an ID3 tag that has another version or any header flag, or isn't whole frames and then zeros, or in which a TIT2, TPE1 or TALB has format flags or can't be decoded.
+
+A command reads only the chunks that it needs, and a flaw in another doesn't stop it. `show --everywhere` needs all three. `set` needs those whose labels it names, and with `--everywhere` all three for a title, `cart` and ID3 for an artist, and ID3 for an album. Such a chunk is read whole. With a 5 MB picture in the tag, an edit took under 0.1 s and 50 MB of memory, and with the largest tag up to 2.5 s and 2.3 GB.
 
 ## Plans
 1. **Edit in place.** A label grows into the filler beside it, or with the file if it's last. Only the stretches that change are written.
 2. **Shift neighbors.** Movable chunks also slide over, to bring filler from further away.
 3. **Relocate labels.** A label may also go to the end of the file, or to any other filler.
 
-All three may pad a list. If a `LIST/INFO` or `LIST/adtl` that the batch changes would end 2, 4 or 6 bytes short of the next chunk, which is too little for a filler, and both stay where they are, those bytes become zeros at the end of its last new or changed text. The text keeps them until it's next edited, and `show` never prints them. A copy adds none.
+A `bext`, `cart` or ID3 chunk that's edited where it is costs only its changed stretches. An ID3 chunk that grows is placed like a label, so it may leave its order and go to the end. But it's never padded, and `--labels-first` keeps it before the sound only if it was there.
+
+All three plans may pad a list. If a `LIST/INFO` or `LIST/adtl` that the batch changes would end 2, 4 or 6 bytes short of the next chunk that isn't filler, which is too little for a filler's header, and both stay where they are, those bytes become zeros at the end of its last new or changed text. The text keeps them until it's next edited, and `show` never prints them. A copy adds none.
 
 The one that writes the least is applied. If none fits, which takes `--labels-first` or a RIFF file at its 4 GiB limit, the sound moves. That makes a new copy of the file, so it needs as much free space. If it's interrupted, the recording is as it was, and a hidden `.FILE.*.saving~` stays beside it until you delete that or make the copy again.
 
@@ -74,14 +103,16 @@ A search proposes where each chunk goes, a check accepts that arrangement, and t
 If one of these fails, the command panics before it writes any of the edit.
 - The arrangement has each chunk once, at its full size and at an even offset, with gaps that filler can cover. Fixed chunks are where they were, and so is the sound unless it's the last resort. An RF64 file still begins with its `ds64`.
 - A list is padded by under 8 bytes, only between two chunks that stay where they were, and never in a copy.
-- Chunks that aren't labels keep their order, and labels keep the rules of order that were listed for the file, including `--labels-first`.
+- Chunks that aren't labels keep their order, apart from an ID3 chunk that grows. It and the labels keep the rules of order that were listed for the file, including `--labels-first`.
 - A copy has no filler behind its last fixed chunk, apart from the room.
 - A second opinion, worked out from sizes alone, finds no way to spare a sound that's copied, no way to give room to a copy that has none, no smaller copy, and no plan for an edit that's refused for lack of one.
 
 ### Proved
-- A file is accepted only if the chunks that were found in it cover every byte exactly once. No bytes can crash the code that finds the chunks, or the entries of a list.
-- An arrangement that passes the check has no chunks that overlap, and no gap too small for a filler header. With `--labels-first`, it has no label behind the sound.
-- The planned writes bring the sound, and every chunk that's neither a label nor filler, through byte for byte. They land on no chunk that's neither edited nor moved. The one exception to both is the file's size in a `ds64`. Which id has which role is only tested.
+- A file is accepted only if the chunks that were found in it cover every byte exactly once. No bytes can crash the code that finds the chunks, the entries of a list or the frames of an ID3 tag.
+- An arrangement that passes the check has no chunks that overlap, and no gap too small for a filler header. With `--labels-first`, it has no label behind the sound, nor an ID3 chunk that grew and was before it. Noticing that it grew is only tested.
+- The planned writes bring the sound, and every chunk that's neither a label nor filler, through byte for byte. They land on no chunk that's neither edited nor moved. The file's size in a `ds64` is an exception to both. A `bext`, `cart` or ID3 chunk may be edited, but only if the batch names one of its labels, or with `--everywhere` a tag that has a namesake there. Which id has which role is only tested.
+- A plan has a place for every `bext`, `cart` and ID3 chunk, and adds none.
+- Setting a text in `bext` or `cart` puts all of it in its field, with zeros behind it, and changes no other byte of their contents. Setting an ID3 frame leaves the other frames as they were, in their order. The tag is written at its old size or that of its frames, whichever is more, with the same bytes behind it. Where the fields are, splitting a tag into frames and joining them again, and putting the contents back in a chunk are only tested.
 - Those writes are complete. Each chunk that's moved or added arrives whole, one that's edited in place gets every change that was found, each new gap gets `JUNK` headers that cover just it, and a new file size is recorded. No two writes overlap, and none is past the end. Finding the old gaps, which get no write, is only tested, and so is noticing an RF64 file's second size.
 - The changes that are found between two versions of a chunk cover every byte that differs. Reading the old version and making the new one are only tested.
 - Padding adds nothing but zeros, at the end of an entry that was found to have changed. Finding that entry, and encoding the list, are only tested.
@@ -95,8 +126,9 @@ If one of these fails, the command panics before it writes any of the edit.
 ### Only tested
 - That the search finds the cheapest plan, and of the smallest copies the one that moves least, and that the second opinion is right. Both are compared with a search of every order and offset, on tiny files.
 - The whole command, on generated RIFF, RF64 and BW64 files with every kind of chunk, which a separate parser reads back. Labels say what was asked, the others are unchanged, they stay behind `fmt ` with cues before their texts, and the report's numbers match what the disk was sent.
+- That `--everywhere` leaves a tag showing the same text as its namesakes, when a description follows, ID3's encodings, and which chunks are refused. Generated recordings and batches are compared with a plain model of `bext`, `cart` and ID3, to the byte.
 - That a list is offered padding whenever the rule allows, and that the zeros go in its last new or changed text.
 - That a run of zeros is found as one chunk, and that neither the size of a read nor the undo record grows with it.
-- All or nothing, under simulated kills, power cuts and disk failures on one recording, and under power cuts on generated ones. Also two runs at once, and that an undo record isn't applied to a recording with another sound.
+- All or nothing, under simulated kills, power cuts and disk failures on one recording, and under power cuts on generated ones, with and without `--everywhere`. Also two runs at once, and that an undo record isn't applied to a recording with another sound.
 - That giving a file what `show` printed of it changes no label, unless one is empty, which removes it.
 - Real copies of an hour's recording and of the largest RIFF file, whose sounds are read back. test/copies.py needs 5 GB of free space for that, and says that it's skipped if there's less.
