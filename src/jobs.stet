@@ -242,7 +242,8 @@ pub fn Job.put_labels_first(edit self) {
   }
 }
 
-// An ID3 chunk only has to if it did, which one that doesn't grow can't help.
+// An ID3 chunk that grows has to be before the sound only if it was. One that doesn't grow keeps
+// its order anyway.
 pub fn Piece.goes_before(self, sound: Piece) -> Bool {
   was_before = @home() is some(home) and sound.home() is some(sound_home) and home < sound_home
   @kind.role == :label or (@role() == :label and was_before)

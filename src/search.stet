@@ -49,8 +49,7 @@ type Search {
   strategy: Strategy,
   headroom: Size,
   queue: List<Size>,  // the pieces that keep their order
-  // the labels that may go anywhere, of which there are at most four, with an ID3 chunk
-  loose: List<Size>,
+  loose: List<Size>,  // those that may go anywhere: at most three labels and an ID3 chunk
   last_fixed: Size?,  // a position in the queue
   steps: List<Step>,
   reached: Map<State, Size>,  // the cheapest last step to each state of the current round
