@@ -1,19 +1,20 @@
 # Notes
 
 ## Open questions
-- **Should a description come back after `--everywhere title= title=Tides`?** As the ticket has it, the first edit empties a description that matched, and an empty one follows no title. So it stays empty unless the batch also names `bext.description`.
+- **Should `drop` be able to remove a `bext`, `cart` or ID3 chunk?** `chunks` calls them movable, and the ticket drops "every movable chunk", but it doesn't name them or lift rule 10. So the rule stands: if the file has the chunk, `set` exits with 1, names it and applies none of the batch.
 
 ## Rules that always hold
-1. My sound, and every chunk that I didn't edit, comes through byte for byte. A fixed chunk stays where it was, and every unknown chunk and run of zeros is fixed, since something may refer to it by its offset.
+1. My sound, and every chunk that I didn't edit or drop, comes through byte for byte. A fixed chunk stays where it was, and every unknown chunk and run of zeros is fixed, since something may refer to it by its offset.
 2. Every byte of my file belongs to exactly one chunk, and no gap is too small for a filler header.
 3. Of the plans that fit, I get the one that writes the least, and the report gives its true cost.
 4. My sound is copied only when no other plan fits, with or without padding, however short it is.
 5. The labels say what I asked for, and those that I didn't name, directly or through `--everywhere`, are as they were, byte for byte. So is every other field and frame in `bext`, `cart` and ID3.
-6. A batch happens in all chunks or in none, even if the power fails.
+6. A batch, with its drops, happens in all chunks or in none, even if the power fails.
 7. Looking at a file, or a dry run, never changes it.
 8. When my sound is copied, the copy is no larger than it has to be, apart from the 4,096 bytes of room.
 9. When `--everywhere` succeeds, each tag that I named shows the same text as all its namesakes, unless a later edit named one of those. A description is a namesake only if it wasn't empty, and was shown just like one of the three titles.
 10. A `bext`, `cart` or ID3 chunk is never added or removed.
+11. When `set` succeeds, no chunk that I asked to drop is left.
 
 ## Other rules
 - The format is WAVE: RIFF, and RF64 or BW64 for recordings over 4 GiB.
@@ -28,6 +29,8 @@
 - An ID3 chunk grows if it takes more of the file once the whole batch is done. One that only takes up its own pad byte doesn't. One that grows behind the sound may go to filler before it, like any label.
 - A `bext`, a `cart` or an ID3 chunk that's edited and doesn't grow is a neighbor like any other, so "edit in place" never moves it.
 - A chunk that loses its last label becomes filler. Filler isn't wiped, so a removed title may still be found in it.
+- `drop` goes by the role that `chunks` prints, so it refuses a label chunk or a filler, as it does a fixed chunk or the sound. It looks at the file as it was before the batch, so it doesn't touch a list or a filler that the batch adds.
+- A dropped chunk that ends the file becomes filler too, so the file doesn't shrink. A copy doesn't wipe its filler either, so its room may still hold a dropped chunk's bytes.
 - Padding goes in the text that's last in its list, whatever the order of the batch. A text counts as changed if its bytes differ from those in the file.
 - A list isn't padded up to a filler. One that gets 2, 4 or 6 bytes shorter gives them to the filler behind it, even if padding would write less.
 - A list that ends the file isn't padded, since no chunk follows it. The file shrinks instead.
@@ -42,6 +45,7 @@
 - A label whose cue doesn't exist is kept, and `show` leaves it out.
 - Removing a cue removes its label and notes. Cue numbers in `plst` or `smpl` are never edited.
 - With `--everywhere`, `INAM=`, `IART=` and `IPRD=` do just what `title=`, `artist=` and `album=` do. Each namesake is edited as if it were named, so one that already shows the text is left alone, and any other refuses a U+FFFD.
+- After `--everywhere title= title=Tides`, a description that matched the title stays empty, since an empty one follows no title.
 - An empty value zeroes all of a field in `bext` or `cart`, even bytes behind its first zero.
 - An ID3 frame that's removed and set again in one batch keeps its place. Of repeats, an edit leaves the first one's place.
 - Any revision of ID3 2.3 or 2.4 is read, and so is a 2.3 frame in one of 2.4's encodings. UTF-16 can't be decoded if it has half a character, or lacks the byte order mark that its encoding calls for, unless it's empty. A frame's id has to be capitals and digits.
