@@ -1,0 +1,35 @@
+// Finds the chunks that a batch asks to drop.
+import unicode
+import ./riff { Chunk, Kind }
+
+pub data Refusal { chunk_name: Text, kind: Kind }
+
+pub Refusal is Shown {
+  fn text(self) -> Text {
+    reason: Text = if @kind.role == :movable {
+      "a bext, cart or ID3 chunk is never removed"
+    } else {
+      "its role is {@kind.role.name}, not movable"
+    }
+
+    "its '{printed(@chunk_name)}' chunk can't be dropped: {reason}"
+  }
+}
+
+// A chunk's name as the table of `chunks` has it, with no spaces at its end.
+pub fn printed(chunk_name: Str) -> Text { unicode.format_table([[chunk_name]], []).trim_end() }
+
+// Returns the chunks that have one of those names, in the file's order.
+pub fn find(layout: riff.Layout, names: Set<Text>) -> Set<Chunk> {
+  var found = Set<Chunk>()
+  if names.is_empty() { return found }
+  for chunk in layout.chunks {
+    if not names.has(printed(chunk.name)) { continue }
+
+    // A bext, a cart and an ID3 chunk may move too, but have kinds of their own.
+    if chunk.kind != :movable { fail Refusal { chunk_name: chunk.name, kind: chunk.kind } }
+    found.add(chunk)
+  }
+
+  found
+}
