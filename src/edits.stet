@@ -10,13 +10,15 @@ pub type Edit =
   | cue_label(number: u32, text: Text?)
   | remove_cues
   | field(field: Field, text: Text?)
+  | drop(chunk_name: Text)
 
 pub table Mistake | message: Str {
   no_value        | "expected NAME=VALUE"
-  unknown_name    | "expected a tag such as title or INAM, or cue.N, cue.N.label or cues, or a label such as cart.title"
+  unknown_name    | "expected a tag such as title or INAM, or cue.N, cue.N.label or cues, or a label such as cart.title, or drop"
   bad_time        | "expected a time such as 90, 1:30 or 0:01:30.250"
   zero_byte       | "a label can't hold a zero byte"
   cues_with_value | "cues= removes every cue, and takes no value"
+  no_chunk_name   | "expected the name of a chunk to drop, as in drop=levl"
 }
 
 pub data BadEdit { line: Text, mistake: Mistake }
@@ -45,11 +47,18 @@ fn parse_assignment(line: Str) -> Edit fails Mistake {
 
   match name.split('.').list()[..] {
     ["cues"] => if text is none { :remove_cues } else { fail :cues_with_value }
+    ["drop"] => :drop(parse_chunk_name(value))
     ["cue", number] if text is none => :cue(parse_cue_number(number), none)
     ["cue", number] => :cue(parse_cue_number(number), timecode.parse(value) else fail :bad_time)
     ["cue", number, "label"] => :cue_label(parse_cue_number(number), text)
     else => :tag(names.tag_id(name) else fail :unknown_name, text)
   }
+}
+
+fn parse_chunk_name(value: Str) -> Text fails Mistake {
+  name = value.trim_end_chars(" ")
+  if name.is_empty() { fail :no_chunk_name }
+  name
 }
 
 fn parse_cue_number(digits: Str) -> u32 fails Mistake {

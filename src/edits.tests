@@ -7,6 +7,9 @@ test "each kind of edit" {
   expect parse("cues=") == :remove_cues
   expect parse("cart.title=Tides") == :field(:cart_title, "Tides")
   expect parse("id3.album=") == :field(:id3_album, none)
+  expect parse("drop=levl") == :drop("levl")
+  expect parse("drop= a.b  ") == :drop(" a.b")
+  expect parse("DROP=levl") == :tag("DROP", "levl")
 }
 
 test "each kind of mistake" {
@@ -14,6 +17,7 @@ test "each kind of mistake" {
   expect parse("cue.1=soon") fails BadEdit { mistake: :bad_time, .. }
   expect parse("title=a\0b") fails BadEdit { mistake: :zero_byte, .. }
   expect parse("cues=1") fails BadEdit { mistake: :cues_with_value, .. }
+  expect parse(each("drop=", "drop=  ")) fails BadEdit { mistake: :no_chunk_name, .. }
   for name in [
     "", "titl", "Title", "cue", "cue.x", "cue.-1", "cue.4294967296", "cue.1.note", "cart.album",
     "ID3.title",

@@ -108,25 +108,30 @@ pub data Job {
 // removed.
 pub data Revision { name: Text, kind: Kind, bytes: List<u8>, padded: List<u8>? = none }
 
-// `read(offset, size)` returns that part of the file.
+// `read(offset, size)` returns that part of the file. A chunk that's dropped has no piece. It isn't
+// one of the gaps either, since it has no filler's header yet.
 pub fn new<E>(
   layout: riff.Layout,
   revisions: [Revision],
+  dropped: Set<riff.Chunk>,
   read: fn(Size, Size) -> List<u8> fails E,
 ) -> Job {
-  // Only filler and the chunks that are revised can be changed or left out.
+  // Only filler and the chunks that are revised or dropped can be changed or left out.
   claim if succeeds {
     every chunk in layout.chunks {
       chunk.kind == :filler
+        or dropped.has(chunk)
         or (any revision in revisions { revision.kind == chunk.kind })
         or any piece in result.pieces { piece.keeps(chunk) }
     }
   }
 
-  // Only an empty revision removes a chunk, and only one of a kind that the file lacks adds one.
+  // Only a drop or an empty revision removes a chunk, and only a revision of a kind that the file
+  // lacks adds one.
   claim if succeeds {
     every chunk in layout.chunks {
       chunk.kind == :filler
+        or dropped.has(chunk)
         or (any revision in revisions { revision.kind == chunk.kind and revision.bytes.is_empty() })
         or any piece in result.pieces { piece.stands_for(chunk) }
     }
@@ -149,7 +154,7 @@ pub fn new<E>(
 
   var pieces = List<Piece>()
   for chunk in layout.chunks {
-    if chunk.kind == :filler { continue }
+    if chunk.kind == :filler or dropped.has(chunk) { continue }
     var content = Content.kept(chunk.offset, chunk.size()), padded: Content? = none
     if revisions.first_where(each_one => each_one.kind == chunk.kind) is some(revision) {
       if revision.bytes.is_empty() { continue }

@@ -2,7 +2,7 @@ import ./samples { cue_points, cue_texts, filler, format, sound, tags, wave }
 
 fn job_for(file: List<u8>, revisions: List<Revision>) -> Job {
   layout = riff.scan(file.size, (at, size) => copy file[at..at + size])
-  new(layout, revisions, (at, size) => copy file[at..at + size])
+  new(layout, revisions, Set(), (at, size) => copy file[at..at + size])
 }
 
 test "chunks are kept, edited, removed and added, and fillers that touch make one gap" {

@@ -138,6 +138,7 @@ pub fn Labels.apply(edit self, change: Edit)
       @fields.set(field, text)
     }
     :field(field, none) => @fields.set(field, "")
+    :drop(_) => {}  // A chunk that holds labels can't be dropped.
   }
 }
 

@@ -2,6 +2,7 @@
 import cli
 import io
 import system
+import ./drops
 import ./edits { Edit }
 import ./fields
 import ./id3
@@ -15,7 +16,7 @@ import ./riff
 type Command =
   | show(file: cli.File, ShowOptions)  // print the tags and cues
   | chunks(file: cli.File)             // list the chunks, and which of them may move
-  // edit them, as in title=Tides cue.3=1:30 cue.3.label=News artist=
+  // edit them, as in title=Tides cue.3=1:30 cue.3.label=News artist= drop=levl
   | set(file: cli.File, edits: List<Text>, SetOptions)
 
 data ShowOptions {
@@ -149,6 +150,7 @@ fn main() -> u8 {
       labels.BadCue(e) => report_error(1, "{name}: {e}")
       labels.LossyText(e) => report_error(1, "{name}: {e}")
       fields.Refusal(e) => report_error(1, "{name}: {e}")
+      drops.Refusal(e) => report_error(1, "{name}: {e}")
       id3.TooLarge(_) => report_error(1, "{name}: the id3 labels are too large for an ID3 tag")
       riff.ChunkTooLarge(_) => report_error(1, "{name}: the labels are too large for a chunk")
       retag.NoPlanFits(_) => report_error(1, "{name}: no plan fits its fixed chunks and size limit")

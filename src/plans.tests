@@ -101,7 +101,7 @@ fn revision_of(chunks: [List<u8>], name: Text, kind: riff.Kind, extra: Size) -> 
 fn job_with(chunks: List<List<u8>>, revisions: List<jobs.Revision>) -> Job {
   file = wave(chunks)
   layout = riff.scan(file.size, (at, size) => copy file[at..at + size])
-  jobs.new(layout, revisions, (at, size) => copy file[at..at + size])
+  jobs.new(layout, revisions, Set(), (at, size) => copy file[at..at + size])
 }
 
 fn names_in_order(job: Job) -> Text? {
@@ -216,7 +216,7 @@ test "the search passes the checks when chunks are as large as the room, or as t
   bytes = List.filled(8 + 2 * pairs, u8(1))
   revision = jobs.Revision { name: "LIST/INFO", kind: :tags, bytes }
   layout = layout_of(parts + [(:sound, :small, 0)])
-  var job = jobs.new(layout, [revision], (_, size) => List.filled(size, u8(0)))
+  var job = jobs.new(layout, [revision], Set(), (_, size) => List.filled(size, u8(0)))
   if labels_first { job.put_labels_first() }
   expect choose(job) is not none or fit.least_size(job, :moves(0)) is none
 }
@@ -228,7 +228,7 @@ test "without --labels-first, an RF64 file's sound stays, however large its gaps
   bytes = List.filled(each(0, 8 + 2 * pairs), u8(1))
   revision = jobs.Revision { name: "LIST/INFO", kind: :tags, bytes }
   layout = layout_of([(riff.Kind.tags, Scale.small, Pairs(9))] + parts + [(:sound, :small, 0)])
-  job = jobs.new(layout, [revision], (_, size) => List.filled(size, u8(0)))
+  job = jobs.new(layout, [revision], Set(), (_, size) => List.filled(size, u8(0)))
   expect choose(job) is some(plan) and plan.strategy != :move_sound
 }
 
@@ -241,6 +241,6 @@ test "an edit in place cuts off nothing that could stay as filler" (
   front: List<(riff.Kind, Scale, Pairs)> = [(:sound, :small, 0), (:tags, :small, 9)]
   var layout = layout_of(front + parts)
   layout.recorded_end -= each(0, 1)
-  job = jobs.new(layout, [revision], (_, size) => List.filled(size, u8(0)))
+  job = jobs.new(layout, [revision], Set(), (_, size) => List.filled(size, u8(0)))
   expect choose(job) is some(plan) and job.end - plan.arrangement.end < 8
 }

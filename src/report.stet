@@ -29,7 +29,7 @@ pub fn edit_summary(change: Change, outcome: Outcome) -> Text {
       "Moved {moved} and wrote {written}, plus {undo_size.with_commas()} in an undo record."
   }
 
-  "{unicode.format_table(rows, [])}\n{list_moves(change)}{totals}\n"
+  "{unicode.format_table(rows, [])}\n{list_drops(change)}{list_moves(change)}{totals}\n"
 }
 
 fn verdict(plan: Plan, quote: Quote) -> Text {
@@ -40,6 +40,16 @@ fn verdict(plan: Plan, quote: Quote) -> Text {
   } else {
     count_bytes(cost.written)
   }
+}
+
+fn list_drops(change: Change) -> Text {
+  var output = ""
+  for chunk in change.dropped {
+    size = count_bytes(chunk.size())
+    output.add("'{chunk.name}' is dropped from byte {chunk.offset} ({size}).\n")
+  }
+
+  output
 }
 
 fn list_moves(change: Change) -> Text {

@@ -1,6 +1,7 @@
 // Works out all that a batch of edits has to write, and touches no file.
 import ./arrangements { Spot }
 import ./costs
+import ./drops
 import ./edits { Edit }
 import ./fields { Field }
 import ./jobs { Job, Piece, Revision }
@@ -24,8 +25,21 @@ fn Request.reaches(self, field: Field) -> Bool {
   @batch.any(change => match change {
     :field(named, _) => named == field
     :tag(id, _) => @everywhere and id == field.tag
-    :cue(_, _) | :cue_label(_, _) | :remove_cues => false
+    :cue(_, _) | :cue_label(_, _) | :remove_cues | :drop(_) => false
   })
+}
+
+fn Request.names_to_drop(self) -> Set<Text> {
+  var names = Set<Text>()
+  for change in @batch {
+    if change is :drop(name) { names.add(name) }
+  }
+
+  names
+}
+
+spec fn Request.asks_to_drop(self, chunk_name: Str) -> Bool {
+  any change in @batch { change is :drop(name) and name == drops.printed(chunk_name) }
 }
 
 // Whether the batch names a label in a bext, a cart or an ID3 chunk, or a namesake of one.
@@ -40,7 +54,13 @@ spec fn Request.may_edit(self, kind: riff.Kind) -> Bool {
   }
 }
 
-pub data Change { layout: riff.Layout, job: Job, plan: Plan, writes: List<Write> }
+pub data Change {
+  layout: riff.Layout,
+  dropped: Set<riff.Chunk>,
+  job: Job,
+  plan: Plan,
+  writes: List<Write>,
+}
 
 // Where the file can be recognized at any stage of the edit, by a header's worth of bytes: at each
 // chunk that's neither edited nor moved, and in the sound, since many broadcasts are laid out
@@ -60,11 +80,13 @@ pub fn Change.landmarks(self) -> List<Size> {
 spec fn Change.kind_at(self, spot: Spot) -> riff.Kind? { @job.pieces.get(spot.piece)?.kind }
 
 // Each chunk that's neither a label nor filler has a place in the new file, unedited, unless the
-// batch names a field of it. It stays where it was, unless it's movable, or is the sound of a copy.
+// batch names a field of it or drops it. It stays where it was, unless it's movable, or is the
+// sound of a copy.
 pub spec fn Change.keeps_other_chunks(self, request: Request) -> Bool {
   every chunk in @layout.chunks {
     chunk.kind is :filler | :tags | :cue_points | :cue_texts
       or request.may_edit(chunk.kind)
+      or (chunk.kind == :movable and request.asks_to_drop(chunk.name))
       or any spot in @plan.arrangement.spots {
         @job.pieces.get(spot.piece) is some(piece)
           and piece.keeps(chunk)
@@ -148,11 +170,19 @@ pub fn prepare<E>(
   }
 
   layout = riff.scan(file_size, read)
+  dropped = drops.find(layout, request.names_to_drop())
   revisions = revise(layout, labels.load(layout, read, request.field_kinds()), request)
-  var job = jobs.new(layout, revisions, read)
+  var job = jobs.new(layout, revisions, dropped, read)
   if request.labels_first { job.put_labels_first() }
   plan = plans.choose(job) else fail NoPlanFits {}
-  change = Change { writes: writes.for_file(job, plan.arrangement, layout.form), layout, job, plan }
+  change = Change {
+    writes: writes.for_file(job, plan.arrangement, layout.form),
+    layout,
+    dropped,
+    job,
+    plan,
+  }
+
   proof other_chunks_are_kept(change, request)
   proof arrangements.no_piece_is_lost(change.job, change.plan.arrangement)
   proof labels_come_first(change)
@@ -211,6 +241,7 @@ proof fn other_chunks_are_kept(change: Change, request: Request) {
   require every chunk in change.layout.chunks {
     chunk.kind.role is :filler | :label
       or request.may_edit(chunk.kind)
+      or (chunk.kind == :movable and request.asks_to_drop(chunk.name))
       or any piece in change.job.pieces { piece.keeps(chunk) }
   }
 
