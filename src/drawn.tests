@@ -109,6 +109,25 @@ pub fn Sketch.file(self, zeros_scale: Size = 1, inserted: [(u8, List<u8>)] = [])
   file
 }
 
+// A chunk that may be dropped. It has one of a few ids, so that they often repeat.
+pub data Clutter { place: u8, id: u8, size: Small }
+
+pub fn Sketch.cluttered_file(self, clutter: [Clutter]) -> List<u8> {
+  ids: List<Text> = ["DISP", "_PMX", "levl", "iXML"]
+  @file(inserted: clutter.map(one => (one.place, chunk(pick(ids, one.id), noise(one.size)))))
+}
+
+// Each number picks the name of one of the file's chunks that may be dropped, if it has any.
+pub fn pick_droppable(file: [u8], numbers: [u8]) -> List<Text> {
+  kept: List<Text> = ["bext", "cart", "id3 ", "ID3 "]
+  names = walk(file).map(seen => seen.name).filter(id => movable_ids.has(id) and not kept.has(id))
+  if names.is_empty() { [] } else { numbers.map(number => pick(names, number)) }
+}
+
+pub fn with_filler_for(names: [Text], chunks: [Seen]) -> List<Seen> {
+  chunks.map(seen => if names.has(seen.name) { Seen { ..seen, name: "FLLR" } } else { seen })
+}
+
 pub fn recorded_size(file: [u8]) -> Int {
   8 + if file.starts_with("RIFF") { Int(file.load_le32(4)) } else { Int(file.load_le64(20)) }
 }

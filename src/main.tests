@@ -5,7 +5,7 @@ import server/scenarios {
 }
 import shlex
 import system { FakeDisk }
-import ./drawn { Sketch, Squeeze, Wish }
+import ./drawn { Clutter, Sketch, Squeeze, Wish }
 import ./drawn_fields { DrawnFields, Model, Name, Wording, is_id3 }
 import ./samples {
   bext, broadcast, cart, chunk, cue_points, cue_texts, filler, format, frame, id3_tag, sound, tags,
@@ -353,51 +353,87 @@ fn totals_in(summary: Str) -> (Int, Int, Int) {
   }
 }
 
+fn drop_line(seen: drawn.Seen) -> Text {
+  "'{seen.name}' is dropped from byte {seen.offset} ({seen.bytes.size} bytes)."
+}
+
+// Runs a batch on a.wav, whose labels are in `model`. Returns false if no plan fits.
+fn run_checked_batch(
+  edit model: Map<Text, Text>,
+  wishes: [Wish],
+  labels_first: Bool,
+  names_to_drop: [Text] = [],
+) -> Bool {
+  lines = wishes.filter_map(wish => drawn.ask(edit model, wish))
+  drop_lines = names_to_drop.map(name => "drop={name}")
+  batch = (lines[..lines.size / 2] + drop_lines + lines[lines.size / 2..]).join("\n")
+  option = if labels_first { "--labels-first" } else { "" }
+  file = stored()
+  before = drawn.walk(file)
+  sent = bytes_sent_to_disk()
+  result = run_command("set a.wav --from - {option}", input: batch)
+  if result.exit_code != 0 {
+    expect result == refusal(1, "a.wav: no plan fits its fixed chunks and size limit")
+    expect labels_first and drawn.behind_sound(before).any(seen => seen.is_fixed())
+    expect stored() == file
+    return false
+  }
+
+  // A last pad byte may only stay missing if nothing is written.
+  expect drawn.recorded_size(stored()) == stored().size.round_up(2)
+  expect stored().size % 2 == 0 or stored() == file
+  short_size = Int(stored().load_le32(4))
+  expect short_size == 0xffff_ffff or 8 + short_size == stored().size.round_up(2)
+  kept_header = if file.load_le32(4) == 0xffff_ffff { 12 } else { 4 }
+  expect stored().starts_with(file[..kept_header])
+
+  after = drawn.walk(stored())
+  is_copy = result.stdout.contains("as a new copy")
+  expect drawn.labels_in(after) == model
+  expect shown() == drawn.printable(model)
+  drawn.expect_unedited_labels_survive(before, after, batch)
+  drawn.expect_padding_by_the_rule(before, after, batch, is_copy)
+  drawn.expect_customary_order(before, after)
+  spared = drawn.with_filler_for(names_to_drop, before)
+  drawn.expect_others_survive(spared, after, may_move_sound: labels_first and is_copy)
+  expect not after.any(seen => names_to_drop.has(seen.name))
+  expect result.stdout.lines().filter(line => line.contains("dropped")).map(line => "{line}")
+    == before.filter(seen => names_to_drop.has(seen.name)).map(seen => drop_line(seen))
+  if labels_first {
+    expect not drawn.behind_sound(after).any(seen => seen.is_label())
+  }
+
+  (moved, written, undo) = totals_in(result.stdout)
+  expect moved == drawn.bytes_moved(before, after)
+  expect written + undo == bytes_sent_to_disk() - sent
+  if is_copy {
+    drawn.expect_no_waste(after)
+    expect written == stored().size
+  }
+
+  true
+}
+
 test "batch after batch, the rules hold" (sketch: Sketch, batches: List<(List<Wish>, Bool)>)
     with scenarios {
   with_recording(sketch.file(), () => {
     var model = drawn.labels_in(drawn.walk(stored()))
     for (wishes, labels_first) in batches {
-      batch = wishes.filter_map(wish => drawn.ask(edit model, wish)).join("\n")
-      option = if labels_first { "--labels-first" } else { "" }
-      file = stored()
-      before = drawn.walk(file)
-      sent = bytes_sent_to_disk()
-      result = run_command("set a.wav --from - {option}", input: batch)
-      if result.exit_code != 0 {
-        expect result == refusal(1, "a.wav: no plan fits its fixed chunks and size limit")
-        expect labels_first and drawn.behind_sound(before).any(seen => seen.is_fixed())
-        expect stored() == file
-        return
-      }
+      if not run_checked_batch(edit model, wishes, labels_first) { return }
+    }
+  })
+}
 
-      // A last pad byte may only stay missing if nothing is written.
-      expect drawn.recorded_size(stored()) == stored().size.round_up(2)
-      expect stored().size % 2 == 0 or stored() == file
-      short_size = Int(stored().load_le32(4))
-      expect short_size == 0xffff_ffff or 8 + short_size == stored().size.round_up(2)
-      kept_header = if file.load_le32(4) == 0xffff_ffff { 12 } else { 4 }
-      expect stored().starts_with(file[..kept_header])
-
-      after = drawn.walk(stored())
-      is_copy = result.stdout.contains("as a new copy")
-      expect drawn.labels_in(after) == model
-      expect shown() == drawn.printable(model)
-      drawn.expect_unedited_labels_survive(before, after, batch)
-      drawn.expect_padding_by_the_rule(before, after, batch, is_copy)
-      drawn.expect_customary_order(before, after)
-      drawn.expect_others_survive(before, after, may_move_sound: labels_first and is_copy)
-      if labels_first {
-        expect not drawn.behind_sound(after).any(seen => seen.is_label())
-      }
-
-      (moved, written, undo) = totals_in(result.stdout)
-      expect moved == drawn.bytes_moved(before, after)
-      expect written + undo == bytes_sent_to_disk() - sent
-      if is_copy {
-        drawn.expect_no_waste(after)
-        expect written == stored().size
-      }
+test "they hold for batches that drop chunks too" (
+  sketch: Sketch,
+  clutter: [Clutter; 5],
+  batches: [(List<Wish>, Bool, [u8; 2]); 3],
+) with scenarios {
+  with_recording(sketch.cluttered_file(clutter), () => {
+    var model = drawn.labels_in(drawn.walk(stored()))
+    for (wishes, labels_first, picks) in batches {
+      names = drawn.pick_droppable(stored(), picks)
+      if not run_checked_batch(edit model, wishes, labels_first, names) { return }
     }
   })
 }
@@ -470,6 +506,23 @@ test "after a power cut, a drawn recording is the old one or the new one, to the
   before = sketch.file()
   var model = drawn.labels_in(drawn.walk(before))
   batch = wishes.filter_map(wish => drawn.ask(edit model, wish)).map(line => edits.parse(line))
+  expect_power_cuts_are_safe(before, retag.Request { batch, labels_first }, seed)
+}
+
+test "after a power cut, the drops have happened with their batch or not at all" (
+  sketch: Sketch,
+  clutter: [Clutter; 3],
+  picks: [u8; 2],
+  wishes: List<Wish>,
+  labels_first: Bool,
+  seed: u8,
+) {
+  set_time_limit(120s)
+  before = sketch.cluttered_file(clutter)
+  var model = drawn.labels_in(drawn.walk(before))
+  lines = wishes.filter_map(wish => drawn.ask(edit model, wish))
+    + drawn.pick_droppable(before, picks).map(name => "drop={name}")
+  batch = lines.map(line => edits.parse(line))
   expect_power_cuts_are_safe(before, retag.Request { batch, labels_first }, seed)
 }
 
@@ -1047,6 +1100,22 @@ test "a title grows into a drop that comes later, and drops are reported in the 
     expect run_command("set a.wav -n --from - drop=levl", input: batch)
       == in_place_report(58, lines)
   })
+}
+
+const drop_and_grow = "set a.wav 'title=Tides and weather' drop=DISP"
+
+test "whatever fails, a drop happens with its batch or not at all" with scenarios {
+  set_time_limit(120s)
+  command = each(drop_and_grow, "set a.wav drop=levl")
+  with_recording(cluttered(), () => check_all_or_nothing(command, reads: [
+    "show a.wav", "chunks a.wav",
+  ]))
+}
+
+test "a drop and another command at once act as if one ran after the other" with scenarios {
+  set_time_limit(120s)
+  other = each("chunks a.wav", "set a.wav drop=DISP drop=levl")
+  with_recording(cluttered(), () => check_concurrent(drop_and_grow, other))
 }
 
 test "a drop that's refused, or has no name, stops the whole batch" with scenarios {

@@ -255,6 +255,21 @@ test "the cheapest of many fillers to gather isn't dropped" (
   expect cheapest(job, Strategy.all[freedom])?.score() == least
 }
 
+test "nor is the cheapest way to gather the room of many dropped chunks" (
+  runs: [(Words, Words, Bool); 6],
+  first: (Words, Words),
+  last: Shape,
+) {
+  set_time_limit(120s)
+  middle = runs.flat_map(((spare, size, is_filler)) => [
+    if is_filler { Shape.filler(spare) } else { Shape.removed(spare) },
+    Shape.movable(size),
+  ])
+
+  shapes = [Shape.edited(first.0, first.1)] + middle + [last, :sound]
+  expect_cheapest_plans(job_of(shapes, 0, false))
+}
+
 // The size of the smallest copy that has `room` before its sound, and the fewest bytes that it
 // moves.
 fn model_smallest(
@@ -351,7 +366,7 @@ test "nor is it dropped for one that has ample room behind the sound" {
 }
 
 test "thousands of movable chunks don't take long" {
-  pair: List<Shape> = [:movable(1), each(Shape.filler(2), Shape.movable(2))]
+  pair: List<Shape> = [:movable(1), each(Shape.filler(2), Shape.movable(2), Shape.removed(2))]
   job = job_of(List.filled(10_000, pair).join([]) + [:edited(0, 5), :sound], 9, false)
   expect cheapest(job, :relocate) is not none
 }
