@@ -21,6 +21,14 @@ pub fn printed(chunk_name: Str) -> Text { unicode.format_table([[chunk_name]], [
 
 // Returns the chunks that have one of those names, in the file's order.
 pub fn find(layout: riff.Layout, names: Set<Text>) -> Set<Chunk> {
+  // Each name is either carried out in full or refused, and only for a chunk that has to stay.
+  claim fails
+    == any chunk in layout.chunks { names.has(printed(chunk.name)) and chunk.kind != :movable }
+
+  claim if succeeds {
+    every chunk in layout.chunks { result.has(chunk) == names.has(printed(chunk.name)) }
+  }
+
   var found = Set<Chunk>()
   if names.is_empty() { return found }
   for chunk in layout.chunks {

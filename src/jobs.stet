@@ -145,6 +145,14 @@ pub fn new<E>(
     }
   }
 
+  // Whatever comes from the old file is a chunk that isn't dropped.
+  claim if succeeds {
+    every piece in result.pieces {
+      piece.home() is none
+        or any chunk in layout.chunks { piece.stands_for(chunk) and not dropped.has(chunk) }
+    }
+  }
+
   claim if succeeds {
     every piece in result.pieces { piece.is_well_formed() }
   }

@@ -30,6 +30,8 @@ fn Request.reaches(self, field: Field) -> Bool {
 }
 
 fn Request.names_to_drop(self) -> Set<Text> {
+  claim every name: Text { result.has(name) == @batch.has(:drop(name)) }
+
   var names = Set<Text>()
   for change in @batch {
     if change is :drop(name) { names.add(name) }
@@ -104,6 +106,16 @@ pub spec fn Change.has_same_field_chunks(self) -> Bool {
   }) and every piece in @job.pieces { piece.kind.role == :label or piece.home() is not none }
 }
 
+// Nothing that comes from the old file has a name that the batch drops. The chunks that had one are
+// those that are reported, and were all movable.
+pub spec fn Change.has_dropped_all(self, request: Request) -> Bool {
+  (every piece in @job.pieces { piece.home() is none or not request.asks_to_drop(piece.name) })
+    and every chunk in @layout.chunks {
+      @dropped.has(chunk) == request.asks_to_drop(chunk.name)
+        and if @dropped.has(chunk) { chunk.kind == :movable }
+    }
+}
+
 spec fn Change.may_move(self, kind: riff.Kind) -> Bool {
   kind is :movable | :bext | :cart | :id3 or (kind == :sound and @plan.strategy == :move_sound)
 }
@@ -152,6 +164,7 @@ pub fn prepare<E>(
 ) -> Change {
   claim if succeeds { result.keeps_other_chunks(request) }
   claim if succeeds { result.has_same_field_chunks() }
+  claim if succeeds { result.has_dropped_all(request) }
   claim if succeeds {
     writes.preserve_kept(result.writes, result.job, result.plan.arrangement)
   }
@@ -184,7 +197,7 @@ pub fn prepare<E>(
   }
 
   proof other_chunks_are_kept(change, request)
-  proof arrangements.no_piece_is_lost(change.job, change.plan.arrangement)
+  proof field_chunks_are_kept(change)
   proof labels_come_first(change)
   change
 }
@@ -246,6 +259,19 @@ proof fn other_chunks_are_kept(change: Change, request: Request) {
   }
 
   claim change.keeps_other_chunks(request)
+
+  arrangements.no_piece_is_lost(change.job, change.plan.arrangement)
+}
+
+proof fn field_chunks_are_kept(change: Change) {
+  require change.plan.arrangement.is_valid(change.job)
+  require every chunk in change.layout.chunks {
+    chunk.kind is not :bext | :cart | :id3
+      or any piece in change.job.pieces { piece.stands_for(chunk) }
+  }
+
+  require every piece in change.job.pieces { piece.kind.role == :label or piece.home() is not none }
+  claim change.has_same_field_chunks()
 
   arrangements.no_piece_is_lost(change.job, change.plan.arrangement)
 }
