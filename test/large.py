@@ -135,3 +135,32 @@ listing = retag("show", "news.wav", "--everywhere").stdout
 assert listing == "bext.description=Low tides\nid3.title=Low tides\ntitle=Low tides\n"
 assert os.path.getsize("news.wav") == size + 4
 os.remove("news.wav")
+
+# The largest chunk is dropped unread, and its room spares a day's sound from being copied.
+drawing = 2**32 - 2
+sound_offset = 80 + drawing
+size = sound_offset + 8 + 4 * frames + len(title)
+sizes = chunk(b"ds64", struct.pack("<QQQI", size - 8, 4 * frames, frames, 0))
+with open("day.wav", "wb") as out:
+    out.write(b"RF64\xff\xff\xff\xffWAVE" + sizes + FORMAT + b"levl" + struct.pack("<I", drawing))
+    out.seek(drawing, os.SEEK_CUR)
+    out.write(b"data\xff\xff\xff\xff")
+    out.seek(4 * frames, os.SEEK_CUR)
+    out.write(title)
+assert "move the sound" in retag("set", "day.wav", "--labels-first", "--dry-run").stdout
+report = retag("set", "day.wav", "--labels-first", "drop=levl").stdout
+assert "'levl' is dropped from byte 72 (4,294,967,302 bytes)." in report
+assert f"Moved {len(title)} bytes and wrote {len(title) + 16} bytes" in report
+rows = [line.split() for line in retag("chunks", "day.wav").stdout.splitlines()[1:]]
+assert [row[2] for row in rows] == ["ds64", "fmt", "LIST/INFO", "JUNK", "data", "JUNK"]
+assert rows[4][0] == f"{sound_offset}"
+os.remove("day.wav")
+
+# Each of 100,000 dropped chunks gets a filler's header and a line of the report.
+clutter = chunk(b"DISP", b"Tydes\0") + chunk(b"iXML", b"<BWFXML></BWFXML>\n")
+original = chunk(b"RIFF", b"WAVE" + FORMAT + clutter * 100_000 + chunk(b"data", b"surf"))
+with open("cluttered.wav", "wb") as out:
+    out.write(original)
+assert retag("set", "cluttered.wav", "drop=DISP").stdout.count("is dropped") == 100_000
+with open("cluttered.wav", "rb") as cleared:
+    assert cleared.read() == original.replace(b"DISP", b"JUNK")
