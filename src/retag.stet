@@ -273,6 +273,7 @@ proof fn field_chunks_are_kept(change: Change) {
   require every piece in change.job.pieces { piece.kind.role == :label or piece.home() is not none }
   claim change.has_same_field_chunks()
 
+  // Each of those chunks has a piece, and each piece has a spot.
   arrangements.no_piece_is_lost(change.job, change.plan.arrangement)
 }
 
