@@ -22,7 +22,7 @@
 - Fillers that touch count as one gap, which gets a new header whenever its ends move. "Writes the least" is judged that way.
 - An edit in place never cuts off what could stay as filler, even to save a header, since the undo record would have to hold it all.
 - Of plans that write the same, the one that changes the file's size least wins, then the one that moves least, then the simpler.
-- A 28-byte `JUNK` that comes first is room for a `ds64`, and is fixed. In `ds64`, only the file's size is ever rewritten.
+- A 28-byte `JUNK` that comes first is room for a `ds64`, and is fixed, even if a drop or an edit left it there. In `ds64`, only the file's size is ever rewritten.
 - An RF64 file's size is read from `ds64`. An edit that resizes it also puts the usual 0xFFFFFFFF in bytes 4 to 7, if they hold anything else. The table in `ds64` isn't read, so only the sound can be over 4 GiB.
 - A RIFF file isn't turned into RF64, so it can't grow past 4 GiB.
 - Chunks that aren't labels keep their order, even in a copy that could otherwise be smaller, apart from an ID3 chunk that grows. Labels and that chunk stay behind `fmt `, and cues before their texts, unless the file had them the other way round.

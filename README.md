@@ -40,6 +40,7 @@ A batch is applied in order, and completely or not at all. An empty value remove
 | `cue.3.label=TEXT` | Its label |
 | `cues=` | Removes every cue |
 | `cart.title=TEXT` | One of the six labels in `bext`, `cart` and ID3, which are listed below |
+| `drop=levl` | Removes every movable chunk of that name, as described below |
 
 A text can't hold U+FFFD, which `show` prints in place of a line break or any other control character. Such an edit is refused with exit code 1, and so is the rest of its batch, unless it's just what `show` would print for that label at that point, which leaves the label alone. A line break can be given in an argument, as in bash's `retag set news.wav $'comment=Gale warning\r\nFerry off'`.
 
@@ -65,6 +66,8 @@ The exit code is 1 if the recording is damaged or can't take the edits, 2 for a 
 
 That also sets the title's namesakes, at that point in the batch, in whichever of these chunks the file has. It does so even if the tag is already right, or is being removed. A description often holds other notes, so it follows the title only if, before that edit, it isn't empty and is shown just like `title`, `cart.title` or `id3.title`.
 
+**Removing a title first loses the description.** After `--everywhere title= title=Tides`, a description that matched is empty, and stays so, since an empty one follows no title. To keep it, add `bext.description=Tides` to the batch.
+
 A text in `bext` or `cart` is written as UTF-8, with zeros to its field's end. It may fill the field, and is never cut.
 
 ID3 2.3 and 2.4 are read, in all their encodings. 2.4 is written as UTF-8, and 2.3 as Latin-1 if possible, or else as little-endian UTF-16 with a byte order mark. A written frame has no flags and no closing zero. A frame keeps its place, a new one goes last, and an empty value removes it. Of repeats, the first is shown, and an edit leaves one. The tag keeps its size while its frames fit, with zeros behind them, and otherwise grows by just what's needed. Any bytes behind it in its chunk stay behind it.
@@ -76,6 +79,17 @@ These chunks are never added or removed. Each of the following exits with 1, nam
 - Reading or editing an ID3 tag that has another version or any header flag, or isn't whole frames and then zeros, or in which a TIT2, TPE1 or TALB has format flags or can't be decoded.
 
 A command reads only the chunks that it needs, and a flaw in another doesn't stop it. `show --everywhere` needs all three. `set` needs those whose labels it names, and with `--everywhere` all three for a title, `cart` and ID3 for an artist, and ID3 for an album. Such a chunk is read whole. With a 5 MB picture in the tag, an edit took under 0.1 s and 50 MB of memory, and with the largest tag up to 2.5 s and 2.3 GB.
+
+## Dropping a chunk
+    $ retag set news.wav --labels-first drop=DISP drop=_PMX drop=levl
+
+`drop=NAME` removes every chunk of that name. NAME is written as `chunks` prints it, capitals included, and spaces at its end don't count. If the file has no such chunk, the edit does nothing, so one batch can serve many recordings. `drop=` with no name exits with 2.
+
+The chunk's bytes become filler, and aren't wiped. The rest of the batch may use that room, wherever the `drop` comes in it, and a copy leaves the chunk out. The report lists the dropped chunks first, in the file's order, and doesn't count them as moved:
+
+    'levl' is dropped from byte 36 (108 bytes).
+
+A chunk can be dropped only if `chunks` gives its role as `movable`, and **it isn't a `bext`, `cart` or ID3 chunk,** since those are never removed. If the file has any other chunk of that name, `set` exits with 1, names it, and applies none of the batch. Nothing checks whether a player needs the chunk, as one may need the `fact` of a compressed sound.
 
 ## Plans
 1. **Edit in place.** A label grows into the filler beside it, or with the file if it's last. Only the stretches that change are written.
@@ -90,11 +104,11 @@ The one that writes the least is applied. If none fits, which takes `--labels-fi
 
 The copy has 4,096 bytes of filler, counting its header, right before the sound, as room for later edits. It goes without if a fixed chunk or RIFF's size limit rules that out. Given that, it's the smallest that the fixed chunks and the order of chunks allow, and of two the same size, the one that moves fewer bytes. A file is never copied just to shrink it.
 
-The labels and these chunks are movable: `bext cart mext levl fact plst smpl inst acid DISP iXML axml _PMX id3 ID3`. Filler is `JUNK`, `junk`, `PAD` or `FLLR`. `fmt`, `ds64` and all unknown chunks are fixed. Where a chunk would begin with eight zeros, the whole run of them, in eights, is one fixed chunk, which `chunks` calls `zeros`. Every command reads through it, which took 3 to 7 s for 4 GB, but needs no more memory for a long one.
+Labels may move, and these chunks are movable: `bext cart mext levl fact plst smpl inst acid DISP iXML axml _PMX id3 ID3`. Filler is `JUNK`, `junk`, `PAD` or `FLLR`. `fmt`, `ds64` and all unknown chunks are fixed. Where a chunk would begin with eight zeros, the whole run of them, in eights, is one fixed chunk, which `chunks` calls `zeros`. Every command reads through it, which took 3 to 7 s for 4 GB, but needs no more memory for a long one.
 
 During an edit, `FILE.retag-undo` holds the bytes that are overwritten. After a crash or a power cut, `show` sees the file as it was, and the next `retag set FILE`, even with no edits, puts it back. Until then, other programs may find it damaged.
 
-A title on a 4 GB recording took 0.01 s, and 86,400 labeled cues 0.1 s. Moving its sound took 6 s and under 20 MB of memory, where `dd` took 5 s. Planning is slow if a file has both large labels and thousands of movable chunks: 100 KB and 2,000 took 7 s and 2.4 GB.
+A title on a 4 GB recording took 0.01 s, and 86,400 labeled cues 0.1 s. Moving its sound took 6 s and under 20 MB of memory, where `dd` took 5 s. Planning is slow if a file has both large labels and thousands of movable chunks: 100 KB and 2,000 took 7 s and 2.4 GB. It's also slow if thousands of empty movable chunks lie between dropped ones: 3,000 took 2.5 s and 0.8 GB. Otherwise, dropping 100,000 chunks took 1 to 2 s.
 
 ## What's checked, proved and tested
 A search proposes where each chunk goes, a check accepts that arrangement, and the writes are worked out from it and then carried out. The search isn't proved, so the proofs about a plan rest on the check.
@@ -110,8 +124,9 @@ If one of these fails, the command panics before it writes any of the edit.
 ### Proved
 - A file is accepted only if the chunks that were found in it cover every byte exactly once. No bytes can crash the code that finds the chunks, the entries of a list or the frames of an ID3 tag.
 - An arrangement that passes the check has no chunks that overlap, and no gap too small for a filler header. With `--labels-first`, it has no label behind the sound, nor an ID3 chunk that grew and was before it. Noticing that it grew is only tested.
-- The planned writes bring the sound, and every chunk that's neither a label nor filler, through byte for byte. They land on no chunk that's neither edited nor moved. The file's size in a `ds64` is an exception to both. A `bext`, `cart` or ID3 chunk may be edited, but only if the batch names one of its labels, or with `--everywhere` a tag that has a namesake there. Which id has which role is only tested.
+- The planned writes bring the sound, and every chunk that's neither a label, filler nor dropped, through byte for byte. They land on no chunk that isn't edited, moved or dropped. The file's size in a `ds64` is an exception to both. A `bext`, `cart` or ID3 chunk may be edited, but only if the batch names one of its labels, or with `--everywhere` a tag that has a namesake there. Which id has which role is only tested.
 - A plan has a place for every `bext`, `cart` and ID3 chunk, and adds none.
+- A plan has no place for any of the file's chunks whose name the batch drops. Just those chunks count as dropped, and they're all movable. A drop is refused just when the file has a chunk of that name that has to stay. Reading `drop=NAME`, spelling a name as `chunks` does, and the report's lines are only tested.
 - Setting a text in `bext` or `cart` puts all of it in its field, with zeros behind it, and changes no other byte of their contents. Setting an ID3 frame leaves the other frames as they were, in their order. The tag is written at its old size or that of its frames, whichever is more, with the same bytes behind it. Where the fields are, splitting a tag into frames and joining them again, and putting the contents back in a chunk are only tested.
 - Those writes are complete. Each chunk that's moved or added arrives whole, one that's edited in place gets every change that was found, each new gap gets `JUNK` headers that cover just it, and a new file size is recorded. No two writes overlap, and none is past the end. Finding the old gaps, which get no write, is only tested, and so is noticing an RF64 file's second size.
 - The changes that are found between two versions of a chunk cover every byte that differs. Reading the old version and making the new one are only tested.
@@ -125,10 +140,10 @@ If one of these fails, the command panics before it writes any of the edit.
 
 ### Only tested
 - That the search finds the cheapest plan, and of the smallest copies the one that moves least, and that the second opinion is right. Both are compared with a search of every order and offset, on tiny files.
-- The whole command, on generated RIFF, RF64 and BW64 files with every kind of chunk, which a separate parser reads back. Labels say what was asked, the others are unchanged, they stay behind `fmt ` with cues before their texts, and the report's numbers match what the disk was sent.
+- The whole command, on generated RIFF, RF64 and BW64 files with every kind of chunk, which a separate parser reads back. Dropped chunks are gone, labels say what was asked, the others are unchanged, they stay behind `fmt ` with cues before their texts, and the report's numbers match what the disk was sent.
 - That `--everywhere` leaves a tag showing the same text as its namesakes, when a description follows, ID3's encodings, and which chunks are refused. Generated recordings and batches are compared with a plain model of `bext`, `cart` and ID3, to the byte.
 - That a list is offered padding whenever the rule allows, and that the zeros go in its last new or changed text.
 - That a run of zeros is found as one chunk, and that neither the size of a read nor the undo record grows with it.
-- All or nothing, under simulated kills, power cuts and disk failures on one recording, and under power cuts on generated ones, with and without `--everywhere`. Also two runs at once, and that an undo record isn't applied to a recording with another sound.
+- All or nothing, under simulated kills, power cuts and disk failures on two recordings, and under power cuts on generated ones, with and without `--everywhere` or drops. Also two runs at once, and that an undo record isn't applied to a recording with another sound.
 - That giving a file what `show` printed of it changes no label, unless one is empty, which removes it.
 - Real copies of an hour's recording and of the largest RIFF file, whose sounds are read back. test/copies.py needs 5 GB of free space for that, and says that it's skipped if there's less.
