@@ -122,21 +122,38 @@ If one of these fails, the command panics before it writes any of the edit.
 - A second opinion, worked out from sizes alone, finds no way to spare a sound that's copied, no way to give room to a copy that has none, no smaller copy, and no plan for an edit that's refused for lack of one.
 
 ### Proved
+The proofs are about the writes that are planned. They share three limits:
+- **They assume that no other program writes or replaces the recording during `set`.** If one does, sound can be lost without warning, as REVIEWS.md shows.
+- Reading your batch, knowing which id has which role, putting the planned writes in the right places on the disk, and printing the report are only tested.
+- That your tags and cues end up as you asked, and that the others stay as they were, is only tested.
+
+Reading a file:
 - A file is accepted only if the chunks that were found in it cover every byte exactly once. No bytes can crash the code that finds the chunks, the entries of a list or the frames of an ID3 tag.
-- An arrangement that passes the check has no chunks that overlap, and no gap too small for a filler header. With `--labels-first`, it has no label behind the sound, nor an ID3 chunk that grew and was before it. Noticing that it grew is only tested.
-- The planned writes bring the sound, and every chunk that's neither a label, filler nor dropped, through byte for byte. They land on no chunk that isn't edited, moved or dropped. The file's size in a `ds64` is an exception to both. A `bext`, `cart` or ID3 chunk may be edited, but only if the batch names one of its labels, or with `--everywhere` a tag that has a namesake there. Which id has which role is only tested.
-- A plan has a place for every `bext`, `cart` and ID3 chunk, and adds none.
-- A plan has no place for any of the file's chunks whose name the batch drops. Just those chunks count as dropped, and they're all movable. A drop is refused just when the file has a chunk of that name that has to stay. Reading `drop=NAME`, spelling a name as `chunks` does, and the report's lines are only tested.
-- Setting a text in `bext` or `cart` puts all of it in its field, with zeros behind it, and changes no other byte of their contents. Setting an ID3 frame leaves the other frames as they were, in their order. The tag is written at its old size or that of its frames, whichever is more, with the same bytes behind it. Where the fields are, splitting a tag into frames and joining them again, and putting the contents back in a chunk are only tested.
-- Those writes are complete. Each chunk that's moved or added arrives whole, one that's edited in place gets every change that was found, each new gap gets `JUNK` headers that cover just it, and a new file size is recorded. No two writes overlap, and none is past the end. Finding the old gaps, which get no write, is only tested, and so is noticing an RF64 file's second size.
-- The changes that are found between two versions of a chunk cover every byte that differs. Reading the old version and making the new one are only tested.
-- Padding adds nothing but zeros, at the end of an entry that was found to have changed. Finding that entry, and encoding the list, are only tested.
-- A plan's cost is the sum of its writes, or for a copy its size. Its bytes moved are the sizes of the chunks that change place. Printing those numbers is only tested.
-- If the search finds an arrangement for any of the three plans, the last resort isn't used, and the one that's chosen is the cheapest of those found, with ties broken as NOTES.md says.
-- The code that patches or copies the file is given just the planned writes, and only the last resort copies it. An edit that has writes doesn't succeed unless that code does. That this code puts them in the right places is only tested.
-- An edit in place saves its undo record before it overwrites or cuts off anything, removes it only once the file is written and synced, and doesn't succeed until it has. What the record holds is only tested.
-- An edit whose text holds U+FFFD changes no label. Which of those edits are refused, and that this stops the batch, is only tested.
 - `show`, `chunks` and a dry run never change a file.
+
+What's kept, and what's dropped:
+- The sound, and every chunk that's neither a label, filler nor dropped, comes through byte for byte, apart from the file's size in a `ds64`. A `bext`, `cart` or ID3 chunk may be edited, but only if the batch names one of its labels, or with `--everywhere` a tag that has a namesake there.
+- No `bext`, `cart` or ID3 chunk is added or removed.
+- A plan leaves out all of the file's chunks whose name the batch drops, and counts no others as dropped. A drop is refused just when the file has a chunk of that name that isn't movable, or is a `bext`, `cart` or ID3 chunk. Spelling a name as `chunks` does is only tested.
+
+Editing a text:
+- Setting a text in `bext` or `cart` puts all of it in its field, with zeros behind it, and changes no other byte of their contents. Where the fields are is only tested.
+- Setting an ID3 frame leaves the other frames as they were, in their order. The tag is written at its old size or that of its frames, whichever is more, with the same bytes behind it.
+- Padding adds nothing but zeros, at the end of an entry that was found to have changed. Finding that entry is only tested.
+- An edit whose text holds U+FFFD doesn't change the label that it names. Only tests show that it spares the namesakes too, which of those edits are refused, and that a refusal stops the batch.
+- Comparing two versions of a chunk finds every byte that differs, and a chunk that's edited where it is gets every change that was found. Reading the old version, splitting it into entries or frames, and joining those into the new one are only tested.
+
+The plan:
+- No chunks overlap, and no gap is too small for a filler header.
+- With `--labels-first`, no label is behind the sound, nor is an ID3 chunk that grew and was before it. Noticing that it grew is only tested.
+- If the search finds a way to carry out any of the three plans, the sound isn't copied. You get the cheapest that it found, with ties broken as NOTES.md says. That it misses no cheaper one is only tested.
+- A plan's cost is the sum of its writes, or for a copy its size. Its bytes moved are the sizes of the chunks that change place.
+
+The writes:
+- Each chunk that's moved or added is written whole, each new gap gets `JUNK` headers that cover just it, and a new file size is recorded. Old filler gets no write. Finding it, without mistaking a dropped chunk for it, is only tested, and so is noticing an RF64 file's second size.
+- No two writes overlap, and none is past the end. None lands on a chunk that's neither filler, edited, moved nor dropped, apart from the file's size in a `ds64`.
+- The code that patches or copies the file is given just the planned writes, and only the last resort copies it. An edit that has writes doesn't succeed unless that code does.
+- An edit in place saves its undo record before it overwrites or cuts off anything. It removes the record only once the file is written and synced, and doesn't succeed until then. What the record holds is only tested.
 
 ### Only tested
 - That the search finds the cheapest plan, and of the smallest copies the one that moves least, and that the second opinion is right. Both are compared with a search of every order and offset, on tiny files.
