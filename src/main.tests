@@ -4,6 +4,7 @@ import server/scenarios {
   write_file,
 }
 import shlex
+import sim
 import system { FakeDisk }
 import ./drawn { Clutter, Sketch, Squeeze, Wish }
 import ./drawn_fields { DrawnFields, Model, Name, Wording, is_id3 }
@@ -1175,5 +1176,61 @@ test "a description that was emptied with its title doesn't follow the next one"
   with_recording(wave([format(), bext("Tydes"), tags([("INAM", "Tydes")]), sound(2)]), () => {
     expect run_command("set a.wav --everywhere title= title=Tides").exit_code == 0
     expect stored() == wave([format(), bext(""), tags([("INAM", "Tides")]), sound(2)])
+  })
+}
+
+// Runs a command, and lets another program act just before that one of its file operations. Returns
+// none if the command ended first.
+fn run_interrupted(command: Str, operation: Int, act: concurrent fn()) -> CommandResult? {
+  (result, acted) =
+    sim.pause_at_file_operation(operation, 1m, () => run_command(command), _ => act())
+  if acted is none { none } else { result }
+}
+
+// Returns the command's first file operation before which `has_happened` is true, of a.wav as it is
+// now. It leaves that file as it was.
+fn first_operation_after(command: Str, has_happened: concurrent fn() -> Bool) -> Int {
+  file = stored()
+  var operation = 0
+  loop {
+    operation += 1
+    (_, some(seen)) = sim.pause_at_file_operation(
+      operation,
+      1m,
+      () => run_command(command),
+      _ => has_happened(),
+    ) else panic("it never happened")
+    write_file("a.wav", file)
+    if seen { return operation }
+  }
+}
+
+fn has_undo_record() -> Bool { read_file_bytes("a.wav.retag-undo") is not none }
+
+fn live(title: Text, sound_size: Size) -> List<u8> {
+  wave([format(), tags([("INAM", title)]), chunk("data", List.filled(sound_size, 's'))])
+}
+
+const correct_title = "set a.wav 'title=Morning news'"
+const changed_meanwhile = "./a.wav: it has changed since it was read"
+
+test "sound that a recorder adds just after a title is corrected stays" with scenarios {
+  with_recording(live("Mornign news", 8000), () => {
+    operation = first_operation_after(correct_title, () => stored().contains("Morning"))
+    result = run_interrupted(correct_title, operation, () => {
+      write_file("a.wav", live("Morning news", 9920))
+    })
+
+    expect result?.exit_code == 0 and stored() == live("Morning news", 9920)
+  })
+}
+
+test "a recording that's copied over the file as the undo record appears stays" with scenarios {
+  other = wave([format(), sound(80_000)])
+  with_recording(live("Mornign news", 8000), () => {
+    operation = first_operation_after(correct_title, has_undo_record)
+    expect run_interrupted(correct_title, operation, () => write_file("a.wav", other))
+      == refusal(3, changed_meanwhile)
+    expect stored() == other and not has_undo_record()
   })
 }
