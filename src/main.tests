@@ -3,6 +3,7 @@ import server/scenarios {
   CommandResult, check_all_or_nothing, check_concurrent, main_host, read_file_bytes, run_command,
   write_file,
 }
+import file_details
 import shlex
 import sim
 import system { FakeDisk }
@@ -1187,10 +1188,21 @@ fn run_interrupted(command: Str, operation: Int, act: concurrent fn()) -> Comman
   if acted is none { none } else { result }
 }
 
-// Returns the command's first file operation before which `has_happened` is true, of a.wav as it is
-// now. It leaves that file as it was.
+// The files in the recording's folder, hidden ones included.
+fn all_files() -> Map<Text, List<u8>> {
+  entries = io.list(".").filter(entry => entry.stat.kind != :folder)
+  Map.of(entries, entry => (entry.name, io.read("./{entry.name}")))
+}
+
+fn put_back(files: Map<Text, List<u8>>) {
+  for name, _ in all_files() { io.remove("./{name}") }
+  for name, bytes in files { write_file(name, bytes) }
+}
+
+// Returns the command's first file operation before which `has_happened` is true, and leaves the
+// files as they were.
 fn first_operation_after(command: Str, has_happened: concurrent fn() -> Bool) -> Int {
-  file = stored()
+  files = all_files()
   var operation = 0
   loop {
     operation += 1
@@ -1200,7 +1212,7 @@ fn first_operation_after(command: Str, has_happened: concurrent fn() -> Bool) ->
       () => run_command(command),
       _ => has_happened(),
     ) else panic("it never happened")
-    write_file("a.wav", file)
+    put_back(files)
     if seen { return operation }
   }
 }
@@ -1232,5 +1244,97 @@ test "a recording that's copied over the file as the undo record appears stays" 
     expect run_interrupted(correct_title, operation, () => write_file("a.wav", other))
       == refusal(3, changed_meanwhile)
     expect stored() == other and not has_undo_record()
+  })
+}
+
+// What a program that ignores the lock may do to a.wav.
+type Intrusion = append | copy_longer | copy_shorter | retitle | retitle_and_keep_time
+
+fn Intrusion.act(self) {
+  match self {
+    :append => write_file("a.wav", wave([copy stored()[12..], chunk("isle", "more")]))
+    :copy_longer => write_file("a.wav", wave([format(), sound(3000)]))
+    :copy_shorter => write_file("a.wav", wave([format(), sound(30)]))
+    :retitle => write_file("a.wav", stored().replace("Recorder", "Splicers"))
+    :retitle_and_keep_time => {
+      time = (io.stat("a.wav") else panic("the recording is gone")).modified
+      Intrusion.retitle.act()
+      file_details.set_times("a.wav", modified: time, accessed: time)
+    }
+  }
+}
+
+// Whenever the other program acts, short of the moment before the first write, the command either
+// gives up and leaves no trace, or does just what it would have done if it had started afterwards.
+fn expect_intrusion_survives(command: Str, intrusion: Intrusion) {
+  (files, file) = (all_files(), stored())
+  first_write = first_operation_after(command, () => stored() != file) - 1
+  intrusion.act()
+  left = all_files()
+  in_turn = (run_command(command), all_files())
+
+  for operation in 1..first_write {
+    put_back(files)
+    result = run_interrupted(command, operation, () => intrusion.act()) else panic("it had ended")
+    if (result, all_files()) == in_turn { continue }
+    expect result == refusal(3, changed_meanwhile) and all_files() == left
+  }
+}
+
+test "what another program does before set's first write is never undone" with scenarios {
+  set_time_limit(120s)
+  way = each(Way.all.filter(one => one != :copying))
+  with_recording(broadcast(), () => expect_intrusion_survives(way.command, each(Intrusion.all)))
+}
+
+// Leaves the command's writes in the file, and its undo record beside it.
+fn leave_unfinished(command: Str) {
+  main_host().edit_disk(disk => { disk.syncs_before_failure = 3 })
+  expect run_command(command).exit_code == 3
+  main_host().edit_disk(disk => { disk.syncs_before_failure = none })
+  record = io.read("a.wav.retag-undo")
+  expect run_command(command).exit_code == 0
+  write_file("a.wav.retag-undo", record)
+}
+
+test "nor is it undone along with an unfinished edit" with scenarios {
+  with_recording(broadcast(), () => {
+    leave_unfinished(each(Way.into_filler, Way.to_the_end).command)
+    expect_intrusion_survives("set a.wav", each(Intrusion.all))
+  })
+}
+
+type Fate = made | failed | undone_later
+
+test "an edit that keeps the file's size never loses what's appended, however it ends" (
+  sketch: Sketch,
+  wishes: List<Wish>,
+  fate: Fate,
+) with scenarios {
+  set_time_limit(120s)
+  var model = drawn.labels_in(drawn.walk(sketch.file()))
+  lines: List<Text> = wishes.filter_map(wish => drawn.ask(edit model, wish))
+  command = "set a.wav {lines.join(" ")}"
+  with_recording(sketch.file(), () => {
+    (files, file) = (all_files(), stored())
+    expect run_command(command).exit_code == 0
+    if stored().size != file.size or stored() == file { return }
+    put_back(files)
+    if fate == :undone_later { leave_unfinished(command) }
+
+    start = all_files()
+    var operation = 1
+    loop {
+      put_back(start)
+      main_host().edit_disk(disk => {
+        disk.syncs_before_failure = if fate == :failed { 3 } else { none }
+      })
+
+      result = run_interrupted(command, operation, () => write_file("a.wav", stored() + [7; 20]))
+      main_host().edit_disk(disk => { disk.syncs_before_failure = none })
+      if result is none { break }
+      expect stored()[file.size..] == [7; 20]
+      operation += 1
+    }
   })
 }

@@ -80,6 +80,9 @@ pub fn Recording.patch(take self, writes: [Write], new_size: Size, landmarks: [S
   claim before io.File.write_at(_, _, _) { io.save returned _ }
   claim before io.File.resize(_, _) { io.save returned _ }
 
+  // An edit that keeps the file's size can't cut off what another program appends.
+  claim before io.File.resize(_, _) { new_size != @size() }
+
   // The record stays until all of the new bytes, or all of the old ones, are on the disk.
   claim before io.remove(_, _) { last Recording.overwrite returned _ }
 
