@@ -15,6 +15,8 @@
 9. When `--everywhere` succeeds, each tag that I named shows the same text as all its namesakes, unless a later edit named one of those. A description is a namesake only if it wasn't empty, and was shown just like one of the three titles.
 10. A `bext`, `cart` or ID3 chunk is never added or removed.
 11. When `set` succeeds, no chunk that I asked to drop is left.
+12. `set` never undoes what another program did to my recording before `set`'s last look at it.
+13. An edit that keeps the file's size never loses sound that's appended meanwhile, whether it's made or refused.
 
 ## Other rules
 - The format is WAVE: RIFF, and RF64 or BW64 for recordings over 4 GiB.
@@ -57,3 +59,4 @@
 - When the sound moves, other hard links keep the old file.
 - An option that's given twice is refused.
 - Runs on the same file wait their turn.
+- Whatever moves a file's time of status change counts as another program's change, so a `chmod` or a new hard link during `set` makes it exit with 3 too. If it was about to undo an unfinished edit, that edit's record stays.

@@ -101,7 +101,12 @@ fn apply_batch(path: Path, request: retag.Request) -> Text {
   }
 
   file = recording.open_to_edit(path)
-  change = retag.prepare(request, file.size(), (at, size) => file.read(at, size))
+  change = retag.prepare(request, file.size(), (at, size) => file.read(at, size)) catch failure {
+    // A file that changes while it's read may only seem to be damaged.
+    file.check_unchanged()
+    fail failure
+  }
+
   if change.writes.is_empty() { return report.edit_summary(change, :dry_run) }
   new_size = change.plan.arrangement.end
   if change.plan.strategy == :move_sound {

@@ -1224,7 +1224,7 @@ fn live(title: Text, sound_size: Size) -> List<u8> {
 }
 
 const correct_title = "set a.wav 'title=Morning news'"
-const changed_meanwhile = "./a.wav: it has changed since it was read"
+const changed_meanwhile = "a.wav: it has changed since it was read"
 
 test "sound that a recorder adds just after a title is corrected stays" with scenarios {
   with_recording(live("Mornign news", 8000), () => {

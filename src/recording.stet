@@ -3,16 +3,26 @@
 // An edit saves an undo record beside the file, writes and syncs, and then removes the record. If a
 // record is still there when the file is opened, an editor puts the old bytes back, and a reader
 // sees them without changing anything.
+//
+// Other programs ignore the lock. So an editor takes a last look at the file just before it changes
+// it, with nothing slow in between, and gives up if it isn't as it was found.
 import file_details
 import io
+import unix { Metadata }
 import ./riff
 import ./undo { Landmark, Patch }
 import ./writes { Write, are_in_order }
 
 const copy_block_size = 8 << 20
 
-// The file is locked for as long as this is kept.
-pub type Recording { path: Path, file: io.File, size_on_disk: Size, unfinished: undo.Record? }
+// The file is locked for as long as this is kept. `found` is from before any of it was read.
+pub type Recording {
+  path: Path,
+  file: io.File,
+  found: Metadata,
+  size_on_disk: Size,
+  unfinished: undo.Record?,
+}
 
 pub data StrayUndoRecord { path: Text }
 
@@ -21,8 +31,15 @@ pub fn open_to_read(path: Path) -> Recording {
 }
 
 pub fn open_to_edit(path: Path) -> Recording {
+  claim before Recording.overwrite(_, _, _, _) { Recording.check_unchanged returned _ }
+
   var recording = open(path, is_shared: false, target => io.open_to_write(target, create: false))
-  recording.roll_back()
+  if recording.unfinished.take() is some(record) {
+    recording.check_unchanged()
+    recording.roll_back(record)
+    recording.found = file_details.metadata_of(recording.file)
+    recording.size_on_disk = recording.file.size()
+  }
 
   // An earlier run may have been killed before its last step was durable, and this one builds on
   // it.
@@ -41,10 +58,20 @@ fn open(name: Path, is_shared: Bool, open_file: fn(Path) -> io.File fails io.Err
     file = open_file(path)
   }
 
+  found = file_details.metadata_of(file)
   size_on_disk = file.size()
-  var recording = Recording { path, file, size_on_disk, unfinished: none }
+  var recording = Recording { path, file, found, size_on_disk, unfinished: none }
   recording.unfinished = recording.load_undo_record()
   recording
+}
+
+// Fails if another program has changed the file. It may have put the time of modification back, as
+// `cp -p` does, but it can't do that to `changed`.
+pub fn Recording.check_unchanged(self) {
+  now = file_details.metadata_of(@file)
+  if (now.size, now.modified, now.changed) != (@found.size, @found.modified, @found.changed) {
+    fail @file.error(:changed)
+  }
 }
 
 fn Recording.undo_path(self) -> Path { "{@path}.retag-undo" }
@@ -80,25 +107,41 @@ pub fn Recording.patch(take self, writes: [Write], new_size: Size, landmarks: [S
   claim before io.File.write_at(_, _, _) { io.save returned _ }
   claim before io.File.resize(_, _) { io.save returned _ }
 
+  // The last look comes after the slow work of saving it.
+  claim before Recording.overwrite(_, _, _, _) {
+    after io.save(_, _, _) returned _ { Recording.check_unchanged returned _ }
+  }
+
   // An edit that keeps the file's size can't cut off what another program appends.
   claim before io.File.resize(_, _) { new_size != @size() }
 
-  // The record stays until all of the new bytes, or all of the old ones, are on the disk.
-  claim before io.remove(_, _) { last Recording.overwrite returned _ }
+  // Once the file is touched, the record stays until all of the new bytes, or all of the old ones,
+  // are on the disk.
+  claim before io.remove(_, _) {
+    last Recording.overwrite returned _ or Recording.overwrite never called
+  }
+
+  claim before Recording.overwrite(_, _, _, _) { io.remove never called }
 
   // An edit that has succeeded won't be undone.
   claim if succeeds {
-    last io.remove(path, _) returned _ and identical(path, @undo_path())
+    last Recording.overwrite returned _
+      and last io.remove(path, _) returned _
+      and identical(path, @undo_path())
   }
 
   contents = writes.map(write => (write.offset, @contents_of(write)))
   record = @undo_record(contents, new_size, landmarks)
   saved = record.encode()
   io.save(@undo_path(), saved)
-  @overwrite(contents, new_size) catch failure {
+  @check_unchanged() catch failure {
+    io.remove(@undo_path())
+    fail failure
+  }
+
+  @overwrite(contents, record.old_size, record.new_size) catch failure {
     // If this fails too, the record stays, and the next run finishes the job.
-    @unfinished = record
-    @roll_back() catch _ {}
+    @roll_back(record) catch _ {}
     fail failure
   }
 
@@ -136,24 +179,25 @@ fn Recording.undo_record(
   undo.Record { old_size, new_size, patches, landmarks }
 }
 
-fn Recording.overwrite(self, contents: [(Size, List<u8>)], size: Size) {
+fn Recording.overwrite(self, contents: [(Size, List<u8>)], from_size: Size, size: Size) {
   claim if succeeds { io.File.sync returned _ }
   claim before io.File.write_at(_, _, _) { io.File.sync never called }
   claim before io.File.sync(_) {
-    io.File.write_at.calls.size == contents.size and io.File.resize(_, size) returned _
+    io.File.write_at.calls.size == contents.size
+      and (size == from_size or io.File.resize(_, size) returned _)
   }
 
+  // This cuts off whatever has been appended since the last look, so it comes first, or not at all.
+  if size != from_size { @file.resize(size) }
   for (offset, bytes) in contents { @file.write_at(offset, bytes) }
-  @file.resize(size)
   @file.sync()
 }
 
-fn Recording.roll_back(edit self) {
+fn Recording.roll_back(self, record: undo.Record) {
   claim before io.remove(_, _) { last Recording.overwrite returned _ }
 
-  record = @unfinished.take() else return
-  @overwrite(record.patches.map(patch => (patch.offset, patch.before)), record.old_size)
-  @size_on_disk = record.old_size
+  contents = record.patches.map(patch => (patch.offset, patch.before))
+  @overwrite(contents, record.new_size, record.old_size)
   io.remove(@undo_path())
 }
 
