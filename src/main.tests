@@ -1338,3 +1338,21 @@ test "an edit that keeps the file's size never loses what's appended, however it
     }
   })
 }
+
+test "a new take that's moved over a recording while it's copied stays" with scenarios {
+  new_take = wave([format(), sound(30)])
+  with_recording(broadcast(), () => {
+    operation = first_operation_after(Way.copying.command, () => all_files().size == 2)
+    result = run_interrupted(Way.copying.command, operation, () => io.save("a.wav", new_take))
+    expect result == refusal(3, changed_meanwhile)
+    expect all_files().size == 1 and stored() == new_take
+  })
+}
+
+test "a recording that's deleted while it's copied doesn't come back" with scenarios {
+  with_recording(broadcast(), () => {
+    operation = first_operation_after(Way.copying.command, () => all_files().size == 2)
+    result = run_interrupted(Way.copying.command, operation, () => io.remove("a.wav"))
+    expect result == refusal(3, changed_meanwhile) and all_files().is_empty()
+  })
+}
