@@ -1248,7 +1248,17 @@ test "a recording that's copied over the file as the undo record appears stays" 
 }
 
 // What a program that ignores the lock may do to a.wav.
-type Intrusion = append | copy_longer | copy_shorter | retitle | retitle_and_keep_time
+type Intrusion =
+  | append
+  | copy_longer
+  | copy_shorter
+  | retitle
+  | retitle_and_keep_time
+  | replace
+  | delete
+  | rename
+  | rename_and_link
+  | link_to_another
 
 fn Intrusion.act(self) {
   match self {
@@ -1260,6 +1270,21 @@ fn Intrusion.act(self) {
       time = (io.stat("a.wav") else panic("the recording is gone")).modified
       Intrusion.retitle.act()
       file_details.set_times("a.wav", modified: time, accessed: time)
+    }
+    :replace => {
+      write_file("b.wav", wave([format(), sound(30)]))
+      io.rename("b.wav", "a.wav")
+    }
+    :delete => io.remove("a.wav")
+    :rename => io.rename("a.wav", "b.wav")
+    :rename_and_link => {
+      io.rename("a.wav", "b.wav")
+      file_details.make_symlink("b.wav", at: "a.wav")
+    }
+    :link_to_another => {
+      write_file("b.wav", wave([format(), sound(30)]))
+      io.remove("a.wav")
+      file_details.make_symlink("b.wav", at: "a.wav")
     }
   }
 }
@@ -1283,7 +1308,7 @@ fn expect_intrusion_survives(command: Str, intrusion: Intrusion) {
 
 test "what another program does before set's first write is never undone" with scenarios {
   set_time_limit(120s)
-  way = each(Way.all.filter(one => one != :copying))
+  way = each(Way.all)
   with_recording(broadcast(), () => expect_intrusion_survives(way.command, each(Intrusion.all)))
 }
 
@@ -1354,5 +1379,18 @@ test "a recording that's deleted while it's copied doesn't come back" with scena
     operation = first_operation_after(Way.copying.command, () => all_files().size == 2)
     result = run_interrupted(Way.copying.command, operation, () => io.remove("a.wav"))
     expect result == refusal(3, changed_meanwhile) and all_files().is_empty()
+  })
+}
+
+test "a recording isn't edited through a link that has stopped leading to it" with scenarios {
+  command = each(Way.into_filler, Way.copying).command.replace("a.wav", "links/a.wav")
+  with_recording(broadcast(), () => {
+    io.make_folders("links")
+    file_details.make_symlink("../a.wav", at: "links/a.wav")
+    write_file("links/b.wav", broadcast())
+    operation = first_operation_after(command, () => all_files().size == 2)
+    result = run_interrupted(command, operation, () => io.rename("links/b.wav", "links/a.wav"))
+    expect result?.exit_code == 3 and io.read("links/a.wav") == broadcast()
+    expect all_files().size == 1 and stored() == broadcast()
   })
 }
