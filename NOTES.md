@@ -59,4 +59,5 @@
 - When the sound moves, other hard links keep the old file.
 - An option that's given twice is refused.
 - Runs on the same file wait their turn.
+- The name has to lead to the file that was read for an edit in place too, and so does a link that `set` was given.
 - Whatever moves a file's time of status change counts as another program's change, so a `chmod` or a new hard link during `set` makes it exit with 3 too. If it was about to undo an unfinished edit, that edit's record stays.

@@ -110,6 +110,16 @@ During an edit, `FILE.retag-undo` holds the bytes that are overwritten. After a 
 
 A title on a 4 GB recording took 0.01 s, and 86,400 labeled cues 0.1 s. Moving its sound took 6 s and under 20 MB of memory, where `dd` took 5 s. Planning is slow if a file has both large labels and thousands of movable chunks: 100 KB and 2,000 took 7 s and 2.4 GB. It's also slow if thousands of empty movable chunks lie between dropped ones: 3,000 took 2.5 s and 0.8 GB. Otherwise, dropping 100,000 chunks took 1 to 2 s.
 
+## Other programs
+Runs of `retag` take turns, but other programs don't wait for it. So `set` takes a last look at the recording just before its first write into it, or just before a finished copy takes its name. If the file has changed since it was read, or the name no longer leads to it, `set` exits with 3. It leaves the file and the name as the other program left them, with no undo record or hidden copy. An edit that keeps the file's size never cuts it, so sound that's appended at any moment stays.
+
+**No check can stop a program that writes after the last look,** so it's best to let a recorder finish first. These are still at risk:
+- An edit that changes the file's size, if only by a missing pad byte, can overwrite or cut off sound that's appended after the look. So can undoing that edit, when the disk fails or after a crash.
+- If a program rewrites the file after the look, the edit's bytes may land in what it wrote.
+- A file that's replaced, deleted or renamed in the instant between the look and a copy's rename is replaced by the copy, or comes back.
+- After a copy, a program that still has the recording open, such as a paused recorder, writes to the old file, and that's lost.
+- The look goes by the file's identity, size and times. It misses a change that keeps the size and moves no time, as one may that's made through a memory mapping, or within a tick of the change before it. A tick is up to 2 s on FAT.
+
 ## What's checked, proved and tested
 A search proposes where each chunk goes, a check accepts that arrangement, and the writes are worked out from it and then carried out. The search isn't proved, so the proofs about a plan rest on the check.
 
@@ -123,7 +133,7 @@ If one of these fails, the command panics before it writes any of the edit.
 
 ### Proved
 The proofs are about the writes that are planned. They share three limits:
-- **They assume that no other program writes or replaces the recording during `set`.** If one does, sound can be lost without warning, as REVIEWS.md shows.
+- **They assume that no other program writes or replaces the recording during `set`.** "Other programs" above says what happens if one does.
 - Reading your batch, knowing which id has which role, putting the planned writes in the right places on the disk, and printing the report are only tested.
 - That your tags and cues end up as you asked, and that the others stay as they were, is only tested.
 
@@ -153,7 +163,8 @@ The writes:
 - Each chunk that's moved or added is written whole, each new gap gets `JUNK` headers that cover just it, and a new file size is recorded. Old filler gets no write. Finding it, without mistaking a dropped chunk for it, is only tested, and so is noticing an RF64 file's second size.
 - No two writes overlap, and none is past the end. None lands on a chunk that's neither filler, edited, moved nor dropped, apart from the file's size in a `ds64`.
 - The code that patches or copies the file is given just the planned writes, and only the last resort copies it. An edit that has writes doesn't succeed unless that code does.
-- An edit in place saves its undo record before it overwrites or cuts off anything. It removes the record only once the file is written and synced, and doesn't succeed until then. What the record holds is only tested.
+- An edit in place saves its undo record before it overwrites or cuts off anything. Once it has touched the file, it removes the record only when the file is written and synced, and it doesn't succeed until then. What the record holds is only tested.
+- The file is written, or a copy takes its name, only after a look that found no change, and that came after the record was saved or the copy synced. An edit that keeps the file's size doesn't resize it. What the look notices is only tested.
 
 ### Only tested
 - That the search finds the cheapest plan, and of the smallest copies the one that moves least, and that the second opinion is right. Both are compared with a search of every order and offset, on tiny files.
@@ -162,5 +173,6 @@ The writes:
 - That a list is offered padding whenever the rule allows, and that the zeros go in its last new or changed text.
 - That a run of zeros is found as one chunk, and that neither the size of a read nor the undo record grows with it.
 - All or nothing, under simulated kills, power cuts and disk failures on two recordings, and under power cuts on generated ones, with and without `--everywhere` or drops. Also two runs at once, and that an undo record isn't applied to a recording with another sound.
+- That what another program does before the last look survives, whether it appends to the file, rewrites, replaces, deletes or renames it, before any of `set`'s file operations. Also that an edit of a generated file that keeps its size loses nothing that's appended.
 - That giving a file what `show` printed of it changes no label, unless one is empty, which removes it.
 - Real copies of an hour's recording and of the largest RIFF file, whose sounds are read back. test/copies.py needs 5 GB of free space for that, and says that it's skipped if there's less.

@@ -1293,7 +1293,10 @@ fn Intrusion.act(self) {
 // gives up and leaves no trace, or does just what it would have done if it had started afterwards.
 fn expect_intrusion_survives(command: Str, intrusion: Intrusion) {
   (files, file) = (all_files(), stored())
-  first_write = first_operation_after(command, () => stored() != file) - 1
+
+  // A copy's rename takes three operations, since the library first looks at both files itself.
+  steps = if command == Way.copying.command { 3 } else { 1 }
+  first_write = first_operation_after(command, () => stored() != file) - steps
   intrusion.act()
   left = all_files()
   in_turn = (run_command(command), all_files())
@@ -1302,7 +1305,12 @@ fn expect_intrusion_survives(command: Str, intrusion: Intrusion) {
     put_back(files)
     result = run_interrupted(command, operation, () => intrusion.act()) else panic("it had ended")
     if (result, all_files()) == in_turn { continue }
-    expect result == refusal(3, changed_meanwhile) and all_files() == left
+
+    // The library may be the first to notice a link, and won't open or replace it.
+    is_link = intrusion is :rename_and_link | :link_to_another
+    expect result == refusal(3, changed_meanwhile)
+      or (is_link and result == refusal(3, "a.wav: access is denied"))
+    expect all_files() == left
   }
 }
 

@@ -6,8 +6,10 @@
 //
 // Other programs ignore the lock. So an editor takes a last look at the file just before it changes
 // it, with nothing slow in between, and gives up if it isn't as it was found.
+import file_changes
 import file_details
 import io
+import system
 import unix { Metadata }
 import ./riff
 import ./undo { Landmark, Patch }
@@ -15,11 +17,12 @@ import ./writes { Write, are_in_order }
 
 const copy_block_size = 8 << 20
 
-// The file is locked for as long as this is kept. `found` is from before any of it was read.
+// The file is locked for as long as this is kept.
 pub type Recording {
+  name: Path,  // as it was given, which may be a link to `path`
   path: Path,
   file: io.File,
-  found: Metadata,
+  found: Metadata,  // from before any of the file was read
   size_on_disk: Size,
   unfinished: undo.Record?,
 }
@@ -60,18 +63,23 @@ fn open(name: Path, is_shared: Bool, open_file: fn(Path) -> io.File fails io.Err
 
   found = file_details.metadata_of(file)
   size_on_disk = file.size()
-  var recording = Recording { path, file, found, size_on_disk, unfinished: none }
+  var recording = Recording { name, path, file, found, size_on_disk, unfinished: none }
   recording.unfinished = recording.load_undo_record()
   recording
 }
 
-// Fails if another program has changed the file. It may have put the time of modification back, as
-// `cp -p` does, but it can't do that to `changed`.
+// Fails if another program has changed the file, or its name no longer leads to it.
 pub fn Recording.check_unchanged(self) {
-  now = file_details.metadata_of(@file)
-  if (now.size, now.modified, now.changed) != (@found.size, @found.modified, @found.changed) {
-    fail @file.error(:changed)
-  }
+  is_unchanged = is_as_found(file_details.metadata(@name, follow: true), @found)
+    and is_as_found(file_details.metadata(@path, follow: false), @found)
+  if not is_unchanged { fail @file.error(:changed) }
+}
+
+// A program may put `modified` back, as `cp -p` does, but it can't do that to `changed`.
+fn is_as_found(named: Metadata?, found: Metadata) -> Bool {
+  now = named else return false
+  now.is_same_file(found)
+    and (now.size, now.modified, now.changed) == (found.size, found.modified, found.changed)
 }
 
 fn Recording.undo_path(self) -> Path { "{@path}.retag-undo" }
@@ -84,6 +92,8 @@ fn Recording.load_undo_record(self) -> undo.Record? {
     return record
   }
 
+  // A file that changes while it's read may only seem not to match.
+  @check_unchanged()
   fail StrayUndoRecord { path: @undo_path().display() }
 }
 
@@ -206,26 +216,50 @@ fn Recording.roll_back(self, record: undo.Record) {
 pub fn Recording.replace_with_copy(take self, writes: [Write], new_size: Size) {
   proved require are_in_order(writes, 0, new_size)
 
-  io.save_with(@path, add => @file.fail_if_changed(() => {
-    var done: Size = 0
-    for write in writes {
-      @stream(done, write.offset, add)
-      match write.source {
-        :new_bytes(bytes) => add(bytes)
-        :old_bytes(offset, size) => @stream(offset, offset + size, add)
-      }
+  // The last look comes after the copy's sync, which may take seconds.
+  claim before file_changes.PendingFile.commit_unsynced(_) {
+    system.OpenFile.sync returned _
+      and after system.OpenFile.sync(_) returned _ { Recording.check_unchanged returned _ }
+  }
 
-      done = write.offset + write.size()
-    }
+  claim before file_changes.PendingFile.commit(_) {
+    file_changes.PendingFile.commit_unsynced returned _
+  }
 
-    @stream(done, new_size, add)
-  }))
+  claim if succeeds { file_changes.PendingFile.commit returned _ }
+
+  file_details.with_parent(@path, (folder, name) => {
+    file_changes.with_uncommitted_file_in(folder, name, file_changes.SaveOptions {}, draft => {
+      @write_copy(writes, new_size, draft.file)
+      draft.file.sync()
+      @check_unchanged()
+      draft.commit_unsynced()
+      draft.commit()  // This makes the new name durable.
+    })
+  })
 }
 
-fn Recording.stream(self, start: Size, end: Size, add: fn([u8]) fails io.Error) {
+fn Recording.write_copy(self, writes: [Write], new_size: Size, target: system.OpenFile) {
+  proved require are_in_order(writes, 0, new_size)
+
+  var done: Size = 0
+  for write in writes {
+    @stream(done, write.offset, target, at: done)
+    match write.source {
+      :new_bytes(bytes) => target.write_at(write.offset, bytes)
+      :old_bytes(offset, size) => @stream(offset, offset + size, target, at: write.offset)
+    }
+
+    done = write.offset + write.size()
+  }
+
+  @stream(done, new_size, target, at: done)
+}
+
+fn Recording.stream(self, start: Size, end: Size, target: system.OpenFile, at: Size) {
   require start <= end
 
   for offset in start..end by copy_block_size {
-    add(@read(offset, min(copy_block_size, end - offset)))
+    target.write_at(at + offset - start, @read(offset, min(copy_block_size, end - offset)))
   }
 }
