@@ -3,6 +3,7 @@ import server/scenarios {
   CommandResult, check_all_or_nothing, check_concurrent, main_host, read_file_bytes, run_command,
   write_file,
 }
+import codec
 import file_details
 import shlex
 import sim
@@ -1400,5 +1401,25 @@ test "a recording isn't edited through a link that has stopped leading to it" wi
     result = run_interrupted(command, operation, () => io.rename("links/b.wav", "links/a.wav"))
     expect result?.exit_code == 3 and io.read("links/a.wav") == broadcast()
     expect all_files().size == 1 and stored() == broadcast()
+  })
+}
+
+test "another user's undo record stops every command, and neither file changes" with scenarios {
+  with_recording(live("Tides", 80_000), () => {
+    // It says that the file had 44 bytes.
+    record =
+      codec.from_hex("51f57a4084e02fa4a83cd79de0182c60601d000000000001") else panic("not hex")
+    write_file("a.wav.retag-undo", record)
+    file_details.chown("a.wav.retag-undo", user: 1002, group: none)
+    file_details.chmod("a.wav", 0o600)
+    files = all_files()
+    result = run_command(
+      each("set a.wav title=New", "set a.wav", "set a.wav -n", "show a.wav", "chunks a.wav")
+    )
+    expect all_files() == files
+    expect result == refusal(
+      1,
+      "a.wav.retag-undo doesn't match a.wav's owner and permissions: if the recording is good, delete that undo record",
+    )
   })
 }
