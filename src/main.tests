@@ -8,8 +8,10 @@ import file_details
 import shlex
 import sim
 import system { FakeDisk }
+import unix { FakeProcess }
 import ./drawn { Clutter, Sketch, Squeeze, Wish }
 import ./drawn_fields { DrawnFields, Model, Name, Wording, is_id3 }
+import ./undo
 import ./samples {
   bext, broadcast, cart, chunk, cue_points, cue_texts, filler, format, frame, id3_tag, sound, tags,
   wave,
@@ -1421,5 +1423,106 @@ test "another user's undo record stops every command, and neither file changes" 
       1,
       "a.wav.retag-undo doesn't match a.wav's owner and permissions: if the recording is good, delete that undo record",
     )
+  })
+}
+
+table User | id: Int {
+  root     | 0
+  owner    | 1000
+  runner   | 1001
+  stranger | 1002
+}
+
+// The stranger is in group 50, and not in 60.
+data Rights { owner: User, group: Int, mode: Int }
+
+fn Rights.give_to(self, path: Path) {
+  file_details.chown(path, user: @owner.id, group: @group)
+  file_details.chmod(path, @mode)
+}
+
+fn Rights.let_stranger_write(self) -> Bool {
+  @owner == :stranger or @mode & (if @group == 50 { 0o020 } else { 0o002 }) != 0
+}
+
+// The stranger may have made either kind of link, to a file that was never meant for this name.
+type Placing = directly | by_symlink | by_hard_link
+
+test "nobody who can't write a recording can change it through an undo record" {
+  of_recording = Rights {
+    owner: :owner,
+    group: each(50, 60),
+    mode: each(0o600, 0o664, 0o646, 0o666),
+  }
+
+  of_record = Rights {
+    owner: each(User.all),
+    group: each(50, 60),
+    mode: each(0o644, 0o664, 0o646, 0o666),
+  }
+
+  placing = each(Placing.all)
+  (was, now) = (live("Tydes", 20), live("Tides", 20))
+  at = was.find('y') else panic("no title")
+  patches: List<undo.Patch> = [undo.Patch { offset: at, before: "y", after: "i" }]
+  record = undo.Record { old_size: was.size, new_size: was.size, patches, landmarks: [] }.encode()
+
+  with Fs, Disk, FileInfo, FileControl = FakeDisk.new(),
+      Process = FakeProcess { own_user: User.runner.id } {
+    io.save("a.wav", now)
+    of_recording.give_to("a.wav")
+    io.save("record", record)
+    of_record.give_to("record")
+    match placing {
+      :directly => io.rename("record", "a.wav.retag-undo")
+      :by_symlink => file_details.make_symlink("record", at: "a.wav.retag-undo")
+      :by_hard_link => file_details.make_hard_link("record", at: "a.wav.retag-undo")
+    }
+
+    var is_refused = false
+    request = retag.Request { batch: [], labels_first: false }
+    _ = apply_batch("a.wav", request) catch _ { is_refused = true }
+    expect io.read("a.wav") == if is_refused { now } else { was }
+    expect io.exists("a.wav.retag-undo") == is_refused
+
+    could_forge = placing != :directly or of_record.let_stranger_write()
+    if of_record.owner == :stranger or (could_forge and not of_recording.let_stranger_write()) {
+      expect is_refused
+    }
+
+    // The second is all that there is on a disk with no modes, such as FAT.
+    is_usual = of_record.mode == 0o644
+      or (of_record.mode == of_recording.mode and of_record.group == of_recording.group)
+    if is_usual and placing == :directly and of_record.owner != :stranger { expect not is_refused }
+  }
+}
+
+test "only its maker can write an undo record, whatever the umask" with scenarios {
+  with_recording(broadcast(), () => {
+    main_host().edit_disk(disk => {
+      disk.default_umask = 0
+      disk.syncs_before_failure = 3
+    })
+
+    expect run_command(Way.into_filler.command).exit_code == 3
+    expect file_details.metadata("a.wav.retag-undo", follow: false)?.mode == 0o644
+  })
+}
+
+test "a record that's planted while set runs is neither applied nor written into" with scenarios {
+  planted = undo.Record { old_size: 44, new_size: 1 << 40, patches: [], landmarks: [] }.encode()
+  command = Way.into_filler.command
+  with_recording(broadcast(), () => {
+    files = all_files()
+    for operation in 1..first_operation_after(command, has_undo_record) {
+      put_back(files)
+      result = run_interrupted(command, operation, () => {
+        write_file("a.wav.retag-undo", planted)
+        file_details.chown("a.wav.retag-undo", user: User.stranger.id, group: none)
+      })
+
+      expect result?.exit_code is some(1 | 3)
+      expect all_files() == Map.of_pairs([("a.wav", broadcast()), ("a.wav.retag-undo", planted)])
+    }
   })
 }
