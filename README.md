@@ -108,6 +108,13 @@ Labels may move, and these chunks are movable: `bext cart mext levl fact plst sm
 
 During an edit, `FILE.retag-undo` holds the bytes that are overwritten. After a crash or a power cut, `show` sees the file as it was, and the next `retag set FILE`, even with no edits, puts it back. Until then, other programs may find it damaged.
 
+A record stops every command with exit code 1, and neither file changes, if it doesn't match the recording or someone else could have written it:
+- It belongs to neither the recording's owner, the user who runs the command, nor root. So if a colleague's edit of your recording crashed, have them run `retag set FILE`.
+- Its group or everyone may write it, and the recording doesn't give that same group, or everyone, the same right. `set` makes records that only their owner may write.
+- It isn't a plain file with one name, since anyone may have made a link.
+
+That can't stop someone who may rename your files, as in a shared folder that isn't sticky.
+
 A title on a 4 GB recording took 0.01 s, and 86,400 labeled cues 0.1 s. Moving its sound took 6 s and under 20 MB of memory, where `dd` took 5 s. Planning is slow if a file has both large labels and thousands of movable chunks: 100 KB and 2,000 took 7 s and 2.4 GB. It's also slow if thousands of empty movable chunks lie between dropped ones: 3,000 took 2.5 s and 0.8 GB. Otherwise, dropping 100,000 chunks took 1 to 2 s.
 
 ## Other programs
@@ -174,5 +181,6 @@ The writes:
 - That a run of zeros is found as one chunk, and that neither the size of a read nor the undo record grows with it.
 - All or nothing, under simulated kills, power cuts and disk failures on two recordings, and under power cuts on generated ones, with and without `--everywhere` or drops. Also two runs at once, and that an undo record isn't applied to a recording with another sound.
 - That what another program does before the last look survives, whether it appends to the file, rewrites, replaces, deletes or renames it, before any of `set`'s file operations. Also that an edit of a generated file that keeps its size loses nothing that's appended.
+- Which undo records are trusted, for each kind of owner, group, mode and link, and that one which is planted during a run is left alone.
 - That giving a file what `show` printed of it changes no label, unless one is empty, which removes it.
 - Real copies of an hour's recording and of the largest RIFF file, whose sounds are read back. test/copies.py needs 5 GB of free space for that, and says that it's skipped if there's less.

@@ -163,6 +163,10 @@ fn main() -> u8 {
         1,
         "{e.path} doesn't match {name}: if the recording is good, delete that undo record",
       )
+      recording.UntrustedUndoRecord(e) => report_error(
+        1,
+        "{e.path} doesn't match {name}'s owner and permissions: if the recording is good, delete that undo record",
+      )
       edits.BadEdit(e) => report_error(2, "{e}")
       BatchNotUtf8(_) => report_error(2, "the batch of edits isn't UTF-8")
       io.Error(e) => report_error(3, "{e.unquoted()}")

@@ -473,7 +473,7 @@ test "old fillers that happen to lie just where a copy's room goes serve as it" 
 
 // Cuts the power at each step of the edit. `seed` decides which unsynced changes are lost.
 fn expect_power_cuts_are_safe(before: List<u8>, request: retag.Request, seed: Int) {
-  with Fs, Disk, FileInfo, FileControl = FakeDisk.new() {
+  with Fs, Disk, FileInfo, FileControl = FakeDisk.new(), Process = FakeProcess.new() {
     io.save("a.wav", before)
     first_change = Disk.changes_tried
     _ = apply_batch("a.wav", request) catch retag.NoPlanFits(_) { return }
@@ -540,7 +540,7 @@ test "no undo record is applied to a recording that differs only in its sound" (
   var model = drawn.labels_in(drawn.walk(before))
   batch = wishes.filter_map(wish => drawn.ask(edit model, wish)).map(line => edits.parse(line))
   request = retag.Request { batch, labels_first: false }
-  with Fs, Disk, FileInfo, FileControl = FakeDisk.new() {
+  with Fs, Disk, FileInfo, FileControl = FakeDisk.new(), Process = FakeProcess.new() {
     io.save("a.wav", drawn.with_another_sound(before))
     first_change = Disk.changes_tried
     _ = apply_batch("a.wav", request)

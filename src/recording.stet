@@ -10,12 +10,14 @@ import file_changes
 import file_details
 import io
 import system
-import unix { Metadata }
+import unix { Metadata, Process }
 import ./riff
 import ./undo { Landmark, Patch }
 import ./writes { Write, are_in_order }
 
 const copy_block_size = 8 << 20
+const root = 0
+const group_and_others_write = 0o022
 
 // The file is locked for as long as this is kept.
 pub type Recording {
@@ -28,6 +30,7 @@ pub type Recording {
 }
 
 pub data StrayUndoRecord { path: Text }
+pub data UntrustedUndoRecord { path: Text }
 
 pub fn open_to_read(path: Path) -> Recording {
   open(path, is_shared: true, target => file_details.open_regular_file(target))
@@ -86,7 +89,14 @@ fn Recording.undo_path(self) -> Path { "{@path}.retag-undo" }
 
 fn Recording.load_undo_record(self) -> undo.Record? {
   // The name is invalid if it's too long, and then no record can have been saved under it.
-  saved = io.read(@undo_path()) catch io.Error { reason: :missing | :invalid, .. } { return none }
+  named = file_details.metadata(
+    @undo_path(),
+    follow: false,
+  ) catch io.Error { reason: :invalid, .. } {
+    none
+  }
+
+  saved = @read_trusted(named else return none)
   if undo.decode(saved) is some(record)
       and record.describes(@size_on_disk, (at, size) => @read(at, size)) {
     return record
@@ -95,6 +105,30 @@ fn Recording.load_undo_record(self) -> undo.Record? {
   // A file that changes while it's read may only seem not to match.
   @check_unchanged()
   fail StrayUndoRecord { path: @undo_path().display() }
+}
+
+// `named` is what had the record's name, even if that's a link or can't be opened.
+fn Recording.read_trusted(self, named: Metadata) -> List<u8> {
+  if is_trusted(named, @found, Process.user()) {
+    // Something else may have taken the name since.
+    file = file_details.open_regular_file(@undo_path())
+    opened = file_details.metadata_of(file)
+    if opened.is_same_file(named) and is_trusted(opened, @found, Process.user()) {
+      return file.read_all()
+    }
+  }
+
+  fail UntrustedUndoRecord { path: @undo_path().display() }
+}
+
+// A record can change any of its recording, so it has to come from someone who could do that
+// anyway. Anyone may have made a link, to a file that was never meant to be this record.
+fn is_trusted(record: Metadata, recording: Metadata, runner: Int) -> Bool {
+  writers = record.mode & group_and_others_write
+  (record.user == recording.user or record.user == runner or record.user == root)
+    and record.kind == :file
+    and record.links == 1
+    and (writers == 0 or (record.group == recording.group and recording.mode & writers == writers))
 }
 
 pub fn Recording.size(self) -> Size { @unfinished?.old_size else @size_on_disk }
@@ -113,13 +147,13 @@ pub fn Recording.patch(take self, writes: [Write], new_size: Size, landmarks: [S
   proved require are_in_order(writes, 0, new_size)
 
   // Nothing is overwritten or cut off until the undo record is safe, where the next run will look.
-  claim before io.save(path, _, _) { identical(path, @undo_path()) }
-  claim before io.File.write_at(_, _, _) { io.save returned _ }
-  claim before io.File.resize(_, _) { io.save returned _ }
+  claim before file_details.with_parent(path, _) { identical(path, @undo_path()) }
+  claim before io.File.write_at(_, _, _) { io.Folder.save_new returned _ }
+  claim before io.File.resize(_, _) { io.Folder.save_new returned _ }
 
   // The last look comes after the slow work of saving it.
   claim before Recording.overwrite(_, _, _, _) {
-    after io.save(_, _, _) returned _ { Recording.check_unchanged returned _ }
+    after io.Folder.save_new returned _ { Recording.check_unchanged returned _ }
   }
 
   // An edit that keeps the file's size can't cut off what another program appends.
@@ -143,7 +177,12 @@ pub fn Recording.patch(take self, writes: [Write], new_size: Size, landmarks: [S
   contents = writes.map(write => (write.offset, @contents_of(write)))
   record = @undo_record(contents, new_size, landmarks)
   saved = record.encode()
-  io.save(@undo_path(), saved)
+
+  // Saving over a file that someone has planted would keep that one's owner or permissions.
+  file_details.with_parent(
+    @undo_path(),
+    (folder, name) => folder.save_new(name, saved, mode: 0o644),
+  )
   @check_unchanged() catch failure {
     io.remove(@undo_path())
     fail failure
