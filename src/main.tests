@@ -1526,3 +1526,18 @@ test "a record that's planted while set runs is neither applied nor written into
     }
   })
 }
+
+test "no undo record stays behind in a folder that's renamed during an edit" with scenarios {
+  command = Way.into_filler.command.replace("a.wav", "today/a.wav")
+  with_recording(broadcast(), () => {
+    var operation = 1
+    loop {
+      write_file("today/a.wav", broadcast())
+      result = run_interrupted(command, operation, () => io.rename("today", "monday")) else break
+      expect io.list_names("monday") == ["a.wav"]
+      expect result.exit_code == if io.read("monday/a.wav") == broadcast() { 3 } else { 0 }
+      io.remove_tree("monday")
+      operation += 1
+    }
+  })
+}
