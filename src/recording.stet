@@ -41,8 +41,11 @@ pub fn open_to_edit(path: Path) -> Recording {
 
   var recording = open(path, is_shared: false, target => io.open_to_write(target, create: false))
   if recording.unfinished.take() is some(record) {
-    recording.check_unchanged()
-    recording.roll_back(record)
+    file_details.with_parent(recording.undo_path(), (folder, name) => {
+      recording.check_unchanged()
+      recording.roll_back(record, folder, name)
+    })
+
     recording.found = file_details.metadata_of(recording.file)
     recording.size_on_disk = recording.file.size()
   }
@@ -89,10 +92,8 @@ fn Recording.undo_path(self) -> Path { "{@path}.retag-undo" }
 
 fn Recording.load_undo_record(self) -> undo.Record? {
   // The name is invalid if it's too long, and then no record can have been saved under it.
-  named = file_details.metadata(
-    @undo_path(),
-    follow: false,
-  ) catch io.Error { reason: :invalid, .. } {
+  path = @undo_path()
+  named = file_details.metadata(path, follow: false) catch io.Error { reason: :invalid, .. } {
     none
   }
 
@@ -104,7 +105,7 @@ fn Recording.load_undo_record(self) -> undo.Record? {
 
   // A file that changes while it's read may only seem not to match.
   @check_unchanged()
-  fail StrayUndoRecord { path: @undo_path().display() }
+  fail StrayUndoRecord { path: path.display() }
 }
 
 // `named` is what had the record's name, even if that's a link or can't be opened.
@@ -161,40 +162,41 @@ pub fn Recording.patch(take self, writes: [Write], new_size: Size, landmarks: [S
 
   // Once the file is touched, the record stays until all of the new bytes, or all of the old ones,
   // are on the disk.
-  claim before io.remove(_, _) {
+  claim before io.Folder.remove(_, _, _) {
     last Recording.overwrite returned _ or Recording.overwrite never called
   }
 
-  claim before Recording.overwrite(_, _, _, _) { io.remove never called }
+  claim before Recording.overwrite(_, _, _, _) { io.Folder.remove never called }
 
   // An edit that has succeeded won't be undone.
   claim if succeeds {
     last Recording.overwrite returned _
-      and last io.remove(path, _) returned _
-      and identical(path, @undo_path())
+      and last io.Folder.remove(_, name, _) returned _
+      and io.Folder.save_new(path: name) returned _
   }
 
   contents = writes.map(write => (write.offset, @contents_of(write)))
   record = @undo_record(contents, new_size, landmarks)
   saved = record.encode()
 
-  // Saving over a file that someone has planted would keep that one's owner or permissions.
-  file_details.with_parent(
-    @undo_path(),
-    (folder, name) => folder.save_new(name, saved, mode: 0o644),
-  )
-  @check_unchanged() catch failure {
-    io.remove(@undo_path())
-    fail failure
-  }
+  // The record is removed through its open folder, which may be renamed meanwhile.
+  file_details.with_parent(@undo_path(), (folder, name) => {
+    // Saving over a file that someone has planted would keep that one's owner or permissions.
+    folder.save_new(name, saved, mode: 0o644)
+    @check_unchanged() catch failure {
+      folder.remove(name)
+      fail failure
+    }
 
-  @overwrite(contents, record.old_size, record.new_size) catch failure {
-    // If this fails too, the record stays, and the next run finishes the job.
-    @roll_back(record) catch _ {}
-    fail failure
-  }
+    @overwrite(contents, record.old_size, record.new_size) catch failure {
+      // If this fails too, the record stays, and the next run finishes the job.
+      @roll_back(record, folder, name) catch _ {}
+      fail failure
+    }
 
-  io.remove(@undo_path())
+    folder.remove(name)
+  })
+
   saved.size
 }
 
@@ -242,12 +244,13 @@ fn Recording.overwrite(self, contents: [(Size, List<u8>)], from_size: Size, size
   @file.sync()
 }
 
-fn Recording.roll_back(self, record: undo.Record) {
-  claim before io.remove(_, _) { last Recording.overwrite returned _ }
+// The record is saved in that folder, under that name.
+fn Recording.roll_back(self, record: undo.Record, folder: io.Folder, name: Str) {
+  claim before io.Folder.remove(_, _, _) { last Recording.overwrite returned _ }
 
   contents = record.patches.map(patch => (patch.offset, patch.before))
   @overwrite(contents, record.new_size, record.old_size)
-  io.remove(@undo_path())
+  folder.remove(name)
 }
 
 // Streams the edited file into a new one, which then takes the old one's name. Sliding the sound
