@@ -1541,3 +1541,27 @@ test "no undo record stays behind in a folder that's renamed during an edit" wit
     }
   })
 }
+
+fn three_cues_numbered_0() -> List<u8> {
+  wave([format(), sound(3000), cue_points([(0, 1000), (0, 2000), (0, 3000)])])
+}
+
+test "a cue that shares its number can't be corrected or labeled" with scenarios {
+  with_recording(three_cues_numbered_0(), () => {
+    corrected = "title=Tides\ncue.0=0:00:01.000\ncue.0=0:00:02.500\ncue.0=0:00:03.000\n"
+    expect run_command("set a.wav {each("--from -", "cue.0.label=Weather")}", input: corrected)
+      == refusal(1, "a.wav: several cues have the number 0, so cue.0 doesn't say which to change")
+    expect stored() == three_cues_numbered_0()
+  })
+}
+
+test "cues that share a number can be given back as they're shown, or all removed" with scenarios {
+  with_recording(three_cues_numbered_0(), () => {
+    listing = "cue.0=0:00:01.000\ncue.0=0:00:02.000\ncue.0=0:00:03.000\n"
+    expect run_command("set a.wav --from -", input: listing)
+      == CommandResult { stdout: "Nothing to change.\n" }
+    expect run_command("show a.wav") == CommandResult { stdout: listing }
+    expect run_command("set a.wav cue.0= cue.0=2.5").exit_code == 0
+    expect run_command("show a.wav").stdout == "cue.0=0:00:02.500\n"
+  })
+}
