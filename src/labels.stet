@@ -119,6 +119,17 @@ pub fn Labels.apply(edit self, change: Edit)
     identical(self, old self)
   }
 
+  // Only an empty value removes a cue.
+  claim if change is not :cue(_, none) | :remove_cues {
+    every number: u32 { @cue_count(number) >= (old self).cue_count(number) }
+  }
+
+  // Nothing says which of the cues that share a number is meant, so none of them changes.
+  claim if change is :cue(number, some(_)) | :cue_label(number, some(_))
+      and (old self).cue_count(number) > 1 {
+    identical(self, old self)
+  }
+
   // The listing can't say all that a label holds, so writing a line of it back would lose the rest.
   if @is_listed(change) { return }
   match change {
@@ -181,6 +192,8 @@ fn Labels.label_text(self, number: u32) -> Text? {
 }
 
 fn label_key(number: u32) -> Key { Key { id: "labl", cue: number } }
+
+fn Labels.cue_count(self, number: u32) -> Size { @points.get(number)?.size else 0 }
 
 fn Labels.has_cue(self, number: u32) -> Bool {
   @points.get(number) is some(points) and not points.is_empty()

@@ -270,3 +270,39 @@ test "a description follows only if it's shown like one of the titles just then"
   expect edited_everywhere(description, "{earlier}\ntitle=News").has("bext.description=News")
     == follows
 }
+
+// There are few of these, so that cues often share a number, and edits give what show prints.
+type Few = Int where 0 <= it <= 2
+
+test "setting a cue's time or label deletes no cue, nor a label of cues that share a number" (
+  cues: List<(Few, Few)>,
+  texts: List<(Few, Few)>,
+  steps: List<(Few, Bool, Few?)>,
+) {
+  points = cue_points(cues.map(((number, frame)) => (Int(number), Int(frame))))
+  entries: List<(Text, Int, Text)> = texts.map(((number, text)) => ("labl", number, "Take {text}"))
+  var labels = labels_of(wave([format(), sound(2), points, cue_texts(entries)]))
+  for (number, is_label, choice) in steps {
+    name = "cue.{number}{if is_label { ".label" } else { "" }}"
+    value = choice.map(n => if is_label { "Take {n}" } else { "0:00:00.00{n}" }) else ""
+    before = copy labels
+    was = before.listing().lines().map(line => "{line}")
+    is_shared = was.count(line => line.starts_with("cue.{number}=")) > 1
+    var is_refused = false
+    labels.apply(edits.parse("{name}={value}")) catch _ { is_refused = true }
+    now = labels.listing().lines().map(line => "{line}")
+
+    if choice is none {
+      expect not is_refused and not now.any(line => line.starts_with("{name}="))
+    } else if is_shared {
+      expect is_refused == not was.has("{name}={value}")
+      for part in Part.all { expect labels.encode(part) == before.encode(part) }
+    } else {
+      expect is_refused == (is_label and not was.any(line => line.starts_with("cue.{number}=")))
+      expect is_refused or now.has("{name}={value}")
+    }
+
+    expect now.filter(line => not line.starts_with("cue.{number}"))
+      == was.filter(line => not line.starts_with("cue.{number}"))
+  }
+}
