@@ -44,6 +44,8 @@ A batch is applied in order, and completely or not at all. An empty value remove
 
 A text can't hold U+FFFD, which `show` prints in place of a line break or any other control character. Such an edit is refused with exit code 1, and so is the rest of its batch, unless it's just what `show` would print for that label at that point, which leaves the label alone. A line break can be given in an argument, as in bash's `retag set news.wav $'comment=Gale warning\r\nFerry off'`.
 
+**Cues that share a number can't be corrected one at a time,** since nothing says which is meant. Setting that number's time or label exits with 1, names it, and applies none of the batch, unless the value is one that `show` prints for it, which changes nothing. An empty value removes all of them, or all of their labels, and other edits keep them. To tell them apart, remove them and give each its own number, as in `cue.0= cue.1=1 cue.2=2.5`. One number that's set twice in a batch is one cue, so their listing can't recreate them in another file.
+
 | Option of `set` | What it does |
 |-|-|
 | `--from BATCH` | Reads edits from a file, or `-` for standard input: one on each line, as `show` prints them. A line that begins with `#` is a comment |
@@ -158,6 +160,7 @@ Editing a text:
 - Setting an ID3 frame leaves the other frames as they were, in their order. The tag is written at its old size or that of its frames, whichever is more, with the same bytes behind it.
 - Padding adds nothing but zeros, at the end of an entry that was found to have changed. Finding that entry is only tested.
 - An edit whose text holds U+FFFD doesn't change the label that it names. Only tests show that it spares the namesakes too, which of those edits are refused, and that a refusal stops the batch.
+- An edit lowers the count of cues that have a number only if it's `cue.N=` or `cues=`. Setting the time or label of a number that cues share changes nothing. That it's refused, and reading and writing the cues, are only tested.
 - Comparing two versions of a chunk finds every byte that differs, and a chunk that's edited where it is gets every change that was found. Reading the old version, splitting it into entries or frames, and joining those into the new one are only tested.
 
 The plan:

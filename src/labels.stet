@@ -90,12 +90,18 @@ fn Labels.parse(edit self, part: Part, payload: [u8]) {
   }
 }
 
-pub type BadCue = missing(number: u32) | past_the_end(number: u32) | too_late(number: u32)
+pub type BadCue =
+  | missing(number: u32)
+  | ambiguous(number: u32)
+  | past_the_end(number: u32)
+  | too_late(number: u32)
 
 pub BadCue is Shown {
   fn text(self) -> Text {
     match self {
       :missing(number) => "there's no cue {number} to label"
+      :ambiguous(number) =>
+        "several cues have the number {number}, so cue.{number} doesn't say which to change"
       :past_the_end(number) => "cue {number} would be past the end of the sound"
       :too_late(number) => "cue {number} would be later than a WAVE cue can say"
     }
@@ -132,6 +138,10 @@ pub fn Labels.apply(edit self, change: Edit)
 
   // The listing can't say all that a label holds, so writing a line of it back would lose the rest.
   if @is_listed(change) { return }
+  if change is :cue(number, some(_)) | :cue_label(number, some(_)) and @cue_count(number) > 1 {
+    fail BadCue.ambiguous(number)
+  }
+
   match change {
     :tag(id, some(text)) => @tags.set(Key { id }, encode_text(text, names.of_tag(id)))
     :tag(id, none) => @tags.remove(Key { id })
@@ -195,9 +205,7 @@ fn label_key(number: u32) -> Key { Key { id: "labl", cue: number } }
 
 fn Labels.cue_count(self, number: u32) -> Size { @points.get(number)?.size else 0 }
 
-fn Labels.has_cue(self, number: u32) -> Bool {
-  @points.get(number) is some(points) and not points.is_empty()
-}
+fn Labels.has_cue(self, number: u32) -> Bool { @cue_count(number) > 0 }
 
 fn Labels.set_cue(edit self, number: u32, time: timecode.Time) fails BadCue {
   nearest = time.nearest_frame(@rate)
