@@ -1565,3 +1565,28 @@ test "cues that share a number can be given back as they're shown, or all remove
     expect run_command("show a.wav").stdout == "cue.0=0:00:02.500\n"
   })
 }
+
+test "an empty title isn't shown, so an unchanged listing wipes no namesake" with scenarios {
+  file = wave([
+    format(),
+    cart("Tides", ""),
+    chunk("id3 ", id3_tag(4, [frame(4, "TIT2", "\u{3}Tides")])),
+    tags([("INAM", ""), ("IENG", "Ann")]),
+    sound(2000),
+    cue_points([(1, 1000)]),
+    cue_texts([("labl", 1, "")]),
+  ])
+
+  with_recording(file, () => {
+    listing = run_command("show a.wav --everywhere").stdout
+    expect run_command("set a.wav --everywhere --from -", input: listing)
+      == CommandResult { stdout: "Nothing to change.\n" }
+    expect listing == "cart.title=Tides\nid3.title=Tides\nengineer=Ann\ncue.1=0:00:01.000\n"
+
+    // An empty value that's given still removes the label and its namesakes.
+    expect run_command("set a.wav --everywhere title= cue.1.label=").exit_code == 0
+    expect run_command("show a.wav --everywhere").stdout == "engineer=Ann\ncue.1=0:00:01.000\n"
+    expect stored().contains(tags([("IENG", "Ann")]))
+    expect not run_command("chunks a.wav").stdout.contains("LIST/adtl")
+  })
+}
