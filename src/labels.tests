@@ -142,13 +142,11 @@ test "a damaged list is refused, and not taken for an empty one" {
 // Labels as any program may have written them: they repeat, and hold any bytes. The sound is too
 // short for most of the cues.
 test "what show prints of any labels changes none of them" (
-  texts: List<(Bool, u8, List<u8>)>,
+  texts: List<(Bool, List<u8>)>,
   cues: List<(Bool, [u8; 20])>,
 ) {
   var tag_list = copy "INFO".bytes, text_list = copy "adtl".bytes, points = le32(cues.size)
-  for (is_title, first, rest) in texts {
-    // A text that's empty is printed as the edit that removes it.
-    text = concat([[max(first, 1)], rest])
+  for (is_title, text) in texts {
     tag_list += chunk(if is_title { "INAM" } else { "ISFT" }, text)
     text_list += chunk("labl", le32(if is_title { 1 } else { 2 }) + text)
   }
@@ -162,6 +160,39 @@ test "what show prints of any labels changes none of them" (
   before = labels_of(file)
   after = edited(file, before.listing())
   for part in Part.all { expect after.encode(part) == before.encode(part) }
+}
+
+test "show prints no empty value, so its listing removes no label, even with --everywhere" (
+  texts: [(Bool, List<u8>); 7],
+) {
+  // A text ends at its first zero, whatever follows it.
+  short = texts.map(((is_empty, bytes)) => {
+    concat([List.filled(if is_empty { 1 } else { 0 }, u8(0)), bytes.first_items(20)])
+  })
+
+  file = wave([
+    format(),
+    bext(short[0]),
+    cart(short[1], short[2]),
+    chunk("id3 ", id3_tag(3, [frame(3, "TIT2", concat([[0], short[3]]))])),
+    chunk("LIST", concat(["INFO", chunk("INAM", short[4]), chunk("IART", short[5])])),
+    sound(2),
+    cue_points([(1, 0)]),
+    chunk("LIST", concat(["adtl", chunk("labl", le32(1) + short[6])])),
+  ])
+
+  var labels = labels_of(file, fields.all_kinds)
+  listing = labels.listing()
+  for line in listing.lines() { expect line.cut('=').1 != "" }
+
+  // A namesake refuses a tag whose line holds U+FFFD, and that stops the batch.
+  for change in edits.parse_batch(listing) {
+    labels.apply_everywhere(change) catch LossyText(_) { return }
+  }
+
+  for line in listing.lines() {
+    expect labels.listing().lines().any(other => other.cut('=').0 == line.cut('=').0)
+  }
 }
 
 test "no list takes long to read, print or write, whatever it repeats" {
