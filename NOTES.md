@@ -19,6 +19,7 @@
 13. An edit that keeps the file's size never loses sound that's appended meanwhile, whether it's made or refused.
 14. Nobody who can't write my recording can have it changed through an undo record.
 15. Correcting a cue never deletes another.
+16. `show` never prints an empty value.
 
 ## Other rules
 - The format is WAVE: RIFF, and RF64 or BW64 for recordings over 4 GiB.

@@ -31,7 +31,7 @@ Build it with `stet build -o tmp/retag`. Then, on a recording that has a title, 
       1696  115200008  data       sound
 
 ## Edits
-A batch is applied in order, and completely or not at all. An empty value removes the label.
+A batch is applied in order, and completely or not at all. An empty value removes the label, so `show` prints no line for a label whose text is empty.
 
 | Edit | What it sets |
 |-|-|
@@ -185,5 +185,5 @@ The writes:
 - All or nothing, under simulated kills, power cuts and disk failures on two recordings, and under power cuts on generated ones, with and without `--everywhere` or drops. Also two runs at once, and that an undo record isn't applied to a recording with another sound.
 - That what another program does before the last look survives, whether it appends to the file, rewrites, replaces, deletes or renames it, before any of `set`'s file operations. Also that an edit of a generated file that keeps its size loses nothing that's appended.
 - Which undo records are trusted, for each kind of owner, group, mode and link, and that one which is planted during a run is left alone.
-- That giving a file what `show` printed of it changes no label, unless one is empty, which removes it.
+- That giving a file what `show` printed of it changes no label, and that no line of it has an empty value. With `--everywhere` it removes none, though a tag's line still sets namesakes that differ.
 - Real copies of an hour's recording and of the largest RIFF file, whose sounds are read back. test/copies.py needs 5 GB of free space for that, and says that it's skipped if there's less.

@@ -253,23 +253,23 @@ fn Labels.encode_points(self) -> List<u8> {
 // A line for each label, in the form of the edit that would set it, with the cues in order of time.
 pub fn Labels.listing(self) -> Text {
   var output = ""
-  for field in Field.all {
-    text = @field_text(field) else continue
-    if not text.is_empty() { output.add("{field.label}={text}\n") }
-  }
-
+  for field in Field.all { output.add(listed(field.label, @field_text(field))) }
   for key in @tags.keys() {
-    name = printf.replace_control_chars(names.of_tag(key.id))
-    if @tag_text(key.id) is some(text) { output.add("{name}={text}\n") }
+    output.add(listed(printf.replace_control_chars(names.of_tag(key.id)), @tag_text(key.id)))
   }
 
   for point in @points.values().join([]).sorted_by(point => frame_of(point)) {
     number = point.load_le32(0)
-    output.add("cue.{number}={timecode.format(frame_of(point), @rate)}\n")
-    if @label_text(number) is some(text) { output.add("cue.{number}.label={text}\n") }
+    output.add(listed("cue.{number}", timecode.format(frame_of(point), @rate)))
+    output.add(listed("cue.{number}.label", @label_text(number)))
   }
 
   output
+}
+
+// An empty text has no line, since that would be the edit that removes its label.
+fn listed(name: Str, value: Text?) -> Text {
+  if value is some(text) and not text.is_empty() { "{name}={text}\n" } else { "" }
 }
 
 fn frame_of(point: [u8]) -> u32 { point.load_le32(20) }

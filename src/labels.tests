@@ -196,12 +196,14 @@ test "show prints no empty value, so its listing removes no label, even with --e
 }
 
 test "no list takes long to read, print or write, whatever it repeats" {
-  entry = chunk(each("\0\0\0\0", "labl"), List.filled(each(0, 1, 4), u8(each(0, 1))))
+  text = List.filled(each(0, 1, 4), u8(each(0, 1)))
+  entry = chunk(each("\0\0\0\0", "labl"), text)
   body = List.filled(100_000, entry).join([]) + chunk("note", "last")
   (part, list_type): (Part, Text) = each((Part.tags, "INFO"), (Part.cue_texts, "adtl"))
   list = chunk("LIST", concat([list_type, body]))
   labels = labels_of(wave([format(), sound(2), list]))
-  expect labels.listing().lines().size == if part == :tags { 2 } else { 0 }
+  tag_count = if text.first() == 1 { 2 } else { 1 }
+  expect labels.listing().lines().size == if part == :tags { tag_count } else { 0 }
   expect labels.encode(part) == list
 }
 
