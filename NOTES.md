@@ -1,7 +1,7 @@
 # Notes
 
 ## Open questions
-- **Should `drop` be able to remove a `bext`, `cart` or ID3 chunk?** `chunks` calls them movable, and the ticket drops "every movable chunk", but it doesn't name them or lift rule 10. So the rule stands: if the file has the chunk, `set` exits with 1, names it and applies none of the batch.
+None.
 
 ## Rules that always hold
 1. My sound, and every chunk that I didn't edit or drop, comes through byte for byte. A fixed chunk stays where it was, and every unknown chunk and run of zeros is fixed, since something may refer to it by its offset.
@@ -35,6 +35,7 @@
 - A `bext`, a `cart` or an ID3 chunk that's edited and doesn't grow is a neighbor like any other, so "edit in place" never moves it.
 - A chunk that loses its last label becomes filler. Filler isn't wiped, so a removed title may still be found in it.
 - `drop` goes by the role that `chunks` prints, so it refuses a label chunk or a filler, as it does a fixed chunk or the sound. It looks at the file as it was before the batch, so it doesn't touch a list or a filler that the batch adds.
+- Dropping a `bext`, `cart` or ID3 chunk is refused although `chunks` calls them movable. The owner has decided that rule 10 stands.
 - A dropped chunk that ends the file becomes filler too, so the file doesn't shrink. A copy doesn't wipe its filler either, so its room may still hold a dropped chunk's bytes.
 - Padding goes in the text that's last in its list, whatever the order of the batch. A text counts as changed if its bytes differ from those in the file.
 - A list isn't padded up to a filler. One that gets 2, 4 or 6 bytes shorter gives them to the filler behind it, even if padding would write less.
@@ -60,7 +61,7 @@
 - A copy's room is exactly 4,096 bytes, in one `JUNK` unless old fillers lie exactly there. A fixed chunk also rules it out if the gap that it would leave before that chunk is under 8 bytes.
 - An interrupted copy stays until it's deleted or that file is next copied. No other edit clears it away.
 - When the sound moves, other hard links keep the old file.
-- An option that's given twice is refused.
+- A flag that takes no value may be given twice. `--from` is refused if it is.
 - Runs on the same file wait their turn.
 - The name has to lead to the file that was read for an edit in place too, and so does a link that `set` was given.
 - Whatever moves a file's time of status change counts as another program's change, so a `chmod` or a new hard link during `set` makes it exit with 3 too. If it was about to undo an unfinished edit, that edit's record stays.

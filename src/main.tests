@@ -147,6 +147,17 @@ test "a second batch is refused, and doesn't take the place of the first" with s
   })
 }
 
+test "a flag that takes no value may be given twice" with scenarios {
+  with_recording(three_cues_numbered_0(), () => {
+    expect run_command("set a.wav -n -n cue.0= cue.0=2.5") == in_place_preview(37)
+    flag = each("--dry-run", "--labels-first", "--everywhere")
+    once = run_command("set a.wav -n {flag} cue.0= cue.0=2.5")
+    expect once.exit_code == 0
+    expect run_command("set a.wav -n -n {flag} {flag} cue.0= cue.0=2.5") == once
+    expect run_command("show a.wav --everywhere --everywhere").exit_code == 0
+  })
+}
+
 // A command for each way that the broadcast can change.
 table Way     | command: Str {
   into_filler | "set a.wav title=Ferries cue.2=1"
@@ -1543,7 +1554,8 @@ test "no undo record stays behind in a folder that's renamed during an edit" wit
 }
 
 fn three_cues_numbered_0() -> List<u8> {
-  wave([format(), sound(3000), cue_points([(0, 1000), (0, 2000), (0, 3000)])])
+  ten_frames_a_second = format().replace(samples.le32(1000), samples.le32(10))
+  wave([ten_frames_a_second, sound(256), cue_points([(0, 10), (0, 20), (0, 30)])])
 }
 
 test "a cue that shares its number can't be corrected or labeled" with scenarios {
