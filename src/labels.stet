@@ -127,12 +127,17 @@ pub fn Labels.apply(edit self, change: Edit)
 
   // Only an empty value removes a cue.
   claim if change is not :cue(_, none) | :remove_cues {
-    every number: u32 { @cue_count(number) >= (old self).cue_count(number) }
+    every number: u32 {
+      if (old self).points.get(number) is some(was) {
+        @points.get(number) is some(now) and now.size >= was.size
+      }
+    }
   }
 
   // Nothing says which of the cues that share a number is meant, so none of them changes.
   claim if change is :cue(number, some(_)) | :cue_label(number, some(_))
-      and (old self).cue_count(number) > 1 {
+      and (old self).points.get(number) is some(sharing)
+      and sharing.size > 1 {
     identical(self, old self)
   }
 

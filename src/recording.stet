@@ -258,7 +258,8 @@ fn Recording.roll_back(self, record: undo.Record, folder: io.Folder, name: Str) 
 pub fn Recording.replace_with_copy(take self, writes: [Write], new_size: Size) {
   proved require are_in_order(writes, 0, new_size)
 
-  // The last look comes after the copy's sync, which may take seconds.
+  // The last look comes after all of the copy is synced, which may take seconds.
+  claim before system.OpenFile.write_at(_, _, _) { system.OpenFile.sync never called }
   claim before file_changes.PendingFile.commit_unsynced(_) {
     system.OpenFile.sync returned _
       and after system.OpenFile.sync(_) returned _ { Recording.check_unchanged returned _ }
