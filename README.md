@@ -123,7 +123,7 @@ A title on a 4 GB recording took 0.01 s, and 86,400 labeled cues 0.1 s. Moving i
 Runs of `retag` take turns, but other programs don't wait for it. So `set` takes a last look at the recording just before its first write into it, or just before a finished copy takes its name. If the file has changed since it was read, or the name no longer leads to it, `set` exits with 3. It leaves the file and the name as the other program left them, with no undo record or hidden copy. An edit that keeps the file's size never cuts it, so sound that's appended at any moment stays.
 
 **No check can stop a program that writes after the last look,** so it's best to let a recorder finish first. These are still at risk:
-- An edit that changes the file's size, if only by a missing pad byte, can overwrite or cut off sound that's appended after the look. So can undoing that edit, when the disk fails or after a crash.
+- An edit that changes the file's size, if only by a missing pad byte, can overwrite or cut off sound that's appended after the look. If that edit fails or crashes, undoing it can cut off what's been appended since.
 - If a program rewrites the file after the look, the edit's bytes may land in what it wrote.
 - A file that's replaced, deleted or renamed in the instant between the look and a copy's rename is replaced by the copy, or comes back.
 - After a copy, a program that still has the recording open, such as a paused recorder, writes to the old file, and that's lost.

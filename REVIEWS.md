@@ -1,4 +1,5 @@
 # Reviews
+Bugs 1 to 4 have since been fixed, and so has the listing that wiped titles. For 6, the note was changed. 5 is the open question in NOTES.md.
 
 ## 2027-01-08, at e189078
 Three bugs, each of which loses data and exits with 0. None is in the planning or in `drop`.

@@ -1336,6 +1336,7 @@ test "what another program does before set's first write is never undone" with s
 
 // Leaves the command's writes in the file, and its undo record beside it.
 fn leave_unfinished(command: Str) {
+  // It takes three syncs to open the recording and save the record.
   main_host().edit_disk(disk => { disk.syncs_before_failure = 3 })
   expect run_command(command).exit_code == 3
   main_host().edit_disk(disk => { disk.syncs_before_failure = none })
