@@ -1,8 +1,5 @@
 # Notes
 
-## Open questions
-- **Should an undo record be as private as its recording?** It holds labels, and anyone whom the umask allows can read it. It's left so because the recording's owner has to be able to read one that root left.
-
 ## Rules that always hold
 1. My sound, and every chunk that I didn't edit or drop, comes through byte for byte. A fixed chunk stays where it was, and every unknown chunk and run of zeros is fixed, since something may refer to it by its offset.
 2. Every byte of my file belongs to exactly one chunk, and no gap is too small for a filler header.

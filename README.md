@@ -108,7 +108,7 @@ The copy has 4,096 bytes of filler, counting its header, right before the sound,
 
 Labels may move, and these chunks are movable: `bext cart mext levl fact plst smpl inst acid DISP iXML axml _PMX id3 ID3`. Filler is `JUNK`, `junk`, `PAD` or `FLLR`. `fmt`, `ds64` and all unknown chunks are fixed. Where a chunk would begin with eight zeros, the whole run of them, in eights, is one fixed chunk, which `chunks` calls `zeros`. Every command reads through it, which took 3 to 7 s for 4 GB, but needs no more memory for a long one.
 
-During an edit, `FILE.retag-undo` holds the bytes that are overwritten. After a crash or a power cut, `show` sees the file as it was, and the next `retag set FILE`, even with no edits, puts it back. Until then, other programs may find it damaged.
+During an edit, `FILE.retag-undo` holds the bytes that are overwritten. After a crash or a power cut, `show` sees the file as it was, and the next `retag set FILE`, even with no edits, puts it back. Until then, other programs may find it damaged. Others may be able to read the labels in an undo record, even if they can't read the recording.
 
 A record stops every command with exit code 1, and neither file changes, if it doesn't match the recording or someone else could have written it:
 - It belongs to neither the recording's owner, the user who runs the command, nor root. So if a colleague's edit of your recording crashed, have them run `retag set FILE`.
