@@ -1,29 +1,31 @@
 // These tests run the real main on a simulated machine.
+import codec
+import file_details
+import shlex
+import system { FakeDisk }
+import unix { FakeProcess }
 import server/scenarios {
   CommandResult, check_all_or_nothing, check_concurrent, main_host, read_file_bytes, run_command,
   write_file,
 }
-import codec
-import file_details
-import shlex
-import sim
-import system { FakeDisk }
-import unix { FakeProcess }
 import ./drawn { Clutter, Sketch, Squeeze, Wish }
 import ./drawn_fields { DrawnFields, Model, Name, Wording, is_id3 }
-import ./undo
 import ./samples {
-  bext, broadcast, cart, chunk, cue_points, cue_texts, filler, format, frame, id3_tag, sound, tags,
-  wave,
+  bext, broadcast, cart, chunk, cluttered, cue_points, cue_texts, disp, filler, format, frame,
+  id3_tag, levl, live, misspelled_news, sound, tags, three_cues_numbered_0, title_of, wave, zeros,
+}
+import ./undo
+import ./scenes/machine {
+  Way, all_files, first_operation_after, has_undo_record, put_back, refusal, run_interrupted,
+  stored,
+}
+import ./scenes/reports {
+  bytes_sent_to_disk, copy_report, in_place_preview, in_place_report, totals_in,
 }
 
 // Runs a test's commands on a machine that has this recording as a.wav.
-fn with_recording(file: [u8], scene: fn()) {
+pub fn with_recording(file: [u8], scene: fn()) {
   scenarios.run(main, autostart: false, files: [("a.wav", file)], scene)
-}
-
-fn refusal(exit_code: u8, message: Str) -> CommandResult {
-  CommandResult { exit_code, stderr: "retag: {message}\n" }
 }
 
 test "chunks lists each chunk with its role" with scenarios {
@@ -158,16 +160,6 @@ test "a flag that takes no value may be given twice" with scenarios {
   })
 }
 
-// A command for each way that the broadcast can change.
-table Way     | command: Str {
-  into_filler | "set a.wav title=Ferries cue.2=1"
-  padding     | "set a.wav 'title=The tides and the ferry times for Monday'"
-  shifting    | "set a.wav cue.3=1"
-  to_the_end  | "set a.wav 'title=The tides and the ferry times for Monday morning'"
-  shrinking   | "set a.wav cue.1.label=Rain"
-  copying     | "set a.wav title=Ferries --labels-first"
-}
-
 test "whatever fails, the recording is the old one or the new one" with scenarios {
   set_time_limit(120s)
   way = each(Way.all)
@@ -229,20 +221,6 @@ test "with --labels-first, the sound moves if the labels don't fit before it" wi
     later = run_command("set a.wav comment={"x".repeat(3000)} --labels-first")
     expect later.exit_code == 0 and not later.stdout.contains("move the sound")
   })
-}
-
-fn copy_report(size: Str, moves: Str, moved: Str) -> CommandResult {
-  stdout = """
-    edit in place    doesn't fit
-    shift neighbors  doesn't fit
-    relocate labels  doesn't fit
-    move the sound   {size} bytes (chosen)
-
-    {moves}
-    Moved {moved} bytes and wrote {size} bytes, as a new copy of the file.
-
-    """
-  CommandResult { stdout }
 }
 
 test "a copy has the labels, the room and the sound, and nothing more" with scenarios {
@@ -352,22 +330,7 @@ test "an RF64 file that grows isn't left with its old size in bytes 4 to 7" with
   })
 }
 
-fn stored() -> List<u8> { read_file_bytes("a.wav") else panic("the recording is gone") }
-
 fn shown() -> Map<Text, Text> { drawn.listed(run_command("show a.wav").stdout) }
-
-fn bytes_sent_to_disk() -> Int { Disk.write_at.calls.sum(call => call.args.data.size) }
-
-// The numbers in a report's last line: the bytes moved, those written, and any in an undo record.
-fn totals_in(summary: Str) -> (Int, Int, Int) {
-  line = summary.lines().last() else panic("no report")
-  match line.replace(",", "").words().filter_map(word => word.to_int())[..] {
-    [] => (0, 0, 0)
-    [moved, written] => (moved, written, 0)
-    [moved, written, undo] => (moved, written, undo)
-    else => panic("not a report")
-  }
-}
 
 fn drop_line(seen: drawn.Seen) -> Text {
   "'{seen.name}' is dropped from byte {seen.offset} ({seen.bytes.size} bytes)."
@@ -462,8 +425,6 @@ test "a large last filler doesn't end up in the undo record" with scenarios {
     expect written + undo < 300
   })
 }
-
-fn title_of(size: Size) -> List<u8> { tags([("INAM", "x".repeat(size))]) }
 
 test "every kind of filler is spent, and every movable chunk slides to bring it" with scenarios {
   neighbor = chunk(each(drawn.movable_ids), "ab")
@@ -596,22 +557,6 @@ test "the report gives each dearer plan's cost, and says which would save nothin
   })
 }
 
-fn in_place_report(size: Int, totals: Str) -> CommandResult {
-  stdout = """
-    edit in place    {size} bytes (chosen)
-    shift neighbors  saves nothing
-    relocate labels  saves nothing
-
-    {totals}
-
-    """
-  CommandResult { stdout }
-}
-
-fn in_place_preview(size: Int) -> CommandResult {
-  in_place_report(size, "Would move 0 bytes and write {size} bytes.")
-}
-
 fn news(title: Text) -> List<u8> {
   wave([format(), tags([("INAM", title), ("IART", "Isle FM")]), sound(16)])
 }
@@ -705,8 +650,6 @@ test "a line break can be given in an argument" with scenarios {
     expect stored() == wave([format(), tags([("INAM", "Tides"), ("ICMT", comment)]), sound(16)])
   })
 }
-
-fn zeros(size: Size) -> List<u8> { List.filled(size, 0) }
 
 test "chunks lists a run of zeros on one line" with scenarios {
   title = tags([("INAM", "Tides")])
@@ -869,22 +812,6 @@ test "--everywhere reads only the chunks that hold namesakes of the tags that it
   })
 }
 
-fn misspelled_news() -> List<u8> {
-  frames: List<List<u8>> = [
-    frame(3, "TIT2", "\0Mornign news"),
-    frame(3, "TYER", "\02019"),
-    frame(3, "TPE1", "\0Island FM"),
-  ]
-  wave([
-    format(),
-    bext("Mornign news"),
-    cart("Mornign news", "Isle FM"),
-    tags([("INAM", "Mornign news"), ("IART", "Isle FM")]),
-    sound(4352),
-    chunk("id3 ", id3_tag(3, frames, spare: 51)),
-  ])
-}
-
 test "a title is corrected in all four places, or in none" with scenarios {
   with_recording(misspelled_news(), () => {
     expect run_command("show a.wav --everywhere").stdout == """
@@ -1042,10 +969,6 @@ test "after a power cut, a title has changed everywhere or nowhere" (
   expect_power_cuts_are_safe(Model.new(drawn_chunks).file(sketch), request, seed)
 }
 
-fn levl(size: Size) -> List<u8> { chunk("levl", List.filled(size, 'p')) }
-
-fn disp(text: Str) -> List<u8> { chunk("DISP", concat([[1, 0, 0, 0], text, [0]])) }
-
 // The same bytes, under a filler's header.
 fn as_filler(bytes: [u8]) -> List<u8> { chunk("JUNK", copy bytes[8..]) }
 
@@ -1088,19 +1011,6 @@ test "a drop makes room for the labels, and spares the sound" with scenarios {
 
       """
   })
-}
-
-fn cluttered() -> List<u8> {
-  wave([
-    format(),
-    tags([("INAM", "Tides")]),
-    disp("Tydes at noon"),
-    chunk("iXML", "<BWFXML/>"),
-    levl(20),
-    chunk("minf", "rock"),
-    sound(92),
-    disp("Tydes"),
-  ])
 }
 
 test "a title grows into a drop that comes later, and drops are reported in the file's order"
@@ -1194,50 +1104,8 @@ test "a description that was emptied with its title doesn't follow the next one"
   })
 }
 
-// Runs a command, and lets another program act just before that one of its file operations. Returns
-// none if the command ended first.
-fn run_interrupted(command: Str, operation: Int, act: concurrent fn()) -> CommandResult? {
-  (result, acted) =
-    sim.pause_at_file_operation(operation, 1m, () => run_command(command), _ => act())
-  if acted is none { none } else { result }
-}
-
-// The files in the recording's folder, hidden ones included.
-fn all_files() -> Map<Text, List<u8>> {
-  entries = io.list(".").filter(entry => entry.stat.kind != :folder)
-  Map.of(entries, entry => (entry.name, io.read("./{entry.name}")))
-}
-
-fn put_back(files: Map<Text, List<u8>>) {
-  for name, _ in all_files() { io.remove("./{name}") }
-  for name, bytes in files { write_file(name, bytes) }
-}
-
-// Returns the command's first file operation before which `has_happened` is true, and leaves the
-// files as they were.
-fn first_operation_after(command: Str, has_happened: concurrent fn() -> Bool) -> Int {
-  files = all_files()
-  var operation = 0
-  loop {
-    operation += 1
-    (_, some(seen)) = sim.pause_at_file_operation(
-      operation,
-      1m,
-      () => run_command(command),
-      _ => has_happened(),
-    ) else panic("it never happened")
-    put_back(files)
-    if seen { return operation }
-  }
-}
-
-fn has_undo_record() -> Bool { read_file_bytes("a.wav.retag-undo") is not none }
-
-fn live(title: Text, sound_size: Size) -> List<u8> {
-  wave([format(), tags([("INAM", title)]), chunk("data", List.filled(sound_size, 's'))])
-}
-
 const correct_title = "set a.wav 'title=Morning news'"
+
 const changed_meanwhile = "a.wav: it has changed since it was read"
 
 test "sound that a recorder adds just after a title is corrected stays" with scenarios {
@@ -1552,11 +1420,6 @@ test "no undo record stays behind in a folder that's renamed during an edit" wit
       operation += 1
     }
   })
-}
-
-fn three_cues_numbered_0() -> List<u8> {
-  ten_frames_a_second = format().replace(samples.le32(1000), samples.le32(10))
-  wave([ten_frames_a_second, sound(256), cue_points([(0, 10), (0, 20), (0, 30)])])
 }
 
 test "a cue that shares its number can't be corrected or labeled" with scenarios {

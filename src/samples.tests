@@ -96,3 +96,49 @@ pub fn broadcast() -> List<u8> {
     cue_texts([("labl", 1, "Weather"), ("note", 1, "Gale")]),
   ])
 }
+
+pub fn zeros(size: Size) -> List<u8> { List.filled(size, 0) }
+
+pub fn title_of(size: Size) -> List<u8> { tags([("INAM", "x".repeat(size))]) }
+
+pub fn levl(size: Size) -> List<u8> { chunk("levl", List.filled(size, 'p')) }
+
+pub fn disp(text: Str) -> List<u8> { chunk("DISP", concat([[1, 0, 0, 0], text, [0]])) }
+
+pub fn live(title: Text, sound_size: Size) -> List<u8> {
+  wave([format(), tags([("INAM", title)]), chunk("data", List.filled(sound_size, 's'))])
+}
+
+pub fn misspelled_news() -> List<u8> {
+  frames: List<List<u8>> = [
+    frame(3, "TIT2", "\0Mornign news"),
+    frame(3, "TYER", "\02019"),
+    frame(3, "TPE1", "\0Island FM"),
+  ]
+  wave([
+    format(),
+    bext("Mornign news"),
+    cart("Mornign news", "Isle FM"),
+    tags([("INAM", "Mornign news"), ("IART", "Isle FM")]),
+    sound(4352),
+    chunk("id3 ", id3_tag(3, frames, spare: 51)),
+  ])
+}
+
+pub fn cluttered() -> List<u8> {
+  wave([
+    format(),
+    tags([("INAM", "Tides")]),
+    disp("Tydes at noon"),
+    chunk("iXML", "<BWFXML/>"),
+    levl(20),
+    chunk("minf", "rock"),
+    sound(92),
+    disp("Tydes"),
+  ])
+}
+
+pub fn three_cues_numbered_0() -> List<u8> {
+  ten_frames_a_second = format().replace(le32(1000), le32(10))
+  wave([ten_frames_a_second, sound(256), cue_points([(0, 10), (0, 20), (0, 30)])])
+}
