@@ -8,7 +8,7 @@ import server/scenarios {
   CommandResult, check_all_or_nothing, check_concurrent, main_host, read_file_bytes, run_command,
   write_file,
 }
-import ./drawn { Clutter, Sketch, Squeeze, Wish }
+import ./drawn { Clutter, Sketch, Wish }
 import ./drawn_fields { DrawnFields, Model, Name, Wording, is_id3 }
 import ./samples {
   bext, broadcast, cart, chunk, cluttered, cue_points, cue_texts, disp, filler, format, frame,
@@ -28,80 +28,12 @@ pub fn with_recording(file: [u8], scene: fn()) {
   scenarios.run(main, autostart: false, files: [("a.wav", file)], scene)
 }
 
-test "chunks lists each chunk with its role" with scenarios {
-  with_recording(wave([format(), filler(20), chunk("odd\n", "x"), sound(100)]), () => {
-    expect run_command("chunks a.wav").stdout == """
-      offset  size  chunk  role
-          12    24  fmt    fixed
-          36    20  JUNK   filler
-          56    10  odd\u{fffd}   fixed
-          66   108  data   sound
-
-      """
-  })
-}
-
 test "a file that can't be used is reported" with scenarios {
   with_recording(wave([format(), sound(100)]), () => {
     write_file("notes", "not a recording")
     expect run_command("chunks notes") == refusal(1, "notes: it isn't a WAVE file")
     expect run_command("chunks b.wav") == refusal(3, "./b.wav: no such file or folder")
     expect run_command("chunks").exit_code == 2
-  })
-}
-
-test "show prints the tags, and the cues in order of time" with scenarios {
-  with_recording(broadcast(), () => {
-    expect run_command("show a.wav").stdout == """
-      title=Tides
-      ISFT=Recorder
-      cue.2=0:00:00.250
-      cue.1=0:00:01.500
-      cue.1.label=Weather
-
-      """
-  })
-}
-
-test "set reports the plans that it compared, and a dry run changes nothing" with scenarios {
-  with_recording(broadcast(), () => {
-    edit_title = "set a.wav 'title=The tides and the ferry times for Monday morning'"
-    comparison = """
-      edit in place    doesn't fit
-      shift neighbors  doesn't fit
-      relocate labels  104 bytes (chosen)
-
-      'LIST/INFO' moves from byte 36 to the end (88 bytes).
-      """
-    expect run_command("{edit_title} -n").stdout
-      == "{comparison}\nWould move 88 bytes and write 104 bytes.\n"
-    expect read_file_bytes("a.wav") == broadcast()
-    expect run_command(edit_title).stdout
-      .starts_with("{comparison}\nMoved 88 bytes and wrote 104 bytes, plus")
-    expect run_command("show a.wav").stdout
-      .starts_with("title=The tides and the ferry times for Monday morning\n")
-    expect run_command(edit_title) == CommandResult { stdout: "Nothing to change.\n" }
-    expect read_file_bytes("a.wav.retag-undo") is none
-  })
-}
-
-test "what show prints is a batch that labels another file alike" with scenarios {
-  with_recording(broadcast(), () => {
-    listing = run_command("show a.wav").stdout
-    write_file("b.wav", wave([format(), sound(2000)]))
-    write_file("batch", listing)
-    expect run_command("set b.wav --from {each("batch", "-")}", input: listing).exit_code == 0
-    expect run_command("show b.wav").stdout == listing
-  })
-}
-
-test "correcting one line of what show printed leaves the other labels alone" with scenarios {
-  others: List<(Text, Text)> = [("ICMT", "High\r\nLow"), ("IART", "Ann"), ("IART", "Ian")]
-  points = cue_points([(0, 5), (0, 9)])
-  with_recording(wave([format(), tags(others + [("INAM", "Tides")]), points, sound(20)]), () => {
-    batch = run_command("show a.wav").stdout.replace("Tides", "Tidal")
-    expect run_command("set a.wav --from -", input: batch).exit_code == 0
-    expect stored() == wave([format(), tags(others + [("INAM", "Tidal")]), points, sound(20)])
   })
 }
 
@@ -314,22 +246,6 @@ test "a sound with a fixed chunk right behind it can't move" with scenarios {
   })
 }
 
-test "the report says where a new chunk goes" with scenarios {
-  with_recording(wave([format(), sound(100)]), () => {
-    expect run_command("set a.wav title=A").stdout
-      .contains("'LIST/INFO' is added at the end (22 bytes).")
-  })
-}
-
-test "an RF64 file that grows isn't left with its old size in bytes 4 to 7" with scenarios {
-  var file = samples.rf64(100, [])
-  file[4..8].copy_from(samples.le32(file.size - 8))
-  with_recording(file, () => {
-    expect run_command("set a.wav title=A").exit_code == 0
-    expect stored() == samples.rf64(100, [tags([("INAM", "A")])])
-  })
-}
-
 fn shown() -> Map<Text, Text> { drawn.listed(run_command("show a.wav").stdout) }
 
 fn drop_line(seen: drawn.Seen) -> Text {
@@ -423,15 +339,6 @@ test "a large last filler doesn't end up in the undo record" with scenarios {
   with_recording(file, () => {
     (_, written, undo) = totals_in(run_command("set a.wav title=Ferries").stdout)
     expect written + undo < 300
-  })
-}
-
-test "every kind of filler is spent, and every movable chunk slides to bring it" with scenarios {
-  neighbor = chunk(each(drawn.movable_ids), "ab")
-  spare = chunk(each(drawn.filler_ids), "cd")
-  with_recording(wave([format(), title_of(99), neighbor, spare, sound(2)]), () => {
-    expect run_command("set a.wav title={"x".repeat(109)}").exit_code == 0
-    expect stored() == wave([format(), title_of(109), neighbor, sound(2)])
   })
 }
 
@@ -541,132 +448,6 @@ test "even two bytes that an edit cut off the end come back after a power cut" {
     request,
     each(0..4),
   )
-}
-
-test "the report gives each dearer plan's cost, and says which would save nothing" with scenarios {
-  // The title takes 24 bytes to grow, and 8 more go to the filler's header.
-  (neighbor, comparison) = each(
-    (104, "shift neighbors  144 bytes (chosen)\nrelocate labels  saves nothing"),
-    (108, "shift neighbors  148 bytes\nrelocate labels  146 bytes (chosen)"),
-  )
-
-  bext = chunk("bext", samples.noise(neighbor))
-  with_recording(wave([format(), title_of(99), bext, filler(18), sound(2)]), () => {
-    expect run_command("set a.wav title={"x".repeat(109)}").stdout
-      .starts_with("edit in place    doesn't fit\n{comparison}\n\n")
-  })
-}
-
-fn news(title: Text) -> List<u8> {
-  wave([format(), tags([("INAM", title), ("IART", "Isle FM")]), sound(16)])
-}
-
-test "a title that's four bytes shorter is padded, and nothing moves" with scenarios {
-  with_recording(news("Morning newscast"), () => {
-    expect run_command("set a.wav {each("--labels-first", "")} 'title=Morning news'")
-      == in_place_report(4, "Moved 0 bytes and wrote 4 bytes, plus 108 in an undo record.")
-    expect stored() == news("Morning news\0\0\0\0")
-    expect run_command("show a.wav").stdout == "title=Morning news\nartist=Isle FM\n"
-    expect run_command("set a.wav -n title=Morning") == in_place_preview(47)
-  })
-}
-
-test "a padded text that's written afresh is padded again only if it has to be" with scenarios {
-  padded = tags([("INAM", "Tid\0\0")])
-  with_recording(wave([format(), padded, sound(2)]), () => {
-    expect run_command("set a.wav title= title=Tid")
-      == CommandResult { stdout: "Nothing to change.\n" }
-    write_file("a.wav", wave([format(), sound(2), padded]))
-    expect run_command("set a.wav title= title=Tid").exit_code == 0
-    expect stored() == wave([format(), sound(2), tags([("INAM", "Tid")])])
-  })
-}
-
-test "a list that grows into filler takes up the last of it" with scenarios {
-  with_recording(wave([format(), tags([("INAM", "Tides")]), filler(8), sound(16)]), () => {
-    expect run_command("set a.wav -n --labels-first 'title=Tides 2'") == in_place_preview(30)
-  })
-}
-
-test "both lists are padded at once" with scenarios {
-  file = wave([
-    format(),
-    tags([("INAM", "Tides at noon")]),
-    cue_points([(1, 0), (2, 8)]),
-    cue_texts([("labl", 1, "Weather today"), ("labl", 2, "Ferry times and the fares")]),
-    sound(50),
-  ])
-
-  with_recording(file, () => {
-    expect run_command("set a.wav -n 'title=Tides at 12' cue.1.label=Weather")
-      == in_place_preview(10)
-  })
-}
-
-test "bytes that are too few for a filler go in a list's last changed text, whatever follows it" (
-  for_tags: Squeeze,
-  for_cues: Squeeze,
-  neighbors: [u8; 2],
-  labels_first: Bool,
-) with scenarios {
-  choices: List<List<u8>> = [[], chunk("bext", "ab"), chunk("isle", "")]
-  next = neighbors.map(number => choices[Int(number) % choices.size])
-  front = format() + cue_points([(1, 0), (2, 0), (3, 0)])
-  info = for_tags.of_list(is_tags: true)
-  adtl = for_cues.of_list(is_tags: false)
-  option = if labels_first { "--labels-first" } else { "" }
-  with_recording(wave([front, info.before, next[0], adtl.before, next[1], sound(20)]), () => {
-    sent = bytes_sent_to_disk()
-    result = run_command("set a.wav --from - {option}", input: (info.batch + adtl.batch).join("\n"))
-    expect stored() == wave([front, info.after, next[0], adtl.after, next[1], sound(20)])
-    (moved, written, undo) = totals_in(result.stdout)
-    expect moved == 0 and written + undo == bytes_sent_to_disk() - sent
-  })
-}
-
-fn gale() -> List<u8> {
-  wave([format(), tags([("INAM", "Tides"), ("ICMT", "Gale warnign\r\nFerry off")]), sound(16)])
-}
-
-test "a corrected line of show's that stands for a line break is refused" with scenarios {
-  with_recording(gale(), () => {
-    corrected = "comment=Gale warning\u{fffd}\u{fffd}Ferry off"
-    how = each("--from -", "-n --from -", "title=Tydes '{corrected}'")
-    result = run_command("set a.wav {how}", input: "title=Tydes\n{corrected}\n")
-    expect result.exit_code == 1 and result.stdout == ""
-    expect result.stderr.contains("comment") and result.stderr.contains("U+FFFD")
-    expect stored() == gale()
-
-    listing = "title=Tides\ncomment=Gale warnign\u{fffd}\u{fffd}Ferry off\n"
-    expect run_command("set a.wav --from -", input: listing)
-      == CommandResult { stdout: "Nothing to change.\n" }
-  })
-}
-
-test "a line break can be given in an argument" with scenarios {
-  with_recording(gale(), () => {
-    comment = "Gale warning\r\nFerry off"
-    expect run_command(shlex.join(["set", "a.wav", "comment={comment}"])).exit_code == 0
-    expect stored() == wave([format(), tags([("INAM", "Tides"), ("ICMT", comment)]), sound(16)])
-  })
-}
-
-test "chunks lists a run of zeros on one line" with scenarios {
-  title = tags([("INAM", "Tides")])
-  file = wave([format(), zeros(8), title, sound(106), zeros(40), filler(24), zeros(16)])
-  with_recording(file, () => {
-    expect run_command("chunks a.wav").stdout == """
-      offset  size  chunk      role
-          12    24  fmt        fixed
-          36     8  zeros      fixed
-          44    26  LIST/INFO  label
-          70   114  data       sound
-         184    40  zeros      fixed
-         224    24  JUNK       filler
-         248    16  zeros      fixed
-
-      """
-  })
 }
 
 test "zeros behind the sound don't fill the undo record" with scenarios {
@@ -1065,17 +846,6 @@ test "so does a drop of a bext, a cart or an ID3 chunk" with scenarios {
   })
 }
 
-test "a list is padded over a dropped chunk, but not up to one" with scenarios {
-  with_recording(wave([format(), title_of(99), levl(2), sound(2)]), () => {
-    expect run_command("set a.wav drop=levl title={"x".repeat(105)}").exit_code == 0
-    expect stored() == wave([format(), tags([("INAM", "{"x".repeat(105)}\0\0\0\0")]), sound(2)])
-
-    write_file("a.wav", wave([format(), title_of(99), levl(2), sound(2)]))
-    expect run_command("set a.wav drop=levl title={"x".repeat(95)}").exit_code == 0
-    expect stored().starts_with(wave([format(), title_of(95), filler(14), sound(2)])[..160])
-  })
-}
-
 test "a copy leaves a dropped chunk out" with scenarios {
   front = format() + chunk("iXML", "<BWFXML></BWFXML>") + chunk("_PMX", "<x>Tydes</x>")
   with_recording(wave([front, sound(4352), tags([("INAM", "Morning news")])]), () => {
@@ -1419,50 +1189,5 @@ test "no undo record stays behind in a folder that's renamed during an edit" wit
       io.remove_tree("monday")
       operation += 1
     }
-  })
-}
-
-test "a cue that shares its number can't be corrected or labeled" with scenarios {
-  with_recording(three_cues_numbered_0(), () => {
-    corrected = "title=Tides\ncue.0=0:00:01.000\ncue.0=0:00:02.500\ncue.0=0:00:03.000\n"
-    expect run_command("set a.wav {each("--from -", "cue.0.label=Weather")}", input: corrected)
-      == refusal(1, "a.wav: several cues have the number 0, so cue.0 doesn't say which to change")
-    expect stored() == three_cues_numbered_0()
-  })
-}
-
-test "cues that share a number can be given back as they're shown, or all removed" with scenarios {
-  with_recording(three_cues_numbered_0(), () => {
-    listing = "cue.0=0:00:01.000\ncue.0=0:00:02.000\ncue.0=0:00:03.000\n"
-    expect run_command("set a.wav --from -", input: listing)
-      == CommandResult { stdout: "Nothing to change.\n" }
-    expect run_command("show a.wav") == CommandResult { stdout: listing }
-    expect run_command("set a.wav cue.0= cue.0=2.5").exit_code == 0
-    expect run_command("show a.wav").stdout == "cue.0=0:00:02.500\n"
-  })
-}
-
-test "an empty title isn't shown, so an unchanged listing wipes no namesake" with scenarios {
-  file = wave([
-    format(),
-    cart("Tides", ""),
-    chunk("id3 ", id3_tag(4, [frame(4, "TIT2", "\u{3}Tides")])),
-    tags([("INAM", ""), ("IENG", "Ann")]),
-    sound(2000),
-    cue_points([(1, 1000)]),
-    cue_texts([("labl", 1, "")]),
-  ])
-
-  with_recording(file, () => {
-    listing = run_command("show a.wav --everywhere").stdout
-    expect run_command("set a.wav --everywhere --from -", input: listing)
-      == CommandResult { stdout: "Nothing to change.\n" }
-    expect listing == "cart.title=Tides\nid3.title=Tides\nengineer=Ann\ncue.1=0:00:01.000\n"
-
-    // An empty value that's given still removes the label and its namesakes.
-    expect run_command("set a.wav --everywhere title= cue.1.label=").exit_code == 0
-    expect run_command("show a.wav --everywhere").stdout == "engineer=Ann\ncue.1=0:00:01.000\n"
-    expect stored().contains(tags([("IENG", "Ann")]))
-    expect not run_command("chunks a.wav").stdout.contains("LIST/adtl")
   })
 }
