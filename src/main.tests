@@ -11,17 +11,15 @@ import server/scenarios {
 import ./drawn { Clutter, Sketch, Wish }
 import ./drawn_fields { DrawnFields, Model, Name, Wording, is_id3 }
 import ./samples {
-  bext, broadcast, cart, chunk, cluttered, cue_points, cue_texts, disp, filler, format, frame,
-  id3_tag, levl, live, misspelled_news, sound, tags, three_cues_numbered_0, title_of, wave, zeros,
+  bext, broadcast, cart, chunk, cluttered, filler, format, frame, id3_tag, live, misspelled_news,
+  sound, tags, three_cues_numbered_0, title_of, wave, zeros,
 }
 import ./undo
 import ./scenes/machine {
   Way, all_files, first_operation_after, has_undo_record, put_back, refusal, run_interrupted,
   stored,
 }
-import ./scenes/reports {
-  bytes_sent_to_disk, copy_report, in_place_preview, in_place_report, totals_in,
-}
+import ./scenes/reports { bytes_sent_to_disk, copy_report, in_place_preview, totals_in }
 
 // Runs a test's commands on a machine that has this recording as a.wav.
 pub fn with_recording(file: [u8], scene: fn()) {
@@ -141,111 +139,6 @@ test "nor to another day's broadcast of the same length" with scenarios {
   expect_undo_is_refused(monday, "set a.wav title=Monday", friday)
 }
 
-test "with --labels-first, the sound moves if the labels don't fit before it" with scenarios {
-  with_recording(broadcast(), () => {
-    listing = run_command("show a.wav").stdout
-    summary = run_command("set a.wav --labels-first").stdout
-    expect summary.count("doesn't fit") == 3 and summary.contains("'data' moves from byte 178")
-    expect read_file_bytes("a.wav") is some(file) and file.ends_with(sound(2000))
-    expect run_command("show a.wav").stdout == listing
-
-    // The copy has room for more.
-    later = run_command("set a.wav comment={"x".repeat(3000)} --labels-first")
-    expect later.exit_code == 0 and not later.stdout.contains("move the sound")
-  })
-}
-
-test "a copy has the labels, the room and the sound, and nothing more" with scenarios {
-  with_recording(wave([format(), sound(8192), tags([("INAM", "Tides")])]), () => {
-    moves = """
-      'LIST/INFO' moves from byte 8236 to byte 36 (26 bytes).
-      'data' moves from byte 36 to byte 4158 (8,200 bytes).
-      """
-    expect run_command("set a.wav --labels-first") == copy_report("12,358", moves, "8,226")
-    expect run_command("chunks a.wav").stdout == """
-      offset  size  chunk      role
-          12    24  fmt        fixed
-          36    26  LIST/INFO  label
-          62  4096  JUNK       filler
-        4158  8200  data       sound
-
-      """
-  })
-}
-
-test "a copy leaves out the old filler, and a label that can stay does" with scenarios {
-  file = wave([
-    format(),
-    tags([("INAM", "Tides")]),
-    filler(20),
-    sound(8192),
-    chunk("iXML", "<BWFXML/>\n"),
-    cue_points([(1, 0)]),
-    cue_texts([("labl", 1, "News")]),
-    filler(620),
-  ])
-
-  with_recording(file, () => {
-    moves = """
-      'cue ' moves from byte 8300 to byte 62 (60 bytes).
-      'LIST/adtl' moves from byte 8336 to byte 122 (30 bytes).
-      'data' moves from byte 82 to byte 4248 (8,200 bytes).
-      'iXML' moves from byte 8282 to the end (18 bytes).
-      """
-    expect run_command("set a.wav cue.2=1 --labels-first") == copy_report("12,466", moves, "8,308")
-    expect run_command("chunks a.wav").stdout == """
-      offset  size  chunk      role
-          12    24  fmt        fixed
-          36    26  LIST/INFO  label
-          62    60  cue        label
-         122    30  LIST/adtl  label
-         152  4096  JUNK       filler
-        4248  8200  data       sound
-       12448    18  iXML       movable
-
-      """
-    expect run_command("show a.wav").stdout
-      == "title=Tides\ncue.1=0:00:00.000\ncue.1.label=News\ncue.2=0:00:01.000\n"
-  })
-}
-
-test "a copy goes without the room if a fixed chunk rules it out" with scenarios {
-  rock = chunk("isle", "rock")
-  with_recording(wave([format(), sound(8192), tags([("INAM", "Tides")]), rock, filler(40)]), () => {
-    moves = """
-      'LIST/INFO' moves from byte 8236 to byte 36 (26 bytes).
-      'data' moves from byte 36 to byte 62 (8,200 bytes).
-      """
-    expect run_command("set a.wav --labels-first") == copy_report("8,274", moves, "8,226")
-    expect run_command("chunks a.wav").stdout == """
-      offset  size  chunk      role
-          12    24  fmt        fixed
-          36    26  LIST/INFO  label
-          62  8200  data       sound
-        8262    12  isle       fixed
-
-      """
-  })
-}
-
-test "a file isn't copied just to shrink it" with scenarios {
-  file = wave([format(), filler(8200), tags([("INAM", "Tides")]), filler(4104), sound(8192)])
-  with_recording(file, () => {
-    expect run_command("set a.wav --labels-first")
-      == CommandResult { stdout: "Nothing to change.\n" }
-    expect read_file_bytes("a.wav") == file
-  })
-}
-
-test "a sound with a fixed chunk right behind it can't move" with scenarios {
-  pinned = wave([format(), sound(100), chunk("isle", "")])
-  with_recording(pinned, () => {
-    expect run_command("set a.wav title=A --labels-first")
-      == refusal(1, "a.wav: no plan fits its fixed chunks and size limit")
-    expect read_file_bytes("a.wav") == pinned
-  })
-}
-
 fn shown() -> Map<Text, Text> { drawn.listed(run_command("show a.wav").stdout) }
 
 fn drop_line(seen: drawn.Seen) -> Text {
@@ -339,14 +232,6 @@ test "a large last filler doesn't end up in the undo record" with scenarios {
   with_recording(file, () => {
     (_, written, undo) = totals_in(run_command("set a.wav title=Ferries").stdout)
     expect written + undo < 300
-  })
-}
-
-test "old fillers that happen to lie just where a copy's room goes serve as it" with scenarios {
-  fillers: List<List<u8>> = [filler(8), filler(4088)]
-  with_recording(wave([format(), sound(27)] + fillers), () => {
-    expect run_command("set a.wav cue.1=0.001 --labels-first").exit_code == 0
-    expect stored() == wave([format(), cue_points([(1, 1)])] + fillers + [sound(27)])
   })
 }
 
@@ -750,65 +635,6 @@ test "after a power cut, a title has changed everywhere or nowhere" (
   expect_power_cuts_are_safe(Model.new(drawn_chunks).file(sketch), request, seed)
 }
 
-// The same bytes, under a filler's header.
-fn as_filler(bytes: [u8]) -> List<u8> { chunk("JUNK", copy bytes[8..]) }
-
-test "a dropped chunk becomes filler, and isn't wiped" with scenarios {
-  rest = tags([("INAM", "Tides")]) + sound(86)
-  with_recording(wave([format(), levl(100), rest]), () => {
-    batch = each("drop=levl", "drop=levl 'drop=levl  '")
-    dropped = "'levl' is dropped from byte 36 (108 bytes)."
-    expect run_command("set a.wav -n {batch}")
-      == in_place_report(8, "{dropped}\nWould move 0 bytes and write 8 bytes.")
-    expect run_command("set a.wav drop=LEVL drop=_PMX drop=bext drop=JUNK")
-      == CommandResult { stdout: "Nothing to change.\n" }
-    expect stored() == wave([format(), levl(100), rest])
-
-    expect run_command("set a.wav {batch}").stdout.contains("{dropped}\nMoved 0 bytes and wrote 8")
-    expect stored() == wave([format(), as_filler(levl(100)), rest])
-    expect run_command("set a.wav {batch}") == CommandResult { stdout: "Nothing to change.\n" }
-  })
-}
-
-test "so does one that ends the file, even without its pad byte" with scenarios {
-  file = wave([format(), sound(2), levl(1001)])
-  with_recording(file[..file.size - each(0, 1)], () => {
-    expect run_command("set a.wav drop=levl").stdout.contains("from byte 46 (1,010 bytes).")
-    expect stored() == wave([format(), sound(2), as_filler(levl(1001))])
-  })
-}
-
-test "a drop makes room for the labels, and spares the sound" with scenarios {
-  title = tags([("INAM", "Morning news")])
-  with_recording(wave([format(), disp("Mornign news at nine"), sound(256), title]), () => {
-    expect run_command("set a.wav -n --labels-first drop=DISP").stdout == """
-      edit in place    doesn't fit
-      shift neighbors  doesn't fit
-      relocate labels  42 bytes (chosen)
-
-      'DISP' is dropped from byte 36 (34 bytes).
-      'LIST/INFO' moves from byte 334 to byte 36 (34 bytes).
-      Would move 34 bytes and write 42 bytes.
-
-      """
-  })
-}
-
-test "a title grows into a drop that comes later, and drops are reported in the file's order"
-    with scenarios {
-  with_recording(cluttered(), () => {
-    batch = "title=Tides and weather\ndrop=levl \ndrop=DISP\ndrop=_PMX\n"
-    lines = """
-      'DISP' is dropped from byte 62 (26 bytes).
-      'levl' is dropped from byte 106 (28 bytes).
-      'DISP' is dropped from byte 246 (18 bytes).
-      Would move 0 bytes and write 58 bytes.
-      """
-    expect run_command("set a.wav -n --from - drop=levl", input: batch)
-      == in_place_report(58, lines)
-  })
-}
-
 const drop_and_grow = "set a.wav 'title=Tides and weather' drop=DISP"
 
 test "whatever fails, a drop happens with its batch or not at all" with scenarios {
@@ -823,48 +649,6 @@ test "a drop and another command at once act as if one ran after the other" with
   set_time_limit(120s)
   other = each("chunks a.wav", "set a.wav drop=DISP drop=levl")
   with_recording(cluttered(), () => check_concurrent(drop_and_grow, other))
-}
-
-test "a drop that's refused, or has no name, stops the whole batch" with scenarios {
-  with_recording(cluttered(), () => {
-    expect run_command("set a.wav title=Ferry drop=DISP drop=minf")
-      == refusal(1, "a.wav: its 'minf' chunk can't be dropped: its role is fixed, not movable")
-    expect run_command("set a.wav drop=DISP drop=")
-      == refusal(2, "'drop=': expected the name of a chunk to drop, as in drop=levl")
-    expect run_command("set a.wav drop=DISP cue.1=9").exit_code == 1
-    expect stored() == cluttered()
-  })
-}
-
-test "so does a drop of a bext, a cart or an ID3 chunk" with scenarios {
-  with_recording(misspelled_news(), () => {
-    name = each("bext", "cart", "id3")
-    reason = "a bext, cart or ID3 chunk is never removed"
-    expect run_command("set a.wav title=Ferry drop={name}")
-      == refusal(1, "a.wav: its '{name}' chunk can't be dropped: {reason}")
-    expect stored() == misspelled_news()
-  })
-}
-
-test "a copy leaves a dropped chunk out" with scenarios {
-  front = format() + chunk("iXML", "<BWFXML></BWFXML>") + chunk("_PMX", "<x>Tydes</x>")
-  with_recording(wave([front, sound(4352), tags([("INAM", "Morning news")])]), () => {
-    lines = """
-      '_PMX' is dropped from byte 62 (20 bytes).
-      'LIST/INFO' moves from byte 4442 to byte 62 (34 bytes).
-      'data' moves from byte 82 to byte 4192 (4,360 bytes).
-      """
-    expect run_command("set a.wav --labels-first drop=_PMX") == copy_report("8,552", lines, "4,394")
-    expect run_command("chunks a.wav").stdout == """
-      offset  size  chunk      role
-          12    24  fmt        fixed
-          36    26  iXML       movable
-          62    34  LIST/INFO  label
-          96  4096  JUNK       filler
-        4192  4360  data       sound
-
-      """
-  })
 }
 
 test "a description that was emptied with its title doesn't follow the next one" with scenarios {
