@@ -57,3 +57,5 @@ pub fn first_operation_after(command: Str, has_happened: concurrent fn() -> Bool
     if seen { return operation }
   }
 }
+
+pub const drop_and_grow = "set a.wav 'title=Tides and weather' drop=DISP"
