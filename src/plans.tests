@@ -130,7 +130,7 @@ test "an ID3 chunk that grows may leave its order, but stays behind the format" 
   expect outcome(job) == (:relocate, 30 + 8 + 8, 30)
 }
 
-test "with --labels-first, it has to be before the sound only if it was" {
+test "with --labels-first, an ID3 chunk that grows has to be before the sound only if it was" {
   rest: List<List<u8>> = [sound(500)] + each([], [title(0)])
   front: List<List<u8>> = [format(), id3()] + rest
   back: List<List<u8>> = [format()] + rest + [id3()]

@@ -194,7 +194,7 @@ fn model_padded(
   score(changes[0].size) + min(plain, model_padded(job, freedom, rest, next, edit known))
 }
 
-test "nothing that a strategy allows writes less, or wins a tie" (
+test "nothing that a strategy allows writes less than the search, or wins a tie" (
   shapes: List<Shape>,
   spare: u8,
   is_ordered: Bool,
@@ -207,7 +207,7 @@ test "nothing that a strategy allows writes less, or wins a tie" (
 }
 
 // Every label has to fit before the sound, so the plan often depends on padding.
-test "nor does anything in a file that's tight enough to need padding" (
+test "nothing writes less than the search in a file that's tight enough to need padding" (
   lists: [(Words, Words); 2],
   neighbors: [Shape; 3],
   is_ordered: Bool,
@@ -243,7 +243,7 @@ test "of two ways that write the same, the file keeps its size" {
   expect cheapest(job, :relocate)?.cost == Cost { written: 16 }
 }
 
-test "the cheapest of many fillers to gather isn't dropped" (
+test "the search keeps the cheapest of many fillers to gather" (
   runs: [(Words, Words); 7],
   last: Shape,
 ) {
@@ -255,7 +255,7 @@ test "the cheapest of many fillers to gather isn't dropped" (
   expect cheapest(job, Strategy.all[freedom])?.score() == least
 }
 
-test "nor is the cheapest way to gather the room of many dropped chunks" (
+test "the search keeps the cheapest way to gather the room of many dropped chunks" (
   runs: [(Words, Words, Bool); 6],
   first: (Words, Words),
   last: Shape,
@@ -323,7 +323,7 @@ fn expect_smallest_copy(job: Job, room: Size) {
   }
 }
 
-test "no copy is smaller, or the same size and moves less" (
+test "no copy is smaller than the search's, or the same size and moves less" (
   front: List<Shape>,
   back: List<Shape>,
   spare: u8,
@@ -339,7 +339,7 @@ test "no copy is smaller, or the same size and moves less" (
   if cheapest(job, :relocate) is none { expect_smallest_copy(job, 12) }
 }
 
-test "the smallest copy isn't dropped for all that it moves" (
+test "the search keeps the smallest copy, however much it moves" (
   neighbors: [Words; 7],
   fillers: [Words; 2],
   label: Words,
@@ -356,7 +356,7 @@ test "the smallest copy isn't dropped for all that it moves" (
   if last != :sound and cheapest(job, :relocate) is none { expect_smallest_copy(job, 8) }
 }
 
-test "nor is it dropped for one that has ample room behind the sound" {
+test "the search keeps the smallest copy over one that has ample room behind the sound" {
   front: List<Shape> = [Shape.filler(0)] + List.filled(7, Shape.movable(5)) + [:filler(1), :fixed]
   shapes = front + [:sound, :label(5)] + List.filled(4, Shape.filler(5))
   expect_smallest_copy(
@@ -371,7 +371,7 @@ test "thousands of movable chunks don't take long" {
   expect cheapest(job, :relocate) is not none
 }
 
-test "nor do they in a copy, on either side of a fixed chunk" {
+test "thousands of movable chunks don't take long in a copy, on either side of a fixed chunk" {
   pair: List<Shape> = [:movable(1), each(Shape.filler(2), Shape.movable(2))]
   many = List.filled(5000, pair).join([])
   job = with_labels_first(job_of(many + [:fixed, :sound] + many + [:label(5)], 3000, false))

@@ -68,8 +68,10 @@ fn run_checked_batch(
   true
 }
 
-test "batch after batch, the rules hold" (sketch: Sketch, batches: List<(List<Wish>, Bool)>)
-    with scenarios {
+test "batch after batch, the labels say what was asked, and all else survives" (
+  sketch: Sketch,
+  batches: List<(List<Wish>, Bool)>,
+) with scenarios {
   with_recording(sketch.file(), () => {
     var model = drawn.labels_in(drawn.walk(stored()))
     for (wishes, labels_first) in batches {
@@ -78,7 +80,7 @@ test "batch after batch, the rules hold" (sketch: Sketch, batches: List<(List<Wi
   })
 }
 
-test "they hold for batches that drop chunks too" (
+test "batch after batch, dropped chunks are gone, and all else survives" (
   sketch: Sketch,
   clutter: [Clutter; 5],
   batches: [(List<Wish>, Bool, [u8; 2]); 3],

@@ -25,7 +25,7 @@ test "a dropped chunk becomes filler, and isn't wiped" with scenarios {
   })
 }
 
-test "so does one that ends the file, even without its pad byte" with scenarios {
+test "a dropped chunk that ends the file becomes filler, even without its pad byte" with scenarios {
   file = wave([format(), sound(2), levl(1001)])
   with_recording(file[..file.size - each(0, 1)], () => {
     expect run_command("set a.wav drop=levl").stdout.contains("from byte 46 (1,010 bytes).")
@@ -75,7 +75,7 @@ test "a drop that's refused, or has no name, stops the whole batch" with scenari
   })
 }
 
-test "so does a drop of a bext, a cart or an ID3 chunk" with scenarios {
+test "a drop of a bext, a cart or an ID3 chunk stops the whole batch" with scenarios {
   with_recording(misspelled_news(), () => {
     name = each("bext", "cart", "id3")
     reason = "a bext, cart or ID3 chunk is never removed"

@@ -98,7 +98,8 @@ test "an ID3 chunk grows into filler, but is never padded" with scenarios {
   })
 }
 
-test "fields follow the old rules for texts" with scenarios {
+test "a field is left alone if it's set to what show prints, and refuses any other U+FFFD"
+    with scenarios {
   file =
     wave([format(), bext("High\nLow"), cart(['R', 0xe9, 0, 'x'], ""), id3_of("Ebb\t\0"), sound(2)])
   with_recording(file, () => {

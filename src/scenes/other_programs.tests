@@ -132,7 +132,7 @@ fn leave_unfinished(command: Str) {
   write_file("a.wav.retag-undo", record)
 }
 
-test "nor is it undone along with an unfinished edit" with scenarios {
+test "what another program does is never undone along with an unfinished edit" with scenarios {
   with_recording(broadcast(), () => {
     leave_unfinished(each(Way.into_filler, Way.to_the_end).command)
     expect_intrusion_survives("set a.wav", each(Intrusion.all))

@@ -74,7 +74,7 @@ test "an undo record isn't applied to a file that has been replaced" with scenar
   expect_undo_is_refused(broadcast(), Way.into_filler.command, other)
 }
 
-test "nor to another day's broadcast of the same length" with scenarios {
+test "an undo record isn't applied to another day's broadcast of the same length" with scenarios {
   monday = wave([format(), chunk("data", "surf".repeat(500).into_bytes())])
   friday = wave([format(), sound(2000), tags([("INAM", "Friday")])])
   expect_undo_is_refused(monday, "set a.wav title=Monday", friday)
