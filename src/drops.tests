@@ -1,9 +1,7 @@
 import ./samples { chunk, cue_points, cue_texts, filler, format, sound, tags, wave }
 
 fn offsets_dropped(chunks: List<List<u8>>, names: List<Text>) -> List<Size> {
-  file = wave(chunks)
-  layout = riff.scan(file.size, (at, size) => copy file[at..at + size])
-  find(layout, Set.of(names)).map(found => found.offset)
+  find(riff.scan_bytes(wave(chunks)), Set.of(names)).map(found => found.offset)
 }
 
 test "every chunk of a name is found, in the file's order" {

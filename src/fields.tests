@@ -1,9 +1,8 @@
-import ./samples { bext, cart, chunk, frame, id3_tag, noise, wave }
+import ./samples { bext, cart, chunk, frame, id3_tag, noise, part_of, wave }
 
 fn fields_of(chunks: List<List<u8>>) -> Fields {
   file = wave(chunks)
-  layout = riff.scan(file.size, (at, size) => copy file[at..at + size])
-  load(layout, all_kinds, (at, size) => copy file[at..at + size])
+  load(riff.scan_bytes(file), all_kinds, (at, size) => part_of(file, at, size))
 }
 
 test "a text ends at its first zero or with its field, and may be Latin-1" {

@@ -1,8 +1,7 @@
-import ./samples { cue_points, cue_texts, filler, format, sound, tags, wave }
+import ./samples { cue_points, cue_texts, filler, format, part_of, sound, tags, wave }
 
-fn job_for(file: List<u8>, revisions: List<Revision>) -> Job {
-  layout = riff.scan(file.size, (at, size) => copy file[at..at + size])
-  new(layout, revisions, Set(), (at, size) => copy file[at..at + size])
+pub fn job_for(file: List<u8>, revisions: List<Revision>) -> Job {
+  new(riff.scan_bytes(file), revisions, Set(), (at, size) => part_of(file, at, size))
 }
 
 test "chunks are kept, edited, removed and added, and fillers that touch make one gap" {

@@ -1,11 +1,10 @@
 import ./samples {
-  bext, broadcast, cart, chunk, cue_points, cue_texts, format, frame, id3_tag, le32, sound, tags,
-  wave,
+  bext, broadcast, cart, chunk, cue_points, cue_texts, format, frame, id3_tag, le32, part_of, sound,
+  tags, wave,
 }
 
 fn labels_of(file: [u8], field_kinds: [Kind] = []) -> Labels {
-  layout = riff.scan(file.size, (at, size) => copy file[at..at + size])
-  load(layout, (at, size) => copy file[at..at + size], field_kinds)
+  load(riff.scan_bytes(file), (at, size) => part_of(file, at, size), field_kinds)
 }
 
 test "labels are encoded as they were read" {

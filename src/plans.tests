@@ -1,14 +1,13 @@
+import ./jobs { job_for }
 import ./riff
-import ./samples { chunk, filler, format, noise, sound, tags, wave }
-
-// A title that takes 120 bytes with its list, and `extra` more.
-fn title(extra: Int) -> List<u8> { tags([("INAM", "x".repeat(99 + extra))]) }
+import ./samples { chunk, filler, format, noise, sound, title_of, wave }
 
 fn neighbor(size: Size) -> List<u8> { chunk("bext", noise(size - 8)) }
 
+// The title gets `extra` more letters than its 99, which take 120 bytes with their list.
 fn job_to_grow(chunks: List<List<u8>>, extra: Int) -> Job {
-  revision = jobs.Revision { name: "LIST/INFO", kind: :tags, bytes: title(extra) }
-  job_with([format()] + chunks, [revision])
+  revision = jobs.Revision { name: "LIST/INFO", kind: :tags, bytes: title_of(99 + extra) }
+  job_for(wave([format()] + chunks), [revision])
 }
 
 // The strategy, and the bytes written and moved.
@@ -20,44 +19,44 @@ fn outcome(job: Job) -> (Strategy, Int, Int)? {
 // Growing the title by 10 where it is writes 24 bytes: 13 from one size to the other, and 11 of
 // text.
 test "a label grows into the filler behind it" {
-  expect outcome(job_to_grow([title(0), filler(18), sound(500)], 10)) == (:in_place, 24 + 8, 0)
-  expect outcome(job_to_grow([title(0), filler(10), sound(500)], 10)) == (:in_place, 24, 0)
+  expect outcome(job_to_grow([title_of(99), filler(18), sound(500)], 10)) == (:in_place, 24 + 8, 0)
+  expect outcome(job_to_grow([title_of(99), filler(10), sound(500)], 10)) == (:in_place, 24, 0)
 }
 
 test "filler doesn't fit if what's left of it couldn't hold a header" {
-  job = job_to_grow([title(0), filler(each(12, 14, 16)), sound(500)], 10)
+  job = job_to_grow([title_of(99), filler(each(12, 14, 16)), sound(500)], 10)
   expect outcome(job) == (:relocate, 130 + 8 + 8, 130)
 }
 
 test "a small neighbor is shifted, but for a large one the label goes to the end" {
-  expect outcome(job_to_grow([title(0), neighbor(112), filler(18), sound(500)], 10))
+  expect outcome(job_to_grow([title_of(99), neighbor(112), filler(18), sound(500)], 10))
     == (:shift, 24 + 112 + 8, 112)
-  expect outcome(job_to_grow([title(0), neighbor(116), filler(18), sound(500)], 10))
+  expect outcome(job_to_grow([title_of(99), neighbor(116), filler(18), sound(500)], 10))
     == (:relocate, 146, 130)
 }
 
 test "a label passes a fixed chunk to reach other filler" {
-  job = job_to_grow([title(0), chunk("isle", ""), filler(200), sound(500)], 10)
+  job = job_to_grow([title_of(99), chunk("isle", ""), filler(200), sound(500)], 10)
   expect outcome(job) == (:relocate, 146, 130)
   expect choose(job)?.arrangement.end == job.end
 }
 
 test "the last chunk grows and shrinks with the file" {
   extra = each(-2, 10)
-  job = job_to_grow([sound(500), title(0)], extra)
+  job = job_to_grow([sound(500), title_of(99)], extra)
   expect choose(job) is some(plan)
     and plan.strategy == :in_place
     and plan.arrangement.end == job.end + extra
 }
 
 test "even a tiny sound stays while another plan fits" {
-  expect outcome(job_to_grow([title(0), sound(2), filler(18)], 10)) == (:relocate, 146, 130)
+  expect outcome(job_to_grow([title_of(99), sound(2), filler(18)], 10)) == (:relocate, 146, 130)
 }
 
 test "in a file that can't grow, the sound moves, unless a fixed chunk is in its way" {
-  job = job_to_grow([title(0), sound(500), filler(18)], 10)
+  job = job_to_grow([title_of(99), sound(500), filler(18)], 10)
   expect outcome(Job { ..job, max_end: job.end }) == (:move_sound, job.end - 8, 508)
-  pinned = job_to_grow([title(0), sound(500), chunk("isle", ""), filler(18)], 10)
+  pinned = job_to_grow([title_of(99), sound(500), chunk("isle", ""), filler(18)], 10)
   expect outcome(Job { ..pinned, max_end: pinned.end }) is none
 }
 
@@ -68,7 +67,7 @@ fn room_before_sound(job: Job) -> Int? {
 }
 
 test "a copy has its room if the size limit allows all of it" {
-  var job = job_to_grow([sound(500), title(0)], 0)
+  var job = job_to_grow([sound(500), title_of(99)], 0)
   job.put_labels_first()
   expect room_before_sound(Job { ..job, max_end: job.end + 4096 }) == 4096
   expect room_before_sound(Job { ..job, max_end: job.end + 4094 }) == 0
@@ -76,7 +75,7 @@ test "a copy has its room if the size limit allows all of it" {
 
 test "a copy has its room if that leaves no gap, or one for a header, before a fixed chunk" {
   for (spare, room) in [(4094, 0), (4096, 4096), (4098, 0), (4102, 0), (4104, 4096)] {
-    var job = job_to_grow([sound(500), title(0), filler(spare), chunk("isle", "")], 0)
+    var job = job_to_grow([sound(500), title_of(99), filler(spare), chunk("isle", "")], 0)
     job.put_labels_first()
     expect room_before_sound(job) == room
 
@@ -86,7 +85,7 @@ test "a copy has its room if that leaves no gap, or one for a header, before a f
 }
 
 test "a shifted neighbor leaves the rest of the filler beside the label" {
-  plan = choose(job_to_grow([title(0), neighbor(20), filler(50), sound(500)], 10))
+  plan = choose(job_to_grow([title_of(99), neighbor(20), filler(50), sound(500)], 10))
   expect plan is some(found)
     and found.arrangement.spots.map(spot => spot.offset) == [12, 36, 206, 226]
 }
@@ -98,24 +97,18 @@ fn revision_of(chunks: [List<u8>], name: Text, kind: riff.Kind, extra: Size) -> 
   jobs.Revision { name, kind, bytes }
 }
 
-fn job_with(chunks: List<List<u8>>, revisions: List<jobs.Revision>) -> Job {
-  file = wave(chunks)
-  layout = riff.scan(file.size, (at, size) => copy file[at..at + size])
-  jobs.new(layout, revisions, Set(), (at, size) => copy file[at..at + size])
-}
-
 fn names_in_order(job: Job) -> Text? {
   (try choose(job)).arrangement.spots.map(spot => job.pieces[spot.piece].name.trim()).join(" ")
 }
 
 test "a neighbor that's edited too costs its changes if it stays, and is shifted like any other" {
-  chunks: List<List<u8>> = [format(), title(0), neighbor(20), filler(50), sound(500)]
+  chunks: List<List<u8>> = [format(), title_of(99), neighbor(20), filler(50), sound(500)]
   edited = revision_of(chunks, "bext", :bext, 0)
-  expect outcome(job_with(chunks, [edited])) == (:in_place, 1, 0)
+  expect outcome(job_for(wave(chunks), [edited])) == (:in_place, 1, 0)
 
-  job = job_with(chunks, [
+  job = job_for(wave(chunks), [
     edited,
-    jobs.Revision { name: "LIST/INFO", kind: :tags, bytes: title(10) },
+    jobs.Revision { name: "LIST/INFO", kind: :tags, bytes: title_of(109) },
   ])
   expect outcome(job) == (:shift, 24 + 20 + 8, 20)
   expect choose(job)?.arrangement.spots.map(spot => spot.offset) == [12, 36, 206, 226]
@@ -125,17 +118,17 @@ fn id3() -> List<u8> { chunk("id3 ", noise(20)) }
 
 test "an ID3 chunk that grows may leave its order, but stays behind the format" {
   chunks: List<List<u8>> = [filler(100), format(), id3(), neighbor(100), sound(500)]
-  job = job_with(chunks, [revision_of(chunks, "id3 ", :id3, 2)])
+  job = job_for(wave(chunks), [revision_of(chunks, "id3 ", :id3, 2)])
   expect names_in_order(job) == "fmt bext data id3"
   expect outcome(job) == (:relocate, 30 + 8 + 8, 30)
 }
 
 test "with --labels-first, an ID3 chunk that grows has to be before the sound only if it was" {
-  rest: List<List<u8>> = [sound(500)] + each([], [title(0)])
+  rest: List<List<u8>> = [sound(500)] + each([], [title_of(99)])
   front: List<List<u8>> = [format(), id3()] + rest
   back: List<List<u8>> = [format()] + rest + [id3()]
   for (chunks, is_first) in [(front, true), (back, false)] {
-    var job = job_with(chunks, [revision_of(chunks, "id3 ", :id3, 2)])
+    var job = job_for(wave(chunks), [revision_of(chunks, "id3 ", :id3, 2)])
     job.put_labels_first()
     expect names_in_order(job) is some(names) and names.ends_with("data") == is_first
   }
@@ -155,7 +148,7 @@ fn accepts_copy(job: Job, places: List<(Size, Size)>) -> Bool {
 }
 
 test "the check refuses a copy without room, unless something rules the room out" {
-  var job = job_to_grow([sound(500), title(0)], 0)
+  var job = job_to_grow([sound(500), title_of(99)], 0)
   job.put_labels_first()
   cramped: List<(Size, Size)> = [(0, 12), (2, 36), (1, 156)]
   expect accepts_copy(job, [(0, 12), (2, 36), (1, 156 + 4096)])
@@ -163,13 +156,13 @@ test "the check refuses a copy without room, unless something rules the room out
   expect accepts_copy(Job { ..job, max_end: job.end + 4094 }, cramped)
 
   spare = each(4094, 4096, 4098, 4102, 4104)
-  var pinned = job_to_grow([sound(500), title(0), filler(spare), chunk("isle", "")], 0)
+  var pinned = job_to_grow([sound(500), title_of(99), filler(spare), chunk("isle", "")], 0)
   pinned.put_labels_first()
   expect accepts_copy(pinned, cramped + [(3, 664 + spare)]) == (spare is not 4096 | 4104)
 }
 
 test "the check refuses a copy that isn't needed, or that leaves filler unused" {
-  expect not accepts_copy(job_to_grow([sound(500), title(0)], 0), [
+  expect not accepts_copy(job_to_grow([sound(500), title_of(99)], 0), [
     (0, 12),
     (2, 36),
     (1, 156 + 4096),
@@ -177,7 +170,7 @@ test "the check refuses a copy that isn't needed, or that leaves filler unused" 
 
   // Only the title fits before the fixed chunk.
   var job = job_to_grow(
-    [filler(120), chunk("isle", ""), sound(500), title(0), chunk("cue ", noise(200))],
+    [filler(120), chunk("isle", ""), sound(500), title_of(99), chunk("cue ", noise(200))],
     0,
   )
   job.put_labels_first()

@@ -2,7 +2,7 @@ import ./samples { chunk, filler, format, sound, tags, wave }
 
 test "a list is offered padding only to reach a chunk that isn't filler" {
   file = wave([format(), tags([("INAM", "Tides")]), filler(10), chunk("cue ", ""), sound(2)])
-  layout = riff.scan(file.size, (at, size) => copy file[at..at + size])
+  layout = riff.scan_bytes(file)
   offers = List
     .filled_by(20, pairs => 22 + 2 * pairs)
     .filter_map(size => (size, try bytes_to_take_up(layout, :tags, size)))

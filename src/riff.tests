@@ -1,6 +1,6 @@
-import ./samples { chunk, filler, format, noise, rf64, sound, wave }
+import ./samples { chunk, filler, format, noise, part_of, rf64, sound, wave }
 
-fn scan_bytes(file: [u8]) -> Layout { scan(file.size, (at, size) => copy file[at..at + size]) }
+pub fn scan_bytes(file: [u8]) -> Layout { scan(file.size, (at, size) => part_of(file, at, size)) }
 
 fn outline(file: [u8]) -> Text {
   scan_bytes(file).chunks.map(found => "{found.kind.name}@{found.offset}").join(" ")
@@ -73,7 +73,7 @@ fn largest_read(file: [u8]) -> Int {
   var largest = 0
   _ = scan(file.size, (at, size) => {
     largest = max(largest, size)
-    copy file[at..at + size]
+    part_of(file, at, size)
   })
 
   largest

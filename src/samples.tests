@@ -9,6 +9,9 @@ pub fn chunk(id: Text, payload: List<u8>) -> List<u8> {
 // Bytes that differ from their neighbors, so that a copy to the wrong place shows.
 pub fn noise(size: Size) -> List<u8> { List.filled_by(size, i => u8(1 + (i * 7 + size) % 251)) }
 
+// Reads a file that's in memory, as the program reads one on the disk.
+pub fn part_of(file: [u8], at: Size, size: Size) -> List<u8> { copy file[at..at + size] }
+
 // `size` includes the header.
 pub fn filler(size: Size) -> List<u8> { chunk("JUNK", List.filled(size - 8, u8(0))) }
 

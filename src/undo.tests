@@ -1,3 +1,5 @@
+import ./samples { part_of }
+
 // The record of an edit from "head-old" to "head-new+".
 fn sample() -> Record {
   Record {
@@ -9,7 +11,7 @@ fn sample() -> Record {
 }
 
 fn is_described(file: Text) -> Bool {
-  sample().describes(file.size, (at, size) => copy file.bytes[at..at + size])
+  sample().describes(file.size, (at, size) => part_of(file, at, size))
 }
 
 test "a record reads back, unless a byte of it is damaged or lost" {
