@@ -242,7 +242,7 @@ pub fn printable(labels: Map<Text, Text>) -> Map<Text, Text> {
 }
 
 // Grants the wish in the model, and returns it as an edit. A size of 0 removes the label.
-pub fn ask(edit model: Map<Text, Text>, wish: Wish) -> Text? {
+fn ask(edit model: Map<Text, Text>, wish: Wish) -> Text? {
   (name, value): (Text, Text) = match wish {
     :tag(number, size) => ("TAG{number}", "t".repeat(size))
     :cue(number, 0) => {
@@ -263,6 +263,17 @@ pub fn ask(edit model: Map<Text, Text>, wish: Wish) -> Text? {
 
   if value.is_empty() { _ = model.swap_remove(name) } else { model[name] = value }
   "{name}={value}"
+}
+
+// Grants the wishes in the model, and returns the lines of a batch that asks for them.
+pub fn ask_all(edit model: Map<Text, Text>, wishes: [Wish]) -> List<Text> {
+  wishes.filter_map(wish => ask(edit model, wish))
+}
+
+// The lines of a batch that asks for the wishes, for a test that keeps no model of the file.
+pub fn batch_for(file: List<u8>, wishes: [Wish]) -> List<Text> {
+  var model = labels_in(walk(file))
+  ask_all(edit model, wishes)
 }
 
 fn forget_cue(edit model: Map<Text, Text>, number: Int) {

@@ -12,7 +12,10 @@ pub fn with_recording(file: [u8], scene: fn()) {
 }
 
 // These two skip the command line, for tests that bring a fake disk of their own.
-pub fn set_directly(request: retag.Request) { _ = apply_batch("a.wav", request) }
+pub fn set_directly(batch: [Text], labels_first: Bool = false, everywhere: Bool = false) {
+  request = retag.Request { batch: batch.map(line => edits.parse(line)), labels_first, everywhere }
+  _ = apply_batch("a.wav", request)
+}
 
 // What `show` and `chunks` print.
 pub fn look_directly() -> (Text, Text) { (show_labels("a.wav"), list_chunks("a.wav")) }

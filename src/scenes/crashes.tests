@@ -5,7 +5,6 @@ import unix { FakeProcess }
 import server/scenarios { check_all_or_nothing, main_host, read_file_bytes, run_command }
 import ../drawn { Clutter, Sketch, Wish }
 import ../drawn_fields { DrawnFields, Model }
-import ../edits { Edit }
 import ../main { look_directly, set_directly, with_recording }
 import ../retag
 import ../samples { broadcast, cluttered, format, sound, tags, wave }
@@ -36,11 +35,17 @@ test "a file that can't grow is put back at once" with scenarios {
 }
 
 // Cuts the power at each step of the edit. `seed` decides which unsynced changes are lost.
-fn expect_power_cuts_are_safe(before: List<u8>, request: retag.Request, seed: Int) {
+fn expect_power_cuts_are_safe(
+  before: List<u8>,
+  batch: [Text],
+  seed: Int,
+  labels_first: Bool = false,
+  everywhere: Bool = false,
+) {
   with Fs, Disk, FileInfo, FileControl = FakeDisk.new(), Process = FakeProcess.new() {
     io.save("a.wav", before)
     first_change = Disk.changes_tried
-    set_directly(request) catch retag.NoPlanFits(_) { return }
+    set_directly(batch, labels_first, everywhere) catch retag.NoPlanFits(_) { return }
     change_count = Disk.changes_tried - first_change
     after = io.read("a.wav")
 
@@ -48,14 +53,14 @@ fn expect_power_cuts_are_safe(before: List<u8>, request: retag.Request, seed: In
       io.save("a.wav", before)
       Disk.power_loss_after = cut
       var is_done = true
-      set_directly(request) catch io.Error(_) { is_done = false }
+      set_directly(batch, labels_first, everywhere) catch io.Error(_) { is_done = false }
       Disk.restart(seed)
 
       // Looking changes nothing, and sees what the next edit then leaves.
       left = copy Fs.files
       seen = look_directly()
       expect Fs.files == left
-      set_directly(retag.Request { batch: [], labels_first: false })
+      set_directly([])
       expect seen == look_directly()
 
       mended = io.read("a.wav")
@@ -73,9 +78,7 @@ test "after a power cut, a drawn recording is the old one or the new one, to the
 ) {
   set_time_limit(120s)
   before = sketch.file()
-  var model = drawn.labels_in(drawn.walk(before))
-  batch = wishes.filter_map(wish => drawn.ask(edit model, wish)).map(line => edits.parse(line))
-  expect_power_cuts_are_safe(before, retag.Request { batch, labels_first }, seed)
+  expect_power_cuts_are_safe(before, drawn.batch_for(before, wishes), seed, labels_first)
 }
 
 test "after a power cut, the drops have happened with their batch or not at all" (
@@ -88,11 +91,9 @@ test "after a power cut, the drops have happened with their batch or not at all"
 ) {
   set_time_limit(120s)
   before = sketch.cluttered_file(clutter)
-  var model = drawn.labels_in(drawn.walk(before))
-  lines = wishes.filter_map(wish => drawn.ask(edit model, wish))
-    + drawn.pick_droppable(before, picks).map(name => "drop={name}")
-  batch = lines.map(line => edits.parse(line))
-  expect_power_cuts_are_safe(before, retag.Request { batch, labels_first }, seed)
+  batch =
+    drawn.batch_for(before, wishes) + drawn.pick_droppable(before, picks).map(name => "drop={name}")
+  expect_power_cuts_are_safe(before, batch, seed, labels_first)
 }
 
 test "after a power cut, a title has changed everywhere or nowhere" (
@@ -103,16 +104,12 @@ test "after a power cut, a title has changed everywhere or nowhere" (
   seed: u8,
 ) {
   set_time_limit(120s)
-  batch: List<Edit> = [edits.parse("title={"t".repeat(size)}")]
-  request = retag.Request { batch, labels_first, everywhere: true }
-  expect_power_cuts_are_safe(Model.new(drawn_chunks).file(sketch), request, seed)
+  before = Model.new(drawn_chunks).file(sketch)
+  batch: List<Text> = ["title={"t".repeat(size)}"]
+  expect_power_cuts_are_safe(before, batch, seed, labels_first, everywhere: true)
 }
 
 test "even two bytes that an edit cut off the end come back after a power cut" {
-  request = retag.Request { batch: [edits.parse("title=Tid")], labels_first: false }
-  expect_power_cuts_are_safe(
-    wave([format(), sound(2), tags([("INAM", "Tides")])]),
-    request,
-    each(0..4),
-  )
+  before = wave([format(), sound(2), tags([("INAM", "Tides")])])
+  expect_power_cuts_are_safe(before, ["title=Tid"], seed: each(0..4))
 }

@@ -18,7 +18,7 @@ fn run_checked_batch(
   labels_first: Bool,
   names_to_drop: [Text] = [],
 ) -> Bool {
-  lines = wishes.filter_map(wish => drawn.ask(edit model, wish))
+  lines = drawn.ask_all(edit model, wishes)
   drop_lines = names_to_drop.map(name => "drop={name}")
   batch = (lines[..lines.size / 2] + drop_lines + lines[lines.size / 2..]).join("\n")
   option = if labels_first { "--labels-first" } else { "" }

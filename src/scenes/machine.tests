@@ -1,7 +1,7 @@
 // What the scenes do on the simulated machine, whose recording is a.wav.
 import io
 import sim
-import server/scenarios { CommandResult, read_file_bytes, run_command, write_file }
+import server/scenarios { CommandResult, main_host, read_file_bytes, run_command, write_file }
 
 pub fn refusal(exit_code: u8, message: Str) -> CommandResult {
   CommandResult { exit_code, stderr: "retag: {message}\n" }
@@ -20,6 +20,24 @@ pub table Way | command: Str {
 pub fn stored() -> List<u8> { read_file_bytes("a.wav") else panic("the recording is gone") }
 
 pub fn has_undo_record() -> Bool { read_file_bytes("a.wav.retag-undo") is not none }
+
+// The next edit in place saves its undo record, and can then neither finish nor be rolled back. It
+// takes three syncs to get that far: of the folder as the recording is opened, of the record's
+// bytes, and of its name.
+pub fn fail_disk_after_undo_record() {
+  main_host().edit_disk(disk => { disk.syncs_before_failure = 3 })
+}
+
+pub fn mend_disk() {
+  main_host().edit_disk(disk => { disk.syncs_before_failure = none })
+}
+
+// Runs an edit in place that fails, and leaves its undo record beside the recording.
+pub fn leave_undo_record(command: Str) {
+  fail_disk_after_undo_record()
+  expect run_command(command).exit_code == 3
+  mend_disk()
+}
 
 // The files in the recording's folder, hidden ones included.
 pub fn all_files() -> Map<Text, List<u8>> {

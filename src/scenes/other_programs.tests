@@ -6,8 +6,8 @@ import ../drawn { Sketch, Wish }
 import ../main { with_recording }
 import ../samples { broadcast, chunk, cluttered, format, live, sound, wave }
 import ./machine {
-  Way, all_files, drop_and_grow, first_operation_after, has_undo_record, put_back, refusal,
-  run_interrupted, stored,
+  Way, all_files, drop_and_grow, fail_disk_after_undo_record, first_operation_after,
+  has_undo_record, leave_undo_record, mend_disk, put_back, refusal, run_interrupted, stored,
 }
 
 test "two commands at once act as if one ran after the other" with scenarios {
@@ -123,10 +123,7 @@ test "what another program does before set's first write is never undone" with s
 
 // Leaves the command's writes in the file, and its undo record beside it.
 fn leave_unfinished(command: Str) {
-  // It takes three syncs to open the recording and save the record.
-  main_host().edit_disk(disk => { disk.syncs_before_failure = 3 })
-  expect run_command(command).exit_code == 3
-  main_host().edit_disk(disk => { disk.syncs_before_failure = none })
+  leave_undo_record(command)
   record = io.read("a.wav.retag-undo")
   expect run_command(command).exit_code == 0
   write_file("a.wav.retag-undo", record)
@@ -147,9 +144,7 @@ test "an edit that keeps the file's size never loses what's appended, however it
   fate: Fate,
 ) with scenarios {
   set_time_limit(120s)
-  var model = drawn.labels_in(drawn.walk(sketch.file()))
-  lines: List<Text> = wishes.filter_map(wish => drawn.ask(edit model, wish))
-  command = "set a.wav {lines.join(" ")}"
+  command = "set a.wav {drawn.batch_for(sketch.file(), wishes).join(" ")}"
   with_recording(sketch.file(), () => {
     (files, file) = (all_files(), stored())
     expect run_command(command).exit_code == 0
@@ -161,12 +156,9 @@ test "an edit that keeps the file's size never loses what's appended, however it
     var operation = 1
     loop {
       put_back(start)
-      main_host().edit_disk(disk => {
-        disk.syncs_before_failure = if fate == :failed { 3 } else { none }
-      })
-
+      if fate == :failed { fail_disk_after_undo_record() }
       result = run_interrupted(command, operation, () => write_file("a.wav", stored() + [7; 20]))
-      main_host().edit_disk(disk => { disk.syncs_before_failure = none })
+      mend_disk()
       if result is none { break }
       expect stored()[file.size..] == [7; 20]
       operation += 1

@@ -6,14 +6,13 @@ import system { FakeDisk }
 import unix { FakeProcess }
 import server/scenarios { main_host, read_file_bytes, run_command, write_file }
 import ../drawn { Sketch, Wish }
-import ../edits
 import ../main { set_directly, with_recording }
 import ../recording
-import ../retag
 import ../samples { broadcast, chunk, format, live, sound, tags, title_of, wave, zeros }
 import ../undo
 import ./machine {
-  Way, all_files, first_operation_after, has_undo_record, put_back, refusal, run_interrupted,
+  Way, all_files, first_operation_after, has_undo_record, leave_undo_record, put_back, refusal,
+  run_interrupted,
 }
 import ./reports { totals_in }
 
@@ -43,8 +42,7 @@ test "longer runs of zeros make no more chunks, and no larger an undo record" (
   var sketch = copy drawn_sketch
   edit extras = if is_in_front { sketch.front } else { sketch.back }
   extras.insert(extras.size / 2 % 8, :zeros(1))
-  var model = drawn.labels_in(drawn.walk(sketch.file()))
-  batch = wishes.filter_map(wish => drawn.ask(edit model, wish)).join("\n")
+  batch = drawn.batch_for(sketch.file(), wishes).join("\n")
   with_recording(sketch.file(zeros_scale: 8192), () => {
     write_file("b.wav", sketch.file(zeros_scale: 16_387))
     expect run_command("chunks a.wav").stdout.count("\n")
@@ -57,11 +55,7 @@ test "longer runs of zeros make no more chunks, and no larger an undo record" (
 // The command leaves its undo record behind, and then `other` takes the file's name.
 fn expect_undo_is_refused(file: [u8], command: Str, other: List<u8>) {
   with_recording(file, () => {
-    // Syncs fail once the record is saved, so that it can't be rolled back and removed.
-    main_host().edit_disk(disk => { disk.syncs_before_failure = 3 })
-    expect run_command(command).exit_code == 3
-    main_host().edit_disk(disk => { disk.syncs_before_failure = none })
-
+    leave_undo_record(command)
     write_file("a.wav", other)
     result = run_command("set a.wav title=A")
     expect result.exit_code == 1 and result.stderr.contains("a.wav.retag-undo doesn't match a.wav")
@@ -86,25 +80,23 @@ test "no undo record is applied to a recording that differs only in its sound" (
 ) {
   set_time_limit(120s)
   before = sketch.file()
-  var model = drawn.labels_in(drawn.walk(before))
-  batch = wishes.filter_map(wish => drawn.ask(edit model, wish)).map(line => edits.parse(line))
-  request = retag.Request { batch, labels_first: false }
+  batch = drawn.batch_for(before, wishes)
   with Fs, Disk, FileInfo, FileControl = FakeDisk.new(), Process = FakeProcess.new() {
     io.save("a.wav", drawn.with_another_sound(before))
     first_change = Disk.changes_tried
-    set_directly(request)
+    set_directly(batch)
     change_count = Disk.changes_tried - first_change
     other = io.read("a.wav")
 
     for cut in 0..change_count {
       io.save("a.wav", before)
       Disk.power_loss_after = cut
-      set_directly(request) catch io.Error(_) {}
+      set_directly(batch) catch io.Error(_) {}
       Disk.restart(0)
       if not io.exists("a.wav.retag-undo") { continue }
 
       io.save("a.wav", other)
-      expect set_directly(request) fails recording.StrayUndoRecord { .. }
+      expect set_directly(batch) fails recording.StrayUndoRecord { .. }
       expect io.read("a.wav") == other
       io.remove("a.wav.retag-undo")
     }
@@ -185,8 +177,7 @@ test "nobody who can't write a recording can change it through an undo record" {
     }
 
     var is_refused = false
-    request = retag.Request { batch: [], labels_first: false }
-    set_directly(request) catch _ { is_refused = true }
+    set_directly([]) catch _ { is_refused = true }
     expect io.read("a.wav") == if is_refused { now } else { was }
     expect io.exists("a.wav.retag-undo") == is_refused
 
@@ -204,12 +195,8 @@ test "nobody who can't write a recording can change it through an undo record" {
 
 test "only its maker can write an undo record, whatever the umask" with scenarios {
   with_recording(broadcast(), () => {
-    main_host().edit_disk(disk => {
-      disk.default_umask = 0
-      disk.syncs_before_failure = 3
-    })
-
-    expect run_command(Way.into_filler.command).exit_code == 3
+    main_host().edit_disk(disk => { disk.default_umask = 0 })
+    leave_undo_record(Way.into_filler.command)
     expect file_details.metadata("a.wav.retag-undo", follow: false)?.mode == 0o644
   })
 }
