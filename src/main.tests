@@ -2,7 +2,7 @@
 // other topic has a file in scenes/, which gets to main through the helpers here.
 import shlex
 import server/scenarios { read_file_bytes, run_command, write_file }
-import ./samples { broadcast, format, sound, three_cues_numbered_0, wave }
+import ./samples { broadcast, format, live, sound, three_cues_numbered_0, wave }
 import ./scenes/machine { refusal, stored }
 import ./scenes/reports { in_place_preview }
 
@@ -26,6 +26,21 @@ test "a file that can't be used is reported" with scenarios {
     expect run_command("chunks notes") == refusal(1, "notes: it isn't a WAVE file")
     expect run_command("chunks b.wav") == refusal(3, "./b.wav: no such file or folder")
     expect run_command("chunks").exit_code == 2
+  })
+}
+
+test "a recording with an ID3v1 tag behind its chunks is refused" with scenarios {
+  with_recording(concat([live("Tides", 16), "TAGTides".pad_end(128)]), () => {
+    expect run_command("show a.wav")
+      == refusal(1, "a.wav: its size isn't the one that its header gives")
+  })
+}
+
+test "a batch file that's missing stops the edits in the arguments too" with scenarios {
+  with_recording(live("Tides", 16), () => {
+    expect run_command("set a.wav --from monday.txt title=Ferries")
+      == refusal(3, "monday.txt: no such file or folder")
+    expect stored() == live("Tides", 16)
   })
 }
 

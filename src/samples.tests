@@ -15,9 +15,9 @@ pub fn part_of(file: [u8], at: Size, size: Size) -> List<u8> { copy file[at..at 
 // `size` includes the header.
 pub fn filler(size: Size) -> List<u8> { chunk("JUNK", List.filled(size - 8, u8(0))) }
 
-// Mono 8-bit PCM at 1,000 frames a second, so a byte of sound is a millisecond.
-pub fn format() -> List<u8> {
-  chunk("fmt ", concat([[1, 0, 1, 0], le32(1000), le32(1000), [1, 0, 8, 0]]))
+// Mono 8-bit PCM. At the default rate, a byte of sound is a millisecond.
+pub fn format(rate: Int = 1000) -> List<u8> {
+  chunk("fmt ", concat([[1, 0, 1, 0], le32(rate), le32(rate), [1, 0, 8, 0]]))
 }
 
 pub fn sound(size: Size) -> List<u8> { chunk("data", noise(size)) }
@@ -142,6 +142,5 @@ pub fn cluttered() -> List<u8> {
 }
 
 pub fn three_cues_numbered_0() -> List<u8> {
-  ten_frames_a_second = format().replace(le32(1000), le32(10))
-  wave([ten_frames_a_second, sound(256), cue_points([(0, 10), (0, 20), (0, 30)])])
+  wave([format(rate: 10), sound(256), cue_points([(0, 10), (0, 20), (0, 30)])])
 }

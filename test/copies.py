@@ -3,24 +3,12 @@
 import os
 import shutil
 import struct
-import subprocess
 import sys
 
-LIMIT = 2**32 + 6
-ROOM = 4096
+from waves import FORMAT, HOUR, RIFF_LIMIT, ROOM, header, retag, riff_start, title, write_riff
+
 BLOCK = 1 << 20
-
-
-def retag(*arguments):
-    return subprocess.check_output([os.environ["PROGRAM"], *arguments], text=True)
-
-
-def header(name, payload_size):
-    return name + struct.pack("<I", payload_size)
-
-
-FORMAT = header(b"fmt ", 16) + struct.pack("<HHIIHH", 1, 2, 48000, 192000, 4, 16)
-TITLE = header(b"LIST", 18) + b"INFO" + header(b"INAM", 6) + b"Tides\0"
+TITLE = title(b"Tides")
 
 
 def blocks(sound_size):
@@ -31,12 +19,8 @@ def blocks(sound_size):
 
 
 def check_copy(sound_size):
-    with open("news.wav", "wb") as out:
-        out.write(header(b"RIFF", 36 + sound_size) + b"WAVE" + FORMAT + header(b"data", sound_size))
-        for first, hole, last in blocks(sound_size):
-            out.write(first)
-            out.seek(hole, os.SEEK_CUR)
-            out.write(last)
+    sound = [part for block in blocks(sound_size) for part in block]
+    write_riff("news.wav", FORMAT, header(b"data", sound_size), *sound)
 
     size = 44 + len(TITLE) + ROOM + sound_size
     retag("set", "news.wav", "title=Tides")
@@ -44,7 +28,7 @@ def check_copy(sound_size):
     assert retag("show", "news.wav") == "title=Tides\n"
 
     with open("news.wav", "rb") as copy:
-        start = header(b"RIFF", size - 8) + b"WAVE" + FORMAT + TITLE + header(b"JUNK", ROOM - 8)
+        start = riff_start(size) + FORMAT + TITLE + header(b"JUNK", ROOM - 8)
         assert copy.read(len(start)) == start
         copy.seek(ROOM - 8, os.SEEK_CUR)
         assert copy.read(8) == header(b"data", sound_size)
@@ -55,7 +39,7 @@ def check_copy(sound_size):
     os.remove("news.wav")
 
 
-for sound_size in 691_200_000, LIMIT - 44 - len(TITLE) - ROOM:
+for sound_size in HOUR, RIFF_LIMIT - 44 - len(TITLE) - ROOM:
     if shutil.disk_usage(".").free < sound_size + (500 << 20):
         with open(os.environ["SKIP_FILE"], "w") as reason:
             reason.write(f"the disk has no room to copy {sound_size:,} bytes of sound\n")

@@ -1,166 +1,151 @@
 #!/usr/bin/env python3
 """Runs the built program on the largest files, whose sounds are holes, and on a long cue list."""
 import os
-import struct
-import subprocess
+
+from waves import (
+    FORMAT, HOUR, IN_DS64, RIFF_LIMIT, ROOM, chunk, header, retag, run, title, write_rf64, write_riff,
+)
+
+FILE = "news.wav"
+DAY = 24 * HOUR
+TITLE = title(b"Tides")
+SURF = chunk(b"data", b"surf")
 
 
-def retag(*arguments, batch=None):
-    command = [os.environ["PROGRAM"], *arguments]
-    return subprocess.run(command, input=batch, capture_output=True, text=True)
+def write_untitled(size):
+    write_riff(FILE, FORMAT, header(b"data", size - 44), size - 44)
 
 
-def chunk(name, payload):
-    return name + struct.pack("<I", len(payload)) + payload
+def read_file():
+    with open(FILE, "rb") as recording:
+        return recording.read()
 
 
-def create(name, start, size):
-    with open(name, "wb") as out:
-        out.write(start)
-        out.truncate(size)
+def chunk_rows():
+    return [line.split() for line in retag("chunks", FILE).splitlines()[1:]]
 
 
-FORMAT = chunk(b"fmt ", struct.pack("<HHIIHH", 1, 2, 48000, 192000, 4, 16))
+def check_day_of_cues():
+    """A day's broadcast, of 16 GB, takes a few bytes to label."""
+    write_rf64(FILE, FORMAT, header(b"data", IN_DS64), DAY, sound_size=DAY)
+    assert "Moved 0 bytes and wrote 34 bytes" in retag("set", FILE, "title=Tides")
+    assert retag("show", FILE) == "title=Tides\n"
 
-# A day's broadcast, of 16 GB, takes a few bytes to label.
-frames = 48000 * 86400
-size = 80 + 4 * frames
-sizes = chunk(b"ds64", struct.pack("<QQQI", size - 8, 4 * frames, frames, 0))
-create("day.wav", b"RF64\xff\xff\xff\xffWAVE" + sizes + FORMAT + b"data\xff\xff\xff\xff", size)
-assert "Moved 0 bytes and wrote 34 bytes" in retag("set", "day.wav", "title=Tides").stdout
-assert retag("show", "day.wav").stdout == "title=Tides\n"
+    # It gets a cue for each second, and correcting one of them writes only that one.
+    batch = "".join(f"cue.{n}={n}\ncue.{n}.label=Second {n}\n" for n in range(86400))
+    retag("set", FILE, "--from", "-", batch=batch)
+    assert "Moved 0 bytes and wrote 18 bytes" in retag("set", FILE, "cue.0=0.5")
+    assert retag("show", FILE).count("\n") == 1 + 2 * 86400
 
-# It gets a cue for each second, and correcting one of them writes only that one.
-batch = "".join(f"cue.{n}={n}\ncue.{n}.label=Second {n}\n" for n in range(86400))
-assert retag("set", "day.wav", "--from", "-", batch=batch).returncode == 0
-assert "Moved 0 bytes and wrote 18 bytes" in retag("set", "day.wav", "cue.0=0.5").stdout
-assert retag("show", "day.wav").stdout.count("\n") == 1 + 2 * 86400
-os.remove("day.wav")
 
-# Beside more filler than one chunk can hold, a title still grows or goes, and the sound stays.
-spare = 3 << 30
-title = chunk(b"LIST", b"INFO" + chunk(b"INAM", b"Tides\0"))
-for edit in "title=Ferries", "title=":
-    size = 126 + 2 * spare
-    with open("roomy.wav", "wb") as out:
-        sizes = chunk(b"ds64", struct.pack("<QQQI", size - 8, 4, 1, 0))
-        out.write(b"RF64\xff\xff\xff\xffWAVE" + sizes + FORMAT + title)
-        for _ in range(2):
-            out.write(b"JUNK" + struct.pack("<I", spare))
-            out.seek(spare, os.SEEK_CUR)
-        out.write(chunk(b"data", b"surf"))
-    assert "Moved 0 bytes" in retag("set", "roomy.wav", edit, "--labels-first").stdout
-    assert retag("chunks", "roomy.wav").stdout.split()[-4:] == [f"{size - 12}", "12", "data", "sound"]
-os.remove("roomy.wav")
+def check_huge_filler(edit):
+    """Beside more filler than one chunk can hold, a title still grows or goes, and the sound stays."""
+    filler = header(b"JUNK", 3 << 30), 3 << 30
+    size = write_rf64(FILE, FORMAT, TITLE, *filler, *filler, SURF, sound_size=4)
+    assert "Moved 0 bytes" in retag("set", FILE, edit, "--labels-first")
+    assert chunk_rows()[-1] == [f"{size - 12}", "12", "data", "sound"]
 
-# Zeros behind the sound are one chunk, even if they're more than one chunk could hold.
-for zeros in 32_000_000, 5 << 30:
-    size = 110 + zeros
-    sizes = chunk(b"ds64", struct.pack("<QQQI", size - 8, 4, 1, 0))
-    start = b"RF64\xff\xff\xff\xffWAVE" + sizes + FORMAT + title + chunk(b"data", b"surf")
-    create("quiet.wav", start, size)
-    report = retag("set", "quiet.wav", "title=Tydes").stdout.split()
+
+def check_zeros(count):
+    """Zeros behind the sound are one chunk, even if they're more than one chunk could hold."""
+    size = write_rf64(FILE, FORMAT, TITLE, SURF, count, sound_size=4)
+    report = retag("set", FILE, "title=Tydes").split()
     assert report[-9:-5] == ["wrote", "1", "byte,", "plus"] and int(report[-5]) < 200
-    assert retag("chunks", "quiet.wav").stdout.split()[-4:] == ["110", f"{zeros}", "zeros", "fixed"]
-    assert os.path.getsize("quiet.wav") == size
-os.remove("quiet.wav")
+    assert chunk_rows()[-1] == ["110", f"{count}", "zeros", "fixed"]
+    assert os.path.getsize(FILE) == size
 
-# The largest RIFF file has room for exactly this title, and then for nothing more.
-limit = 2**32 + 6
-size = limit - 26
-header = b"RIFF" + struct.pack("<I", size - 8) + b"WAVE"
-create("full.wav", header + FORMAT + b"data" + struct.pack("<I", size - 44), size)
-assert retag("set", "full.wav", "title=Tides").returncode == 0
-assert "no plan fits" in retag("set", "full.wav", "title=Ferries").stderr
-assert retag("show", "full.wav").stdout == "title=Tides\n"
-assert os.path.getsize("full.wav") == limit
-os.remove("full.wav")
 
-# A sound that's copied in several blocks arrives whole.
-sound = chunk(b"data", os.urandom(20_000_004))
-with open("copied.wav", "wb") as out:
-    out.write(chunk(b"RIFF", b"WAVE" + FORMAT + sound))
-assert "'data' moves" in retag("set", "copied.wav", "title=Tides", "--labels-first").stdout
-with open("copied.wav", "rb") as copied:
-    assert copied.read().endswith(sound)
+def check_largest_riff():
+    """The largest RIFF file has room for exactly this title, and then for nothing more."""
+    write_untitled(RIFF_LIMIT - len(TITLE))
+    retag("set", FILE, "title=Tides")
+    assert "no plan fits" in run("set", FILE, "title=Ferries").stderr
+    assert retag("show", FILE) == "title=Tides\n"
+    assert os.path.getsize(FILE) == RIFF_LIMIT
 
-# An hour's title that gets four bytes shorter is padded.
-title = chunk(b"LIST", b"INFO" + chunk(b"INAM", b"Morning newscast\0") + b"\0")
-size = 44 + len(title) + 691_200_000
-header = b"RIFF" + struct.pack("<I", size - 8) + b"WAVE"
-create("news.wav", header + FORMAT + title + b"data" + struct.pack("<I", 691_200_000), size)
-assert "wrote 4 bytes" in retag("set", "news.wav", "--labels-first", "title=Morning news").stdout
-assert retag("show", "news.wav").stdout == "title=Morning news\n"
-assert os.path.getsize("news.wav") == size
 
-# An hour's recording, or the largest that can, grows by just the room when its title goes first.
-for size in 691_200_044, limit - 26 - 4096:
-    header = b"RIFF" + struct.pack("<I", size - 8) + b"WAVE"
-    create("news.wav", header + FORMAT + b"data" + struct.pack("<I", size - 44), size)
-    assert retag("set", "news.wav", "title=Tides").returncode == 0
-    report = retag("set", "news.wav", "--labels-first", "--dry-run").stdout
-    assert f"and write {size + 26 + 4096:,} bytes" in report
-os.remove("news.wav")
+def check_copy_in_blocks():
+    """A sound that's copied in several blocks arrives whole."""
+    sound = chunk(b"data", os.urandom(20_000_004))
+    write_riff(FILE, FORMAT, sound)
+    assert "'data' moves" in retag("set", FILE, "title=Tides", "--labels-first")
+    assert read_file().endswith(sound)
+
+
+def check_padding():
+    """An hour's title that gets four bytes shorter is padded."""
+    size = write_riff(FILE, FORMAT, title(b"Morning newscast"), header(b"data", HOUR), HOUR)
+    assert "wrote 4 bytes" in retag("set", FILE, "--labels-first", "title=Morning news")
+    assert retag("show", FILE) == "title=Morning news\n"
+    assert os.path.getsize(FILE) == size
+
+
+def check_size_of_copy(size):
+    """A recording grows by just the room when its title goes first."""
+    write_untitled(size)
+    retag("set", FILE, "title=Tides")
+    report = retag("set", FILE, "--labels-first", "--dry-run")
+    assert f"and write {size + len(TITLE) + ROOM:,} bytes" in report
 
 
 def seven_bits(size):
     return bytes(size >> shift & 127 for shift in (21, 14, 7, 0))
 
 
-def title_frame(text):
-    return b"TIT2" + seven_bits(1 + len(text)) + b"\0\0\3" + text
+def check_largest_id3():
+    """An hour's ID3 tag, whose picture is a hole, can grow to the largest size and no further."""
+    tag_size = 2**28 - 1 - 4
+    title_frame = b"TIT2" + seven_bits(6) + b"\0\0\3Tydes"
+    picture = tag_size - len(title_frame) - 10
+    size = write_riff(
+        FILE, FORMAT, chunk(b"bext", b"Tydes".ljust(602, b"\0")), title(b"Tydes"),
+        chunk(b"JUNK", bytes(20)), header(b"data", HOUR), HOUR,
+        header(b"id3 ", 10 + tag_size), b"ID3\4\0\0" + seven_bits(tag_size),
+        b"APIC" + seven_bits(picture) + b"\0\0", picture, title_frame, bytes(tag_size % 2),
+    )
+    assert retag("set", FILE, "id3.title=Tides").count("wrote 1 byte,") == 1
+    assert retag("set", FILE, "bext.description=Tides").count("wrote 1 byte,") == 1
+    assert "Moved 0 bytes" in retag("set", FILE, "--everywhere", "title=Low tides")
+    refused = run("set", FILE, "--everywhere", "title=High tides")
+    assert refused.returncode == 1 and "id3 labels are too large" in refused.stderr
+    listing = retag("show", FILE, "--everywhere")
+    assert listing == "bext.description=Low tides\nid3.title=Low tides\ntitle=Low tides\n"
+    assert os.path.getsize(FILE) == size + 4
 
 
-# An hour's ID3 tag, whose picture is a hole, can grow to the largest size and no further.
-tag_size = 2**28 - 1 - 4
-picture = tag_size - len(title_frame(b"Tydes")) - 10
-front = FORMAT + chunk(b"bext", b"Tydes".ljust(602, b"\0"))
-front += chunk(b"LIST", b"INFO" + chunk(b"INAM", b"Tydes\0")) + chunk(b"JUNK", bytes(20))
-id3_offset = 20 + len(front) + 691_200_000
-size = id3_offset + 18 + tag_size + 1
-header = b"RIFF" + struct.pack("<I", size - 8) + b"WAVE"
-create("news.wav", header + front + b"data" + struct.pack("<I", 691_200_000), size)
-with open("news.wav", "r+b") as out:
-    out.seek(id3_offset)
-    out.write(b"id3 " + struct.pack("<I", 10 + tag_size) + b"ID3\4\0\0" + seven_bits(tag_size))
-    out.write(b"APIC" + seven_bits(picture) + b"\0\0")
-    out.seek(picture, os.SEEK_CUR)
-    out.write(title_frame(b"Tydes"))
-assert retag("set", "news.wav", "id3.title=Tides").stdout.count("wrote 1 byte,") == 1
-assert retag("set", "news.wav", "bext.description=Tides").stdout.count("wrote 1 byte,") == 1
-assert "Moved 0 bytes" in retag("set", "news.wav", "--everywhere", "title=Low tides").stdout
-refused = retag("set", "news.wav", "--everywhere", "title=High tides")
-assert refused.returncode == 1 and "id3 labels are too large" in refused.stderr
-listing = retag("show", "news.wav", "--everywhere").stdout
-assert listing == "bext.description=Low tides\nid3.title=Low tides\ntitle=Low tides\n"
-assert os.path.getsize("news.wav") == size + 4
-os.remove("news.wav")
+def check_largest_drop():
+    """The largest chunk is dropped unread, and its room spares a day's sound from being copied."""
+    drawing = 2**32 - 2
+    levl = header(b"levl", drawing), drawing
+    write_rf64(FILE, FORMAT, *levl, header(b"data", IN_DS64), DAY, TITLE, sound_size=DAY)
+    assert "move the sound" in retag("set", FILE, "--labels-first", "--dry-run")
+    report = retag("set", FILE, "--labels-first", "drop=levl")
+    assert "'levl' is dropped from byte 72 (4,294,967,302 bytes)." in report
+    assert f"Moved {len(TITLE)} bytes and wrote {len(TITLE) + 16} bytes" in report
+    rows = chunk_rows()
+    assert [row[2] for row in rows] == ["ds64", "fmt", "LIST/INFO", "JUNK", "data", "JUNK"]
+    assert rows[4][0] == f"{80 + drawing}"
 
-# The largest chunk is dropped unread, and its room spares a day's sound from being copied.
-drawing = 2**32 - 2
-sound_offset = 80 + drawing
-size = sound_offset + 8 + 4 * frames + len(title)
-sizes = chunk(b"ds64", struct.pack("<QQQI", size - 8, 4 * frames, frames, 0))
-with open("day.wav", "wb") as out:
-    out.write(b"RF64\xff\xff\xff\xffWAVE" + sizes + FORMAT + b"levl" + struct.pack("<I", drawing))
-    out.seek(drawing, os.SEEK_CUR)
-    out.write(b"data\xff\xff\xff\xff")
-    out.seek(4 * frames, os.SEEK_CUR)
-    out.write(title)
-assert "move the sound" in retag("set", "day.wav", "--labels-first", "--dry-run").stdout
-report = retag("set", "day.wav", "--labels-first", "drop=levl").stdout
-assert "'levl' is dropped from byte 72 (4,294,967,302 bytes)." in report
-assert f"Moved {len(title)} bytes and wrote {len(title) + 16} bytes" in report
-rows = [line.split() for line in retag("chunks", "day.wav").stdout.splitlines()[1:]]
-assert [row[2] for row in rows] == ["ds64", "fmt", "LIST/INFO", "JUNK", "data", "JUNK"]
-assert rows[4][0] == f"{sound_offset}"
-os.remove("day.wav")
 
-# Each of 100,000 dropped chunks gets a filler's header and a line of the report.
-clutter = chunk(b"DISP", b"Tydes\0") + chunk(b"iXML", b"<BWFXML></BWFXML>\n")
-original = chunk(b"RIFF", b"WAVE" + FORMAT + clutter * 100_000 + chunk(b"data", b"surf"))
-with open("cluttered.wav", "wb") as out:
-    out.write(original)
-assert retag("set", "cluttered.wav", "drop=DISP").stdout.count("is dropped") == 100_000
-with open("cluttered.wav", "rb") as cleared:
-    assert cleared.read() == original.replace(b"DISP", b"JUNK")
+def check_many_drops():
+    """Each of 100,000 dropped chunks gets a filler's header and a line of the report."""
+    clutter = chunk(b"DISP", b"Tydes\0") + chunk(b"iXML", b"<BWFXML></BWFXML>\n")
+    write_riff(FILE, FORMAT, clutter * 100_000, SURF)
+    original = read_file()
+    assert retag("set", FILE, "drop=DISP").count("is dropped") == 100_000
+    assert read_file() == original.replace(b"DISP", b"JUNK")
+
+
+check_day_of_cues()
+check_huge_filler("title=Ferries")
+check_huge_filler("title=")
+check_zeros(32_000_000)
+check_zeros(5 << 30)
+check_largest_riff()
+check_copy_in_blocks()
+check_padding()
+check_size_of_copy(44 + HOUR)
+check_size_of_copy(RIFF_LIMIT - len(TITLE) - ROOM)  # the largest that can have the room
+check_largest_id3()
+check_largest_drop()
+check_many_drops()

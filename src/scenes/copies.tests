@@ -73,6 +73,23 @@ test "a copy leaves out the old filler, and a label that can stay does" with sce
   })
 }
 
+test "a copy has the cues that a Windows editor's batch removes and adds" with scenarios {
+  texts = cue_texts([("labl", 1, "News"), ("note", 1, "Take 2"), ("labl", 2, "Tides")])
+  file = wave([format(rate: 8000), sound(4216), cue_points([(1, 0), (2, 4096)]), texts])
+  with_recording(file, () => {
+    batch = "\u{feff}# Monday\r\n\r\ncue.1=\r\ncue.7=0.00037\r\ncue.7.label=Pips\r\n"
+    moves = """
+      'cue ' moves from byte 4260 to byte 36 (60 bytes).
+      'LIST/adtl' moves from byte 4320 to byte 96 (48 bytes).
+      'data' moves from byte 36 to byte 4240 (4,224 bytes).
+      """
+    expect run_command("set a.wav --labels-first --from -", input: batch)
+      == copy_report("8,464", moves, "4,332")
+    stdout = "cue.7=0:00:00.0004\ncue.7.label=Pips\ncue.2=0:00:00.512\ncue.2.label=Tides\n"
+    expect run_command("show a.wav") == CommandResult { stdout }
+  })
+}
+
 test "a copy goes without the room if a fixed chunk rules it out" with scenarios {
   rock = chunk("isle", "rock")
   with_recording(wave([format(), sound(8192), tags([("INAM", "Tides")]), rock, filler(40)]), () => {
@@ -115,5 +132,14 @@ test "a sound with a fixed chunk right behind it can't move" with scenarios {
     expect run_command("set a.wav title=A --labels-first")
       == refusal(1, "a.wav: no plan fits its fixed chunks and size limit")
     expect read_file_bytes("a.wav") == pinned
+  })
+}
+
+test "the room for a ds64 isn't spent on labels, even if nothing else fits" with scenarios {
+  file = wave([filler(36), format(rate: 8000), sound(16), chunk("minf", "rock")])
+  with_recording(file, () => {
+    expect run_command("set a.wav --labels-first title=Tides")
+      == refusal(1, "a.wav: no plan fits its fixed chunks and size limit")
+    expect stored() == file
   })
 }

@@ -41,6 +41,24 @@ test "the report gives each dearer plan's cost, and says which would save nothin
   })
 }
 
+test "a neighbor that's shifted is reported at the far side of the filler" with scenarios {
+  title = "Morning news, with the tides and the ferry times"
+  list = tags([("ICMT", "Recorded at the harbour office"), ("INAM", title)])
+  file = wave([format(rate: 8000), list, chunk("iXML", "<BWFXML/>\n"), filler(48), sound(44)])
+  with_recording(file, () => {
+    stdout = """
+      edit in place    doesn't fit
+      shift neighbors  40 bytes (chosen)
+      relocate labels  saves nothing
+
+      'iXML' moves from byte 146 to byte 194 (18 bytes).
+      Would move 18 bytes and write 40 bytes.
+
+      """
+    expect run_command("set a.wav -n 'title={title} for Monday'") == CommandResult { stdout }
+  })
+}
+
 test "the report says where a new chunk goes" with scenarios {
   with_recording(wave([format(), sound(100)]), () => {
     expect run_command("set a.wav title=A").stdout
@@ -57,11 +75,30 @@ test "every kind of filler is spent, and every movable chunk slides to bring it"
   })
 }
 
-test "an RF64 file that grows isn't left with its old size in bytes 4 to 7" with scenarios {
-  var file = samples.rf64(100, [])
+fn rf64_with_two_sizes(sound_size: Size) -> List<u8> {
+  var file = samples.rf64(sound_size, [])
   file[4..8].copy_from(samples.le32(file.size - 8))
-  with_recording(file, () => {
+  file
+}
+
+test "an RF64 file that grows isn't left with its old size in bytes 4 to 7" with scenarios {
+  with_recording(rf64_with_two_sizes(100), () => {
     expect run_command("set a.wav title=A").exit_code == 0
     expect stored() == samples.rf64(100, [tags([("INAM", "A")])])
+  })
+}
+
+test "the cost of growing an RF64 file counts its size in bytes 4 to 7 too" with scenarios {
+  with_recording(rf64_with_two_sizes(16), () => {
+    stdout = """
+      edit in place    doesn't fit
+      shift neighbors  doesn't fit
+      relocate labels  34 bytes (chosen)
+
+      'LIST/INFO' is added at the end (22 bytes).
+      Would move 0 bytes and write 34 bytes.
+
+      """
+    expect run_command("set a.wav -n title=A") == CommandResult { stdout }
   })
 }

@@ -103,6 +103,15 @@ test "no undo record is applied to a recording that differs only in its sound" (
   }
 }
 
+test "a file that only has an undo record's name stops even chunks" with scenarios {
+  with_recording(live("Tides", 16), () => {
+    write_file("a.wav.retag-undo", "left by mistake\n")
+    advice = "if the recording is good, delete that undo record"
+    expect run_command("chunks a.wav")
+      == refusal(1, "a.wav.retag-undo doesn't match a.wav: {advice}")
+  })
+}
+
 test "another user's undo record stops every command, and neither file changes" with scenarios {
   with_recording(live("Tides", 80_000), () => {
     // It says that the file had 44 bytes.
