@@ -11,6 +11,7 @@ import ./recording
 import ./report
 import ./retag
 import ./riff
+import ./undo_files
 
 // Edits the titles and cue lists of WAVE recordings, and writes as little as it can.
 type Command =
@@ -163,7 +164,7 @@ fn main() -> u8 {
         1,
         "{e.path} doesn't match {name}: if the recording is good, delete that undo record",
       )
-      recording.UntrustedUndoRecord(e) => report_error(
+      undo_files.Untrusted(e) => report_error(
         1,
         "{e.path} doesn't match {name}'s owner and permissions: if the recording is good, delete that undo record",
       )

@@ -10,14 +10,12 @@ import file_changes
 import file_details
 import io
 import system
-import unix { Metadata, Process }
-import ./riff
-import ./undo { Landmark, Patch }
+import unix { Metadata }
+import ./undo
+import ./undo_files
 import ./writes { Write, are_in_order }
 
 const copy_block_size = 8 << 20
-const root = 0
-const group_and_others_write = 0o022
 
 // The file is locked for as long as this is kept.
 pub type Recording {
@@ -30,7 +28,6 @@ pub type Recording {
 }
 
 pub data StrayUndoRecord { path: Text }
-pub data UntrustedUndoRecord { path: Text }
 
 pub fn open_to_read(path: Path) -> Recording {
   open(path, is_shared: true, target => file_details.open_regular_file(target))
@@ -88,16 +85,10 @@ fn is_as_found(named: Metadata?, found: Metadata) -> Bool {
     and (now.size, now.modified, now.changed) == (found.size, found.modified, found.changed)
 }
 
-fn Recording.undo_path(self) -> Path { "{@path}.retag-undo" }
+fn Recording.undo_path(self) -> Path { undo_files.path_beside(@path) }
 
 fn Recording.load_undo_record(self) -> undo.Record? {
-  // The name is invalid if it's too long, and then no record can have been saved under it.
-  path = @undo_path()
-  named = file_details.metadata(path, follow: false) catch io.Error { reason: :invalid, .. } {
-    none
-  }
-
-  saved = @read_trusted(named else return none)
+  saved = try undo_files.read_trusted(@undo_path(), @found)
   if undo.decode(saved) is some(record)
       and record.describes(@size_on_disk, (at, size) => @read(at, size)) {
     return record
@@ -105,31 +96,7 @@ fn Recording.load_undo_record(self) -> undo.Record? {
 
   // A file that changes while it's read may only seem not to match.
   @check_unchanged()
-  fail StrayUndoRecord { path: path.display() }
-}
-
-// `named` is what had the record's name, even if that's a link or can't be opened.
-fn Recording.read_trusted(self, named: Metadata) -> List<u8> {
-  if is_trusted(named, @found, Process.user()) {
-    // Something else may have taken the name since.
-    file = file_details.open_regular_file(@undo_path())
-    opened = file_details.metadata_of(file)
-    if opened.is_same_file(named) and is_trusted(opened, @found, Process.user()) {
-      return file.read_all()
-    }
-  }
-
-  fail UntrustedUndoRecord { path: @undo_path().display() }
-}
-
-// A record can change any of its recording, so it has to come from someone who could do that
-// anyway. Anyone may have made a link, to a file that was never meant to be this record.
-fn is_trusted(record: Metadata, recording: Metadata, runner: Int) -> Bool {
-  writers = record.mode & group_and_others_write
-  (record.user == recording.user or record.user == runner or record.user == root)
-    and record.kind == :file
-    and record.links == 1
-    and (writers == 0 or (record.group == recording.group and recording.mode & writers == writers))
+  fail StrayUndoRecord { path: @undo_path().display() }
 }
 
 pub fn Recording.size(self) -> Size { @unfinished?.old_size else @size_on_disk }
@@ -176,7 +143,7 @@ pub fn Recording.patch(take self, writes: [Write], new_size: Size, landmarks: [S
   }
 
   contents = writes.map(write => (write.offset, @contents_of(write)))
-  record = @undo_record(contents, new_size, landmarks)
+  record = undo.for_edit(contents, @size(), new_size, landmarks, (at, size) => @read(at, size))
   saved = record.encode()
 
   // The record is removed through its open folder, which may be renamed meanwhile.
@@ -205,29 +172,6 @@ fn Recording.contents_of(self, write: Write) -> List<u8> {
     :new_bytes(bytes) => bytes
     :old_bytes(offset, size) => @read(offset, size)
   }
-}
-
-fn Recording.undo_record(
-  self,
-  contents: [(Size, List<u8>)],
-  new_size: Size,
-  offsets: [Size],
-) -> undo.Record {
-  old_size = @size()
-  var patches = List<Patch>()
-  for (offset, bytes) in contents {
-    if offset >= old_size { continue }
-    after = bytes.first_items(old_size - offset)
-    patches.push(Patch { offset, before: @read(offset, after.size), after })
-  }
-
-  if new_size < old_size {
-    before = @read(new_size, old_size - new_size)
-    patches.push(Patch { offset: new_size, after: List.filled(before.size, 0), before })
-  }
-
-  landmarks = offsets.map(offset => Landmark { offset, bytes: @read(offset, riff.header_size) })
-  undo.Record { old_size, new_size, patches, landmarks }
 }
 
 fn Recording.overwrite(self, contents: [(Size, List<u8>)], from_size: Size, size: Size) {

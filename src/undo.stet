@@ -2,6 +2,7 @@
 // happened. It's saved as a CRC-32 and then the encoded record.
 import bytes { Bytes }
 import crc
+import ./riff
 
 // Bytes that the edit cuts off the end of the file count as becoming zeros.
 pub data Patch { offset: Size, before: List<u8>, after: List<u8> } where before.size == after.size
@@ -12,6 +13,32 @@ pub data Landmark { offset: Size, bytes: List<u8> }
 pub data Record { old_size: Size, new_size: Size, patches: List<Patch>, landmarks: List<Landmark> }
 
 Record is Bytes { is_saved = true }
+
+// The record of an edit that writes each of `contents` at its offset, and leaves the file alone at
+// `landmark_offsets`. `read(offset, size)` returns that part of the file, as it is before the edit.
+pub fn for_edit<E>(
+  contents: [(Size, List<u8>)],
+  old_size: Size,
+  new_size: Size,
+  landmark_offsets: [Size],
+  read: fn(Size, Size) -> List<u8> fails E,
+) -> Record {
+  var patches = List<Patch>()
+  for (offset, written) in contents {
+    if offset >= old_size { continue }
+    after = written.first_items(old_size - offset)
+    patches.push(Patch { offset, before: read(offset, after.size), after })
+  }
+
+  if new_size < old_size {
+    before = read(new_size, old_size - new_size)
+    patches.push(Patch { offset: new_size, after: List.filled(before.size, 0), before })
+  }
+
+  landmarks =
+    landmark_offsets.map(offset => Landmark { offset, bytes: read(offset, riff.header_size) })
+  Record { old_size, new_size, patches, landmarks }
+}
 
 pub fn Record.encode(self) -> List<u8> {
   body = bytes.encode(self)
