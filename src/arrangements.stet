@@ -71,11 +71,11 @@ fn Arrangement.has_each_piece_once(self, job: Job) -> Bool {
   @spots.map(spot => spot.piece).sorted() == List.filled_by(job.pieces.size, index => Size(index))
 }
 
-// Only a piece that's placed like a label may pass another piece.
+// Only a piece that may roam passes another piece.
 fn Arrangement.keeps_others_in_order(self, job: Job) -> Bool {
   @spots
     .map(spot => spot.piece)
-    .filter(index => job.pieces.get(index)?.role() != :label)
+    .filter(index => job.pieces.get(index)?.may_roam() != true)
     .is_sorted()
 }
 

@@ -4,7 +4,7 @@ import ./jobs { Piece }
 fn sample_job() -> Job {
   Job {
     pieces: [
-      Piece { name: "bext", kind: :movable, content: :kept(12, 10) },
+      Piece { name: "bext", kind: :droppable, content: :kept(12, 10) },
       Piece { name: "isle", kind: :other, content: :kept(42, 10) },
     ],
     orders: [],
@@ -45,7 +45,7 @@ test "no piece is lost, repeated, cut or made up, and a fixed one doesn't move" 
 }
 
 test "only labels change places, and they follow the job's orders" {
-  kinds: List<riff.Kind> = [:movable, :sound, :tags, :cue_points]
+  kinds: List<riff.Kind> = [:droppable, :sound, :tags, :cue_points]
   job = Job {
     ..sample_job(),
     pieces: List.filled_by(4, i => Piece {
@@ -74,7 +74,7 @@ test "padding is under 8 bytes, and lies between two pieces that stay" {
 
   job = Job {
     ..sample_job(),
-    pieces: [list, Piece { name: "bext", kind: :movable, content: :kept(each(36, 44), 10) }],
+    pieces: [list, Piece { name: "bext", kind: :droppable, content: :kept(each(36, 44), 10) }],
   }
 
   spots: List<Spot> = [

@@ -6,10 +6,9 @@ pub data Refusal { chunk_name: Text, kind: Kind }
 
 pub Refusal is Shown {
   fn text(self) -> Text {
-    reason: Text = if @kind.role == :movable {
-      "a bext, cart or ID3 chunk is never removed"
-    } else {
-      "its role is {@kind.role.name}, not movable"
+    reason: Text = match @kind {
+      :bext | :cart | :id3 => "a bext, cart or ID3 chunk is never removed"
+      else => "its role is {@kind.role.name}, not movable"
     }
 
     "its '{printed(@chunk_name)}' chunk can't be dropped: {reason}"
@@ -23,7 +22,7 @@ pub fn printed(chunk_name: Str) -> Text { unicode.format_table([[chunk_name]], [
 pub fn find(layout: riff.Layout, names: Set<Text>) -> Set<Chunk> {
   // Each name is either carried out in full or refused, and only for a chunk that has to stay.
   claim fails
-    == any chunk in layout.chunks { names.has(printed(chunk.name)) and chunk.kind != :movable }
+    == any chunk in layout.chunks { names.has(printed(chunk.name)) and chunk.kind != :droppable }
 
   claim if succeeds {
     every chunk in layout.chunks { result.has(chunk) == names.has(printed(chunk.name)) }
@@ -33,9 +32,7 @@ pub fn find(layout: riff.Layout, names: Set<Text>) -> Set<Chunk> {
   if names.is_empty() { return found }
   for chunk in layout.chunks {
     if not names.has(printed(chunk.name)) { continue }
-
-    // A bext, a cart and an ID3 chunk may move too, but have kinds of their own.
-    if chunk.kind != :movable { fail Refusal { chunk_name: chunk.name, kind: chunk.kind } }
+    if chunk.kind != :droppable { fail Refusal { chunk_name: chunk.name, kind: chunk.kind } }
     found.add(chunk)
   }
 

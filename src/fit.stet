@@ -2,9 +2,9 @@
 // none of the search's code, and mustn't.
 //
 // The pieces that can't move are anchors, which divide the file into stretches. Any other piece
-// stays in its stretch, unless it's a label. So all there is to choose is which labels go in each.
-// Their order in a stretch only matters if it has 2, 4 or 6 bytes over, which padding may take up.
-// An ID3 chunk that grows counts as a label here.
+// stays in its stretch, unless it's a roamer: a label, or an ID3 chunk that grows. So all there is
+// to choose is which roamers go in each. Their order in a stretch only matters if it has 2, 4 or 6
+// bytes over, which padding may take up.
 import ./jobs { Job }
 import ./riff { header_size }
 
@@ -12,12 +12,12 @@ pub type Sound = stays | moves(room: Size)
 
 // Returns the size of the smallest file that holds the pieces, or none if they don't fit.
 pub fn least_size(job: Job, sound: Sound) -> Int? {
-  choices = label_sets(job)
-  var reachable: List<LabelSet> = [LabelSet {}], end: Int = riff.first_chunk_offset
+  choices = roamer_sets(job)
+  var reachable: List<RoamerSet> = [RoamerSet {}], end: Int = riff.first_chunk_offset
   var stretch = Stretch { start: end, others: [] }
   for index, piece in job.pieces {
-    role = piece.role()
-    if role == :label { continue }
+    if piece.may_roam() { continue }
+    role = piece.kind.role
     stretch.others.push(index)
     if role == :fixed or (role == :sound and sound == :stays) {
       anchor = piece.home() else panic("only labels are added")
@@ -27,8 +27,8 @@ pub fn least_size(job: Job, sound: Sound) -> Int? {
           and reachable.any(earlier => {
             left = placed.room_left(earlier, anchor - end) else return false
             if left == 0 or left >= header_size { return true }
-            labels = placed.indexes.filter(label => not earlier.indexes.has(label))
-            sound == :stays and can_lie_end_to_end(job, stretch.start, labels, stretch.others)
+            roamers = placed.indexes.filter(roamer => not earlier.indexes.has(roamer))
+            sound == :stays and can_lie_end_to_end(job, stretch.start, roamers, stretch.others)
           })
       })
 
@@ -41,23 +41,23 @@ pub fn least_size(job: Job, sound: Sound) -> Int? {
     end += piece.size()
   }
 
-  all_labels = choices[choices.size - 1]
-  size = end + all_labels.size - (try reachable.map(placed => placed.size).max())
+  all_roamers = choices[choices.size - 1]
+  size = end + all_roamers.size - (try reachable.map(placed => placed.size).max())
   if size <= job.max_end { size } else { none }
 }
 
-// `others` are its pieces that aren't labels, the last of which is the anchor that ends it.
+// `others` are its pieces that aren't roamers, the last of which is the anchor that ends it.
 data Stretch { start: Int, others: List<Size> }
 
-// The labels that come before some point in the file, and the bytes that they take.
-data LabelSet { indexes: List<Size> = [], size: Int = 0 }
+// The roamers that come before some point in the file, and the bytes that they take.
+data RoamerSet { indexes: List<Size> = [], size: Int = 0 }
 
-// Returns every set of the labels, of which there are at most four. The last set has them all.
-fn label_sets(job: Job) -> List<LabelSet> {
-  var sets: List<LabelSet> = [LabelSet {}]
+// Returns every set of the roamers, of which there are at most four. The last set has them all.
+fn roamer_sets(job: Job) -> List<RoamerSet> {
+  var sets: List<RoamerSet> = [RoamerSet {}]
   for index, piece in job.pieces {
-    if piece.role() != :label { continue }
-    sets += sets.map(set => LabelSet {
+    if not piece.may_roam() { continue }
+    sets += sets.map(set => RoamerSet {
       indexes: set.indexes + [index],
       size: set.size + piece.size(),
     })
@@ -66,20 +66,20 @@ fn label_sets(job: Job) -> List<LabelSet> {
   sets
 }
 
-// Whether the file may begin with these labels and the other pieces that come before `next`.
-fn LabelSet.is_in_order(self, job: Job, next: Int) -> Bool {
+// Whether the file may begin with these roamers and the other pieces that come before `next`.
+fn RoamerSet.is_in_order(self, job: Job, next: Int) -> Bool {
   job.orders.all(
     order => @has_placed(job, next, order.earlier) or not @has_placed(job, next, order.later)
   )
 }
 
-fn LabelSet.has_placed(self, job: Job, next: Int, index: Size) -> Bool {
-  if job.pieces[index].role() == :label { @indexes.has(index) } else { index < next }
+fn RoamerSet.has_placed(self, job: Job, next: Int, index: Size) -> Bool {
+  if job.pieces[index].may_roam() { @indexes.has(index) } else { index < next }
 }
 
-// What's left of a stretch's `spare` bytes once it has the labels that `earlier` lacks. Returns
+// What's left of a stretch's `spare` bytes once it has the roamers that `earlier` lacks. Returns
 // none if this set can't follow that one.
-fn LabelSet.room_left(self, earlier: LabelSet, spare: Int) -> Int? {
+fn RoamerSet.room_left(self, earlier: RoamerSet, spare: Int) -> Int? {
   left = spare - (@size - earlier.size)
   if left >= 0 and earlier.indexes.all(index => @indexes.has(index)) { left } else { none }
 }
@@ -89,26 +89,26 @@ fn LabelSet.room_left(self, earlier: LabelSet, spare: Int) -> Int? {
 fn can_lie_end_to_end(
   job: Job,
   offset: Int,
-  labels: [Size],
+  roamers: [Size],
   others: [Size],
   must_stay: Bool = false,
 ) -> Bool {
   first = job.pieces[others[0]]
   if must_stay and first.home() == offset {
-    if others.size == 1 { return labels.is_empty() }
-    return can_lie_end_to_end(job, offset + first.size(), labels, others[1..])
+    if others.size == 1 { return roamers.is_empty() }
+    return can_lie_end_to_end(job, offset + first.size(), roamers, others[1..])
   }
 
-  if labels.is_empty() {
+  if roamers.is_empty() {
     anchor = job.pieces[others[others.size - 1]].home() else panic("only labels are added")
     return not must_stay and count_up_to(job, offset, others, anchor) == others.size - 1
   }
 
-  labels.any(label => {
-    piece = job.pieces[label]
-    rest = labels.filter(other => other != label)
+  roamers.any(roamer => {
+    piece = job.pieces[roamer]
+    rest = roamers.filter(other => other != roamer)
     if must_stay and piece.home() != offset { return false }
-    if job.orders.any(order => order.later == label and rest.has(order.earlier)) { return false }
+    if job.orders.any(order => order.later == roamer and rest.has(order.earlier)) { return false }
     if can_lie_end_to_end(job, offset + piece.size(), rest, others) { return true }
     piece.padded is some(padded)
       and piece.home() is some(home)

@@ -25,10 +25,9 @@ pub data Piece {
   grows: Bool = false,
 }
 
-// An ID3 chunk that grows is placed like a label.
-pub fn Piece.role(self) -> riff.Role {
-  if @kind == :id3 and @grows { :label } else { @kind.role }
-}
+// Whether the piece may leave its order, and go wherever there's room. Besides the chunks whose
+// role is `label`, that's an ID3 chunk that grows.
+pub fn Piece.may_roam(self) -> Bool { @kind.role == :label or (@kind == :id3 and @grows) }
 
 pub fn Piece.home(self) -> Size? { @content.home() }
 
@@ -259,7 +258,7 @@ pub fn Job.put_labels_first(edit self) {
 // its order anyway.
 pub fn Piece.goes_before(self, sound: Piece) -> Bool {
   was_before = @home() is some(home) and sound.home() is some(sound_home) and home < sound_home
-  @kind.role == :label or (@role() == :label and was_before)
+  @kind.role == :label or (@may_roam() and was_before)
 }
 
 pub spec fn Job.orders_labels_first(self) -> Bool {

@@ -191,7 +191,7 @@ type Pairs = Int where 0 <= it <= 31
 fn layout_of(parts: [(riff.Kind, Scale, Pairs)]) -> riff.Layout {
   var chunks = List<riff.Chunk>(), end: Size = 12
   for (drawn, scale, less) in parts {
-    is_repeat = drawn is not :movable | :other and chunks.any(chunk => chunk.kind == drawn)
+    is_repeat = drawn is not :droppable | :other and chunks.any(chunk => chunk.kind == drawn)
     kind = if is_repeat { riff.Kind.filler } else { drawn }
     payload_size = (if kind.role == :label { Scale.small } else { scale }).limit - 2 * less
     chunks.push(riff.Chunk { name: "", kind, offset: end, payload_size })

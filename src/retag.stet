@@ -88,7 +88,7 @@ pub spec fn Change.keeps_other_chunks(self, request: Request) -> Bool {
   every chunk in @layout.chunks {
     chunk.kind is :filler | :tags | :cue_points | :cue_texts
       or request.may_edit(chunk.kind)
-      or (chunk.kind == :movable and request.asks_to_drop(chunk.name))
+      or (chunk.kind == :droppable and request.asks_to_drop(chunk.name))
       or any spot in @plan.arrangement.spots {
         @job.pieces.get(spot.piece) is some(piece)
           and piece.keeps(chunk)
@@ -107,17 +107,17 @@ pub spec fn Change.has_same_field_chunks(self) -> Bool {
 }
 
 // Nothing that comes from the old file has a name that the batch drops. The chunks that had one are
-// those that are reported, and were all movable.
+// those that are reported, and were all droppable.
 pub spec fn Change.has_dropped_all(self, request: Request) -> Bool {
   (every piece in @job.pieces { piece.home() is none or not request.asks_to_drop(piece.name) })
     and every chunk in @layout.chunks {
       @dropped.has(chunk) == request.asks_to_drop(chunk.name)
-        and if @dropped.has(chunk) { chunk.kind == :movable }
+        and if @dropped.has(chunk) { chunk.kind == :droppable }
     }
 }
 
 spec fn Change.may_move(self, kind: riff.Kind) -> Bool {
-  kind is :movable | :bext | :cart | :id3 or (kind == :sound and @plan.strategy == :move_sound)
+  kind is :droppable | :bext | :cart | :id3 or (kind == :sound and @plan.strategy == :move_sound)
 }
 
 // A player that stops reading at the sound has seen every tag, cue and text.
@@ -254,7 +254,7 @@ proof fn other_chunks_are_kept(change: Change, request: Request) {
   require every chunk in change.layout.chunks {
     chunk.kind.role is :filler | :label
       or request.may_edit(chunk.kind)
-      or (chunk.kind == :movable and request.asks_to_drop(chunk.name))
+      or (chunk.kind == :droppable and request.asks_to_drop(chunk.name))
       or any piece in change.job.pieces { piece.keeps(chunk) }
   }
 

@@ -27,9 +27,10 @@ pub table Form   | max_end: Size  | resize_cost: Size {
   rf64_two_sizes | 1 << 55        | 12
 }
 
-// What a plan may do with a chunk.
+// What a plan may do with a chunk, in the words that `chunks` prints.
 pub type Role = fixed | movable | label | sound | filler
 
+// Of the chunks that are movable, only a `droppable` one holds no labels, and so may be dropped.
 pub table Kind | role: Role {
   format       | :fixed
   sound        | :sound
@@ -39,7 +40,7 @@ pub table Kind | role: Role {
   bext         | :movable
   cart         | :movable
   id3          | :movable
-  movable      | :movable
+  droppable    | :movable
   filler       | :filler
   other        | :fixed
 }
@@ -192,7 +193,7 @@ fn parse_chunk_header(start: [u8], offset: Size, sound_size: Size?) -> Chunk? {
   Chunk { name, kind: if is_ds64_room { :other } else { kind_of(name) }, offset, payload_size }
 }
 
-// The movable chunks are those that are known to hold no file offsets, and to be found by their id.
+// A chunk is movable only if it's known to hold no file offsets, and to be found by their id.
 table kind_of(name: Str) -> Kind {
   "fmt "                               => :format
   "data"                               => :sound
@@ -203,8 +204,8 @@ table kind_of(name: Str) -> Kind {
   "bext"                               => :bext
   "cart"                               => :cart
   "id3 " or "ID3 "                     => :id3
-  "mext" or "levl" or "fact"           => :movable
-  "plst" or "smpl" or "inst" or "acid" or "DISP" => :movable
-  "iXML" or "axml" or "_PMX"           => :movable
+  "mext" or "levl" or "fact"           => :droppable
+  "plst" or "smpl" or "inst" or "acid" or "DISP" => :droppable
+  "iXML" or "axml" or "_PMX"           => :droppable
   else                                 => :other
 }

@@ -79,8 +79,8 @@ pub fn cheapest(job: Job, strategy: Strategy, headroom: Size = 0) -> Found? {
 
 fn arrange(job: Job, strategy: Strategy, headroom: Size) -> Arrangement? {
   var search = Search.new(job, strategy, headroom)
-  label_sizes = job.pieces.sum(piece => if piece.role() == :label { piece.size() } else { 0 })
-  ample_room = label_sizes + headroom + header_size + job.resize_cost
+  roaming_size = job.pieces.sum(piece => if piece.may_roam() { piece.size() } else { 0 })
+  ample_room = roaming_size + headroom + header_size + job.resize_cost
   for _ in job.pieces {
     for state, step in replace(edit search.reached, Map()) { search.extend(state, step) }
     search.drop_hopeless(ample_room)
@@ -92,7 +92,7 @@ fn arrange(job: Job, strategy: Strategy, headroom: Size) -> Arrangement? {
 fn Search.new(job: Job, strategy: Strategy, headroom: Size) -> Search {
   var queue = List<Size>(), loose = List<Size>()
   for index, piece in job.pieces {
-    is_loose = piece.home() is none or (strategy.reorders_labels and piece.role() == :label)
+    is_loose = piece.home() is none or (strategy.reorders_labels and piece.may_roam())
     if is_loose { loose.push(index) } else { queue.push(index) }
   }
 
@@ -185,7 +185,7 @@ fn Search.is_placed(self, index: Size, state: State) -> Bool {
 fn Search.allows(self, piece: Piece, spot: Spot) -> Bool {
   if piece.home() == spot.offset { return true }
   match piece.content {
-    :edited(_, _, _) => piece.role() == :label or @strategy.shifts_neighbors
+    :edited(_, _, _) => piece.may_roam() or @strategy.shifts_neighbors
     :added(_) => spot.end <= @job.end or @strategy.reorders_labels
     :kept(_, _) => match piece.kind.role {
       :movable | :label => @strategy.shifts_neighbors
@@ -285,7 +285,8 @@ fn move_filler_forward(job: Job, edit arrangement: Arrangement) {
     spot = arrangement.spots[index]
     limit = arrangement.gap_end(index + 1)
     piece = job.pieces[spot.piece]
-    is_neighbor = piece.content is :kept(_, _) or piece.role() == :movable
+    is_neighbor =
+      piece.content is :kept(_, _) or (piece.kind.role == :movable and not piece.may_roam())
     is_pushed = is_neighbor and piece.home() is some(home) and home < spot.offset
     if is_pushed
         and arrangement.gap_start(index) == spot.offset

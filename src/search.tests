@@ -27,7 +27,7 @@ fn job_of(shapes: [Shape], spare_words: Int, is_ordered: Bool) -> Job {
     match shape {
       :fixed => pieces.push(piece_of(:other, :kept(home, 8)))
       :sound => pieces.push(piece_of(:sound, :kept(home, 8)))
-      :movable(words) => pieces.push(piece_of(:movable, :kept(home, bytes_in(words))))
+      :movable(words) => pieces.push(piece_of(:droppable, :kept(home, bytes_in(words))))
       :label(words) => pieces.push(piece_of(:tags, :kept(home, bytes_in(words))))
       :edited(before, after) => {
         changes: List<Span> = [Span { offset: 4, size: 1 + 2 * max(after - before, 0) }]
