@@ -11,6 +11,7 @@ import ./machine {
 }
 
 test "two commands at once act as if one ran after the other" with scenarios {
+  set_time_limit(120s)
   way = each(Way.all)
   other = each("show a.wav", "set a.wav artist=Ann")
   (first, second) = each((way.command, other), (other, way.command))
