@@ -4,13 +4,26 @@ import ./fields { Field }
 import ./names
 import ./timecode { Time }
 
-pub type Edit =
+pub type Edit = label(LabelEdit) | drop(chunk_name: Text)
+
+// A value of none removes the label.
+pub type LabelEdit =
   | tag(id: Id, text: Text?)
   | cue(number: u32, time: Time?)
   | cue_label(number: u32, text: Text?)
   | remove_cues
   | field(field: Field, text: Text?)
-  | drop(chunk_name: Text)
+
+// The name of what's edited, as `show` prints it.
+pub fn LabelEdit.label_name(self) -> Text {
+  match self {
+    :tag(id, _) => names.of_tag(id)
+    :cue(number, _) => "cue.{number}"
+    :cue_label(number, _) => "cue.{number}.label"
+    :remove_cues => "cues"
+    :field(field, _) => field.label
+  }
+}
 
 pub table Mistake | message: Str {
   no_value        | "expected NAME=VALUE"
@@ -40,6 +53,14 @@ pub fn parse_batch(text: Str) -> List<Edit> {
 fn parse_assignment(line: Str) -> Edit fails Mistake {
   (name, some(value)) = line.cut('=') else fail :no_value
   if value.bytes.has(0) { fail :zero_byte }
+  if name == "drop" {
+    :drop(parse_chunk_name(value))
+  } else {
+    :label(parse_label_edit(name, value))
+  }
+}
+
+fn parse_label_edit(name: Str, value: Str) -> LabelEdit fails Mistake {
   text: Text? = if value.is_empty() { none } else { value }
   if Field.all.first_where(field => field.label == name) is some(field) {
     return :field(field, text)
@@ -47,7 +68,6 @@ fn parse_assignment(line: Str) -> Edit fails Mistake {
 
   match name.split('.').list()[..] {
     ["cues"] => if text is none { :remove_cues } else { fail :cues_with_value }
-    ["drop"] => :drop(parse_chunk_name(value))
     ["cue", number] if text is none => :cue(parse_cue_number(number), none)
     ["cue", number] => :cue(parse_cue_number(number), timecode.parse(value) else fail :bad_time)
     ["cue", number, "label"] => :cue_label(parse_cue_number(number), text)

@@ -1,15 +1,15 @@
 test "each kind of edit" {
-  expect parse("title= a=b ") == :tag("INAM", " a=b ")
-  expect parse("ISFT=") == :tag("ISFT", none)
-  expect parse("cue.7=1:30") == :cue(7, Time { seconds: 90, ticks: 0 })
-  expect parse("cue.7=") == :cue(7, none)
-  expect parse("cue.0.label=Tides") == :cue_label(0, "Tides")
-  expect parse("cues=") == :remove_cues
-  expect parse("cart.title=Tides") == :field(:cart_title, "Tides")
-  expect parse("id3.album=") == :field(:id3_album, none)
+  expect parse("title= a=b ") == :label(:tag("INAM", " a=b "))
+  expect parse("ISFT=") == :label(:tag("ISFT", none))
+  expect parse("cue.7=1:30") == :label(:cue(7, Time { seconds: 90, ticks: 0 }))
+  expect parse("cue.7=") == :label(:cue(7, none))
+  expect parse("cue.0.label=Tides") == :label(:cue_label(0, "Tides"))
+  expect parse("cues=") == :label(:remove_cues)
+  expect parse("cart.title=Tides") == :label(:field(:cart_title, "Tides"))
+  expect parse("id3.album=") == :label(:field(:id3_album, none))
   expect parse("drop=levl") == :drop("levl")
   expect parse("drop= a.b  ") == :drop(" a.b")
-  expect parse("DROP=levl") == :tag("DROP", "levl")
+  expect parse("DROP=levl") == :label(:tag("DROP", "levl"))
 }
 
 test "each kind of mistake" {
@@ -28,5 +28,5 @@ test "each kind of mistake" {
 
 test "a batch may have comments, blank lines and a Windows editor's marks" {
   expect parse_batch("\u{feff}# Monday\r\n\r\ntitle=A\r\ncues=")
-    == [:tag("INAM", "A"), :remove_cues]
+    == [:label(:tag("INAM", "A")), :label(:remove_cues)]
 }

@@ -83,8 +83,8 @@ pub fn Fields.text(self, field: Field) -> Text? {
   }
 }
 
-// An empty text removes the label, which does nothing if its chunk is missing.
-pub fn Fields.set(edit self, field: Field, text: Str) fails Refusal | id3.TooLarge {
+// A text of none removes the label, which does nothing if its chunk is missing.
+pub fn Fields.set(edit self, field: Field, text: Str?) fails Refusal | id3.TooLarge {
   // No other byte of a bext or a cart changes.
   claim every kind, before in (old self).payloads {
     @payloads.get(kind) is some(after) and after.size == before.size and every at, byte in before {
@@ -99,15 +99,17 @@ pub fn Fields.set(edit self, field: Field, text: Str) fails Refusal | id3.TooLar
   claim if succeeds
       and field.place is :bytes(offset, size)
       and @payloads.get(field.kind) is some(after) {
-    text.size <= size
-      and every at in 0..size { after.get(offset + at) == (text.bytes.get(at) else 0) }
+    asked = text else ""
+    asked.size <= size
+      and every at in 0..size { after.get(offset + at) == (asked.bytes.get(at) else 0) }
   }
 
   match field.place {
     :bytes(offset, size) => if edit @payloads.get(field.kind) is some(payload) {
-      if text.size > size { fail Refusal.too_long(field, text.size, size) }
+      stored = text else ""
+      if stored.size > size { fail Refusal.too_long(field, stored.size, size) }
       payload[offset..offset + size].fill(0)
-      payload[offset..offset + text.size].copy_from(text)
+      payload[offset..offset + stored.size].copy_from(stored)
       return
     }
     :frame(id) => if edit @tag is some(tag) {
@@ -116,7 +118,7 @@ pub fn Fields.set(edit self, field: Field, text: Str) fails Refusal | id3.TooLar
     }
   }
 
-  if not text.is_empty() { fail Refusal.no_chunk(field) }
+  if text is not none { fail Refusal.no_chunk(field) }
 }
 
 // Returns the chunk of that kind with its header, unless it's just as it was read.

@@ -35,7 +35,7 @@ test "a text may fill its field, and is never cut" {
 test "a field whose chunk is missing can only be emptied" {
   var fields = fields_of([])
   field = each(Field.all)
-  fields.set(field, "")
+  fields.set(field, none)
   expect fields.set(field, "Tides") fails Refusal.no_chunk(field)
   expect fields.revised(field.kind) is none
 }

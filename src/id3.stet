@@ -98,16 +98,16 @@ pub fn Tag.text(self, id: Id) -> Text {
   decode(frame.bytes[header_size..]) else panic("the text was decoded when it was read")
 }
 
-// An empty text removes the frame. Either way, its repeats go.
-pub fn Tag.set(edit self, id: Id, text: Str) {
+// A text of none removes the frame. Either way, its repeats go.
+pub fn Tag.set(edit self, id: Id, text: Str?) {
   // The other frames keep their bytes and their order, and the rest of the chunk is left alone.
   claim @frames.filter(frame => frame.id != id) == (old @frames).filter(frame => frame.id != id)
   claim identical(self, Tag { ..old self, frames: @frames })
   claim if succeeds { @frames.count(frame => frame.id == id) <= 1 }
 
-  bytes: List<u8> = if text.is_empty() { [] } else { text_frame(id, text, @version) }
+  bytes: List<u8> = if text is some(new) { text_frame(id, new, @version) } else { [] }
   place = @frames.find_where(frame => frame.id == id)
-  if place is none and text.is_empty() { return }
+  if place is none and text is none { return }
   @frames.retain(frame => frame.id != id)
   @frames.insert(place else @frames.size, Frame { id, bytes })
 }

@@ -79,9 +79,13 @@ test "each flaw of a tag" {
   expect parse(good[..9]) fails Flaw.too_short
 }
 
+// As in a batch, an empty text is a removal.
 fn edited(payload: [u8], batch: List<(Id, Text)>) -> List<u8> {
   var tag = parse(payload)
-  for (id, text) in batch { tag.set(id, text) }
+  for (id, text) in batch {
+    tag.set(id, if text.is_empty() { none } else { text[..] })
+  }
+
   tag.encode()
 }
 

@@ -7,7 +7,7 @@
 //
 // The labels that live in other programs' chunks are in fields.stet.
 import printf
-import ./edits { Edit }
+import ./edits { LabelEdit }
 import ./entries { Entries, Key }
 import ./fields { Field, Fields }
 import ./id3
@@ -117,7 +117,7 @@ pub LossyText is Shown {
   }
 }
 
-pub fn Labels.apply(edit self, change: Edit)
+pub fn Labels.apply(edit self, change: LabelEdit)
     fails BadCue | LossyText | fields.Refusal | id3.TooLarge {
   // A U+FFFD may stand for something that `show` couldn't print, so no edit stores one.
   claim if change is :tag(_, some(text)) | :cue_label(_, some(text)) | :field(_, some(text))
@@ -147,29 +147,28 @@ pub fn Labels.apply(edit self, change: Edit)
     fail BadCue.ambiguous(number)
   }
 
+  if change is :tag(_, some(text)) | :cue_label(_, some(text)) | :field(_, some(text))
+      and text.contains("\u{fffd}") {
+    fail LossyText { label: change.label_name() }
+  }
+
   match change {
-    :tag(id, some(text)) => @tags.set(Key { id }, encode_text(text, names.of_tag(id)))
+    :tag(id, some(text)) => @tags.set(Key { id }, concat([text, [0]]))
     :tag(id, none) => @tags.remove(Key { id })
     :cue(number, some(time)) => @set_cue(number, time)
     :cue(number, none) => @remove_cue(number)
     :cue_label(number, some(text)) => {
-      field = encode_text(text, "cue.{number}.label")
       if not @has_cue(number) { fail BadCue.missing(number) }
-      @cue_texts.set(label_key(number), concat([number.le_bytes(), field]))
+      @cue_texts.set(label_key(number), concat([number.le_bytes(), text, [0]]))
     }
     :cue_label(number, none) => @cue_texts.remove(label_key(number))
     :remove_cues => for number in @points.keys() { @remove_cue(number) }
-    :field(field, some(text)) => {
-      refuse_lossy(text, field.label)
-      @fields.set(field, text)
-    }
-    :field(field, none) => @fields.set(field, "")
-    :drop(_) => {}  // A chunk that holds labels can't be dropped.
+    :field(field, text) => @fields.set(field, text)
   }
 }
 
 // An edit of a tag also sets its namesakes, even if the tag is already right.
-pub fn Labels.apply_everywhere(edit self, change: Edit) {
+pub fn Labels.apply_everywhere(edit self, change: LabelEdit) {
   :tag(id, text) = change else return @apply(change)
   namesakes = Field.all.filter(field => field.tag == id and @follows_its_tag(field))
   @apply(change)
@@ -184,7 +183,7 @@ fn Labels.follows_its_tag(self, field: Field) -> Bool {
   not text.is_empty() and titles.any(title => title == text)
 }
 
-fn Labels.is_listed(self, change: Edit) -> Bool {
+fn Labels.is_listed(self, change: LabelEdit) -> Bool {
   match change {
     :tag(id, some(text)) => @tag_text(id) == text
     :cue(number, some(time)) => @points.get(number) is some(points)
@@ -280,12 +279,3 @@ fn listed(name: Str, value: Text?) -> Text {
 fn frame_of(point: [u8]) -> u32 { point.load_le32(20) }
 
 fn printable(field: [u8]) -> Text { printf.replace_control_chars(riff.decode_text(field)) }
-
-fn encode_text(text: Str, label: Str) -> List<u8> {
-  refuse_lossy(text, label)
-  concat([text, [0]])
-}
-
-fn refuse_lossy(text: Str, label: Str) {
-  if text.contains("\u{fffd}") { fail LossyText { label } }
-}

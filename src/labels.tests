@@ -36,9 +36,14 @@ test "a recording needs one format and one sound, and labels that can be read" {
   ])) fails Damaged.malformed("fmt ")
 }
 
+fn label_edit(parsed: edits.Edit) -> LabelEdit {
+  :label(change) = parsed else panic("not an edit of a label")
+  change
+}
+
 fn edited(file: [u8], batch: Text) -> Labels {
   var labels = labels_of(file)
-  for change in edits.parse_batch(batch) { labels.apply(change) }
+  for change in edits.parse_batch(batch).map(label_edit) { labels.apply(change) }
   labels
 }
 
@@ -185,7 +190,7 @@ test "show prints no empty value, so its listing removes no label, even with --e
   for line in listing.lines() { expect line.cut('=').1 != "" }
 
   // A namesake refuses a tag whose line holds U+FFFD, and that stops the batch.
-  for change in edits.parse_batch(listing) {
+  for change in edits.parse_batch(listing).map(label_edit) {
     labels.apply_everywhere(change) catch LossyText(_) { return }
   }
 
@@ -249,7 +254,7 @@ test "no edit stores a U+FFFD: it's left alone if show prints it, and otherwise 
     line = "{if is_tag { "title" } else { "cue.1.label" }}={wording.text}"
     is_shown = labels.listing().lines().has(line)
     var is_refused = false
-    labels.apply(edits.parse(line)) catch _ { is_refused = true }
+    labels.apply(label_edit(edits.parse(line))) catch _ { is_refused = true }
     expect is_refused == (line.contains("\u{fffd}") and not is_shown)
     for part in Part.all { expect not labels.encode(part).contains("\u{fffd}") }
   }
@@ -274,7 +279,7 @@ fn edited_everywhere(description: [u8], batch: Text) -> List<Text> {
     id3,
   ])
   var labels = labels_of(file, fields.all_kinds)
-  for change in edits.parse_batch(batch) { labels.apply_everywhere(change) }
+  for change in edits.parse_batch(batch).map(label_edit) { labels.apply_everywhere(change) }
   labels.listing().lines().map(line => "{line}")
 }
 
@@ -321,7 +326,7 @@ test "setting a cue's time or label deletes no cue, nor a label of cues that sha
     was = before.listing().lines().map(line => "{line}")
     is_shared = was.count(line => line.starts_with("cue.{number}=")) > 1
     var is_refused = false
-    labels.apply(edits.parse("{name}={value}")) catch _ { is_refused = true }
+    labels.apply(label_edit(edits.parse("{name}={value}"))) catch _ { is_refused = true }
     now = labels.listing().lines().map(line => "{line}")
 
     if choice is none {

@@ -23,9 +23,9 @@ fn Request.field_kinds(self) -> List<riff.Kind> {
 
 fn Request.reaches(self, field: Field) -> Bool {
   @batch.any(change => match change {
-    :field(named, _) => named == field
-    :tag(id, _) => @everywhere and id == field.tag
-    :cue(_, _) | :cue_label(_, _) | :remove_cues | :drop(_) => false
+    :label(:field(named, _)) => named == field
+    :label(:tag(id, _)) => @everywhere and id == field.tag
+    :label(:cue(_, _) | :cue_label(_, _) | :remove_cues) | :drop(_) => false
   })
 }
 
@@ -48,8 +48,8 @@ spec fn Request.asks_to_drop(self, chunk_name: Str) -> Bool {
 spec fn Request.may_edit(self, kind: riff.Kind) -> Bool {
   kind is :bext | :cart | :id3 and any change in @batch {
     match change {
-      :field(field, _) => field.kind == kind
-      :tag(id, _) => @everywhere
+      :label(:field(field, _)) => field.kind == kind
+      :label(:tag(id, _)) => @everywhere
         and (id == "INAM" or (id == "IART" and kind != :bext) or (id == "IPRD" and kind == :id3))
       else => false
     }
@@ -214,7 +214,8 @@ fn revise(layout: riff.Layout, take current: Labels, request: Request) -> List<R
   }
 
   before = Part.all.map(part => current.encode(part))
-  for change in request.batch {
+  for asked in request.batch {
+    :label(change) = asked else continue
     if request.everywhere { current.apply_everywhere(change) } else { current.apply(change) }
   }
 
