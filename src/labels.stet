@@ -13,27 +13,20 @@ import ./fields { Field, Fields }
 import ./id3
 import ./names
 import ./riff { Damaged, Kind }
-import ./timecode { FrameRate }
+import ./timecode
+import ./timeline { Timeline }
 
 const point_size = 24
-
-// This format has its real code at byte 24.
-const extensible = 0xfffe
-
-// PCM, floats, A-law and µ-law have one block for each frame. An extensible format that doesn't say
-// what it holds is taken for PCM.
-const uncompressed_formats: List<u16> = [1, 3, 6, 7, extensible]
 
 // The kinds of entry that describe a cue, and so go when it does.
 const cue_text_ids: List<entries.Id> = ["labl", "note", "ltxt", "file"]
 
 pub type Labels {
+  timeline: Timeline,
   tags: Entries,
   points: Map<u32, List<List<u8>>>,  // Like entries, these may repeat, and keep their places.
   cue_texts: Entries,
   pub readonly fields: Fields,
-  rate: FrameRate,
-  frame_count: Size?,  // This is unknown for a compressed sound.
 }
 
 // `read(offset, size)` returns that part of the file. Fields are read only from the chunks in
@@ -43,22 +36,12 @@ pub fn load<E>(
   read: fn(Size, Size) -> List<u8> fails E,
   field_kinds: [Kind] = [],
 ) -> Labels {
-  format_chunk = layout.find(:format) else fail Damaged.missing("fmt ")
-  sound = layout.find(:sound) else fail Damaged.missing("data")
-  if format_chunk.payload_size < 14 { fail Damaged.malformed("fmt ") }
-  format = read(format_chunk.offset + riff.header_size, min(format_chunk.payload_size, 26))
-  rate = FrameRate.of(format.load_le32(4)) else fail Damaged.malformed("fmt ")
-  block_size = format.load_le16(12)
-  var code = format.load_le16(0)
-  if code == extensible and format.le16(24) is some(real_code) { code = real_code }
-  has_plain_frames = uncompressed_formats.has(code) and block_size > 0
   var labels = Labels {
+    timeline: timeline.load(layout, read),
     tags: Entries.new(),
     points: Map(),
     cue_texts: Entries.new(),
     fields: fields.load(layout, field_kinds, read),
-    rate,
-    frame_count: if has_plain_frames { sound.payload_size / block_size } else { none },
   }
 
   for part in Part.all {
@@ -187,7 +170,7 @@ fn Labels.is_listed(self, change: LabelEdit) -> Bool {
   match change {
     :tag(id, some(text)) => @tag_text(id) == text
     :cue(number, some(time)) => @points.get(number) is some(points)
-      and points.any(point => frame_of(point) == time.nearest_frame(@rate))
+      and points.any(point => frame_of(point) == time.nearest_frame(@timeline.rate))
     :cue_label(number, some(text)) => @has_cue(number) and @label_text(number) == text
     :field(field, some(text)) => @field_text(field) == text
     else => false
@@ -212,8 +195,8 @@ fn Labels.cue_count(self, number: u32) -> Size { @points.get(number)?.size else 
 fn Labels.has_cue(self, number: u32) -> Bool { @cue_count(number) > 0 }
 
 fn Labels.set_cue(edit self, number: u32, time: timecode.Time) fails BadCue {
-  nearest = time.nearest_frame(@rate)
-  if @frame_count is some(count) and nearest > count { fail :past_the_end(number) }
+  nearest = time.nearest_frame(@timeline.rate)
+  if @timeline.frame_count is some(count) and nearest > count { fail :past_the_end(number) }
   frame = (u32.of(nearest) else fail :too_late(number)).le_bytes()
   @points[number] = [concat([number.le_bytes(), frame, "data", [0; 8], frame])]
 }
@@ -264,7 +247,7 @@ pub fn Labels.listing(self) -> Text {
 
   for point in @points.values().join([]).sorted_by(point => frame_of(point)) {
     number = point.load_le32(0)
-    output.add(listed("cue.{number}", timecode.format(frame_of(point), @rate)))
+    output.add(listed("cue.{number}", timecode.format(frame_of(point), @timeline.rate)))
     output.add(listed("cue.{number}.label", @label_text(number)))
   }
 

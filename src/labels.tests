@@ -92,8 +92,8 @@ test "an extensible format may be compressed" {
 
 test "a sound is as long whichever way its format is written" (drawn_code: u16) {
   code = each(drawn_code, 1, 3, 6, 7)
-  expect labels_of(wave([format_with(code, is_extensible: true), sound(1024)])).frame_count
-    == labels_of(wave([format_with(code, is_extensible: false), sound(1024)])).frame_count
+  expect labels_of(wave([format_with(code, is_extensible: true), sound(1024)])).timeline.frame_count
+    == labels_of(wave([format_with(code, is_extensible: false), sound(1024)])).timeline.frame_count
 }
 
 test "each name sets the tag that players know it by" {
