@@ -7,7 +7,7 @@ import ./edits { Edit }
 import ./fields
 import ./id3
 import ./labels
-import ./recording
+import ./recording { Recording }
 import ./report
 import ./retag
 import ./riff
@@ -46,17 +46,17 @@ fn Command.file_name(self) -> Str {
   }
 }
 
-fn show_labels(path: Path, everywhere: Bool = false) -> Text {
-  file = recording.open_to_read(path)
-  layout = riff.scan(file.size(), (at, size) => file.read(at, size))
-  field_kinds: List<riff.Kind> = if everywhere { fields.all_kinds } else { [] }
-  labels.load(layout, (at, size) => file.read(at, size), field_kinds).listing()
+fn scan(file: Recording) -> riff.Layout {
+  riff.scan(file.size(), (at, size) => file.read(at, size))
 }
 
-fn list_chunks(path: Path) -> Text {
+fn show_labels(path: Path, everywhere: Bool = false) -> Text {
   file = recording.open_to_read(path)
-  report.chunk_table(riff.scan(file.size(), (at, size) => file.read(at, size)))
+  field_kinds: List<riff.Kind> = if everywhere { fields.all_kinds } else { [] }
+  labels.load(scan(file), (at, size) => file.read(at, size), field_kinds).listing()
 }
+
+fn list_chunks(path: Path) -> Text { report.chunk_table(scan(recording.open_to_read(path))) }
 
 fn read_batch(lines: [Text], from: cli.FileOrDash?) -> List<Edit> {
   var batch = List<Edit>()
@@ -70,24 +70,26 @@ fn read_batch(lines: [Text], from: cli.FileOrDash?) -> List<Edit> {
 
 fn as_text(take bytes: List<u8>) -> Text { bytes.into_text() else fail BatchNotUtf8 {} }
 
+fn plan_batch(file: Recording, request: retag.Request) -> retag.Change {
+  retag.prepare(request, file.size(), (at, size) => file.read(at, size))
+}
+
 fn preview_batch(path: Path, request: retag.Request) -> Text {
-  file = recording.open_to_read(path)
-  report.edit_summary(
-    retag.prepare(request, file.size(), (at, size) => file.read(at, size)),
-    :dry_run,
-  )
+  change = plan_batch(recording.open_to_read(path), request)
+  if change.writes.is_empty() { return report.nothing_to_change }
+  report.edit_summary(change, :dry_run)
 }
 
 fn apply_batch(path: Path, request: retag.Request) -> Text {
   // What's carried out is what was planned, and only the last resort makes a copy.
-  claim before recording.Recording.patch(_, writes, size, _) {
+  claim before Recording.patch(_, writes, size, _) {
     last retag.prepare returned planned
       and planned.plan.strategy != :move_sound
       and writes == planned.writes
       and size == planned.plan.arrangement.end
   }
 
-  claim before recording.Recording.replace_with_copy(_, writes, size) {
+  claim before Recording.replace_with_copy(_, writes, size) {
     last retag.prepare returned planned
       and planned.plan.strategy == :move_sound
       and writes == planned.writes
@@ -97,18 +99,18 @@ fn apply_batch(path: Path, request: retag.Request) -> Text {
   // It doesn't succeed without carrying out its writes.
   claim if succeeds {
     (last retag.prepare returned planned and planned.writes.is_empty())
-      or recording.Recording.patch returned _
-      or recording.Recording.replace_with_copy returned _
+      or Recording.patch returned _
+      or Recording.replace_with_copy returned _
   }
 
   file = recording.open_to_edit(path)
-  change = retag.prepare(request, file.size(), (at, size) => file.read(at, size)) catch failure {
+  change = plan_batch(file, request) catch failure {
     // A file that changes while it's read may only seem to be damaged.
     file.check_unchanged()
     fail failure
   }
 
-  if change.writes.is_empty() { return report.edit_summary(change, :dry_run) }
+  if change.writes.is_empty() { return report.nothing_to_change }
   new_size = change.plan.arrangement.end
   if change.plan.strategy == :move_sound {
     file.replace_with_copy(change.writes, new_size)

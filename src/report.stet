@@ -13,12 +13,13 @@ pub fn chunk_table(layout: riff.Layout) -> Text {
   unicode.format_table(rows, [:right, :right])
 }
 
+// This takes the place of a summary if a batch has no writes.
+pub const nothing_to_change = "Nothing to change.\n"
+
 pub type Outcome = dry_run | copied | patched(undo_size: Size)
 
 pub fn edit_summary(change: Change, outcome: Outcome) -> Text {
   plan = change.plan
-  if change.writes.is_empty() { return "Nothing to change.\n" }
-
   rows: List<List<Text>> = plan.quotes.map(quote => [quote.strategy.title, verdict(plan, quote)])
   written = count_bytes(plan.cost.written)
   moved = count_bytes(plan.cost.moved)
