@@ -1,34 +1,51 @@
 # retag
 
-Edits the titles and cue lists of WAVE recordings (RIFF, RF64 and BW64) in place. It spends and moves filler chunks, so that the sound rarely has to be copied.
+`retag` corrects the titles and cue lists of long WAVE recordings (RIFF, RF64 and BW64) without rewriting them. A recording is a series of chunks, which hold its sound, its labels, other programs' data and filler. `retag` finds room for an edit by spending filler and moving small chunks, so the sound rarely has to be copied. It compares the ways to do that, applies the one that writes the least, and reports what it moved.
 
-Build it with `stet build -o tmp/retag`. Then, on a recording that has a title, a `bext` and some filler before its sound:
+## Try it
+From the top of this project, build the program, and have Python make a recording with two minutes of silence:
 
-    $ retag set news.wav 'title=Morning news and tides' cue.1=1:30 cue.1.label=Weather
+    $ stet build -o tmp/retag
+    $ cd tmp && PATH="$PWD:$PATH"
+    $ python3 -c "import wave; w = wave.open('news.wav', 'wb'); w.setparams((1, 2, 8000, 0, 'NONE', '')); w.writeframes(bytes(1920000)); w.close()"
+
+Give it a title and a labeled cue. `set` prints what each plan would write, and then what it did:
+
+    $ retag set news.wav 'title=Mornign news' cue.1=1:30 cue.1.label=Weather
     edit in place    doesn't fit
-    shift neighbors  726 bytes
-    relocate labels  128 bytes (chosen)
+    shift neighbors  doesn't fit
+    relocate labels  110 bytes (chosen)
 
-    'LIST/INFO' moves from byte 36 to byte 672 (44 bytes).
-    'cue ' is added at byte 716 (36 bytes).
-    'LIST/adtl' is added at byte 752 (32 bytes).
-    Moved 44 bytes and wrote 128 bytes, plus 412 in an undo record.
+    'LIST/INFO' is added at the end (34 bytes).
+    'cue ' is added at the end (36 bytes).
+    'LIST/adtl' is added at the end (32 bytes).
+    Moved 0 bytes and wrote 110 bytes, plus 127 in an undo record.
+
+The title has a slip in it. Correcting that writes two bytes, however long the recording is:
+
+    $ retag set news.wav 'title=Morning news'
+    edit in place    2 bytes (chosen)
+    shift neighbors  saves nothing
+    relocate labels  saves nothing
+
+    Moved 0 bytes and wrote 2 bytes, plus 144 in an undo record.
+
+`show` prints the labels, and `chunks` prints how the file is laid out:
 
     $ retag show news.wav
-    title=Morning news and tides
+    title=Morning news
     cue.1=0:01:30.000
     cue.1.label=Weather
 
     $ retag chunks news.wav
-    offset       size  chunk      role
-        12         24  fmt        fixed
-        36         26  JUNK       filler
-        62        610  bext       movable
-       672         44  LIST/INFO  label
-       716         36  cue        label
-       752         32  LIST/adtl  label
-       784        912  JUNK       filler
-      1696  115200008  data       sound
+     offset     size  chunk      role
+         12       24  fmt        fixed
+         36  1920008  data       sound
+    1920044       34  LIST/INFO  label
+    1920078       36  cue        label
+    1920114       32  LIST/adtl  label
+
+Before you edit an archive, read "Other programs" below.
 
 ## Edits
 A batch is applied in order, and completely or not at all. An empty value removes the label, so `show` prints no line for a label whose text is empty.
@@ -53,7 +70,9 @@ A text can't hold U+FFFD, which `show` prints in place of a line break or any ot
 | `--labels-first` | Puts all labels before the sound, for players that stop reading there |
 | `--everywhere` | Has each `title=`, `artist=` and `album=` set its namesakes in `bext`, `cart` and ID3 too |
 
-The exit code is 1 if the recording is damaged or can't take the edits, 2 for a mistake in the command or the batch, and 3 if a file can't be read or written. 4 means that the work was done but its output was lost.
+An option that takes no value may be given twice, but `--from` may not.
+
+The exit code is 1 if the recording is damaged or can't take the edits, 2 for a mistake in the command or the batch, and 3 if a file can't be read or written. 4 means that the work was done but its output was lost. `show` and `set` always read the format, the tags, the cues and their texts, so damage to any of those stops them. A damaged `cue ` chunk stops even an edit of the title.
 
 ## Titles in bext, cart and ID3
 | Label | Namesake of | Where it is in the chunk's contents |
@@ -80,7 +99,7 @@ These chunks are never added or removed. Each of the following exits with 1, nam
 - Reading or editing one of these chunks that appears twice, or is too short for its fields. A `bext` needs 256 bytes, and a `cart` 132.
 - Reading or editing an ID3 tag that has another version or any header flag, or isn't whole frames and then zeros, or in which a TIT2, TPE1 or TALB has format flags or can't be decoded.
 
-A command reads only the chunks that it needs, and a flaw in another doesn't stop it. `show --everywhere` needs all three. `set` needs those whose labels it names, and with `--everywhere` all three for a title, `cart` and ID3 for an artist, and ID3 for an album. Such a chunk is read whole. With a 5 MB picture in the tag, an edit took under 0.1 s and 50 MB of memory, and with the largest tag up to 2.5 s and 2.3 GB.
+Of these three chunks, a command reads only those that it needs, so a flaw in the others doesn't stop it. `show --everywhere` needs all three. `set` needs those whose labels it names, and with `--everywhere` all three for a title, `cart` and ID3 for an artist, and ID3 for an album. Such a chunk is read whole.
 
 ## Dropping a chunk
     $ retag set news.wav --labels-first drop=DISP drop=_PMX drop=levl
@@ -102,12 +121,17 @@ A `bext`, `cart` or ID3 chunk that's edited where it is costs only its changed s
 
 All three plans may pad a list. If a `LIST/INFO` or `LIST/adtl` that the batch changes would end 2, 4 or 6 bytes short of the next chunk that isn't filler, which is too little for a filler's header, and both stay where they are, those bytes become zeros at the end of its last new or changed text. The text keeps them until it's next edited, and `show` never prints them. A copy adds none.
 
-The one that writes the least is applied. If none fits, which takes `--labels-first` or a RIFF file at its 4 GiB limit, the sound moves. That makes a new copy of the file, so it needs as much free space. If it's interrupted, the recording is as it was, and a hidden `.FILE.*.saving~` stays beside it until you delete that or make the copy again.
+The plan that writes the least is applied.
+
+### When the sound is copied
+If no plan fits, which takes `--labels-first` or a RIFF file at its 4 GiB limit, the sound moves. That makes a new copy of the file, so it needs as much free space. If it's interrupted, the recording is as it was, and a hidden `.FILE.*.saving~` stays beside it until you delete that or make the copy again.
 
 The copy has 4,096 bytes of filler, counting its header, right before the sound, as room for later edits. It goes without if a fixed chunk or RIFF's size limit rules that out. Given that, it's the smallest that the fixed chunks and the order of chunks allow, and of two the same size, the one that moves fewer bytes. A file is never copied just to shrink it.
 
-Labels may move, and these chunks are movable: `bext cart mext levl fact plst smpl inst acid DISP iXML axml _PMX id3 ID3`. Filler is `JUNK`, `junk`, `PAD` or `FLLR`. `fmt`, `ds64` and all unknown chunks are fixed. Where a chunk would begin with eight zeros, the whole run of them, in eights, is one fixed chunk, which `chunks` calls `zeros`. Every command reads through it, which took 3 to 7 s for 4 GB, but needs no more memory for a long one.
+### Which chunks may move
+Labels may move, and these chunks are movable: `bext cart mext levl fact plst smpl inst acid DISP iXML axml _PMX id3 ID3`. Filler is `JUNK`, `junk`, `PAD` or `FLLR`. `fmt`, `ds64` and all unknown chunks are fixed. Where a chunk would begin with eight zeros, the whole run of them, in eights, is one fixed chunk, which `chunks` calls `zeros`.
 
+## Crashes and undo records
 During an edit, `FILE.retag-undo` holds the bytes that are overwritten. After a crash or a power cut, `show` sees the file as it was, and the next `retag set FILE`, even with no edits, puts it back. Until then, other programs may find it damaged. Others may be able to read the labels in an undo record, even if they can't read the recording.
 
 A record stops every command with exit code 1, and neither file changes, if it doesn't match the recording or someone else could have written it:
@@ -116,8 +140,6 @@ A record stops every command with exit code 1, and neither file changes, if it d
 - It isn't a plain file with one name, since anyone may have made a link.
 
 That can't stop someone who may rename your files, as in a shared folder that isn't sticky.
-
-A title on a 4 GB recording took 0.01 s, and 86,400 labeled cues 0.1 s. Moving its sound took 6 s and under 20 MB of memory, where `dd` took 5 s. Planning is slow if a file has both large labels and thousands of movable chunks: 100 KB and 2,000 took 7 s and 2.4 GB. It's also slow if thousands of empty movable chunks lie between dropped ones: 3,000 took 2.5 s and 0.8 GB. Otherwise, dropping 100,000 chunks took 1 to 2 s.
 
 ## Other programs
 Runs of `retag` take turns, but other programs don't wait for it. So `set` takes a last look at the recording just before its first write into it, or just before a finished copy takes its name. If the file has changed since it was read, or the name no longer leads to it, `set` exits with 3. It leaves the file and the name as the other program left them, with no undo record or hidden copy. An edit that keeps the file's size never cuts it, so sound that's appended at any moment stays.
@@ -128,6 +150,14 @@ Runs of `retag` take turns, but other programs don't wait for it. So `set` takes
 - A file that's replaced, deleted or renamed in the instant between the look and a copy's rename is replaced by the copy, or comes back.
 - After a copy, a program that still has the recording open, such as a paused recorder, writes to the old file, and that's lost.
 - The look goes by the file's identity, size and times. It misses a change that keeps the size and moves no time, as one may that's made through a memory mapping, or within a tick of the change before it. A tick is up to 2 s on FAT.
+
+## Speed and memory
+- Setting a title on a 4 GB recording took 0.01 s, and setting 86,400 labeled cues took 0.1 s.
+- Moving that recording's sound took 6 s and under 20 MB of memory, where `dd` took 5 s.
+- With a 5 MB picture in an ID3 tag, an edit of the tag took under 0.1 s and 50 MB of memory. With the largest tag, it took up to 2.5 s and 2.3 GB.
+- Every command reads through a run of zeros, which took 3 to 7 s for 4 GB, but needs no more memory for a long one.
+- Planning is slow if a file has both large labels and thousands of movable chunks: 100 KB and 2,000 took 7 s and 2.4 GB.
+- It's also slow if thousands of empty movable chunks lie between dropped ones: 3,000 took 2.5 s and 0.8 GB. Otherwise, dropping 100,000 chunks took 1 to 2 s.
 
 ## What's checked, proved and tested
 A search proposes where each chunk goes, a check accepts that arrangement, and the writes are worked out from it and then carried out. The search isn't proved, so the proofs about a plan rest on the check.
