@@ -160,6 +160,8 @@ Runs of `retag` take turns, but other programs don't wait for it. So `set` takes
 - It's also slow if thousands of empty movable chunks lie between dropped ones: 3,000 took 2.5 s and 0.8 GB. Otherwise, dropping 100,000 chunks took 1 to 2 s.
 
 ## What's checked, proved and tested
+In short, it's proved that the planned writes keep your sound and the chunks that you didn't touch, leave no byte outside a chunk, and cost what the plan says. It's only tested that your labels end up as you asked, that no cheaper plan exists, and that a batch is all or nothing after a crash.
+
 A search proposes where each chunk goes, a check accepts that arrangement, and the writes are worked out from it and then carried out. The search isn't proved, so the proofs about a plan rest on the check.
 
 ### Checked on every run
@@ -171,10 +173,7 @@ If one of these fails, the command panics before it writes any of the edit.
 - A second opinion, worked out from sizes alone, finds no way to spare a sound that's copied, no way to give room to a copy that has none, no smaller copy, and no plan for an edit that's refused for lack of one.
 
 ### Proved
-The proofs are about the writes that are planned. They share three limits:
-- **They assume that no other program writes or replaces the recording during `set`.** "Other programs" above says what happens if one does.
-- Reading your batch, knowing which id has which role, putting the planned writes in the right places on the disk, and printing the report are only tested.
-- That your tags and cues end up as you asked, and that the others stay as they were, is only tested.
+The proofs are about the writes that are planned, and the order in which the files are touched. **They assume that no other program writes or replaces the recording during `set`.** "Other programs" above says what happens if one does. They also rely on the jobs that are listed under "Only tested".
 
 Reading a file:
 - A file is accepted only if the chunks that were found in it cover every byte exactly once. No bytes can crash the code that finds the chunks, the entries of a list or the frames of an ID3 tag.
@@ -183,37 +182,62 @@ Reading a file:
 What's kept, and what's dropped:
 - The sound, and every chunk that's neither a label, filler nor dropped, comes through byte for byte, apart from the file's size in a `ds64`. A `bext`, `cart` or ID3 chunk may be edited, but only if the batch names one of its labels, or with `--everywhere` a tag that has a namesake there.
 - No `bext`, `cart` or ID3 chunk is added or removed.
-- A plan leaves out all of the file's chunks whose name the batch drops, and counts no others as dropped. A drop is refused just when the file has a chunk of that name that isn't movable, or is a `bext`, `cart` or ID3 chunk. Spelling a name as `chunks` does is only tested.
+- A plan leaves out all of the file's chunks whose name the batch drops, and counts no others as dropped. A drop is refused just when the file has a chunk of that name that isn't movable, or is a `bext`, `cart` or ID3 chunk.
 
 Editing a text:
-- Setting a text in `bext` or `cart` puts all of it in its field, with zeros behind it, and changes no other byte of their contents. Where the fields are is only tested.
+- Setting a text in `bext` or `cart` puts all of it in its field, with zeros behind it, and changes no other byte of their contents.
 - Setting an ID3 frame leaves the other frames as they were, in their order. The tag is written at its old size or that of its frames, whichever is more, with the same bytes behind it.
-- Padding adds nothing but zeros, at the end of an entry that was found to have changed. Finding that entry is only tested.
-- An edit whose text holds U+FFFD doesn't change the label that it names. Only tests show that it spares the namesakes too, which of those edits are refused, and that a refusal stops the batch.
-- An edit lowers the count of cues that have a number only if it's `cue.N=` or `cues=`. Setting the time or label of a number that cues share changes nothing. That it's refused, and reading and writing the cues, are only tested.
-- Comparing two versions of a chunk finds every byte that differs, and a chunk that's edited where it is gets every change that was found. Reading the old version, splitting it into entries or frames, and joining those into the new one are only tested.
+- Padding adds nothing but zeros, at the end of an entry that was found to have changed.
+- An edit whose text holds U+FFFD doesn't change the label that it names.
+- An edit lowers the count of cues that have a number only if it's `cue.N=` or `cues=`. Setting the time or label of a number that cues share changes nothing.
+- Comparing two versions of a chunk finds every byte that differs, and a chunk that's edited where it is gets every change that was found.
 
 The plan:
 - No chunks overlap, and no gap is too small for a filler header.
-- With `--labels-first`, no label is behind the sound, nor is an ID3 chunk that grew and was before it. Noticing that it grew is only tested.
-- If the search finds a way to carry out any of the three plans, the sound isn't copied. You get the cheapest that it found, with ties broken as NOTES.md says. That it misses no cheaper one is only tested.
+- With `--labels-first`, no label is behind the sound, nor is an ID3 chunk that was before it and was found to have grown.
+- If the search finds a way to carry out any of the three plans, the sound isn't copied. You get the cheapest that it found, with ties broken as NOTES.md says.
 - A plan's cost is the sum of its writes, or for a copy its size. Its bytes moved are the sizes of the chunks that change place.
 
 The writes:
-- Each chunk that's moved or added is written whole, each new gap gets `JUNK` headers that cover just it, and a new file size is recorded. Old filler gets no write. Finding it, without mistaking a dropped chunk for it, is only tested, and so is noticing an RF64 file's second size.
+- Each chunk that's moved or added is written whole, each new gap gets `JUNK` headers that cover just it, and a new file size is recorded. A gap that was found to be old filler gets no write.
 - No two writes overlap, and none is past the end. None lands on a chunk that's neither filler, edited, moved nor dropped, apart from the file's size in a `ds64`.
 - The code that patches or copies the file is given just the planned writes, and only the last resort copies it. An edit that has writes doesn't succeed unless that code does.
-- An edit in place saves its undo record before it overwrites or cuts off anything. Once it has touched the file, it removes the record only when the file is written and synced, and it doesn't succeed until then. What the record holds is only tested.
-- The file is written, or a copy takes its name, only after a look that found no change, and that came after the record was saved or the copy synced. An edit that keeps the file's size doesn't resize it. What the look notices is only tested.
+- An edit in place saves its undo record before it overwrites or cuts off anything, in the folder and under the name where the next run will look. Once it has touched the file, it removes the record only when the file is written and synced, and it doesn't succeed until then.
+- The file is written, or a copy takes its name, only after a look that found no change, and that came after the record was saved or the copy synced. An edit that keeps the file's size doesn't resize it.
 
 ### Only tested
-- That the search finds the cheapest plan, and of the smallest copies the one that moves least, and that the second opinion is right. Both are compared with a search of every order and offset, on tiny files.
-- The whole command, on generated RIFF, RF64 and BW64 files with every kind of chunk, which a separate parser reads back. Dropped chunks are gone, labels say what was asked, the others are unchanged, they stay behind `fmt ` with cues before their texts, and the report's numbers match what the disk was sent.
-- That `--everywhere` leaves a tag showing the same text as its namesakes, when a description follows, ID3's encodings, and which chunks are refused. Generated recordings and batches are compared with a plain model of `bext`, `cart` and ID3, to the byte.
-- That a list is offered padding whenever the rule allows, and that the zeros go in its last new or changed text.
-- That a run of zeros is found as one chunk, and that neither the size of a read nor the undo record grows with it.
-- All or nothing, under simulated kills, power cuts and disk failures on two recordings, and under power cuts on generated ones, with and without `--everywhere` or drops. Also two runs at once, and that an undo record isn't applied to a recording with another sound.
-- That what another program does before the last look survives, whether it appends to the file, rewrites, replaces, deletes or renames it, before any of `set`'s file operations. Also that an edit of a generated file that keeps its size loses nothing that's appended.
-- Which undo records are trusted, for each kind of owner, group, mode and link, and that one which is planted during a run is left alone.
-- That giving a file what `show` printed of it changes no label, and that no line of it has an empty value. With `--everywhere` it removes none, though a tag's line still sets namesakes that differ.
-- Real copies of an hour's recording and of the largest RIFF file, whose sounds are read back. test/copies.py needs 5 GB of free space for that, and says that it's skipped if there's less.
+The proofs rely on these jobs, and don't show that they're done right:
+- Reading your batch, knowing which id has which role, spelling a chunk's name as `chunks` does, and knowing where the fields of `bext` and `cart` are.
+- Reading a chunk's old version, splitting it into entries, cues or frames, and joining those into the new one.
+- Finding the entry that has changed, and finding the old filler without mistaking a dropped chunk for it.
+- Noticing that an ID3 chunk has grown, that an RF64 file has a second size, or at the last look that the file has changed.
+- Filling the undo record with the right bytes, putting the planned writes in the right places on the disk, and printing the report.
+
+Tests are also all that show the following:
+- Your tags and cues end up as you asked, and the others stay as they were.
+- An edit that holds U+FFFD spares the namesakes too, and is refused unless it's what `show` prints. So is an edit of a number that cues share. A refusal stops the whole batch.
+- The search finds the cheapest plan, and of the smallest copies the one that moves least, and the second opinion is right. Both are compared with a search of every order and offset, on tiny files.
+- The whole command works on generated RIFF, RF64 and BW64 files with every kind of chunk, which a separate parser reads back. Dropped chunks are gone, labels stay behind `fmt ` with cues before their texts, and the report's numbers match what the disk was sent.
+- `--everywhere` leaves a tag showing the same text as its namesakes, a description follows when it should, ID3's encodings are right, and flawed chunks are refused. Generated recordings and batches are compared with a plain model of `bext`, `cart` and ID3, to the byte.
+- A list is offered padding whenever the rule allows, and the zeros go in its last new or changed text.
+- A run of zeros is found as one chunk, and neither the size of a read nor the undo record grows with it.
+- A batch is all or nothing. That's tried under simulated kills, power cuts and disk failures on two recordings, and under power cuts on generated ones, with and without `--everywhere` or drops.
+- Two runs at once take turns, and an undo record isn't applied to a recording with another sound.
+- What another program does before the last look survives, whether it appends to the file, rewrites, replaces, deletes or renames it, before any of `set`'s file operations. An edit of a generated file that keeps its size loses nothing that's appended.
+- Only the right undo records are trusted, for each kind of owner, group, mode and link, and one that's planted during a run is left alone.
+- Giving a file what `show` printed of it changes no label, and no line of that has an empty value. With `--everywhere` it removes none, though a tag's line still sets namesakes that differ.
+- Real copies of an hour's recording and of the largest RIFF file have the right sound. test/copies.py needs 5 GB of free space for that, and says that it's skipped if there's less.
+
+## Working on the program
+`stet prove` checks the proofs, and `stet test --scripts` runs the tests. NOTES.md has the rules that must always hold.
+
+| In src/ | What's there |
+|-|-|
+| `main`, `edits`, `names`, `report` | These read the command line and the batch, and word what's printed. |
+| `retag` | This works out all that a batch has to write, and has the main claims. |
+| `riff`, `labels`, `entries`, `timeline`, `timecode`, `fields`, `id3`, `drops` | These find the chunks, and read and edit their labels. |
+| `jobs`, `search`, `arrangements`, `fit`, `costs`, `plans`, `writes` | These decide where each chunk goes, check that, and list the writes. |
+| `recording`, `undo`, `undo_files` | These lock, read, patch and copy the file. Only `recording` and its parts change a file. |
+| `scenes/` | These tests run whole commands on a simulated machine, with a file for each topic. |
+
+`fit.stet`, the spec functions, and the tests' own parser and models look like copies of the code that they check. Keep them apart from it, or one slip would change both.
