@@ -45,7 +45,7 @@ The title has a slip in it. Correcting that writes two bytes, however long the r
     1920078       36  cue        label
     1920114       32  LIST/adtl  label
 
-Before you edit an archive, read "Other programs" below.
+Before you edit an archive, read "Other programs" and "Limits that could cost you something" below.
 
 ## Edits
 A batch is applied in order, and completely or not at all. An empty value removes the label, so `show` prints no line for a label whose text is empty.
@@ -151,13 +151,36 @@ Runs of `retag` take turns, but other programs don't wait for it. So `set` takes
 - After a copy, a program that still has the recording open, such as a paused recorder, writes to the old file, and that's lost.
 - The look goes by the file's identity, size and times. It misses a change that keeps the size and moves no time, as one may that's made through a memory mapping, or within a tick of the change before it. A tick is up to 2 s on FAT.
 
+## Limits that could cost you something
+An edit can delete what `show` never printed, with no warning:
+- Of a tag or a cue's label that the file has twice, `show` prints only the first, and changing it deletes the second. The same goes for the later names in an ID3 2.4 frame that lists several artists.
+- Removing a cue deletes its notes and the length of its region, so `cues=` followed by the file's own listing loses those. A `plst` or `smpl` chunk is left naming cues that are gone.
+
+A batch may not do what it seems to say:
+- Its lines have to end in LF or CR LF. With lone CRs, as in old Mac text, it's read as one line, so it all goes into the first label, or is skipped if it begins with a comment.
+- If you give the listing of `show --everywhere` to `set --everywhere`, its `title=` line overwrites a correction of the `cart.title` or `id3.title` line above it.
+- A label whose cue doesn't exist is kept unseen, even by `cues=`, and a new cue with its number gets it.
+- A Windows apostrophe in an old text, or a right-to-left mark, is shown as U+FFFD. You have to retype it before you can correct that line.
+- In a compressed sound, a cue that counts from its block is shown at the wrong time, and a new cue may be put past the end.
+
+`--labels-first` may refuse an edit, or copy more than you expect:
+- It's refused with "no plan fits" if the labels don't fit before the sound, and a fixed chunk behind the sound leaves it no room to move. If the labels are behind the sound already, making the edit first and then running `--labels-first` by itself may succeed.
+- A list that moves is never padded, so the sound is copied if the only room before it is 2, 4 or 6 bytes too large.
+- After a copy, other hard links keep the old file, and the report doesn't say so.
+
+After a failure:
+- The undo record goes by the file's name. After a crash, run `retag set FILE` before you rename the file, or edit it with another program or through a hard link. A renamed file may seem damaged or lack a label, and an edit through a link may later be undone.
+- Exit code 3 doesn't always mean that nothing changed. If the last sync of the folder fails, the whole batch has been applied, so look with `show`.
+
+Filler is never wiped, even in a copy, so a removed title or a dropped chunk can still be found in the file.
+
 ## Speed and memory
 - Setting a title on a 4 GB recording took 0.01 s, and setting 86,400 labeled cues took 0.1 s.
 - Moving that recording's sound took 6 s and under 20 MB of memory, where `dd` took 5 s.
 - With a 5 MB picture in an ID3 tag, an edit of the tag took under 0.1 s and 50 MB of memory. With the largest tag, it took up to 2.5 s and 2.3 GB.
 - Every command reads through a run of zeros, which took 3 to 7 s for 4 GB, but needs no more memory for a long one.
 - Planning is slow if a file has both large labels and thousands of movable chunks: 100 KB and 2,000 took 7 s and 2.4 GB.
-- It's also slow if thousands of empty movable chunks lie between dropped ones: 3,000 took 2.5 s and 0.8 GB. Otherwise, dropping 100,000 chunks took 1 to 2 s.
+- It's also slow if thousands of empty movable chunks lie between dropped ones: 3,000 took 2.5 s and 0.8 GB. Otherwise, dropping 100,000 chunks took 1 to 2 s, though after a crash in that edit, `show` took 43 s.
 
 ## What's checked, proved and tested
 In short, it's proved that the planned writes keep your sound and the chunks that you didn't touch, leave no byte outside a chunk, and cost what the plan says. It's only tested that your labels end up as you asked, that no cheaper plan exists, and that a batch is all or nothing after a crash.
