@@ -45,9 +45,14 @@ pub fn Recording.patch(take self, writes: [Write], new_size: Size, landmarks: [S
 
   // The record is removed through its open folder, which may be renamed meanwhile.
   file_details.with_parent(@undo_path(), (folder, name) => {
-    // What's saved and removed has the last name of that path.
-    claim before io.Folder.save_new(_, saved_as, _) { saved_as == name }
-    claim before io.Folder.remove(_, removed, _) { removed == name }
+    // What's saved and removed is that very path: its last name, in its folder.
+    claim before io.Folder.save_new(saved_in, saved_as, _) {
+      identical(saved_in, folder) and saved_as == name
+    }
+
+    claim before io.Folder.remove(removed_from, removed, _) {
+      identical(removed_from, folder) and removed == name
+    }
 
     // Saving over a file that someone has planted would keep that one's owner or permissions.
     folder.save_new(name, saved, mode: 0o644)
