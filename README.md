@@ -134,7 +134,7 @@ Labels may move, and these chunks are movable: `bext cart mext levl fact plst sm
 ## Crashes and undo records
 During an edit, `FILE.retag-undo` holds the bytes that are overwritten. After a crash or a power cut, `show` sees the file as it was, and the next `retag set FILE`, even with no edits, puts it back. Until then, other programs may find it damaged. Others may be able to read the labels in an undo record, even if they can't read the recording.
 
-A record stops every command with exit code 1, and neither file changes, if it doesn't match the recording or someone else could have written it:
+A record stops every command with exit code 1 until it's deleted, and neither file changes, if it doesn't match the recording or someone else could have written it:
 - It belongs to neither the recording's owner, the user who runs the command, nor root. So if a colleague's edit of your recording crashed, have them run `retag set FILE`.
 - Its group or everyone may write it, and the recording doesn't give that same group, or everyone, the same right. `set` makes records that only their owner may write.
 - It isn't a plain file with one name, since anyone may have made a link.
@@ -169,7 +169,7 @@ A batch may not do what it seems to say:
 - After a copy, other hard links keep the old file, and the report doesn't say so.
 
 After a failure:
-- The undo record goes by the file's name. After a crash, run `retag set FILE` before you rename the file, or edit it with another program or through a hard link. A renamed file may seem damaged or lack a label, and an edit through a link may later be undone.
+- The undo record goes by the file's name. After a crash, run `retag set FILE` before you rename the file, or edit it with another program or through a hard link. A renamed file may seem damaged or lack a label, and an edit through a hard link may later be undone.
 - Exit code 3 doesn't always mean that nothing changed. If the last sync of the folder fails, the whole batch has been applied, so look with `show`.
 
 Filler is never wiped, even in a copy, so a removed title or a dropped chunk can still be found in the file.
